@@ -1,0 +1,71 @@
+// These tests run the real main on a simulated network, disk and clock.
+import server/scenarios { checkpoint, power_loss, send_sigterm, set_disk_fault, start, write_bytes }
+
+with scenarios
+
+fn with_server(scene: fn()) {
+  scenarios.run(main, settings: ["--listen", "127.0.0.1:8090"], scene)
+}
+
+// Sends a request on the named connection, which stays open. The reply is empty if none came.
+fn send(connection: Str, request: Str) -> Text {
+  write_bytes(connection, "{request}\n", 10s).bytes().utf8_lossy().trim_end()
+}
+
+// ## Stock
+
+test "a part that was added survives a power failure" {
+  with_server(() => {
+    expect send("ann", "ADD C1 crown thickness=+4 radius=-2") == "OK"
+    power_loss()
+    start([])
+    expect send("bo", "PART C1") == "OK C1 crown thickness=4 radius=-2"
+    expect send("bo", "PART C2") == "ERR no_part C2"
+  })
+}
+
+test "a serial number can't be added twice, however it's capitalized" {
+  with_server(() => {
+    expect send("ann", "ADD c1 crown thickness=4") == "OK"
+    expect send("ann", "ADD C1 flint thickness=5") == "ERR exists C1"
+    expect send("ann", "PART c1") == "OK C1 crown thickness=4"
+  })
+}
+
+test "a write that can't be saved says so, and isn't seen" {
+  with_server(() => {
+    set_disk_fault(:full)
+    expect send("ann", "ADD C1 crown thickness=4") == "ERR not_saved change"
+    expect send("ann", "PART C1") == "ERR no_part C1"
+
+    set_disk_fault(:ok)
+    expect send("ann", "ADD C1 crown thickness=4") == "OK"
+  })
+}
+
+// ## Connections
+
+test "a line that isn't a command closes the connection, and the lines after it aren't run" {
+  with_server(() => {
+    reply = write_bytes("stranger", "HELLO\nADD C1 crown\n", 1s)
+    expect reply.bytes() == "ERR unknown command\n"
+    expect reply.is_closed()
+    expect send("ann", "\nPART C1") == "ERR no_part C1"
+  })
+}
+
+test "a line that's too long is refused" {
+  with_server(() => {
+    expect send("ann", "PART {"1".repeat(70_000)}") == "ERR too_long request"
+  })
+}
+
+test "a shutdown doesn't wait for an idle client" {
+  with_server(() => {
+    expect send("ann", "ADD C1 crown") == "OK"
+    since = checkpoint()
+    send_sigterm()
+    expect since.exit_codes() == [0]
+    expect checkpoint().at - since.at < 1000
+  })
+}

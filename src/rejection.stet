@@ -1,0 +1,14 @@
+// Why a request was rejected. The client gets "ERR", the reason's name and the subject.
+
+pub type Reason =
+  | unknown   // There's no such command.
+  | usage     // The command has the wrong number of words.
+  | bad       // The subject is malformed or out of range.
+  | repeated  // The request names the subject twice.
+  | too_many  // There would be more of the subject than the server allows.
+  | exists    // The subject's name is taken.
+  | no_part   // No part has that serial number.
+
+pub data Rejection { reason: Reason, subject: Text }
+
+pub fn Rejection.new(reason: Reason, subject: Str) -> Rejection { Rejection { reason, subject } }

@@ -1,0 +1,43 @@
+// The saved data, and every way to change it. A change edits a draft of the State, which is
+// discarded if the change fails.
+import server/saved_state
+import server/store
+import ./names { Name, Serial }
+import ./parts { Deviations, Part, Revision }
+import ./rejection { Rejection }
+
+const max_stock = 250_000
+const max_stock_of_a_kind = 5_000  // This bounds the memory of a search.
+
+data StockIndexes { kind: store.Index<Text> }
+
+StockIndexes is store.Indexes<Serial, Part> {
+  fn add_keys(edit self, _serial: Serial, part: Part) { @kind.add(part.kind) }
+}
+
+pub type State {
+  stock: store.Table<Serial, Part, store.InMemory, StockIndexes> = store.Table(),
+  pub readonly latest_revision: Revision = 0,
+}
+
+pub State is store.Tables
+
+pub const database = saved_state.Database<State>.new()
+
+pub State is saved_state.Stored {
+  fn rules(_before: State, _after: State, edit _tx: saved_state.Tx) {}
+}
+
+// ## Stock
+
+pub fn State.part_in_stock(self, serial: Serial) -> Part {
+  @stock.get(serial) else fail Rejection(:no_part, serial)
+}
+
+pub fn State.add_part(edit self, serial: Serial, kind: Name, deviations: Deviations) {
+  if @stock.has(serial) { fail Rejection(:exists, serial) }
+  if @stock.size() >= max_stock { fail Rejection(:too_many, "parts") }
+  if @stock.count_by(it => it.kind, kind) >= max_stock_of_a_kind { fail Rejection(:too_many, kind) }
+  @latest_revision += 1
+  @stock.insert(serial, Part { kind, deviations, revision: @latest_revision })
+}

@@ -1,0 +1,48 @@
+// Handles one connection: it reads each request, and sends the reply.
+import error
+import net
+import server/listener
+import ./commands
+import ./protocol
+import ./rejection { Rejection }
+
+const max_line_size = 64 << 10
+
+pub const options: listener.Options = listener.Options {
+  request_read_timeout: 5m,
+  shutdown_timeout: 4s,
+}
+
+pub fn handle_connection(edit connection: listener.Connection) {
+  loop {
+    connection.mark_idle()  // A shutdown doesn't wait for a connection that is between requests.
+    line = connection.read_line(max_line_size).utf8_lossy()
+    if line.is_blank() { continue }
+    reply = commands.run(protocol.parse(line)) catch e {
+      match e {
+        Rejection(rejection) => {
+          text = "ERR {rejection.reason.name} {rejection.subject}"
+
+          // The client may be speaking another protocol, so its later lines mustn't be run.
+          if rejection.reason is :unknown { return connection.send("{text}\n") }
+          text
+        }
+        error.Error(failure) => {
+          Log.line("can't save a change: {failure}")
+          if failure.had_no_effect() { "ERR not_saved change" } else { "ERR maybe_saved change" }
+        }
+      }
+    }
+
+    connection.send("{reply}\n")
+  }
+}
+
+// The listener calls this whenever a connection ends, unless handle_connection returned normally.
+pub fn send_goodbye(socket: net.Conn, reason: listener.EndReason) {
+  match reason {
+    :full => _ = Net.write(socket, "ERR too_many connections\n")
+    :too_long => _ = Net.write(socket, "ERR too_long request\n")
+    :draining | :idle | :stopped(_) | :closed | :aborted => {}
+  }
+}
