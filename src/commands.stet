@@ -4,16 +4,33 @@ import server/rules
 import ./names { Serial }
 import ./parts { Part }
 import ./protocol { Request }
-import ./state { database }
+import ./rejection { Rejection }
+import ./state { database, State }
 
 pub fn run(request: Request) -> Text {
   match request {
-    :add(serial, kind, deviations) => {
-      database.change(rules.no_caller(), (state, _) => state.add_part(serial, kind, deviations))
-      "OK"
-    }
+    :add(serial, kind, deviations) => save(state => state.add_part(serial, kind, deviations))
+    :remeasure(serial, deviations) => save(state => state.remeasure(serial, deviations))
+    :remove(serial) => save(state => state.remove_part(serial))
     :part(serial) => "OK {describe_part(serial, database.state().part_in_stock(serial))}"
+    :stock(kind) => {
+      stock = database.state().stock_of_kind(kind)
+      listing(stock.map(((serial, part)) => describe_part(serial, part)))
+    }
   }
+}
+
+fn save(make_change: pure fn(edit State) fails Rejection uses nothing) -> Text {
+  database.change(rules.no_caller(), (state, _) => make_change(edit state))
+  "OK"
+}
+
+// A reply of several lines begins with their number.
+fn listing(lines: [Text]) -> Text {
+  var text = "OK {lines.size}"
+  for line in lines { text.add("\n{line}") }
+
+  text
 }
 
 fn describe_part(serial: Serial, part: Part) -> Text {

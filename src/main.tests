@@ -32,6 +32,23 @@ test "a serial number can't be added twice, however it's capitalized" {
   })
 }
 
+test "remeasuring replaces a part's deviations, and removing takes it off its kind's list" {
+  with_server(() => {
+    for part in ["C2 crown a=1 b=2", "C1 crown a=3", "F1 flint a=4"] {
+      expect send("ann", "ADD {part}") == "OK"
+    }
+
+    expect send("ann", "REMEASURE C2 b=5") == "OK"
+    expect send("ann", "STOCK crown") == "OK 2\nC1 crown a=3\nC2 crown b=5"
+
+    expect send("ann", "REMOVE C1") == "OK"
+    expect send("ann", "STOCK crown") == "OK 1\nC2 crown b=5"
+    expect send("ann", "REMOVE C1") == "ERR no_part C1"
+    expect send("ann", "REMEASURE C1 a=1") == "ERR no_part C1"
+    expect send("ann", "STOCK spacer") == "OK 0"
+  })
+}
+
 test "a write that can't be saved says so, and isn't seen" {
   with_server(() => {
     set_disk_fault(:full)

@@ -3,20 +3,28 @@ import ./names { Name, Serial }
 import ./parts { Deviation, Deviations }
 import ./rejection { Rejection }
 
-pub type Request = add(serial: Serial, kind: Name, deviations: Deviations) | part(serial: Serial)
+pub type Request =
+  | add(serial: Serial, kind: Name, deviations: Deviations)
+  | remeasure(serial: Serial, deviations: Deviations)
+  | remove(serial: Serial)
+  | part(serial: Serial)
+  | stock(kind: Name)
 
 pub fn parse(line: Str) -> Request {
   words = line.words().list()
   match words[..] {
     ["ADD", serial, kind, ..] =>
       :add(parse_serial(serial), parse_name(kind), parse_deviations(words[3..]))
+    ["REMEASURE", serial, _, ..] => :remeasure(parse_serial(serial), parse_deviations(words[2..]))
+    ["REMOVE", serial] => :remove(parse_serial(serial))
     ["PART", serial] => :part(parse_serial(serial))
+    ["STOCK", kind] => :stock(parse_name(kind))
     [command, ..] if is_command(command) => fail Rejection(:usage, command)
     else => fail Rejection(:unknown, "command")
   }
 }
 
-fn is_command(word: Str) -> Bool { word is "ADD" | "PART" }
+fn is_command(word: Str) -> Bool { word is "ADD" | "REMEASURE" | "REMOVE" | "PART" | "STOCK" }
 
 // Reads words such as "thickness=-3".
 fn parse_deviations(words: [Str]) -> Deviations {

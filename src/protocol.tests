@@ -13,6 +13,7 @@ test verdict {
   "ADD C/1 crown"                     => "bad C/1"
   "ADD Cé crown"                      => "bad C??"
   "ADD C1"                            => "usage ADD"
+  "REMEASURE C1"                      => "usage REMEASURE"
   "add C1 crown"                      => "unknown command"
 }
 

@@ -34,10 +34,27 @@ pub fn State.part_in_stock(self, serial: Serial) -> Part {
   @stock.get(serial) else fail Rejection(:no_part, serial)
 }
 
+// The parts are in the order of their serial numbers.
+pub fn State.stock_of_kind(self, kind: Name) -> List<(Serial, Part)> {
+  @stock.all_with_key(it => it.kind, kind).to_list()
+}
+
 pub fn State.add_part(edit self, serial: Serial, kind: Name, deviations: Deviations) {
   if @stock.has(serial) { fail Rejection(:exists, serial) }
   if @stock.size() >= max_stock { fail Rejection(:too_many, "parts") }
   if @stock.count_by(it => it.kind, kind) >= max_stock_of_a_kind { fail Rejection(:too_many, kind) }
   @latest_revision += 1
   @stock.insert(serial, Part { kind, deviations, revision: @latest_revision })
+}
+
+// The new deviations replace all of the old ones.
+pub fn State.remeasure(edit self, serial: Serial, deviations: Deviations) {
+  part = @part_in_stock(serial)
+  @latest_revision += 1
+  @stock.put(serial, Part { ..part, deviations, revision: @latest_revision })
+}
+
+pub fn State.remove_part(edit self, serial: Serial) {
+  _ = @part_in_stock(serial)
+  @stock.remove(serial)
 }
