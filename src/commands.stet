@@ -1,6 +1,7 @@
 // Carries out a request, and words its reply. A write is answered only once it's on disk, and a
 // read sees only what's on disk.
 import server/rules
+import ./designs { Design }
 import ./names { Serial }
 import ./parts { Part }
 import ./protocol { Request }
@@ -17,6 +18,8 @@ pub fn run(request: Request) -> Text {
       stock = database.state().stock_of_kind(kind)
       listing(stock.map(((serial, part)) => describe_part(serial, part)))
     }
+    :design(name, design) => save(state => state.add_design(name, design))
+    :show(name) => listing(describe_design(database.state().design(name)))
   }
 }
 
@@ -38,4 +41,17 @@ fn describe_part(serial: Serial, part: Part) -> Text {
   for name, deviation in part.deviations { text.add(" {name}={deviation}") }
 
   text
+}
+
+fn describe_design(design: Design) -> List<Text> {
+  var lines = design.slots.map(slot => "SLOT {slot.name} {slot.kind}")
+  for tolerance in design.tolerances {
+    terms = tolerance.terms.map(term => {
+      "{design.slots[term.slot].name}.{term.measurement}={term.weight}"
+    })
+
+    lines.push("TOLERANCE {tolerance.name} {tolerance.low}..{tolerance.high} {terms.join(" ")}")
+  }
+
+  lines
 }

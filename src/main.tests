@@ -60,6 +60,37 @@ test "a write that can't be saved says so, and isn't seen" {
   })
 }
 
+// ## Designs
+
+const doublet = """
+  SLOT front crown
+  SLOT gap spacer
+  SLOT rear flint
+  TOLERANCE focus -3..3 front.thickness=3 gap.length=1 rear.thickness=2
+  TOLERANCE spherical -4..4 front.radius=2 rear.radius=-1
+  """
+
+test "a design is kept as it was loaded, and can't be replaced" {
+  with_server(() => {
+    expect send("ann", "DESIGN doublet\n{doublet}\nEND") == "OK"
+    expect send("ann", "DESIGN doublet\nSLOT a crown\nTOLERANCE focus 0..0 a.t=1\nEND")
+      == "ERR exists doublet"
+
+    power_loss()
+    start([])
+    expect send("bo", "SHOW doublet") == "OK 5\n{doublet}"
+    expect send("bo", "SHOW triplet") == "ERR no_design triplet"
+  })
+}
+
+test "a faulty design gets one reply, and none of its lines is run as a command" {
+  with_server(() => {
+    expect send("ann", "DESIGN\nADD C1 crown\nEND") == "ERR usage DESIGN"
+    expect send("ann", "PART C1") == "ERR no_part C1"
+    expect send("ann", "DESIGN endless{"\nSLOT a b".repeat(101)}") == "ERR too_long request"
+  })
+}
+
 // ## Connections
 
 test "a line that isn't a command closes the connection, and the lines after it aren't run" {

@@ -1,4 +1,5 @@
 // Parses what a client sends into a Request. README.md describes the commands.
+import ./designs { Design, Limit, Slot, Term, Tolerance, Weight }
 import ./names { Name, Serial }
 import ./parts { Deviation, Deviations }
 import ./rejection { Rejection }
@@ -9,8 +10,14 @@ pub type Request =
   | remove(serial: Serial)
   | part(serial: Serial)
   | stock(kind: Name)
+  | design(name: Name, design: Design)
+  | show(design: Name)
 
-pub fn parse(line: Str) -> Request {
+// A request that begins with this line goes on until a line that `ends_body`.
+pub fn has_body(line: Str) -> Bool { line.words().first() == "DESIGN" }
+pub fn ends_body(line: Str) -> Bool { line.trim() == "END" }
+
+pub fn parse(line: Str, body: [Text]) -> Request {
   words = line.words().list()
   match words[..] {
     ["ADD", serial, kind, ..] =>
@@ -19,12 +26,16 @@ pub fn parse(line: Str) -> Request {
     ["REMOVE", serial] => :remove(parse_serial(serial))
     ["PART", serial] => :part(parse_serial(serial))
     ["STOCK", kind] => :stock(parse_name(kind))
+    ["DESIGN", name] => :design(parse_name(name), parse_design(body))
+    ["SHOW", design] => :show(parse_name(design))
     [command, ..] if is_command(command) => fail Rejection(:usage, command)
     else => fail Rejection(:unknown, "command")
   }
 }
 
-fn is_command(word: Str) -> Bool { word is "ADD" | "REMEASURE" | "REMOVE" | "PART" | "STOCK" }
+fn is_command(word: Str) -> Bool {
+  word is "ADD" | "REMEASURE" | "REMOVE" | "PART" | "STOCK" | "DESIGN" | "SHOW"
+}
 
 // Reads words such as "thickness=-3".
 fn parse_deviations(words: [Str]) -> Deviations {
@@ -38,6 +49,68 @@ fn parse_deviations(words: [Str]) -> Deviations {
 
   deviations
 }
+
+// ## Designs
+
+fn parse_design(body: [Text]) -> Design {
+  var slots = List<Slot>(), tolerances = List<Tolerance>()
+  for line in body {
+    words = line.words().list()
+    match words[..] {
+      ["SLOT", name, kind] => {
+        if slots.any(slot => slot.name == name) { fail Rejection(:repeated, name) }
+        slots.push(Slot { name: parse_name(name), kind: parse_name(kind) })
+      }
+      ["TOLERANCE", name, range, _, ..] => {
+        if tolerances.any(tolerance => tolerance.name == name) { fail Rejection(:repeated, name) }
+        (low, high) = parse_range(range)
+        terms = parse_terms(words[3..], slots)
+        tolerances.push(Tolerance { name: parse_name(name), low, high, terms })
+      }
+      [keyword, ..] if keyword is "SLOT" | "TOLERANCE" => fail Rejection(:usage, keyword)
+      [word, ..] => fail bad_word(word)
+      [] => {}
+    }
+  }
+
+  if slots.size > designs.max_slots { fail Rejection(:too_many, "slots") }
+  if tolerances.size > designs.max_tolerances { fail Rejection(:too_many, "tolerances") }
+
+  // A tolerance has a term, which names a slot, so this also refuses a design with no slots.
+  if tolerances.is_empty() { fail Rejection(:too_few, "tolerances") }
+  Design { slots, tolerances }
+}
+
+// Reads a word such as "-5..5".
+fn parse_range(word: Str) -> (Limit, Limit) {
+  (first, some(last)) = word.cut_text("..") else fail bad_word(word)
+  (some(low), some(high)) = (parse_limit(first), parse_limit(last)) else fail bad_word(word)
+  if low > high { fail bad_word(word) }
+  (low, high)
+}
+
+fn parse_limit(word: Str) -> Limit? { Limit.of(try word.to_int()) }
+
+// Reads words such as "front.thickness=3".
+fn parse_terms(words: [Str], slots: [Slot]) -> List<Term> {
+  if words.size > designs.max_terms { fail Rejection(:too_many, "terms") }
+  var terms = List<Term>(), cells = Set<Text>()
+  for word in words {
+    (cell, number) = split_pair(word, '=')
+    (slot_name, measurement) = split_pair(cell, '.')
+    terms.push(Term {
+      slot: designs.find_slot(slots, parse_name(slot_name)),
+      measurement: parse_name(measurement),
+      weight: Weight.of(parse_number(number)) else fail bad_word(number),
+    })
+
+    if not cells.add(cell) { fail Rejection(:repeated, cell) }
+  }
+
+  terms
+}
+
+// ## Words
 
 fn split_pair(word: Str, separator: Ascii) -> (Str, Str) {
   (left, some(right)) = word.cut(separator) else fail bad_word(word)

@@ -1,13 +1,16 @@
 // Why a request was rejected. The client gets "ERR", the reason's name and the subject.
 
 pub type Reason =
-  | unknown   // There's no such command.
-  | usage     // The command has the wrong number of words.
-  | bad       // The subject is malformed or out of range.
-  | repeated  // The request names the subject twice.
-  | too_many  // There would be more of the subject than the server allows.
-  | exists    // The subject's name is taken.
-  | no_part   // No part has that serial number.
+  | unknown    // There's no such command.
+  | usage      // The command has the wrong number of words.
+  | bad        // The subject is malformed or out of range.
+  | repeated   // The request names the subject twice.
+  | too_many   // There would be more of the subject than the server allows.
+  | exists     // The subject's name is taken.
+  | too_few    // The request needs at least one of the subject.
+  | no_part    // No part has that serial number.
+  | no_design  // No design has that name.
+  | no_slot    // The design has no slot of that name.
 
 pub data Rejection { reason: Reason, subject: Text }
 

@@ -2,10 +2,12 @@
 // discarded if the change fails.
 import server/saved_state
 import server/store
+import ./designs { Design }
 import ./names { Name, Serial }
 import ./parts { Deviations, Part, Revision }
 import ./rejection { Rejection }
 
+const max_designs = 10_000
 const max_stock = 250_000
 const max_stock_of_a_kind = 5_000  // This bounds the memory of a search.
 
@@ -16,6 +18,7 @@ StockIndexes is store.Indexes<Serial, Part> {
 }
 
 pub type State {
+  designs: store.Table<Name, Design> = store.Table(),
   stock: store.Table<Serial, Part, store.InMemory, StockIndexes> = store.Table(),
   pub readonly latest_revision: Revision = 0,
 }
@@ -25,7 +28,22 @@ pub State is store.Tables
 pub const database = saved_state.Database<State>.new()
 
 pub State is saved_state.Stored {
-  fn rules(_before: State, _after: State, edit _tx: saved_state.Tx) {}
+  // This runs after every change, and nothing is saved if a rule is broken.
+  fn rules(before: State, after: State, edit tx: saved_state.Tx) {
+    tx.guard_rule("a design never changes", after.designs.all_old_rows(before.designs, _ => false))
+  }
+}
+
+// ## Designs
+
+pub fn State.design(self, name: Name) -> Design {
+  @designs.get(name) else fail Rejection(:no_design, name)
+}
+
+pub fn State.add_design(edit self, name: Name, design: Design) {
+  if @designs.has(name) { fail Rejection(:exists, name) }
+  if @designs.size() >= max_designs { fail Rejection(:too_many, "designs") }
+  @designs.insert(name, design)
 }
 
 // ## Stock

@@ -7,6 +7,7 @@ import ./protocol
 import ./rejection { Rejection }
 
 const max_line_size = 64 << 10
+const max_body_lines = 100
 
 pub const options: listener.Options = listener.Options {
   request_read_timeout: 5m,
@@ -16,9 +17,10 @@ pub const options: listener.Options = listener.Options {
 pub fn handle_connection(edit connection: listener.Connection) {
   loop {
     connection.mark_idle()  // A shutdown doesn't wait for a connection that is between requests.
-    line = connection.read_line(max_line_size).utf8_lossy()
+    line = read_line(edit connection)
     if line.is_blank() { continue }
-    reply = commands.run(protocol.parse(line)) catch e {
+    body = if protocol.has_body(line) { read_body(edit connection) } else { [] }
+    reply = commands.run(protocol.parse(line, body)) catch e {
       match e {
         Rejection(rejection) => {
           text = "ERR {rejection.reason.name} {rejection.subject}"
@@ -35,6 +37,21 @@ pub fn handle_connection(edit connection: listener.Connection) {
     }
 
     connection.send("{reply}\n")
+  }
+}
+
+fn read_line(edit connection: listener.Connection) -> Text {
+  connection.read_line(max_line_size).utf8_lossy()
+}
+
+// The whole body is read before any of it is parsed, so a faulty one gets a single reply.
+fn read_body(edit connection: listener.Connection) -> List<Text> {
+  var body = List<Text>()
+  loop {
+    line = read_line(edit connection)
+    if protocol.ends_body(line) { return body }
+    if body.size == max_body_lines { fail listener.EndReason.too_long }
+    body.push(line)
   }
 }
 
