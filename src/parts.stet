@@ -1,5 +1,5 @@
 // A measured lens or spacer.
-import ./names { Name }
+import ./names { Name, Serial }
 
 pub const max_measurements = 16
 
@@ -11,3 +11,6 @@ pub type Deviations = Map<Name, Deviation> where it.size <= max_measurements
 pub type Revision = Int
 
 pub data Part { kind: Name, deviations: Deviations, revision: Revision }
+
+// Names one measuring of one part.
+pub data Stamp { serial: Serial, revision: Revision }

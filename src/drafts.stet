@@ -1,0 +1,91 @@
+// A draft is a set of parts that can be offered. Only this module can make one, and it judges the
+// set from the design and the measurements alone, so it doesn't rely on the search.
+import ./designs { Design, Tolerance }
+import ./names { Name, Serial }
+import ./parts { Part, Stamp }
+
+// A part as it was when it was put in a set. A set has one for each slot, in the design's order.
+pub data Pick { serial: Serial, part: Part }
+
+pub type Draft {
+  pub readonly design: Name,
+  pub readonly stamps: List<Stamp>,  // one for each slot
+  pub readonly errors: List<Int>,    // one for each tolerance
+}
+
+// Returns none if the set isn't acceptable.
+pub fn Draft.of(design_name: Name, design: Design, picks: [Pick]) -> Draft? {
+  // **Offers.** A set becomes a draft exactly when it has a different part of the right kind in
+  // each slot, and meets every tolerance.
+  claim (result is not none)
+    == (fills_slots(design, picks) and every each in design.tolerances { meets(each, picks) })
+
+  // The draft names just those parts, and its errors are the exact sums.
+  claim if result is some(draft) {
+    draft.design == design_name
+      and draft.stamps
+        == picks.map(pick => Stamp { serial: pick.serial, revision: pick.part.revision })
+      and draft.errors.size == design.tolerances.size
+      and every t, each in design.tolerances { draft.errors[t] == exact_error(each, picks) }
+  }
+
+  if picks.size != design.slots.size { return none }
+  for slot, pick in picks {
+    if pick.part.kind != design.slots[slot].kind { return none }
+    if picks[..slot].any(earlier => earlier.serial == pick.serial) { return none }
+  }
+
+  var errors = List<Int>()
+  for done, tolerance in design.tolerances {
+    invariant errors.size == done
+    invariant every t in 0..done {
+      meets(design.tolerances[t], picks) and errors[t] == exact_error(design.tolerances[t], picks)
+    }
+
+    error = try error_of(tolerance, picks)
+    if error < tolerance.low or error > tolerance.high { return none }
+    errors.push(error)
+  }
+
+  stamps = picks.map(pick => Stamp { serial: pick.serial, revision: pick.part.revision })
+  Draft { design: design_name, stamps, errors }
+}
+
+// Returns none if a part lacks a measurement that the tolerance weighs.
+fn error_of(tolerance: Tolerance, picks: [Pick]) -> Int? {
+  claim (result is not none) == is_measured(tolerance, picks)
+  claim if result is some(error) { error == exact_error(tolerance, picks) }
+
+  var total = 0
+  for term in tolerance.terms {
+    deviation = try picks[term.slot].part.deviations.get(term.measurement)
+    total += term.weight * deviation
+  }
+
+  total
+}
+
+// ## What the claims mean
+
+spec fn fills_slots(design: Design, picks: [Pick]) -> Bool {
+  picks.size == design.slots.size and every slot, pick in picks {
+    pick.part.kind == design.slots[slot].kind
+      and every earlier in 0..slot { picks[earlier].serial != pick.serial }
+  }
+}
+
+spec fn meets(tolerance: Tolerance, picks: [Pick]) -> Bool {
+  is_measured(tolerance, picks) and tolerance.low <= exact_error(tolerance, picks) <= tolerance.high
+}
+
+spec fn is_measured(tolerance: Tolerance, picks: [Pick]) -> Bool {
+  every term in tolerance.terms { deviation_for(term, picks) is not none }
+}
+
+spec fn exact_error(tolerance: Tolerance, picks: [Pick]) -> Int {
+  tolerance.terms.sum(term => term.weight * (deviation_for(term, picks) else 0))
+}
+
+spec fn deviation_for(term: designs.Term, picks: [Pick]) -> parts.Deviation? {
+  if term.slot < picks.size { picks[term.slot].part.deviations.get(term.measurement) } else { none }
+}
