@@ -11,7 +11,11 @@ data Cursor {
   totals: List<Int>,  // the sums of the chosen candidates' effects
 }
 
-pub type Search { pub readonly problem: Problem, cursor: Cursor }
+pub type Search {
+  pub readonly problem: Problem,
+  pub readonly withdrawn: Set<Size> = Set(),
+  cursor: Cursor,
+}
 
 pub fn Search.new(take problem: Problem) -> Search {
   totals = List.filled(problem.limits.size, 0)
@@ -29,6 +33,12 @@ pub fn Search.resume(edit self, edit steps_left: Size) -> Outcome {
   :out_of_steps
 }
 
+// Leaves a part out of all later solutions.
+pub fn Search.withdraw(edit self, part: Size) {
+  @withdrawn.add(part)
+  while @cursor.has_part(@problem, part) { @cursor.back_out(@problem) }
+}
+
 fn Search.step(edit self) -> Outcome? {
   depth = @cursor.path.size
   if depth == @problem.levels.size {
@@ -40,16 +50,19 @@ fn Search.step(edit self) -> Outcome? {
   if @cursor.next == @problem.levels[depth].size {
     if depth == 0 { return :exhausted }
     @cursor.back_out(@problem)
+  } else if @is_promising(@problem.levels[depth][@cursor.next]) {
+    @cursor.descend(@problem)
   } else {
-    candidate = @problem.levels[depth][@cursor.next]
-    if @cursor.is_in_reach(@problem, candidate) and not @cursor.has_part(@problem, candidate.part) {
-      @cursor.descend(@problem)
-    } else {
-      @cursor.next += 1
-    }
+    @cursor.next += 1
   }
 
   none
+}
+
+fn Search.is_promising(self, candidate: Candidate) -> Bool {
+  @cursor.is_in_reach(@problem, candidate)
+    and not @cursor.has_part(@problem, candidate.part)
+    and not @withdrawn.has(candidate.part)
 }
 
 // Returns false if every branch below this candidate is hopeless.

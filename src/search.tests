@@ -38,19 +38,40 @@ fn remaining_solutions(edit search: Search, step_limit: Size) -> List<List<Size>
   }
 }
 
-test "it finds what trying every choice does, wherever it's stopped" (
-  samples: SampleLevels,
-  ranges: [(Small, Width); 2],
-  step_limit: StepLimit,
-) {
-  levels = samples.map(level => {
+data Sample { levels: SampleLevels, ranges: [(Small, Width); 2] }
+
+fn Sample.problem(self) -> Problem {
+  levels = @levels.map(level => {
     level.map(sample => Candidate { part: sample.part, effects: sample.effects.map(n => Int(n)) })
   })
 
-  limits = ranges.map(((middle, width)) => Range { low: middle - width, high: middle + width })
-  var search = Search(Problem(levels, limits))
-  expect remaining_solutions(edit search, step_limit) == plain_solutions(levels, limits)
+  limits = @ranges.map(((middle, width)) => Range { low: middle - width, high: middle + width })
+  Problem(levels, limits)
+}
+
+test "it finds what trying every choice does" (sample: Sample, step_limit: StepLimit) {
+  var search = Search(sample.problem())
+  expected = plain_solutions(search.problem.levels, search.problem.limits)
+  expect remaining_solutions(edit search, step_limit) == expected
   expect remaining_solutions(edit search, step_limit) == []
+}
+
+test "withdrawing a part loses only its solutions" (
+  sample: Sample,
+  steps: StepLimit,
+  part: PartNumber,
+) {
+  levels = sample.problem().levels
+  var search = Search(sample.problem()), steps_left: Size = steps
+  var expected = plain_solutions(levels, search.problem.limits)
+  while search.resume(edit steps_left) is :found(choice) { expect expected.remove(0) == choice }
+
+  search.withdraw(part)
+  expected.retain(choice => {
+    not List.filled_by(choice.size, depth => levels[depth][choice[depth]].part).has(part)
+  })
+
+  expect remaining_solutions(edit search, steps) == expected
 }
 
 // Ten levels, each with ten parts of its own whose effects are 0, 2, 4 and so on up to 18.
