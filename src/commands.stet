@@ -6,9 +6,10 @@ import ./names { Serial }
 import ./parts { Part }
 import ./protocol { Request }
 import ./rejection { Rejection }
+import ./session { Session }
 import ./state { database, State }
 
-pub fn run(request: Request) -> Text {
+pub fn run(edit session: Session, request: Request) -> Text {
   match request {
     :add(serial, kind, deviations) => save(state => state.add_part(serial, kind, deviations))
     :remeasure(serial, deviations) => save(state => state.remeasure(serial, deviations))
@@ -20,6 +21,8 @@ pub fn run(request: Request) -> Text {
     }
     :design(name, design) => save(state => state.add_design(name, design))
     :show(name) => listing(describe_design(database.state().design(name)))
+    :search(design) => session.search(design)
+    :next(step_limit) => session.next(step_limit)
   }
 }
 

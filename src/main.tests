@@ -91,6 +91,76 @@ test "a faulty design gets one reply, and none of its lines is run as a command"
   })
 }
 
+// ## Searching
+
+// Two sets are acceptable: C1, S1 and F1, or C2, S2 and F2.
+fn with_workshop(scene: fn()) {
+  with_server(() => {
+    expect send("setup", "DESIGN doublet\n{doublet}\nEND") == "OK"
+    stock = [
+      "C1 crown thickness=4 radius=1",
+      "C2 crown thickness=-6 radius=0",
+      "S1 spacer length=1",
+      "S2 spacer length=8",
+      "F1 flint thickness=-6 radius=3",
+      "F2 flint thickness=4 radius=-4",
+    ]
+    for part in stock { expect send("setup", "ADD {part}") == "OK" }
+
+    scene()
+  })
+}
+
+const set_of_c1 = "front=C1 gap=S1 rear=F1 | focus=1 spherical=-1"
+const set_of_c2 = "front=C2 gap=S2 rear=F2 | focus=-2 spherical=4"
+
+test "a search offers each acceptable set once, and then says that it's done" {
+  with_workshop(() => {
+    expect send("ann", "NEXT") == "ERR no_search session"
+    expect send("ann", "SEARCH doublet") == "OK front=2 gap=2 rear=2"
+    expect send("ann", "NEXT") == "SET 1 {set_of_c1}"
+    expect send("ann", "SEARCH triplet") == "ERR no_design triplet"
+    expect send("ann", "NEXT") == "SET 2 {set_of_c2}"
+    expect send("ann", "NEXT\nNEXT") == "DONE\nDONE"
+  })
+}
+
+test "a search that its work limit stops says so, and carries on from there" {
+  with_workshop(() => {
+    expect send("ann", "SEARCH doublet") == "OK front=2 gap=2 rear=2"
+    expect send("ann", "NEXT 3") == "LIMIT"
+    expect send("ann", "NEXT 1") == "SET 1 {set_of_c1}"
+  })
+}
+
+test "a part that lacks a measurement isn't taken to be perfect" {
+  with_workshop(() => {
+    expect send("ann", "REMEASURE C1 thickness=4\nREMOVE C2") == "OK\nOK"
+    expect send("ann", "SEARCH doublet") == "OK front=0 gap=2 rear=2"
+    expect send("ann", "NEXT") == "NONE"
+  })
+}
+
+test "a part that goes during a search isn't offered" {
+  with_workshop(() => {
+    expect send("ann", "SEARCH doublet") == "OK front=2 gap=2 rear=2"
+    expect send("bo", "REMOVE S1") == "OK"
+    expect send("ann", "NEXT\nNEXT") == "SET 1 {set_of_c2}\nDONE"
+  })
+}
+
+test "a search doesn't say that no set exists if there's a part that it hasn't seen" {
+  with_workshop(() => {
+    expect send("bo", "REMOVE C1\nREMOVE C2") == "OK\nOK"
+    expect send("ann", "SEARCH doublet\nNEXT") == "OK front=0 gap=2 rear=2\nNONE"
+    expect send("bo", "ADD P1 prism angle=0") == "OK"
+    expect send("ann", "NEXT") == "NONE"
+    expect send("bo", "ADD C1 crown thickness=4 radius=1") == "OK"
+    expect send("ann", "NEXT") == "CHANGED"
+    expect send("ann", "SEARCH doublet\nNEXT") == "OK front=1 gap=2 rear=2\nSET 1 {set_of_c1}"
+  })
+}
+
 // ## Connections
 
 test "a line that isn't a command closes the connection, and the lines after it aren't run" {

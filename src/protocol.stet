@@ -4,6 +4,10 @@ import ./names { Name, Serial }
 import ./parts { Deviation, Deviations }
 import ./rejection { Rejection }
 
+const default_step_limit = 1_000_000
+
+type StepLimit = Size where 1 <= it <= 100_000_000
+
 pub type Request =
   | add(serial: Serial, kind: Name, deviations: Deviations)
   | remeasure(serial: Serial, deviations: Deviations)
@@ -12,6 +16,8 @@ pub type Request =
   | stock(kind: Name)
   | design(name: Name, design: Design)
   | show(design: Name)
+  | search(design: Name)
+  | next(step_limit: Size)
 
 // A request that begins with this line goes on until a line that `ends_body`.
 pub fn has_body(line: Str) -> Bool { line.words().first() == "DESIGN" }
@@ -28,13 +34,16 @@ pub fn parse(line: Str, body: [Text]) -> Request {
     ["STOCK", kind] => :stock(parse_name(kind))
     ["DESIGN", name] => :design(parse_name(name), parse_design(body))
     ["SHOW", design] => :show(parse_name(design))
+    ["SEARCH", design] => :search(parse_name(design))
+    ["NEXT"] => :next(default_step_limit)
+    ["NEXT", limit] => :next(StepLimit.of(parse_number(limit)) else fail bad_word(limit))
     [command, ..] if is_command(command) => fail Rejection(:usage, command)
     else => fail Rejection(:unknown, "command")
   }
 }
 
 fn is_command(word: Str) -> Bool {
-  word is "ADD" | "REMEASURE" | "REMOVE" | "PART" | "STOCK" | "DESIGN" | "SHOW"
+  word is "ADD" | "REMEASURE" | "REMOVE" | "PART" | "STOCK" | "DESIGN" | "SHOW" | "SEARCH" | "NEXT"
 }
 
 // Reads words such as "thickness=-3".

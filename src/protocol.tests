@@ -18,6 +18,9 @@ test verdict {
   "ADD Cé crown"                      => "bad C??"
   "ADD C1"                            => "usage ADD"
   "REMEASURE C1"                      => "usage REMEASURE"
+  "NEXT 100000000"                    => "accepted"
+  "NEXT 100000001"                    => "bad 100000001"
+  "NEXT 0"                            => "bad 0"
   "add C1 crown"                      => "unknown command"
 }
 

@@ -11,6 +11,8 @@ pub type Reason =
   | no_part    // No part has that serial number.
   | no_design  // No design has that name.
   | no_slot    // The design has no slot of that name.
+  | no_search  // The session hasn't begun a search.
+  | busy       // The server is overloaded or shutting down.
 
 pub data Rejection { reason: Reason, subject: Text }
 

@@ -4,17 +4,20 @@ import server/saved_state
 import server/store
 import ./designs { Design }
 import ./names { Name, Serial }
-import ./parts { Deviations, Part, Revision }
+import ./parts { Deviations, Part, Revision, Stamp }
 import ./rejection { Rejection }
 
 const max_designs = 10_000
 const max_stock = 250_000
 const max_stock_of_a_kind = 5_000  // This bounds the memory of a search.
 
-data StockIndexes { kind: store.Index<Text> }
+data StockIndexes { kind: store.Index<Text>, revision: store.Index<Revision> }
 
 StockIndexes is store.Indexes<Serial, Part> {
-  fn add_keys(edit self, _serial: Serial, part: Part) { @kind.add(part.kind) }
+  fn add_keys(edit self, _serial: Serial, part: Part) {
+    @kind.add(part.kind)
+    @revision.add(part.revision)
+  }
 }
 
 pub type State {
@@ -50,6 +53,19 @@ pub fn State.add_design(edit self, name: Name, design: Design) {
 
 pub fn State.part_in_stock(self, serial: Serial) -> Part {
   @stock.get(serial) else fail Rejection(:no_part, serial)
+}
+
+// Returns none if the part has left the stock, or has been measured again.
+pub fn State.part_if_unchanged(self, stamp: Stamp) -> Part? {
+  part = try @stock.get(stamp.serial)
+  if part.revision == stamp.revision { part } else { none }
+}
+
+pub fn State.measured_after(
+  self,
+  revision: Revision,
+) -> store.Iter<Serial, Part, store.InMemory, store.ByIndex<Revision>> {
+  @stock.all_by(it => it.revision).after(revision)
 }
 
 // The parts are in the order of their serial numbers.

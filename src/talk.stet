@@ -5,22 +5,26 @@ import server/listener
 import ./commands
 import ./protocol
 import ./rejection { Rejection }
+import ./session { Session }
 
 const max_line_size = 64 << 10
 const max_body_lines = 100
 
 pub const options: listener.Options = listener.Options {
+  idle_timeout: 8h,  // A session's drafts have to outlast a long job at the bench.
+  read_timeout: 5m,
   request_read_timeout: 5m,
   shutdown_timeout: 4s,
 }
 
 pub fn handle_connection(edit connection: listener.Connection) {
+  var session = Session()
   loop {
     connection.mark_idle()  // A shutdown doesn't wait for a connection that is between requests.
     line = read_line(edit connection)
     if line.is_blank() { continue }
     body = if protocol.has_body(line) { read_body(edit connection) } else { [] }
-    reply = commands.run(protocol.parse(line, body)) catch e {
+    reply = commands.run(edit session, protocol.parse(line, body)) catch e {
       match e {
         Rejection(rejection) => {
           text = "ERR {rejection.reason.name} {rejection.subject}"
