@@ -21,7 +21,7 @@ pub fn run(edit session: Session, request: Request) -> Text {
     }
     :design(name, design) => save(state => state.add_design(name, design))
     :show(name) => listing(describe_design(database.state().design(name)))
-    :search(design) => session.search(design)
+    :search(design, pins) => session.search(design, pins)
     :next(step_limit) => session.next(step_limit)
   }
 }

@@ -32,6 +32,13 @@ pub fn Finder.candidate_counts(self) -> List<Size> {
 }
 
 pub fn Finder.next(edit self, state: State, edit steps_left: Size) -> Answer {
+  // Every set has the pinned parts, so there's no use in going on once one of them has changed.
+  for pin in @query.pinned {
+    if pin is some(serial) and state.part_in_stock(serial).revision > @began_at {
+      return :stock_changed
+    }
+  }
+
   loop {
     match @search.resume(edit steps_left) {
       :found(choice) => {
@@ -70,7 +77,7 @@ fn Finder.current_picks(edit self, state: State, choice: [Size]) -> List<Pick>? 
 fn Finder.has_unseen_parts(self, state: State) -> Bool {
   for row in state.measured_after(@began_at) {
     for slot in 0..@query.design.slots.size {
-      if @query.effects_in(slot, row.value()) is not none { return true }
+      if @query.effects_in(slot, row.key(), row.value()) is not none { return true }
     }
   }
 

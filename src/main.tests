@@ -161,6 +161,39 @@ test "a search doesn't say that no set exists if there's a part that it hasn't s
   })
 }
 
+// ## Pins
+
+test "every set has the pinned parts" {
+  with_workshop(() => {
+    expect send("ann", "SEARCH doublet rear=f2") == "OK front=2 gap=2 rear=1"
+    expect send("ann", "NEXT\nNEXT") == "SET 1 {set_of_c2}\nDONE"
+    expect send("ann", "SEARCH doublet rear=F2 front=C1\nNEXT") == "OK front=1 gap=2 rear=1\nNONE"
+  })
+}
+
+test "a pin has to be a part in stock that suits its slot" {
+  with_workshop(() => {
+    expect send("ann", "ADD C3 crown thickness=0") == "OK"
+    expect send("ann", "SEARCH doublet back=C1") == "ERR no_slot back"
+    expect send("ann", "SEARCH doublet front=C9") == "ERR no_part C9"
+    expect send("ann", "SEARCH doublet front=F1") == "ERR wrong_kind F1"
+    expect send("ann", "SEARCH doublet front=C3") == "ERR unmeasured C3"
+    expect send("ann", "SEARCH doublet front=C1 front=C2") == "ERR repeated front"
+    expect send("ann", "SEARCH doublet front=C1 rear=C1") == "ERR repeated C1"
+    expect send("ann", "SEARCH doublet front") == "ERR bad front"
+  })
+}
+
+test "a search stops at once if a pinned part is remeasured or goes" {
+  with_workshop(() => {
+    expect send("ann", "SEARCH doublet front=C1") == "OK front=1 gap=2 rear=2"
+    expect send("bo", "REMEASURE C1 thickness=5 radius=1") == "OK"
+    expect send("ann", "NEXT 1") == "CHANGED"
+    expect send("bo", "REMOVE C1") == "OK"
+    expect send("ann", "NEXT 1") == "ERR no_part C1"
+  })
+}
+
 // ## Connections
 
 test "a line that isn't a command closes the connection, and the lines after it aren't run" {

@@ -2,6 +2,7 @@
 import ./designs { Design, Limit, Slot, Term, Tolerance, Weight }
 import ./names { Name, Serial }
 import ./parts { Deviation, Deviations }
+import ./queries { Pin }
 import ./rejection { Rejection }
 
 const default_step_limit = 1_000_000
@@ -16,7 +17,7 @@ pub type Request =
   | stock(kind: Name)
   | design(name: Name, design: Design)
   | show(design: Name)
-  | search(design: Name)
+  | search(design: Name, pins: List<Pin>)
   | next(step_limit: Size)
 
 // A request that begins with this line goes on until a line that `ends_body`.
@@ -34,7 +35,7 @@ pub fn parse(line: Str, body: [Text]) -> Request {
     ["STOCK", kind] => :stock(parse_name(kind))
     ["DESIGN", name] => :design(parse_name(name), parse_design(body))
     ["SHOW", design] => :show(parse_name(design))
-    ["SEARCH", design] => :search(parse_name(design))
+    ["SEARCH", design, ..] => :search(parse_name(design), words[2..].map(word => parse_pin(word)))
     ["NEXT"] => :next(default_step_limit)
     ["NEXT", limit] => :next(StepLimit.of(parse_number(limit)) else fail bad_word(limit))
     [command, ..] if is_command(command) => fail Rejection(:usage, command)
@@ -57,6 +58,12 @@ fn parse_deviations(words: [Str]) -> Deviations {
   }
 
   deviations
+}
+
+// Reads a word such as "front=C1".
+fn parse_pin(word: Str) -> Pin {
+  (slot, serial) = split_pair(word, '=')
+  Pin { slot: parse_name(slot), serial: parse_serial(serial) }
 }
 
 // ## Designs

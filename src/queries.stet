@@ -3,17 +3,38 @@ import ./designs { Design }
 import ./names { Name, Serial }
 import ./parts { Part, Stamp }
 import ./problem { Candidate, Problem, Range }
+import ./rejection { Rejection }
 import ./state { State }
 
-pub data Query { design_name: Name, design: Design }
+// A part that the technician has already chosen.
+pub data Pin { slot: Name, serial: Serial }
 
-pub fn Query.new(state: State, design_name: Name) -> Query {
-  Query { design_name, design: state.design(design_name) }
+// `pinned` has an item for each slot.
+pub data Query { design_name: Name, design: Design, pinned: List<Serial?> }
+
+pub fn Query.new(state: State, design_name: Name, pins: [Pin]) -> Query {
+  design = state.design(design_name)
+  var query = Query { design_name, design, pinned: List.filled(design.slots.size, none) }
+  for pin in pins { query.add_pin(state, pin) }
+
+  query
+}
+
+fn Query.add_pin(edit self, state: State, pin: Pin) {
+  slot = designs.find_slot(@design.slots, pin.slot)
+  if @pinned[slot] is not none { fail Rejection(:repeated, pin.slot) }
+  if @pinned.has(pin.serial) { fail Rejection(:repeated, pin.serial) }
+
+  part = state.part_in_stock(pin.serial)
+  if part.kind != @design.slots[slot].kind { fail Rejection(:wrong_kind, pin.serial) }
+  if @effects_in(slot, pin.serial, part) is none { fail Rejection(:unmeasured, pin.serial) }
+  @pinned[slot] = pin.serial
 }
 
 // Returns what a part would add to each tolerance's error in this slot, or none if it can't go
 // there.
-pub fn Query.effects_in(self, slot: Size, part: Part) -> List<Int>? {
+pub fn Query.effects_in(self, slot: Size, serial: Serial, part: Part) -> List<Int>? {
+  if @pinned[slot] is some(pinned) and pinned != serial { return none }
   if part.kind != @design.slots[slot].kind { return none }
   var effects = List.filled(@design.tolerances.size, 0)
   for t, tolerance in @design.tolerances {
@@ -38,7 +59,7 @@ pub fn Query.plan(self, state: State) -> Plan {
   for slot in 0..@design.slots.size {
     var level = List<Candidate>()
     for (serial, part) in state.stock_of_kind(@design.slots[slot].kind) {
-      effects = @effects_in(slot, part) else continue
+      effects = @effects_in(slot, serial, part) else continue
       number = numbers.get_or_insert(Stamp { serial, revision: part.revision }, numbers.size)
       level.push(Candidate { part: number, effects })
     }

@@ -5,7 +5,7 @@ import ./designs { Design }
 import ./drafts { Draft }
 import ./finder { Answer, Finder }
 import ./names { Name }
-import ./queries { Query }
+import ./queries { Pin, Query }
 import ./rejection { Rejection }
 import ./state { database }
 
@@ -16,9 +16,9 @@ pub type Session { finder: Finder? = none, draft_count: Size = 0 }
 
 pub fn Session.new() -> Session { Session {} }
 
-pub fn Session.search(edit self, design_name: Name) -> Text {
+pub fn Session.search(edit self, design_name: Name, pins: [Pin]) -> Text {
   state = database.state()
-  query = Query(state, design_name)
+  query = Query(state, design_name, pins)
   @finder = none  // This frees the last search's memory before the next needs its own.
   finder = cores.compute(() => Finder(state, query)) else fail Rejection(:busy, "server")
 
