@@ -2,7 +2,7 @@
 // read sees only what's on disk.
 import server/rules
 import ./designs { Design }
-import ./names { Serial }
+import ./names { Name, Serial }
 import ./parts { Part }
 import ./protocol { Request }
 import ./rejection { Rejection }
@@ -23,6 +23,15 @@ pub fn run(edit session: Session, request: Request) -> Text {
     :show(name) => listing(describe_design(database.state().design(name)))
     :search(design, pins) => session.search(design, pins)
     :next(step_limit) => session.next(step_limit)
+    :check_draft(number) => {
+      _ = database.state().check_draft(session.draft(number))
+      "OK"
+    }
+    :commit(number, name) => {
+      draft = session.draft(number)
+      save(state => state.commit(name, draft))
+    }
+    :assembly(name) => listing(describe_assembly(database.state(), name))
   }
 }
 
@@ -54,6 +63,17 @@ fn describe_design(design: Design) -> List<Text> {
     })
 
     lines.push("TOLERANCE {tolerance.name} {tolerance.low}..{tolerance.high} {terms.join(" ")}")
+  }
+
+  lines
+}
+
+fn describe_assembly(state: State, name: Name) -> List<Text> {
+  assembly = state.assembly(name)
+  design = state.design(assembly.design)
+  var lines: List<Text> = ["DESIGN {assembly.design}"]
+  for slot, pick in assembly.picks {
+    lines.push("SLOT {design.slots[slot].name} {describe_part(pick.serial, pick.part)}")
   }
 
   lines

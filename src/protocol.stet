@@ -19,6 +19,9 @@ pub type Request =
   | show(design: Name)
   | search(design: Name, pins: List<Pin>)
   | next(step_limit: Size)
+  | check_draft(draft: Size)
+  | commit(draft: Size, assembly: Name)
+  | assembly(name: Name)
 
 // A request that begins with this line goes on until a line that `ends_body`.
 pub fn has_body(line: Str) -> Bool { line.words().first() == "DESIGN" }
@@ -38,6 +41,9 @@ pub fn parse(line: Str, body: [Text]) -> Request {
     ["SEARCH", design, ..] => :search(parse_name(design), words[2..].map(word => parse_pin(word)))
     ["NEXT"] => :next(default_step_limit)
     ["NEXT", limit] => :next(StepLimit.of(parse_number(limit)) else fail bad_word(limit))
+    ["CHECK", draft] => :check_draft(parse_draft_number(draft))
+    ["COMMIT", draft, assembly] => :commit(parse_draft_number(draft), parse_name(assembly))
+    ["ASSEMBLY", name] => :assembly(parse_name(name))
     [command, ..] if is_command(command) => fail Rejection(:usage, command)
     else => fail Rejection(:unknown, "command")
   }
@@ -45,6 +51,7 @@ pub fn parse(line: Str, body: [Text]) -> Request {
 
 fn is_command(word: Str) -> Bool {
   word is "ADD" | "REMEASURE" | "REMOVE" | "PART" | "STOCK" | "DESIGN" | "SHOW" | "SEARCH" | "NEXT"
+    | "CHECK" | "COMMIT" | "ASSEMBLY"
 }
 
 // Reads words such as "thickness=-3".
@@ -136,6 +143,7 @@ fn split_pair(word: Str, separator: Ascii) -> (Str, Str) {
 
 fn parse_name(word: Str) -> Name { Name.of(word) else fail bad_word(word) }
 fn parse_serial(word: Str) -> Serial { Serial.of(word.upper_ascii()) else fail bad_word(word) }
+fn parse_draft_number(word: Str) -> Size { Size.of(parse_number(word)) else fail bad_word(word) }
 fn parse_number(word: Str) -> Int { word.to_int() else fail bad_word(word) }
 
 // The reply quotes the start of the word, with "?" for each byte that isn't printable ASCII.

@@ -1,20 +1,24 @@
 // Why a request was rejected. The client gets "ERR", the reason's name and the subject.
 
 pub type Reason =
-  | unknown     // There's no such command.
-  | usage       // The command has the wrong number of words.
-  | bad         // The subject is malformed or out of range.
-  | repeated    // The request names the subject twice.
-  | too_many    // There would be more of the subject than the server allows.
-  | exists      // The subject's name is taken.
-  | too_few     // The request needs at least one of the subject.
-  | no_part     // No part has that serial number.
-  | no_design   // No design has that name.
-  | no_slot     // The design has no slot of that name.
-  | wrong_kind  // The pinned part isn't of the kind that its slot takes.
-  | unmeasured  // The pinned part lacks a measurement that the design weighs.
-  | no_search   // The session hasn't begun a search.
-  | busy        // The server is overloaded or shutting down.
+  | unknown      // There's no such command.
+  | usage        // The command has the wrong number of words.
+  | bad          // The subject is malformed or out of range.
+  | repeated     // The request names the subject twice.
+  | too_many     // There would be more of the subject than the server allows.
+  | exists       // The subject's name is taken.
+  | too_few      // The request needs at least one of the subject.
+  | no_part      // No part has that serial number.
+  | no_design    // No design has that name.
+  | no_slot      // The design has no slot of that name.
+  | no_draft     // The session has no draft with that number.
+  | no_assembly  // No assembly has that name.
+  | assembled    // The part has gone into an assembly.
+  | stale        // The part has been measured again since the draft was offered.
+  | wrong_kind   // The pinned part isn't of the kind that its slot takes.
+  | unmeasured   // The pinned part lacks a measurement that the design weighs.
+  | no_search    // The session hasn't begun a search.
+  | busy         // The server is overloaded or shutting down.
 
 pub data Rejection { reason: Reason, subject: Text }
 

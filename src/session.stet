@@ -12,7 +12,10 @@ import ./state { database }
 // Other connections get a turn after this many steps of a search.
 const steps_per_turn = 20_000
 
-pub type Session { finder: Finder? = none, draft_count: Size = 0 }
+const max_drafts = 1_000
+
+// Drafts are numbered from 1, and only the latest are kept.
+pub type Session { finder: Finder? = none, drafts: Deque<Draft> = Deque(), draft_count: Size = 0 }
 
 pub fn Session.new() -> Session { Session {} }
 
@@ -35,6 +38,8 @@ pub fn Session.next(edit self, step_limit: Size) -> Text {
   edit finder = @finder else fail Rejection(:no_search, "session")
   match search_in_turns(edit finder, step_limit) {
     :offer(draft) => {
+      if @drafts.size == max_drafts { _ = @drafts.pop_front() }
+      @drafts.push_back(draft)
       @draft_count += 1
       "SET {@draft_count} {describe_draft(draft, finder.query.design)}"
     }
@@ -43,6 +48,11 @@ pub fn Session.next(edit self, step_limit: Size) -> Text {
     :all_offered => "DONE"
     :stock_changed => "CHANGED"
   }
+}
+
+pub fn Session.draft(self, number: Size) -> Draft {
+  forgotten = @draft_count - @drafts.size
+  @drafts.get(number - forgotten - 1) else fail Rejection(:no_draft, "{number}")
 }
 
 // Each turn reads the state afresh, so the answer is true of the stock at the time that it's given.

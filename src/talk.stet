@@ -41,6 +41,7 @@ pub fn handle_connection(edit connection: listener.Connection) {
     }
 
     connection.send("{reply}\n")
+    connection.flush()  // Otherwise the reply could wait for a long search that was sent after it.
   }
 }
 

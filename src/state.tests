@@ -1,0 +1,52 @@
+// These tests break each rule in `State.rules` on purpose, which the commands never do.
+import ./designs { Slot, Term, Tolerance }
+
+fn singlet(high: designs.Limit) -> Design {
+  terms = [Term { slot: 0, measurement: "thickness", weight: 1 }]
+  Design {
+    slots: [Slot { name: "lens", kind: "crown" }],
+    tolerances: [Tolerance { name: "focus", low: 0, high, terms }],
+  }
+}
+
+fn perfect() -> Deviations { Map.of_pairs([(Name("thickness"), parts.Deviation(0))]) }
+
+fn commit_alone(edit state: State, name: Name, serial: Serial) {
+  picks = [Pick { serial, part: state.part_in_stock(serial) }]
+  state.commit(name, Draft.of("singlet", singlet(1), picks) else panic("the part is perfect"))
+}
+
+// Returns whether the rules allow this edit, when USED is in the assembly "first" and FREE is in
+// stock.
+fn is_allowed(make_edit: fn(edit State) fails Rejection) -> Bool {
+  var before = State {}
+  before.add_design("singlet", singlet(1))
+  before.add_part("USED", "crown", perfect())
+  before.add_part("FREE", "crown", perfect())
+  commit_alone(edit before, "first", "USED")
+
+  var after = copy before, tx = saved_state.fake_tx("", Moment.epoch())
+  make_edit(edit after)
+  saved_state.run_rules(before, after, edit tx)
+  tx.broken_rule is none
+}
+
+test "a serial number can't go into a second assembly" {
+  expect is_allowed(state => commit_alone(edit state, "second", "FREE"))
+  expect not is_allowed(state => state.assemblies.put("second", state.assembly("first")))
+  expect not is_allowed(state => {
+    state.assemblies.put("second", state.assembly("first"))
+    state.assembly_of.put("USED", "second")
+  })
+}
+
+test "a part can't be both in stock and in an assembly" {
+  expect not is_allowed(state => state.stock.put("USED", state.part_in_stock("FREE")))
+  expect not is_allowed(state => state.assembly_of.put("FREE", "first"))
+}
+
+test "assemblies and designs can't be changed" {
+  expect not is_allowed(state => state.assemblies.remove("first"))
+  expect not is_allowed(state => state.assembly_of.remove("USED"))
+  expect not is_allowed(state => state.designs.put("singlet", singlet(2)))
+}
