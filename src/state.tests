@@ -19,7 +19,7 @@ fn commit_alone(edit state: State, name: Name, serial: Serial) {
 // Returns whether the rules allow this edit, when USED is in the assembly "first" and FREE is in
 // stock.
 fn is_allowed(make_edit: fn(edit State) fails Rejection) -> Bool {
-  var before = State {}
+  var before = State()
   before.add_design("singlet", singlet(1))
   before.add_part("USED", "crown", perfect())
   before.add_part("FREE", "crown", perfect())

@@ -1,0 +1,168 @@
+// Compares a Finder with a plain model that tries every set, while the stock changes under it.
+import random
+import ./designs { Design, Slot, Term, Tolerance }
+import ./names { Name, Serial }
+import ./parts { Deviation, Deviations }
+import ./queries { Pin }
+
+// The model has its own copy of the stock. A part is new if the search began before it was
+// measured.
+data ModelPart { serial: Serial, kind: Name, deviations: Deviations, is_new: Bool = false }
+
+const kinds: List<Name> = ["lens", "spacer"]
+const measurements: List<Name> = ["thickness", "radius"]
+
+fn any_name(edit rng: random.Rng, names: [Name]) -> Name { names[rng.below(names.size)] }
+
+// Some of these lack a measurement.
+fn any_deviations(edit rng: random.Rng) -> Deviations {
+  var deviations = Map<Name, Deviation>()
+  for name in measurements {
+    if rng.below(10) > 0 { deviations[name] = rng.below(9) - 4 }
+  }
+
+  deviations
+}
+
+fn any_design(edit rng: random.Rng) -> Design {
+  var slots = List<Slot>(), tolerances = List<Tolerance>()
+  for i in 0..1 + rng.below(4) {
+    slots.push(Slot { name: "s{i}", kind: any_name(edit rng, kinds) })
+  }
+
+  for t in 0..1 + rng.below(3) {
+    var terms = List<Term>()
+    for slot in 0..slots.size {
+      for measurement in measurements {
+        if rng.below(2) == 0 {
+          terms.push(Term { slot, measurement, weight: rng.below(7) - 3 })
+        }
+      }
+    }
+
+    low = rng.below(12) - 10
+    tolerances.push(Tolerance { name: "t{t}", low, high: low + rng.below(16), terms })
+  }
+
+  Design { slots, tolerances }
+}
+
+fn is_acceptable(design: Design, set: [ModelPart]) -> Bool {
+  design.tolerances.all(tolerance => {
+    var error = 0
+    for term in tolerance.terms {
+      error += term.weight * (set[term.slot].deviations.get(term.measurement) else return false)
+    }
+
+    tolerance.low <= error <= tolerance.high
+  })
+}
+
+fn acceptable_sets(design: Design, pins: [Pin], stock: [ModelPart]) -> List<List<Serial>> {
+  var sets: List<List<ModelPart>> = [[]]
+  for slot in design.slots {
+    suitable = stock.filter(part => {
+      part.kind == slot.kind and pins.all(pin => pin.slot != slot.name or pin.serial == part.serial)
+    })
+
+    sets =
+      sets.flat_map(set => suitable.filter(part => not set.has(part)).map(part => set + [part]))
+  }
+
+  sets.filter(set => is_acceptable(design, set)).map(set => set.map(part => part.serial))
+}
+
+data Workshop { state: State = State(), stock: List<ModelPart> = [] }
+
+fn Workshop.add_any_part(edit self, edit rng: random.Rng, is_new: Bool) {
+  serial: Serial = "P{@state.latest_revision}"
+  part = ModelPart {
+    serial,
+    kind: any_name(edit rng, kinds),
+    deviations: any_deviations(edit rng),
+    is_new,
+  }
+
+  @state.add_part(serial, part.kind, part.deviations)
+  @stock.push(part)
+}
+
+fn Workshop.change_any_part(edit self, edit rng: random.Rng) {
+  if @stock.is_empty() or rng.below(3) == 0 { return @add_any_part(edit rng, true) }
+  part = @stock.remove(rng.below(@stock.size))
+  if rng.below(2) == 0 { return @state.remove_part(part.serial) }
+
+  deviations = any_deviations(edit rng)
+  @state.remeasure(part.serial, deviations)
+  @stock.push(ModelPart { ..part, deviations, is_new: true })
+}
+
+fn Workshop.any_pins(self, edit rng: random.Rng, design: Design) -> List<Pin> {
+  var pins = List<Pin>()
+  for slot in design.slots {
+    if rng.below(5) > 0 { continue }
+    part = @stock.first_where(part => {
+      part.kind == slot.kind
+        and part.deviations.size == measurements.size
+        and pins.all(pin => pin.serial != part.serial)
+    }) else continue
+
+    pins.push(Pin { slot: slot.name, serial: part.serial })
+  }
+
+  pins
+}
+
+// Follows one search to its end. If `is_busy`, sets are committed and parts change along the way.
+fn check_search(edit rng: random.Rng, is_busy: Bool) {
+  var shop = Workshop {}, offered = List<List<Serial>>()
+  design = any_design(edit rng)
+  shop.state.add_design("d", design)
+  for _ in 0..rng.below(10) { shop.add_any_part(edit rng, false) }
+
+  pins = shop.any_pins(edit rng, design)
+  var finder = Finder(shop.state, Query(shop.state, "d", pins))
+  loop {
+    if is_busy and rng.below(6) == 0 { shop.change_any_part(edit rng) }
+    var steps_left: Size = 1 + rng.below(30)
+    answer = finder.next(shop.state, edit steps_left) catch rejection {
+      expect pins.any(pin => pin.serial == rejection.subject)
+      expect shop.stock.all(part => part.serial != rejection.subject)
+      return
+    }
+
+    match answer {
+      :offer(draft) => {
+        serials = draft.stamps.map(stamp => stamp.serial)
+        chosen = shop.stock.filter(part => serials.has(part.serial))
+        expect acceptable_sets(design, pins, chosen).has(serials) and not offered.has(serials)
+        offered.push(serials)
+        if is_busy and rng.below(5) == 0 {
+          shop.state.commit("job-{offered.size}", draft)
+          shop.stock.retain(part => not serials.has(part.serial))
+        }
+      }
+      :out_of_steps => expect steps_left == 0
+      :none_exists => {
+        expect offered.is_empty() and acceptable_sets(design, pins, shop.stock).is_empty()
+        return
+      }
+      :all_offered => {
+        expect not offered.is_empty()
+        expect acceptable_sets(design, pins, shop.stock).all(set => offered.has(set))
+        return
+      }
+      :stock_changed => {
+        unchanged = shop.stock.filter(part => not part.is_new)
+        expect unchanged.size < shop.stock.size
+        expect acceptable_sets(design, pins, unchanged).all(set => offered.has(set))
+        return
+      }
+    }
+  }
+}
+
+test "every answer agrees with trying every set" (seed: u64, is_busy: Bool) {
+  var rng = random.new(seed)
+  check_search(edit rng, is_busy)
+}
