@@ -16,19 +16,20 @@ pub type Answer =
 pub type Finder {
   pub readonly query: Query,
   began_at: Revision,
+  depths: List<Size>,
   stamps: List<Stamp>,
   search: Search,
   has_offered: Bool = false,
 }
 
 pub fn Finder.new(state: State, take query: Query) -> Finder {
-  Plan { problem, stamps } = query.plan(state)
-  Finder { query, began_at: state.latest_revision, stamps, search: Search(problem) }
+  Plan { problem, depths, stamps } = query.plan(state)
+  Finder { query, began_at: state.latest_revision, depths, stamps, search: Search(problem) }
 }
 
 // How many parts can go in each slot.
 pub fn Finder.candidate_counts(self) -> List<Size> {
-  @search.problem.levels.map(level => level.size)
+  @depths.map(depth => @search.problem.levels[depth].size)
 }
 
 pub fn Finder.next(edit self, state: State, edit steps_left: Size) -> Answer {
@@ -60,8 +61,8 @@ pub fn Finder.next(edit self, state: State, edit steps_left: Size) -> Answer {
 // Returns none if a chosen part has left the stock or been remeasured, and withdraws that part.
 fn Finder.current_picks(edit self, state: State, choice: [Size]) -> List<Pick>? {
   var picks = List<Pick>()
-  for depth, position in choice {
-    number = @search.problem.levels[depth][position].part
+  for depth in @depths {
+    number = @search.problem.levels[depth][choice[depth]].part
     part = state.part_if_unchanged(@stamps[number]) else {
       @search.withdraw(number)
       return none

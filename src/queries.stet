@@ -1,6 +1,7 @@
 // What a session asks for, and how that becomes a Problem for the search.
 import ./designs { Design }
 import ./names { Name, Serial }
+import ./ordering
 import ./parts { Part, Stamp }
 import ./problem { Candidate, Problem, Range }
 import ./rejection { Rejection }
@@ -48,25 +49,41 @@ pub fn Query.effects_in(self, slot: Size, serial: Serial, part: Part) -> List<In
   effects
 }
 
-// The Problem for the stock at one moment, which has a level for each slot.
+// The Problem for the stock at one moment.
 pub data Plan {
   problem: Problem,
+  depths: List<Size>,   // the level of the Problem that each slot became
   stamps: List<Stamp>,  // the part that each Candidate's number stands for
 }
 
 pub fn Query.plan(self, state: State) -> Plan {
-  var levels = List<List<Candidate>>(), numbers = Map<Stamp, Size>()
-  for slot in 0..@design.slots.size {
-    var level = List<Candidate>()
-    for (serial, part) in state.stock_of_kind(@design.slots[slot].kind) {
-      effects = @effects_in(slot, serial, part) else continue
-      number = numbers.get_or_insert(Stamp { serial, revision: part.revision }, numbers.size)
-      level.push(Candidate { part: number, effects })
-    }
-
-    levels.push(level)
-  }
+  var by_slot = List<List<Candidate>>(), numbers = Map<Stamp, Size>()
+  for slot in 0..@design.slots.size { by_slot.push(@candidates(state, slot, edit numbers)) }
 
   limits = @design.tolerances.map(tolerance => Range { low: tolerance.low, high: tolerance.high })
-  Plan { problem: Problem(levels, limits), stamps: numbers.keys() }
+  var levels = List<List<Candidate>>(), depths = List.filled(by_slot.size, Size(0))
+  for depth, slot in ordering.order_slots(by_slot, limits) {
+    levels.push(replace(edit by_slot[slot], []))
+    depths[slot] = depth
+  }
+
+  ordering.order_candidates(edit levels, limits)
+  Plan { problem: Problem(levels, limits), depths, stamps: numbers.keys() }
+}
+
+// A part has the same number in every slot, which is how the search avoids using it twice.
+fn Query.candidates(
+  self,
+  state: State,
+  slot: Size,
+  edit numbers: Map<Stamp, Size>,
+) -> List<Candidate> {
+  var candidates = List<Candidate>()
+  for (serial, part) in state.stock_of_kind(@design.slots[slot].kind) {
+    effects = @effects_in(slot, serial, part) else continue
+    number = numbers.get_or_insert(Stamp { serial, revision: part.revision }, numbers.size)
+    candidates.push(Candidate { part: number, effects })
+  }
+
+  candidates
 }

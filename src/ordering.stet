@@ -1,0 +1,56 @@
+// Chooses the order in which the search tries slots and parts. That decides how soon a set is
+// found, but never whether it's acceptable, so it can use floats.
+import ./problem { Candidate, Range }
+
+// Returns the slots in the order to fill them. Those that leave no choice come first. Then come
+// those that can do the most harm, which leaves the gentle ones for fine adjustment.
+pub fn order_slots(levels: [List<Candidate>], limits: [Range]) -> List<Size> {
+  sways = levels.map(level => {
+    badness(List.filled_by(limits.size, t => width(problem.spread_of(level, t))), limits)
+  })
+
+  slots = List.filled_by(levels.size, slot => Size(slot))
+  slots.sorted_by(slot => (levels[slot].size > 1, -sways[slot]))
+}
+
+// Sorts each level so that its first candidates best cancel the first of the levels before it,
+// given average parts in the levels after it.
+pub fn order_candidates(edit levels: [List<Candidate>], limits: [Range]) {
+  // How far each total is expected to be from the middle of its limits.
+  var misses = limits.map(limit => -F64(limit.low + limit.high) / 2.0)
+  for level in levels {
+    for t, edit miss in misses { miss += mean_effect(level, t) }
+  }
+
+  var favorites = Set<Size>()
+  for edit level in levels {
+    for t, edit miss in misses { miss -= mean_effect(level, t) }
+
+    scores = level.map(candidate => badness(plus_effects(misses, candidate), limits))
+    ranking = List.filled_by(level.size, i => i).sorted_by(i => scores[i])
+    level = ranking.map(i => level[i])
+
+    favorite = level.first_where(candidate => not favorites.has(candidate.part)) else continue
+    favorites.add(favorite.part)
+    misses = plus_effects(misses, favorite)
+  }
+}
+
+// Combines an amount for each total into one number, with each measured against its own limits.
+fn badness(amounts: [F64], limits: [Range]) -> F64 {
+  var sum = 0.0
+  for t, amount in amounts { sum += (amount / (width(limits[t]) + 1.0)).powi(2) }
+
+  sum
+}
+
+fn width(range: Range) -> F64 { F64(range.high - range.low) }
+
+fn plus_effects(amounts: [F64], candidate: Candidate) -> List<F64> {
+  List.filled_by(amounts.size, t => amounts[t] + F64(candidate.effects[t]))
+}
+
+fn mean_effect(level: [Candidate], t: Size) -> F64 {
+  if level.is_empty() { return 0.0 }
+  level.sum(candidate => F64(candidate.effects[t])) / F64(level.size)
+}
