@@ -15,21 +15,39 @@ pub type Problem {
   // other levels can bring it within its limits.
   pub readonly windows: List<List<Range>>,
 }
+  claim @levels.size > 0 and @windows.size == @levels.size + 1 and @windows[@levels.size] == @limits
+  claim every ranges in @windows { ranges.size == @limits.size }
+  claim every level in @levels { has_effects(level, @limits.size) }
+  claim every depth, level in @levels { covers(@windows[depth], level, @windows[depth + 1]) }
 
 pub fn Problem.new(take levels: List<List<Candidate>>, take limits: List<Range>) -> Problem {
   require levels.size > 0
   require levels.all(level => level.all(candidate => candidate.effects.size == limits.size))
+  claim result.levels == old levels and result.limits == old limits
 
   var windows = List.filled(levels.size + 1, limits)
-  for depth in reverse 0..levels.size { windows[depth] = widen(windows[depth + 1], levels[depth]) }
+  for depth in reverse 0..levels.size {
+    invariant windows.size == levels.size + 1 and windows[levels.size] == limits
+    invariant every ranges in windows { ranges.size == limits.size }
+    invariant every done in depth..levels.size {
+      covers(windows[done], levels[done], windows[done + 1])
+    }
+
+    windows[depth] = widen(windows[depth + 1], levels[depth])
+  }
 
   Problem { levels, limits, windows }
 }
 
 // Returns the totals from which some candidate of this level might reach the windows.
 fn widen(windows: [Range], level: [Candidate]) -> List<Range> {
+  proved require has_effects(level, windows.size)
+  claim covers(result, level, windows)
+
   var wider = List<Range>()
   for t, window in windows {
+    invariant covers(wider, level, windows[..t])
+
     spread = spread_of(level, t)
     wider.push(Range { low: window.low - spread.high, high: window.high - spread.low })
   }
@@ -39,6 +57,10 @@ fn widen(windows: [Range], level: [Candidate]) -> List<Range> {
 
 // Returns the least and the greatest effect that a level can have on total t.
 pub fn spread_of(level: [Candidate], t: Size) -> Range {
+  claim every candidate in level {
+    t < candidate.effects.size and result.low <= candidate.effects[t] <= result.high
+  }
+
   first = level.first() else return Range { low: 0, high: 0 }
   var low = first.effects[t], high = low
   for candidate in level {
@@ -47,4 +69,75 @@ pub fn spread_of(level: [Candidate], t: Size) -> Range {
   }
 
   Range { low, high }
+}
+
+// ## What the claims mean
+
+// A *choice* has the position of a candidate in each level, or in each of the first few.
+pub spec fn Problem.is_solution(self, choice: [Size]) -> Bool {
+  choice.size == @levels.size
+    and @is_choice(choice)
+    and every t, limit in @limits { limit.low <= @total(choice, t) <= limit.high }
+}
+
+// Each position is in its level, and no part is used twice.
+pub spec fn Problem.is_choice(self, choice: [Size]) -> Bool {
+  choice.size <= @levels.size and every depth, position in choice {
+    position < @levels[depth].size and every earlier in 0..depth {
+      @part_at(earlier, choice[earlier]) != @part_at(depth, position)
+    }
+  }
+}
+
+pub spec fn Problem.total(self, choice: [Size], t: Int) -> Int {
+  position = choice.last() else return 0
+  @total(choice[..choice.size - 1], t) + @effect_at(choice.size - 1, position, t)
+}
+
+pub spec fn Problem.has_part(self, choice: [Size], part: Int) -> Bool {
+  any depth, position in choice { @part_at(depth, position) == part }
+}
+
+pub spec fn Problem.part_at(self, depth: Int, position: Int) -> Int {
+  if @has_candidate(depth, position) { @levels[depth][position].part } else { -1 }
+}
+
+pub spec fn Problem.effect_at(self, depth: Int, position: Int, t: Int) -> Int {
+  if @has_candidate(depth, position) { @levels[depth][position].effects.get(t) else 0 } else { 0 }
+}
+
+spec fn Problem.has_candidate(self, depth: Int, position: Int) -> Bool {
+  0 <= depth < @levels.size and 0 <= position < @levels[depth].size
+}
+
+spec fn has_effects(level: [Candidate], count: Int) -> Bool {
+  every candidate in level { candidate.effects.size == count }
+}
+
+// No candidate of the level takes a total from outside `before` to inside `after`.
+spec fn covers(before: [Range], level: [Candidate], after: [Range]) -> Bool {
+  before.size == after.size and every t in 0..after.size {
+    every candidate in level {
+      t < candidate.effects.size
+        and before[t].low + candidate.effects[t] <= after[t].low
+        and before[t].high + candidate.effects[t] >= after[t].high
+    }
+  }
+}
+
+// **Pruning.** A solution's totals are inside the windows all the way down.
+pub proof fn stays_in_windows(problem: Problem, choice: [Size], depth: Int, t: Int) {
+  require problem.is_solution(choice), 0 <= depth <= choice.size, 0 <= t < problem.limits.size
+  claim problem.windows[depth][t].low
+    <= problem.total(choice[..depth], t)
+    <= problem.windows[depth][t].high
+  decreases choice.size - depth
+
+  if depth < choice.size {
+    stays_in_windows(problem, choice, depth + 1, t)
+    prove choice[..depth + 1][..depth] == choice[..depth]
+    prove covers(problem.windows[depth], problem.levels[depth], problem.windows[depth + 1])
+    prove problem.total(choice[..depth + 1], t)
+      == problem.total(choice[..depth], t) + problem.levels[depth][choice[depth]].effects[t]
+  }
 }
