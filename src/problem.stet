@@ -94,6 +94,11 @@ pub spec fn Problem.total(self, choice: [Size], t: Int) -> Int {
   @total(choice[..choice.size - 1], t) + @effect_at(choice.size - 1, position, t)
 }
 
+pub spec fn Problem.is_in_windows(self, choice: [Size]) -> Bool {
+  choice.size < @windows.size
+    and every t, window in @windows[choice.size] { window.low <= @total(choice, t) <= window.high }
+}
+
 pub spec fn Problem.has_part(self, choice: [Size], part: Int) -> Bool {
   any depth, position in choice { @part_at(depth, position) == part }
 }
@@ -139,5 +144,18 @@ pub proof fn stays_in_windows(problem: Problem, choice: [Size], depth: Int, t: I
     prove covers(problem.windows[depth], problem.levels[depth], problem.windows[depth + 1])
     prove problem.total(choice[..depth + 1], t)
       == problem.total(choice[..depth], t) + problem.levels[depth][choice[depth]].effects[t]
+  }
+}
+
+pub proof fn starts_in_windows(problem: Problem, start: [Size]) {
+  claim every choice: List<Size> {
+    if problem.is_solution(choice) and start.is_prefix_of(choice) { problem.is_in_windows(start) }
+  } by {
+    prove choice[..start.size] == start
+    prove every t, window in problem.windows[start.size] {
+      window.low <= problem.total(start, t) <= window.high
+    } by {
+      stays_in_windows(problem, choice, start.size, t)
+    }
   }
 }

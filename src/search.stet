@@ -16,8 +16,24 @@ pub type Search {
   pub readonly withdrawn: Set<Size> = Set(),
   cursor: Cursor,
 }
+  claim @cursor.is_valid(@problem)
+  claim avoids(@problem, @cursor.path, @withdrawn)
+  claim if @cursor.path.size == @problem.levels.size { @problem.is_solution(@cursor.path) }
+
+// A solution is *pending* if the search has yet to reach it, and none of its parts is withdrawn.
+pub spec fn Search.is_pending(self, choice: [Size]) -> Bool {
+  @problem.is_solution(choice)
+    and avoids(@problem, choice, @withdrawn)
+    and is_ahead(choice, @cursor.path, @cursor.next)
+}
 
 pub fn Search.new(take problem: Problem) -> Search {
+  // At first, every solution is pending.
+  claim result.problem == old problem
+  claim every choice: List<Size> {
+    result.is_pending(choice) == result.problem.is_solution(choice)
+  }
+
   totals = List.filled(problem.limits.size, 0)
   Search { problem, cursor: Cursor { path: [], next: 0, totals } }
 }
@@ -25,7 +41,27 @@ pub fn Search.new(take problem: Problem) -> Search {
 // Looks for the next solution, and takes 1 from `steps_left` for each step. A step tries one
 // candidate, backs out of one level, or reports what it has come to.
 pub fn Search.resume(edit self, edit steps_left: Size) -> Outcome {
+  // **Finding.** What's found was pending, and now isn't, so it's a solution and never comes again.
+  claim if result is :found(choice) { (old self).is_pending(choice) and not @is_pending(choice) }
+
+  // **Skipping nothing.** Every other solution stays as it was, wherever the search stops.
+  claim every choice: List<Size> {
+    result == :found(choice) or @is_pending(choice) == (old self).is_pending(choice)
+  }
+
+  // **Giving up.** It's exhausted only if nothing is pending, and otherwise stops only at its
+  // limit.
+  claim if result is :exhausted {
+    every choice: List<Size> { not (old self).is_pending(choice) }
+  }
+
+  claim if result is :out_of_steps { steps_left == 0 }
+  claim @problem == old @problem
+
   while steps_left > 0 {
+    invariant @problem == old @problem
+    invariant every choice: List<Size> { @is_pending(choice) == (old self).is_pending(choice) }
+
     steps_left -= 1
     if @step() is some(outcome) { return outcome }
   }
@@ -35,22 +71,43 @@ pub fn Search.resume(edit self, edit steps_left: Size) -> Outcome {
 
 // Leaves a part out of all later solutions.
 pub fn Search.withdraw(edit self, part: Size) {
+  claim every choice: List<Size> {
+    @is_pending(choice) == ((old self).is_pending(choice) and not @problem.has_part(choice, part))
+  }
+
+  claim @problem == old @problem
+
+  @cursor.back_out_of(@problem, part)
   @withdrawn.add(part)
-  while @cursor.has_part(@problem, part) { @cursor.back_out(@problem) }
 }
 
 fn Search.step(edit self) -> Outcome? {
+  claim if result is some(:found(choice)) {
+    (old self).is_pending(choice) and not @is_pending(choice)
+  }
+
+  claim every choice: List<Size> {
+    result == some(:found(choice)) or @is_pending(choice) == (old self).is_pending(choice)
+  }
+
+  claim if result is some(:exhausted) {
+    every choice: List<Size> { not (old self).is_pending(choice) }
+  }
+
+  claim result is not some(:out_of_steps) and @problem == old @problem
+
   depth = @cursor.path.size
   if depth == @problem.levels.size {
     choice = copy @cursor.path
     @cursor.back_out(@problem)
+    proof is_behind(choice, @cursor.path, @cursor.next)
     return :found(choice)
   }
 
   if @cursor.next == @problem.levels[depth].size {
     if depth == 0 { return :exhausted }
     @cursor.back_out(@problem)
-  } else if @is_promising(@problem.levels[depth][@cursor.next]) {
+  } else if @is_next_promising() {
     @cursor.descend(@problem)
   } else {
     @cursor.next += 1
@@ -59,7 +116,22 @@ fn Search.step(edit self) -> Outcome? {
   none
 }
 
-fn Search.is_promising(self, candidate: Candidate) -> Bool {
+fn Search.is_next_promising(self) -> Bool {
+  proved require @cursor.has_next(@problem)
+  spec longer = @cursor.path + [@cursor.next]
+
+  claim if result {
+    @problem.is_choice(longer)
+      and avoids(@problem, longer, @withdrawn)
+      and if longer.size == @problem.levels.size { @problem.is_solution(longer) }
+  }
+
+  claim if not result {
+    every choice: List<Size> { not (longer.is_prefix_of(choice) and @is_pending(choice)) }
+  }
+
+  proof problem.starts_in_windows(@problem, longer)
+  candidate = @problem.levels[@cursor.path.size][@cursor.next]
   @cursor.is_in_reach(@problem, candidate)
     and not @cursor.has_part(@problem, candidate.part)
     and not @withdrawn.has(candidate.part)
@@ -67,6 +139,10 @@ fn Search.is_promising(self, candidate: Candidate) -> Bool {
 
 // Returns false if every branch below this candidate is hopeless.
 fn Cursor.is_in_reach(self, problem: Problem, candidate: Candidate) -> Bool {
+  proved require @is_valid(problem) and @has_next(problem)
+  proved require candidate == problem.levels[@path.size][@next]
+  claim result == problem.is_in_windows(@path + [@next])
+
   for t, window in problem.windows[@path.size + 1] {
     if not window.low <= @totals[t] + candidate.effects[t] <= window.high { return false }
   }
@@ -75,6 +151,9 @@ fn Cursor.is_in_reach(self, problem: Problem, candidate: Candidate) -> Bool {
 }
 
 fn Cursor.has_part(self, problem: Problem, part: Size) -> Bool {
+  proved require problem.is_choice(@path)
+  claim result == problem.has_part(@path, part)
+
   for depth, position in @path {
     if problem.levels[depth][position].part == part { return true }
   }
@@ -84,6 +163,9 @@ fn Cursor.has_part(self, problem: Problem, part: Size) -> Bool {
 
 // Chooses the next candidate.
 fn Cursor.descend(edit self, problem: Problem) {
+  proved require @is_valid(problem) and problem.is_choice(@path + [@next])
+  claim @is_valid(problem) and @path == old @path + [old @next] and @next == 0
+
   for t, effect in problem.levels[@path.size][@next].effects { @totals[t] += effect }
 
   @path.push(@next)
@@ -92,8 +174,64 @@ fn Cursor.descend(edit self, problem: Problem) {
 
 // Gives up the latest candidate that was chosen, and moves on to the one after it.
 fn Cursor.back_out(edit self, problem: Problem) {
+  proved require @is_valid(problem) and @path.size > 0
+  claim @is_valid(problem) and @next > 0 and old @path == @path + [Size(@next - 1)]
+
   position = @path.pop() else panic("a candidate has been chosen")
   for t, effect in problem.levels[@path.size][position].effects { @totals[t] -= effect }
 
   @next = position + 1
+}
+
+fn Cursor.back_out_of(edit self, problem: Problem, part: Size) {
+  proved require @is_valid(problem)
+  claim @is_valid(problem) and @path.is_prefix_of(old @path) and not problem.has_part(@path, part)
+  claim every choice: List<Size> {
+    problem.has_part(choice, part)
+      or is_ahead(choice, @path, @next) == is_ahead(choice, old @path, old @next)
+  }
+
+  while @has_part(problem, part) {
+    invariant @is_valid(problem) and @path.is_prefix_of(old @path)
+    invariant every choice: List<Size> {
+      problem.has_part(choice, part)
+        or is_ahead(choice, @path, @next) == is_ahead(choice, old @path, old @next)
+    }
+
+    @back_out(problem)
+  }
+}
+
+// ## What the claims mean
+
+spec fn Cursor.is_valid(self, problem: Problem) -> Bool {
+  problem.is_choice(@path)
+    and (@path.size == problem.levels.size or @next <= problem.levels[@path.size].size)
+    and @totals.size == problem.limits.size
+    and every t, total in @totals { total == problem.total(@path, t) }
+}
+
+spec fn Cursor.has_next(self, problem: Problem) -> Bool {
+  @path.size < problem.levels.size and @next < problem.levels[@path.size].size
+}
+
+spec fn avoids(problem: Problem, choice: [Size], parts: Set<Size>) -> Bool {
+  every part in parts { not problem.has_part(choice, part) }
+}
+
+// Whether a cursor has yet to reach this choice, going in dictionary order.
+spec fn is_ahead(choice: [Size], path: [Size], next: Int) -> Bool {
+  if path.is_prefix_of(choice) and (choice.size == path.size or choice[path.size] >= next) {
+    return true
+  }
+
+  position = path.last() else return false
+  is_ahead(choice, path[..path.size - 1], position + 1)
+}
+
+proof fn is_behind(choice: [Size], path: [Size], next: Int) {
+  require path.is_prefix_of(choice), path.size < choice.size, choice[path.size] < next
+  claim not is_ahead(choice, path, next)
+
+  if path.last() is some(position) { is_behind(choice, path[..path.size - 1], position + 1) }
 }
