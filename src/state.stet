@@ -41,29 +41,51 @@ pub const database = saved_state.Database<State>.new()
 pub State is saved_state.Stored {
   // This runs after every change, and nothing is saved if a rule is broken.
   fn rules(before: State, after: State, edit tx: saved_state.Tx) {
-    tx.guard_rule("a design never changes", after.designs.all_old_rows(before.designs, _ => false))
-
-    is_history_kept = after.assemblies.all_old_rows(before.assemblies, _ => false)
+    is_history_kept = after.designs.all_old_rows(before.designs, _ => false)
+      and after.assemblies.all_old_rows(before.assemblies, _ => false)
       and after.assembly_of.all_old_rows(before.assembly_of, _ => false)
-    tx.guard_rule("an assembly and its parts' records never change", is_history_kept)
+    kept_history = tx.keeps_rule("designs and assemblies never change", is_history_kept)
+    proved require kept_history
 
-    are_parts_recorded = after.assemblies.all_changes(before.assemblies, (name, _, assembly) => {
-      assembly is not some(made)
-        or made.picks.all(pick => after.assembly_of.get(pick.serial) == name)
-    })
-
-    tx.guard_rule("each part of an assembly is recorded as in that one", are_parts_recorded)
-
-    are_used_parts_gone = after.assembly_of.all_changes(
-      before.assembly_of,
-      (serial, _, _) => not after.stock.has(serial),
+    kept_records = tx.keeps_rule(
+      "each used part is recorded as in its assembly",
+      are_parts_recorded(before, after),
     )
-      and after.stock.all_changes(
-        before.stock,
-        (serial, _, part) => part is none or not after.assembly_of.has(serial),
-      )
-    tx.guard_rule("a part in an assembly isn't in stock", are_used_parts_gone)
+    proved require kept_records
+
+    kept_apart =
+      tx.keeps_rule("a part in an assembly isn't in stock", are_used_parts_gone(before, after))
+    proved require kept_apart
+
+    kept_revisions =
+      tx.keeps_rule("each measuring gets a new revision", are_revisions_new(before, after))
+    proved require kept_revisions
+
+    if not tx.skips_proof {
+      proved require if before.is_valid() { after.is_valid() }
+    }
   }
+}
+
+fn are_parts_recorded(before: State, after: State) -> Bool {
+  after.assemblies.all_changes(before.assemblies, (name, _, assembly) => {
+    assembly is not some(made) or made.picks.all(pick => after.assembly_of.get(pick.serial) == name)
+  })
+}
+
+fn are_used_parts_gone(before: State, after: State) -> Bool {
+  after.assembly_of.all_changes(before.assembly_of, (serial, _, _) => not after.stock.has(serial))
+    and after.stock.all_changes(before.stock, (serial, _, part) => {
+      part is none or not after.assembly_of.has(serial)
+    })
+}
+
+fn are_revisions_new(before: State, after: State) -> Bool {
+  after.latest_revision >= before.latest_revision
+    and after.stock.all_changes(before.stock, (_, _, part) => {
+      part is not some(measured)
+        or before.latest_revision < measured.revision <= after.latest_revision
+    })
 }
 
 // ## Designs
@@ -114,6 +136,13 @@ pub fn State.add_part(edit self, serial: Serial, kind: Name, deviations: Deviati
 
 // The new deviations replace all of the old ones.
 pub fn State.remeasure(edit self, serial: Serial, deviations: Deviations) {
+  // **Remeasuring.** No earlier measuring of this part is current any more.
+  claim if succeeds and (old self).is_valid() {
+    every stamp: Stamp {
+      if stamp.serial == serial and (old self).is_current(stamp) { not @is_current(stamp) }
+    }
+  }
+
   part = @part_in_stock(serial)
   @latest_revision += 1
   @stock.put(serial, Part { ..part, deviations, revision: @latest_revision })
@@ -132,6 +161,11 @@ pub fn State.assembly(self, name: Name) -> Assembly {
 
 // Fails unless every part of the draft is in stock, and hasn't been measured since it was offered.
 pub fn State.check_draft(self, draft: Draft) -> List<Pick> {
+  claim succeeds == every stamp in draft.stamps { @is_current(stamp) }
+  claim if succeeds {
+    result.map(pick => pick.serial) == draft.stamps.map(stamp => stamp.serial)
+  }
+
   var picks = List<Pick>()
   for stamp in draft.stamps {
     part = @part_in_stock(stamp.serial)
@@ -143,12 +177,76 @@ pub fn State.check_draft(self, draft: Draft) -> List<Pick> {
 }
 
 pub fn State.commit(edit self, name: Name, draft: Draft) {
+  // **Committing.** It succeeds exactly when the name is free and every part is as it was offered.
+  spec is_draft_current = every stamp in draft.stamps { (old self).is_current(stamp) }
+  claim succeeds == ((old @assemblies).row(name) is none and is_draft_current)
+
+  // Just the draft's parts leave the stock, and they become the assembly.
+  spec serials = draft.stamps.map(stamp => stamp.serial)
+  claim if succeeds {
+    @assemblies.row(name) is some(made) and made.picks.map(pick => pick.serial) == serials
+  }
+
+  claim if succeeds {
+    every serial: Serial { @has_moved_if(serials.has(serial), old self, serial, name) }
+  }
+
   if @assemblies.has(name) { fail Rejection(:exists, name) }
   picks = @check_draft(draft)
-  for pick in picks {
+  prove every pick in picks { serials.has(pick.serial) }
+  for done, pick in picks {
+    invariant every serial: Serial {
+      @has_moved_if(serials[..done].has(serial), old self, serial, name)
+    }
+
     @stock.remove(pick.serial)
     @assembly_of.put(pick.serial, name)
   }
 
   @assemblies.insert(name, Assembly { design: draft.design, picks })
+}
+
+// ## What the claims mean
+
+spec fn State.is_current(self, stamp: Stamp) -> Bool {
+  @stock.row(stamp.serial) is some(part)
+    and part.revision == stamp.revision
+    and @assembly_of.row(stamp.serial) is none
+}
+
+// The part has gone from stock into this assembly if `is_used`, and otherwise is where it was.
+spec fn State.has_moved_if(self, is_used: Bool, before: State, serial: Serial, name: Name) -> Bool {
+  if is_used {
+    before.assembly_of.row(serial) is none
+      and @assembly_of.row(serial) == name
+      and @stock.row(serial) is none
+  } else {
+    @assembly_of.row(serial) == before.assembly_of.row(serial)
+      and identical(@stock.row(serial), before.stock.row(serial))
+  }
+}
+
+// This is true of a new State, and every change keeps it true.
+spec fn State.is_valid(self) -> Bool {
+  (every serial: Serial {
+    if @stock.row(serial) is some(part) { part.revision <= @latest_revision }
+  })
+    and every name: Name {
+      if @assemblies.row(name) is some(assembly) {
+        every pick in assembly.picks { @assembly_of.row(pick.serial) == name }
+      }
+    }
+}
+
+pub proof fn new_state_is_valid() { claim State {}.is_valid() }
+
+// **One assembly.** No serial number is in two assemblies.
+pub proof fn no_part_is_in_two_assemblies(state: State, first: Name, second: Name) {
+  require state.is_valid(), first != second
+  claim if state.assemblies.row(first) is some(one)
+      and state.assemblies.row(second) is some(other) {
+    every pick in one.picks {
+      every rival in other.picks { pick.serial != rival.serial }
+    }
+  }
 }

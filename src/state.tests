@@ -26,6 +26,7 @@ fn is_allowed(make_edit: fn(edit State) fails Rejection) -> Bool {
   commit_alone(edit before, "first", "USED")
 
   var after = copy before, tx = saved_state.fake_tx("", Moment.epoch())
+  tx.skip_proof()
   make_edit(edit after)
   saved_state.run_rules(before, after, edit tx)
   tx.broken_rule is none
@@ -43,6 +44,15 @@ test "a serial number can't go into a second assembly" {
 test "a part can't be both in stock and in an assembly" {
   expect not is_allowed(state => state.stock.put("USED", state.part_in_stock("FREE")))
   expect not is_allowed(state => state.assembly_of.put("FREE", "first"))
+}
+
+test "a part can't change and keep its revision" {
+  expect is_allowed(state => state.remeasure("FREE", Map()))
+  expect not is_allowed(state => {
+    _ = state.stock.update("FREE", part => part.deviations.clear())
+  })
+
+  expect not is_allowed(state => { state.latest_revision = 0 })
 }
 
 test "assemblies and designs can't be changed" {
