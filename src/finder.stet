@@ -1,82 +1,76 @@
-// One session's search. It works through the stock as it was when the search began, while other
-// sessions go on changing it.
+// One session's search. It follows a plan that was made from the stock at one moment, while other
+// sessions go on changing that stock.
 import ./drafts { Draft, Pick }
 import ./parts { Revision, Stamp }
 import ./queries { Plan, Query }
-import ./search { Search }
+import ./rejection { Rejection }
 import ./state { State }
+
+const max_offers = 100_000
 
 pub type Answer =
   | offer(Draft)
-  | out_of_steps   // There may be more sets.
-  | none_exists    // The stock has no acceptable set.
-  | all_offered    // The stock has no acceptable set besides those that were offered.
-  | stock_changed  // The search is over, but there are parts that it hasn't seen.
+  | out_of_steps  // There may be more sets.
+  | none_exists   // The stock has no acceptable set.
+  | all_offered   // The stock has no acceptable set besides those that were offered.
+  | outdated      // The stock has changed, and the search needs a new plan.
 
 pub type Finder {
   pub readonly query: Query,
-  began_at: Revision,
-  depths: List<Size>,
-  stamps: List<Stamp>,
-  search: Search,
-  has_offered: Bool = false,
+  plan: Plan,
+
+  // These are kept so that a new plan doesn't offer them again. A revision names its part too.
+  offered: Set<List<Revision>> = Set(),
 }
 
-pub fn Finder.new(state: State, take query: Query) -> Finder {
-  Plan { problem, depths, stamps } = query.plan(state)
-  Finder { query, began_at: state.latest_revision, depths, stamps, search: Search(problem) }
-}
+pub fn Finder.new(take query: Query, take plan: Plan) -> Finder { Finder { query, plan } }
 
-// How many parts can go in each slot.
-pub fn Finder.candidate_counts(self) -> List<Size> {
-  @depths.map(depth => @search.problem.levels[depth].size)
-}
+pub fn Finder.start_over(edit self, take plan: Plan) { @plan = plan }
 
 pub fn Finder.next(edit self, state: State, edit steps_left: Size) -> Answer {
-  // Every set has the pinned parts, so there's no use in going on once one of them has changed.
-  for pin in @query.pinned {
-    if pin is some(serial) and state.part_in_stock(serial).revision > @began_at {
-      return :stock_changed
-    }
+  if @offered.size == max_offers { fail Rejection(:too_many, "sets") }
+
+  // The search could go on without a part that has gone, but its later slots were ordered to cancel
+  // that very part, and it would seldom find another set in time.
+  if @plan.stamps_on_path().any(stamp => state.part_if_unchanged(stamp) is none) {
+    return :outdated
   }
 
   loop {
-    match @search.resume(edit steps_left) {
+    match @plan.search.resume(edit steps_left) {
       :found(choice) => {
-        picks = @current_picks(state, choice) else continue
+        stamps = @plan.stamps_by_slot(choice)
+        revisions = stamps.map(stamp => stamp.revision)
+        if @offered.has(revisions) { continue }
+
+        picks = current_picks(state, stamps) else return :outdated
         draft = Draft.of(@query.design_name, @query.design, picks)
           else panic("the search finds only acceptable sets")
-        @has_offered = true
+        @offered.add(revisions)
         return :offer(draft)
       }
       :out_of_steps => return :out_of_steps
       :exhausted => {
-        if @has_unseen_parts(state) { return :stock_changed }
-        return if @has_offered { :all_offered } else { :none_exists }
+        if @has_unseen_parts(state) { return :outdated }
+        return if @offered.is_empty() { :none_exists } else { :all_offered }
       }
     }
   }
 }
 
-// Returns none if a chosen part has left the stock or been remeasured, and withdraws that part.
-fn Finder.current_picks(edit self, state: State, choice: [Size]) -> List<Pick>? {
+// Returns none if a part has left the stock or been remeasured.
+fn current_picks(state: State, stamps: [Stamp]) -> List<Pick>? {
   var picks = List<Pick>()
-  for depth in @depths {
-    number = @search.problem.levels[depth][choice[depth]].part
-    part = state.part_if_unchanged(@stamps[number]) else {
-      @search.withdraw(number)
-      return none
-    }
-
-    picks.push(Pick { serial: @stamps[number].serial, part })
+  for stamp in stamps {
+    picks.push(Pick { serial: stamp.serial, part: try state.part_if_unchanged(stamp) })
   }
 
   picks
 }
 
-// Returns whether a part that could go in a slot has been measured since the search began.
+// Returns whether a part that could go in a slot has been measured since the plan was made.
 fn Finder.has_unseen_parts(self, state: State) -> Bool {
-  for row in state.measured_after(@began_at) {
+  for row in state.measured_after(@plan.made_at) {
     for slot in 0..@query.design.slots.size {
       if @query.effects_in(slot, row.key(), row.value()) is not none { return true }
     }

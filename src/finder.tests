@@ -5,9 +5,8 @@ import ./names { Name, Serial }
 import ./parts { Deviation, Deviations }
 import ./queries { Pin }
 
-// The model has its own copy of the stock. A part is new if the search began before it was
-// measured.
-data ModelPart { serial: Serial, kind: Name, deviations: Deviations, is_new: Bool = false }
+// The model has its own copy of the stock.
+data ModelPart { serial: Serial, kind: Name, deviations: Deviations }
 
 const kinds: List<Name> = ["lens", "spacer"]
 const measurements: List<Name> = ["thickness", "radius"]
@@ -72,29 +71,29 @@ fn acceptable_sets(design: Design, pins: [Pin], stock: [ModelPart]) -> List<List
   sets.filter(set => is_acceptable(design, set)).map(set => set.map(part => part.serial))
 }
 
-data Workshop { state: State = State(), stock: List<ModelPart> = [] }
+data Workshop {
+  state: State = State(),
+  stock: List<ModelPart> = [],
+  offered: List<List<Serial>> = [],
+}
 
-fn Workshop.add_any_part(edit self, edit rng: random.Rng, is_new: Bool) {
+fn Workshop.add_any_part(edit self, edit rng: random.Rng) {
   serial: Serial = "P{@state.latest_revision}"
-  part = ModelPart {
-    serial,
-    kind: any_name(edit rng, kinds),
-    deviations: any_deviations(edit rng),
-    is_new,
-  }
+  part = ModelPart { serial, kind: any_name(edit rng, kinds), deviations: any_deviations(edit rng) }
 
   @state.add_part(serial, part.kind, part.deviations)
   @stock.push(part)
 }
 
 fn Workshop.change_any_part(edit self, edit rng: random.Rng) {
-  if @stock.is_empty() or rng.below(3) == 0 { return @add_any_part(edit rng, true) }
+  if @stock.is_empty() or rng.below(3) == 0 { return @add_any_part(edit rng) }
   part = @stock.remove(rng.below(@stock.size))
+  @offered.retain(set => not set.has(part.serial))  // A remeasured part makes a new set.
   if rng.below(2) == 0 { return @state.remove_part(part.serial) }
 
   deviations = any_deviations(edit rng)
   @state.remeasure(part.serial, deviations)
-  @stock.push(ModelPart { ..part, deviations, is_new: true })
+  @stock.push(ModelPart { ..part, deviations })
 }
 
 fn Workshop.any_pins(self, edit rng: random.Rng, design: Design) -> List<Pin> {
@@ -113,50 +112,51 @@ fn Workshop.any_pins(self, edit rng: random.Rng, design: Design) -> List<Pin> {
   pins
 }
 
-// Follows one search to its end. If `is_busy`, sets are committed and parts change along the way.
-fn check_search(edit rng: random.Rng, is_busy: Bool) {
-  var shop = Workshop {}, offered = List<List<Serial>>()
+// Follows one search to its end, with up to `change_count` changes to the stock along the way.
+fn check_search(edit rng: random.Rng, change_count: Size) {
+  var shop = Workshop {}, changes_left = change_count, offer_count = 0, is_plan_fresh = true
   design = any_design(edit rng)
   shop.state.add_design("d", design)
-  for _ in 0..rng.below(10) { shop.add_any_part(edit rng, false) }
+  for _ in 0..rng.below(10) { shop.add_any_part(edit rng) }
 
   pins = shop.any_pins(edit rng, design)
-  var finder = Finder(shop.state, Query(shop.state, "d", pins))
+  query = Query(shop.state, "d", pins)
+  var finder = Finder(query, query.plan(shop.state))
   loop {
-    if is_busy and rng.below(6) == 0 { shop.change_any_part(edit rng) }
-    var steps_left: Size = 1 + rng.below(30)
-    answer = finder.next(shop.state, edit steps_left) catch rejection {
-      expect pins.any(pin => pin.serial == rejection.subject)
-      expect shop.stock.all(part => part.serial != rejection.subject)
-      return
+    if changes_left > 0 and rng.below(6) == 0 {
+      shop.change_any_part(edit rng)
+      changes_left -= 1
+      is_plan_fresh = false
     }
 
-    match answer {
+    var steps_left: Size = 1 + rng.below(30)
+    match finder.next(shop.state, edit steps_left) {
       :offer(draft) => {
         serials = draft.stamps.map(stamp => stamp.serial)
         chosen = shop.stock.filter(part => serials.has(part.serial))
-        expect acceptable_sets(design, pins, chosen).has(serials) and not offered.has(serials)
-        offered.push(serials)
-        if is_busy and rng.below(5) == 0 {
-          shop.state.commit("job-{offered.size}", draft)
+        expect acceptable_sets(design, pins, chosen).has(serials) and not shop.offered.has(serials)
+        shop.offered.push(serials)
+        offer_count += 1
+        if changes_left > 0 and rng.below(5) == 0 {
+          shop.state.commit("job-{offer_count}", draft)
           shop.stock.retain(part => not serials.has(part.serial))
+          is_plan_fresh = false
         }
       }
       :out_of_steps => expect steps_left == 0
       :none_exists => {
-        expect offered.is_empty() and acceptable_sets(design, pins, shop.stock).is_empty()
+        expect offer_count == 0 and acceptable_sets(design, pins, shop.stock).is_empty()
         return
       }
       :all_offered => {
-        expect not offered.is_empty()
-        expect acceptable_sets(design, pins, shop.stock).all(set => offered.has(set))
+        expect offer_count > 0
+        expect acceptable_sets(design, pins, shop.stock).all(set => shop.offered.has(set))
         return
       }
-      :stock_changed => {
-        unchanged = shop.stock.filter(part => not part.is_new)
-        expect unchanged.size < shop.stock.size
-        expect acceptable_sets(design, pins, unchanged).all(set => offered.has(set))
-        return
+      :outdated => {
+        expect not is_plan_fresh
+        finder.start_over(query.plan(shop.state))
+        is_plan_fresh = true
       }
     }
   }
@@ -164,5 +164,5 @@ fn check_search(edit rng: random.Rng, is_busy: Bool) {
 
 test "every answer agrees with trying every set" (seed: u64, is_busy: Bool) {
   var rng = random.new(seed)
-  check_search(edit rng, is_busy)
+  check_search(edit rng, if is_busy { 20 } else { 0 })
 }

@@ -150,15 +150,17 @@ test "a part that goes during a search isn't offered" {
   })
 }
 
-test "a search doesn't say that no set exists if there's a part that it hasn't seen" {
+test "a search takes in new parts before it says that no set exists" {
   with_workshop(() => {
     expect send("bo", "REMOVE C1\nREMOVE C2") == "OK\nOK"
     expect send("ann", "SEARCH doublet\nNEXT") == "OK front=0 gap=2 rear=2\nNONE"
     expect send("bo", "ADD P1 prism angle=0") == "OK"
     expect send("ann", "NEXT") == "NONE"
     expect send("bo", "ADD C1 crown thickness=4 radius=1") == "OK"
-    expect send("ann", "NEXT") == "CHANGED"
-    expect send("ann", "SEARCH doublet\nNEXT") == "OK front=1 gap=2 rear=2\nSET 1 {set_of_c1}"
+    expect send("ann", "NEXT") == "SET 1 {set_of_c1}"
+
+    expect send("bo", "ADD C2 crown thickness=-6 radius=0") == "OK"
+    expect send("ann", "NEXT\nNEXT") == "SET 2 {set_of_c2}\nDONE"
   })
 }
 
@@ -185,11 +187,13 @@ test "a pin has to be a part in stock that suits its slot" {
   })
 }
 
-test "a search stops at once if a pinned part is remeasured or goes" {
+test "a search follows a pinned part's new measurements, and says if it can't be used" {
   with_workshop(() => {
     expect send("ann", "SEARCH doublet front=C1") == "OK front=1 gap=2 rear=2"
-    expect send("bo", "REMEASURE C1 thickness=5 radius=1") == "OK"
-    expect send("ann", "NEXT 1") == "CHANGED"
+    expect send("bo", "REMEASURE C1 thickness=3 radius=1") == "OK"
+    expect send("ann", "NEXT") == "SET 1 front=C1 gap=S1 rear=F1 | focus=-2 spherical=-1"
+    expect send("bo", "REMEASURE C1 thickness=3") == "OK"
+    expect send("ann", "NEXT 1") == "ERR unmeasured C1"
     expect send("bo", "REMOVE C1") == "OK"
     expect send("ann", "NEXT 1") == "ERR no_part C1"
   })

@@ -2,9 +2,10 @@
 import ./designs { Design }
 import ./names { Name, Serial }
 import ./ordering
-import ./parts { Part, Stamp }
+import ./parts { Part, Revision, Stamp }
 import ./problem { Candidate, Problem, Range }
 import ./rejection { Rejection }
+import ./search { Search }
 import ./state { State }
 
 // A part that the technician has already chosen.
@@ -15,21 +16,27 @@ pub data Query { design_name: Name, design: Design, pinned: List<Serial?> }
 
 pub fn Query.new(state: State, design_name: Name, pins: [Pin]) -> Query {
   design = state.design(design_name)
-  var query = Query { design_name, design, pinned: List.filled(design.slots.size, none) }
-  for pin in pins { query.add_pin(state, pin) }
+  var pinned: List<Serial?> = List.filled(design.slots.size, none)
+  for pin in pins {
+    slot = designs.find_slot(design.slots, pin.slot)
+    if pinned[slot] is not none { fail Rejection(:repeated, pin.slot) }
+    if pinned.has(pin.serial) { fail Rejection(:repeated, pin.serial) }
+    pinned[slot] = pin.serial
+  }
 
+  query = Query { design_name, design, pinned }
+  query.check_pins(state)
   query
 }
 
-fn Query.add_pin(edit self, state: State, pin: Pin) {
-  slot = designs.find_slot(@design.slots, pin.slot)
-  if @pinned[slot] is not none { fail Rejection(:repeated, pin.slot) }
-  if @pinned.has(pin.serial) { fail Rejection(:repeated, pin.serial) }
-
-  part = state.part_in_stock(pin.serial)
-  if part.kind != @design.slots[slot].kind { fail Rejection(:wrong_kind, pin.serial) }
-  if @effects_in(slot, pin.serial, part) is none { fail Rejection(:unmeasured, pin.serial) }
-  @pinned[slot] = pin.serial
+// Fails unless each pinned part is in stock, and can go in its slot.
+pub fn Query.check_pins(self, state: State) {
+  for slot, pin in @pinned {
+    serial = pin else continue
+    part = state.part_in_stock(serial)
+    if part.kind != @design.slots[slot].kind { fail Rejection(:wrong_kind, serial) }
+    if @effects_in(slot, serial, part) is none { fail Rejection(:unmeasured, serial) }
+  }
 }
 
 // Returns what a part would add to each tolerance's error in this slot, or none if it can't go
@@ -49,9 +56,12 @@ pub fn Query.effects_in(self, slot: Size, serial: Serial, part: Part) -> List<In
   effects
 }
 
-// The Problem for the stock at one moment.
-pub data Plan {
-  problem: Problem,
+// ## Plans
+
+// A search of the stock as it was at one moment.
+pub type Plan {
+  pub search: Search,
+  pub readonly made_at: Revision,
   depths: List<Size>,   // the level of the Problem that each slot became
   stamps: List<Stamp>,  // the part that each Candidate's number stands for
 }
@@ -68,7 +78,8 @@ pub fn Query.plan(self, state: State) -> Plan {
   }
 
   ordering.order_candidates(edit levels, limits)
-  Plan { problem: Problem(levels, limits), depths, stamps: numbers.keys() }
+  search = Search(Problem(levels, limits))
+  Plan { search, made_at: state.latest_revision, depths, stamps: numbers.keys() }
 }
 
 // A part has the same number in every slot, which is how the search avoids using it twice.
@@ -86,4 +97,23 @@ fn Query.candidates(
   }
 
   candidates
+}
+
+// How many parts can go in each slot.
+pub fn Plan.candidate_counts(self) -> List<Size> {
+  @depths.map(depth => @search.problem.levels[depth].size)
+}
+
+pub fn Plan.stamps_by_slot(self, choice: [Size]) -> List<Stamp> {
+  @depths.map(depth => @stamp_at(depth, choice[depth]))
+}
+
+// The parts that the search has chosen so far.
+pub fn Plan.stamps_on_path(self) -> List<Stamp> {
+  path = @search.path()
+  List.filled_by(path.size, depth => @stamp_at(depth, path[depth]))
+}
+
+fn Plan.stamp_at(self, depth: Size, position: Size) -> Stamp {
+  @stamps[@search.problem.levels[depth][position].part]
 }

@@ -11,20 +11,13 @@ data Cursor {
   totals: List<Int>,  // the sums of the chosen candidates' effects
 }
 
-pub type Search {
-  pub readonly problem: Problem,
-  pub readonly withdrawn: Set<Size> = Set(),
-  cursor: Cursor,
-}
+pub type Search { pub readonly problem: Problem, cursor: Cursor }
   claim @cursor.is_valid(@problem)
-  claim avoids(@problem, @cursor.path, @withdrawn)
   claim if @cursor.path.size == @problem.levels.size { @problem.is_solution(@cursor.path) }
 
-// A solution is *pending* if the search has yet to reach it, and none of its parts is withdrawn.
+// A solution is *pending* if the search has yet to reach it.
 pub spec fn Search.is_pending(self, choice: [Size]) -> Bool {
-  @problem.is_solution(choice)
-    and avoids(@problem, choice, @withdrawn)
-    and is_ahead(choice, @cursor.path, @cursor.next)
+  @problem.is_solution(choice) and is_ahead(choice, @cursor.path, @cursor.next)
 }
 
 pub fn Search.new(take problem: Problem) -> Search {
@@ -69,17 +62,8 @@ pub fn Search.resume(edit self, edit steps_left: Size) -> Outcome {
   :out_of_steps
 }
 
-// Leaves a part out of all later solutions.
-pub fn Search.withdraw(edit self, part: Size) {
-  claim every choice: List<Size> {
-    @is_pending(choice) == ((old self).is_pending(choice) and not @problem.has_part(choice, part))
-  }
-
-  claim @problem == old @problem
-
-  @cursor.back_out_of(@problem, part)
-  @withdrawn.add(part)
-}
+// The start of the choices that it's now working through.
+pub fn Search.path(self) -> [Size] { @cursor.path }
 
 fn Search.step(edit self) -> Outcome? {
   claim if result is some(:found(choice)) {
@@ -122,7 +106,6 @@ fn Search.is_next_promising(self) -> Bool {
 
   claim if result {
     @problem.is_choice(longer)
-      and avoids(@problem, longer, @withdrawn)
       and if longer.size == @problem.levels.size { @problem.is_solution(longer) }
   }
 
@@ -132,9 +115,7 @@ fn Search.is_next_promising(self) -> Bool {
 
   proof problem.starts_in_windows(@problem, longer)
   candidate = @problem.levels[@cursor.path.size][@cursor.next]
-  @cursor.is_in_reach(@problem, candidate)
-    and not @cursor.has_part(@problem, candidate.part)
-    and not @withdrawn.has(candidate.part)
+  @cursor.is_in_reach(@problem, candidate) and not @cursor.has_part(@problem, candidate.part)
 }
 
 // Returns false if every branch below this candidate is hopeless.
@@ -183,25 +164,6 @@ fn Cursor.back_out(edit self, problem: Problem) {
   @next = position + 1
 }
 
-fn Cursor.back_out_of(edit self, problem: Problem, part: Size) {
-  proved require @is_valid(problem)
-  claim @is_valid(problem) and @path.is_prefix_of(old @path) and not problem.has_part(@path, part)
-  claim every choice: List<Size> {
-    problem.has_part(choice, part)
-      or is_ahead(choice, @path, @next) == is_ahead(choice, old @path, old @next)
-  }
-
-  while @has_part(problem, part) {
-    invariant @is_valid(problem) and @path.is_prefix_of(old @path)
-    invariant every choice: List<Size> {
-      problem.has_part(choice, part)
-        or is_ahead(choice, @path, @next) == is_ahead(choice, old @path, old @next)
-    }
-
-    @back_out(problem)
-  }
-}
-
 // ## What the claims mean
 
 spec fn Cursor.is_valid(self, problem: Problem) -> Bool {
@@ -213,10 +175,6 @@ spec fn Cursor.is_valid(self, problem: Problem) -> Bool {
 
 spec fn Cursor.has_next(self, problem: Problem) -> Bool {
   @path.size < problem.levels.size and @next < problem.levels[@path.size].size
-}
-
-spec fn avoids(problem: Problem, choice: [Size], parts: Set<Size>) -> Bool {
-  every part in parts { not problem.has_part(choice, part) }
 }
 
 // Whether a cursor has yet to reach this choice, going in dictionary order.

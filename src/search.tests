@@ -56,24 +56,6 @@ test "it finds what trying every choice does" (sample: Sample, step_limit: StepL
   expect remaining_solutions(edit search, step_limit) == []
 }
 
-test "withdrawing a part loses only its solutions" (
-  sample: Sample,
-  steps: StepLimit,
-  part: PartNumber,
-) {
-  levels = sample.problem().levels
-  var search = Search(sample.problem()), steps_left: Size = steps
-  var expected = plain_solutions(levels, search.problem.limits)
-  while search.resume(edit steps_left) is :found(choice) { expect expected.remove(0) == choice }
-
-  search.withdraw(part)
-  expected.retain(choice => {
-    not List.filled_by(choice.size, depth => levels[depth][choice[depth]].part).has(part)
-  })
-
-  expect remaining_solutions(edit search, steps) == expected
-}
-
 // Ten levels, each with ten parts of its own whose effects are 0, 2, 4 and so on up to 18.
 fn search_for_total(total: Int) -> Search {
   levels = List.filled_by(10, depth => {

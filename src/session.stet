@@ -3,14 +3,18 @@ import cores
 import tasks
 import ./designs { Design }
 import ./drafts { Draft }
-import ./finder { Answer, Finder }
+import ./finder { Finder }
 import ./names { Name }
-import ./queries { Pin, Query }
+import ./queries { Pin, Plan, Query }
 import ./rejection { Rejection }
 import ./state { database }
 
 // Other connections get a turn after this many steps of a search.
 const steps_per_turn = 20_000
+
+// Making a plan takes no steps, so this is what limits a request's work while the stock keeps
+// changing.
+const max_plans_per_request = 3
 
 const max_drafts = 1_000
 
@@ -20,50 +24,63 @@ pub type Session { finder: Finder? = none, drafts: Deque<Draft> = Deque(), draft
 pub fn Session.new() -> Session { Session {} }
 
 pub fn Session.search(edit self, design_name: Name, pins: [Pin]) -> Text {
-  state = database.state()
-  query = Query(state, design_name, pins)
-  @finder = none  // This frees the last search's memory before the next needs its own.
-  finder = cores.compute(() => Finder(state, query)) else fail Rejection(:busy, "server")
+  query = Query(database.state(), design_name, pins)
+  plan = make_plan(query)
 
   var reply = "OK"
-  for slot, count in finder.candidate_counts() {
+  for slot, count in plan.candidate_counts() {
     reply.add(" {query.design.slots[slot].name}={count}")
   }
 
-  @finder = finder
+  @finder = Finder(query, plan)
   reply
 }
 
+// Each turn reads the state afresh, so the answer is true of the stock at the time that it's given.
 pub fn Session.next(edit self, step_limit: Size) -> Text {
   edit finder = @finder else fail Rejection(:no_search, "session")
-  match search_in_turns(edit finder, step_limit) {
-    :offer(draft) => {
-      if @drafts.size == max_drafts { _ = @drafts.pop_front() }
-      @drafts.push_back(draft)
-      @draft_count += 1
-      "SET {@draft_count} {describe_draft(draft, finder.query.design)}"
+  finder.query.check_pins(database.state())
+
+  var steps_left = step_limit, plans_left = max_plans_per_request
+  while steps_left > 0 and tasks.yield_now() {
+    var turn: Size = min(steps_left, steps_per_turn)
+    steps_left -= turn
+    match finder.next(database.state(), edit turn) {
+      :offer(draft) => {
+        description = describe_draft(draft, finder.query.design)
+        return "SET {@keep_draft(draft)} {description}"
+      }
+      :none_exists => return "NONE"
+      :all_offered => return "DONE"
+      :out_of_steps => {}
+      :outdated => {
+        if plans_left == 0 { break }
+        finder.start_over(make_plan(finder.query))
+        plans_left -= 1
+        steps_left += turn
+      }
     }
-    :out_of_steps => "LIMIT"
-    :none_exists => "NONE"
-    :all_offered => "DONE"
-    :stock_changed => "CHANGED"
   }
+
+  "LIMIT"
+}
+
+fn make_plan(query: Query) -> Plan {
+  state = database.state()
+  cores.compute(() => query.plan(state)) else fail Rejection(:busy, "server")
+}
+
+// Returns the draft's number.
+fn Session.keep_draft(edit self, take draft: Draft) -> Size {
+  if @drafts.size == max_drafts { _ = @drafts.pop_front() }
+  @drafts.push_back(draft)
+  @draft_count += 1
+  @draft_count
 }
 
 pub fn Session.draft(self, number: Size) -> Draft {
   forgotten = @draft_count - @drafts.size
   @drafts.get(number - forgotten - 1) else fail Rejection(:no_draft, "{number}")
-}
-
-// Each turn reads the state afresh, so the answer is true of the stock at the time that it's given.
-fn search_in_turns(edit finder: Finder, step_limit: Size) -> Answer {
-  var steps_left = step_limit
-  loop {
-    var turn: Size = min(steps_left, steps_per_turn)
-    steps_left -= turn
-    answer = finder.next(database.state(), edit turn)
-    if answer is not :out_of_steps or steps_left == 0 or not tasks.yield_now() { return answer }
-  }
 }
 
 fn describe_draft(draft: Draft, design: Design) -> Text {
