@@ -11,8 +11,15 @@ import ./state { State }
 // A part that the technician has already chosen.
 pub data Pin { slot: Name, serial: Serial }
 
-// `pinned` has an item for each slot.
-pub data Query { design_name: Name, design: Design, pinned: List<Serial?> }
+// For each measurement that counts in one slot, its weight in each tolerance.
+type Weights = Map<Name, List<Int>>
+
+pub type Query {
+  pub readonly design_name: Name,
+  pub readonly design: Design,
+  pinned: List<Serial?>,   // one for each slot
+  weights: List<Weights>,  // one for each slot
+}
 
 pub fn Query.new(state: State, design_name: Name, pins: [Pin]) -> Query {
   design = state.design(design_name)
@@ -24,9 +31,22 @@ pub fn Query.new(state: State, design_name: Name, pins: [Pin]) -> Query {
     pinned[slot] = pin.serial
   }
 
-  query = Query { design_name, design, pinned }
+  query = Query { design_name, design, pinned, weights: weights_by_slot(design) }
   query.check_pins(state)
   query
+}
+
+fn weights_by_slot(design: Design) -> List<Weights> {
+  var by_slot = List.filled(design.slots.size, Weights())
+  for t, tolerance in design.tolerances {
+    for term in tolerance.terms {
+      edit weights =
+        by_slot[term.slot].get_or_insert(term.measurement, List.filled(design.tolerances.size, 0))
+      weights[t] += term.weight
+    }
+  }
+
+  by_slot
 }
 
 // Fails unless each pinned part is in stock, and can go in its slot.
@@ -45,12 +65,9 @@ pub fn Query.effects_in(self, slot: Size, serial: Serial, part: Part) -> List<In
   if @pinned[slot] is some(pinned) and pinned != serial { return none }
   if part.kind != @design.slots[slot].kind { return none }
   var effects = List.filled(@design.tolerances.size, 0)
-  for t, tolerance in @design.tolerances {
-    for term in tolerance.terms {
-      if term.slot == slot {
-        effects[t] += term.weight * try part.deviations.get(term.measurement)
-      }
-    }
+  for measurement, weights in @weights[slot] {
+    deviation = try part.deviations.get(measurement)
+    for t, weight in weights { effects[t] += weight * deviation }
   }
 
   effects
