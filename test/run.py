@@ -1,0 +1,170 @@
+#!/usr/bin/env python3
+"""Runs the built server at its largest sizes, on real sockets. The test runner sets PROGRAM and PORT."""
+import os
+import random
+import select
+import socket
+import subprocess
+import time
+from concurrent.futures import ThreadPoolExecutor
+
+PORT = int(os.environ["PORT"])
+SLOTS, TOLERANCES, MEASUREMENTS, PARTS = 32, 16, 16, 5000
+
+
+def start_server():
+    command = [os.environ["PROGRAM"], "--listen", f"127.0.0.1:{PORT}", "--data", "data"]
+    server = subprocess.Popen(command, stdout=subprocess.PIPE)
+    assert server.stdout.readline().startswith(b"listening")
+    return server
+
+
+class Client:
+    def __init__(self):
+        self.socket = socket.create_connection(("127.0.0.1", PORT), timeout=120)
+        self.replies = self.socket.makefile()
+
+    def send(self, request):
+        self.socket.sendall(f"{request}\n".encode())
+
+    def receive(self):
+        return self.replies.readline().rstrip("\n")
+
+    def ask(self, request):
+        self.send(request)
+        return self.receive()
+
+    def expect(self, request, expected="OK"):
+        reply = self.ask(request)
+        assert reply == expected, f"{request[:80]} gave {reply[:80]}"
+
+    def listing(self, request):
+        return [self.receive() for _ in range(int(self.ask(request).removeprefix("OK ")))]
+
+
+def longest_name(prefix, number):
+    return f"{prefix}{number}".ljust(40, "X")
+
+
+def load_largest_stock(client, rng):
+    stock = {}
+    for i in range(PARTS):
+        serial = longest_name("L", i)
+        stock[serial] = [rng.randint(-10**6, 10**6) for _ in range(MEASUREMENTS)]
+        words = [f"{longest_name('m', m)}={value}" for m, value in enumerate(stock[serial])]
+        client.expect(f"ADD {serial} lens {' '.join(words)}")
+
+    client.expect("ADD ONE-MORE lens", "ERR too_many lens")
+    assert len(client.listing("STOCK lens")) == PARTS
+    return stock
+
+
+def load_largest_design(client, name, weights, limit):
+    lines = [f"SLOT {longest_name('s', slot)} lens" for slot in range(SLOTS)]
+    for t, row in enumerate(weights):
+        terms = [f"{longest_name('s', s)}.{longest_name('m', m)}={w}" for (s, m), w in row.items()]
+        lines.append(f"TOLERANCE t{t} {-limit}..{limit} {' '.join(terms)}")
+
+    client.expect("\n".join([f"DESIGN {name}", *lines, "END"]))
+    assert client.listing(f"SHOW {name}") == lines
+
+
+def parse_set(reply):
+    """Returns the draft's number, its serial numbers and its errors."""
+    assert reply.startswith("SET "), reply
+    head, errors = reply.split(" | ")
+    _, number, *picks = head.split()
+    serials = [pick.split("=")[1] for pick in picks]
+    return number, serials, [int(error.split("=")[1]) for error in errors.split()]
+
+
+def check_offers(client, stock, weights, limit):
+    """Every offer is right, and a session keeps its latest 1,000 drafts."""
+    assert client.ask("SEARCH loose").count(f"={PARTS}") == SLOTS
+    offers = [parse_set(client.ask("NEXT")) for _ in range(1001)]
+    assert len({tuple(serials) for _, serials, _ in offers}) == len(offers)
+    for _, serials, errors in offers[::20]:
+        assert len(set(serials)) == SLOTS and all(abs(error) <= limit for error in errors)
+        assert errors == [sum(w * stock[serials[s]][m] for (s, m), w in row.items()) for row in weights]
+
+    client.expect("CHECK 1", "ERR no_draft 1")
+    client.expect("CHECK 2")
+
+
+def check_longest_search(client):
+    """A search with the highest work limit says that it was stopped, and holds nobody up."""
+    assert client.ask("SEARCH exact").startswith("OK")
+    client.send("NEXT 100000000")
+    other = Client()
+    for _ in range(10):
+        other.expect("PART NOTHING", "ERR no_part NOTHING")
+
+    assert not select.select([client.socket], [], [], 0)[0], "the other client had to wait"
+    assert client.receive() == "LIMIT"
+
+
+def assemble(bench):
+    """Commits three sets, while other benches try for the same parts."""
+    client, made, stops = Client(), {}, 0
+    assert client.ask("SEARCH loose").startswith("OK")
+    while len(made) < 3:
+        offer = client.ask("NEXT")
+        if offer == "LIMIT":
+            # A request stops once three commits have each made it start over, and there are 12 in all.
+            stops += 1
+            assert stops <= 3
+            continue
+
+        number, serials, _ = parse_set(offer)
+        name = f"job-{bench}-{len(made)}"
+        reply = client.ask(f"COMMIT {number} {name}")
+        if reply == "OK":
+            made[name] = serials
+        else:
+            assert reply.startswith("ERR assembled"), reply
+
+    return made
+
+
+def check_assemblies(made):
+    client = Client()
+    used = [serial for serials in made.values() for serial in serials]
+    left = [line.split()[0] for line in client.listing("STOCK lens")]
+    assert len(used + left) == len(set(used + left)) == PARTS
+    for name, serials in made.items():
+        assert [line.split()[2] for line in client.listing(f"ASSEMBLY {name}")[1:]] == serials
+
+
+def timed(title, action, *args):
+    began = time.monotonic()
+    result = action(*args)
+    print(f"{title}: {time.monotonic() - began:.1f} s", flush=True)
+    return result
+
+
+def main():
+    rng, limit = random.Random(1), 4 * 10**12
+    cells = [(slot, m) for slot in range(SLOTS) for m in range(MEASUREMENTS)]
+    weights = [{cell: rng.randint(-10**6, 10**6) for cell in cells} for _ in range(TOLERANCES)]
+    server = start_server()
+    try:
+        client = Client()
+        stock = timed("loading", load_largest_stock, client, rng)
+        load_largest_design(client, "loose", weights, limit)
+        load_largest_design(client, "exact", weights, 0)
+        timed("1,001 offers", check_offers, client, stock, weights, limit)
+        timed("the longest search", check_longest_search, client)
+        with ThreadPoolExecutor(4) as pool:
+            benches = timed("four benches", lambda: list(pool.map(assemble, range(4))))
+
+        server.kill()
+        server.wait()
+        server = start_server()
+        check_assemblies({name: serials for made in benches for name, serials in made.items()})
+        server.terminate()
+        assert server.wait(timeout=20) == 0
+    finally:
+        server.kill()
+
+
+main()
