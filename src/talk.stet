@@ -15,6 +15,8 @@ pub const options: listener.Options = listener.Options {
   read_timeout: 5m,
   request_read_timeout: 5m,
   shutdown_timeout: 4s,
+  files_per_connection: 0,
+  memory_per_connection: 48 << 20,  // The largest plan was measured at 42 MB.
 }
 
 pub fn handle_connection(edit connection: listener.Connection) {

@@ -91,6 +91,17 @@ def check_offers(client, stock, weights, limit):
     client.expect("CHECK 2")
 
 
+def check_most_offers():
+    client = Client()
+    client.expect(f"DESIGN pair\nSLOT a lens\nSLOT b lens\nTOLERANCE t 0..0 a.{longest_name('m', 0)}=0\nEND")
+    client.expect("SEARCH pair", f"OK a={PARTS} b={PARTS}")
+    for _ in range(1000):
+        client.send("\n".join(["NEXT"] * 100))
+        assert all(client.receive().startswith("SET ") for _ in range(100))
+
+    client.expect("NEXT", "ERR too_many sets")
+
+
 def check_longest_search(client):
     """A search with the highest work limit says that it was stopped, and holds nobody up."""
     assert client.ask("SEARCH exact").startswith("OK")
@@ -153,6 +164,7 @@ def main():
         load_largest_design(client, "loose", weights, limit)
         load_largest_design(client, "exact", weights, 0)
         timed("1,001 offers", check_offers, client, stock, weights, limit)
+        timed("100,000 offers", check_most_offers)
         timed("the longest search", check_longest_search, client)
         with ThreadPoolExecutor(4) as pool:
             benches = timed("four benches", lambda: list(pool.map(assemble, range(4))))
