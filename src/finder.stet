@@ -4,6 +4,7 @@ import ./drafts { Draft, Pick }
 import ./parts { Revision, Stamp }
 import ./queries { Plan, Query }
 import ./rejection { Rejection }
+import ./search { Search }
 import ./state { State }
 
 const max_offers = 100_000
@@ -28,6 +29,11 @@ pub fn Finder.new(take query: Query, take plan: Plan) -> Finder { Finder { query
 pub fn Finder.start_over(edit self, take plan: Plan) { @plan = plan }
 
 pub fn Finder.next(edit self, state: State, edit steps_left: Size) -> Answer {
+  // It says that no set is left only if the search was exhausted, and not if it ran out of steps.
+  claim if succeeds and result is :none_exists | :all_offered {
+    last Search.resume returned :exhausted
+  }
+
   if @offered.size == max_offers { fail Rejection(:too_many, "sets") }
 
   // The search could go on without a part that has gone, but its later slots were ordered to cancel

@@ -38,6 +38,10 @@ pub fn Session.search(edit self, design_name: Name, pins: [Pin]) -> Text {
 
 // Each turn reads the state afresh, so the answer is true of the stock at the time that it's given.
 pub fn Session.next(edit self, step_limit: Size) -> Text {
+  // **Work limit.** These two replies come only from a search that reached its end.
+  claim if succeeds and result == "NONE" { last Finder.next returned :none_exists }
+  claim if succeeds and result == "DONE" { last Finder.next returned :all_offered }
+
   edit finder = @finder else fail Rejection(:no_search, "session")
   finder.query.check_pins(database.state())
 
