@@ -13,3 +13,16 @@
 4. Once a part has been remeasured, no earlier draft that uses it can be committed.
 5. I'm told that no set exists only if none does. A search that its work limit stopped says so.
 6. A search skips no acceptable set, and offers none twice.
+
+## Other rules
+- Serial numbers ignore case, and are shown in capitals. Commands and all other names have to match exactly.
+- A part that lacks a measurement which the design weighs in a slot is left out of that slot, even if the weight is 0. It's never taken to be perfect.
+- Remeasuring invalidates drafts even if the numbers are the same. A set with the remeasured part counts as a new set, and may be offered again.
+- A removed part's serial number can be added again, but an assembled part's can't.
+- A session is one connection. Its drafts outlast a new `SEARCH`, and end when it closes, when the server restarts, or after eight hours of silence.
+- Sets come in no promised order. The first tend to be near the middle of the tolerances, but needn't be the best.
+- A step tries one part in one slot, backs out of one slot, or reports a result.
+- A search starts over on the current stock when a part that it has chosen goes or is remeasured, or when it reaches its end and there are parts that it hasn't seen. Until then it doesn't try new parts, which a new `SEARCH` does at once.
+- One `NEXT` starts over at most three times, and replies `LIMIT` if it would have to again, or if the server is shutting down.
+- `NEXT` is refused if a pinned part has gone, or no longer suits its slot.
+- The server allows 48 MB of memory for each connection, and takes as many as fit.
