@@ -27,8 +27,6 @@ pub fn Problem.new(take levels: List<List<Candidate>>, take limits: List<Range>)
 
   var windows = List.filled(levels.size + 1, limits)
   for depth in reverse 0..levels.size {
-    invariant windows.size == levels.size + 1 and windows[levels.size] == limits
-    invariant every ranges in windows { ranges.size == limits.size }
     invariant every done in depth..levels.size {
       covers(windows[done], levels[done], windows[done + 1])
     }
@@ -46,8 +44,6 @@ fn widen(windows: [Range], level: [Candidate]) -> List<Range> {
 
   var wider = List<Range>()
   for t, window in windows {
-    invariant covers(wider, level, windows[..t])
-
     spread = spread_of(level, t)
     wider.push(Range { low: window.low - spread.high, high: window.high - spread.low })
   }
@@ -138,20 +134,13 @@ pub proof fn stays_in_windows(problem: Problem, choice: [Size], depth: Int, t: I
     <= problem.windows[depth][t].high
   decreases choice.size - depth
 
-  if depth < choice.size {
-    stays_in_windows(problem, choice, depth + 1, t)
-    prove choice[..depth + 1][..depth] == choice[..depth]
-    prove covers(problem.windows[depth], problem.levels[depth], problem.windows[depth + 1])
-    prove problem.total(choice[..depth + 1], t)
-      == problem.total(choice[..depth], t) + problem.levels[depth][choice[depth]].effects[t]
-  }
+  if depth < choice.size { stays_in_windows(problem, choice, depth + 1, t) }
 }
 
 pub proof fn starts_in_windows(problem: Problem, start: [Size]) {
   claim every choice: List<Size> {
     if problem.is_solution(choice) and start.is_prefix_of(choice) { problem.is_in_windows(start) }
   } by {
-    prove choice[..start.size] == start
     prove every t, window in problem.windows[start.size] {
       window.low <= problem.total(start, t) <= window.high
     } by {

@@ -52,7 +52,6 @@ pub fn Search.resume(edit self, edit steps_left: Size) -> Outcome {
   claim @problem == old @problem
 
   while steps_left > 0 {
-    invariant @problem == old @problem
     invariant every choice: List<Size> { @is_pending(choice) == (old self).is_pending(choice) }
 
     steps_left -= 1
