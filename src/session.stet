@@ -7,7 +7,7 @@ import ./finder { Finder }
 import ./names { Name }
 import ./queries { Pin, Plan, Query }
 import ./rejection { Rejection }
-import ./state { database }
+import ./state { State, database }
 
 // Other connections get a turn after this many steps of a search.
 const steps_per_turn = 20_000
@@ -24,8 +24,9 @@ pub type Session { finder: Finder? = none, drafts: Deque<Draft> = Deque(), draft
 pub fn Session.new() -> Session { Session {} }
 
 pub fn Session.search(edit self, design_name: Name, pins: [Pin]) -> Text {
-  query = Query(database.state(), design_name, pins)
-  plan = make_plan(query)
+  state = database.state()
+  query = Query(state, design_name, pins)
+  plan = make_plan(query, state) else fail Rejection(:busy, "server")
 
   var reply = "OK"
   for slot, count in plan.candidate_counts() {
@@ -43,13 +44,13 @@ pub fn Session.next(edit self, step_limit: Size) -> Text {
   claim if succeeds and result == "DONE" { last Finder.next returned :all_offered }
 
   edit finder = @finder else fail Rejection(:no_search, "session")
-  finder.query.check_pins(database.state())
-
   var steps_left = step_limit, plans_left = max_plans_per_request
   while steps_left > 0 and tasks.yield_now() {
     var turn: Size = min(steps_left, steps_per_turn)
     steps_left -= turn
-    match finder.next(database.state(), edit turn) {
+    state = database.state()
+    finder.query.check_pins(state)
+    match finder.next(state, edit turn) {
       :offer(draft) => {
         description = describe_draft(draft, finder.query.design)
         return "SET {@keep_draft(draft)} {description}"
@@ -59,7 +60,7 @@ pub fn Session.next(edit self, step_limit: Size) -> Text {
       :out_of_steps => {}
       :outdated => {
         if plans_left == 0 { break }
-        finder.start_over(make_plan(finder.query))
+        finder.start_over(make_plan(finder.query, state) else break)
         plans_left -= 1
         steps_left += turn
       }
@@ -69,10 +70,8 @@ pub fn Session.next(edit self, step_limit: Size) -> Text {
   "LIMIT"
 }
 
-fn make_plan(query: Query) -> Plan {
-  state = database.state()
-  cores.compute(() => query.plan(state)) else fail Rejection(:busy, "server")
-}
+// Returns none if the server is shutting down.
+fn make_plan(query: Query, state: State) -> Plan? { cores.compute(() => query.plan(state)) }
 
 // Returns the draft's number.
 fn Session.keep_draft(edit self, take draft: Draft) -> Size {

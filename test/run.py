@@ -146,6 +146,24 @@ def check_assemblies(made):
         assert [line.split()[2] for line in client.listing(f"ASSEMBLY {name}")[1:]] == serials
 
 
+def check_shutdown(server):
+    """Searches that a shutdown cuts short say LIMIT. Together they'd need longer than it allows."""
+    slots = [f"SLOT s{slot} lens" for slot in range(4)]
+    even_terms = [f"s{slot}.{longest_name('m', 0)}=2" for slot in range(4)]
+    Client().expect("\n".join(["DESIGN odd", *slots, f"TOLERANCE t 1..1 {' '.join(even_terms)}", "END"]))
+    clients = [Client() for _ in range(12)]
+    for client in clients:
+        assert client.ask("SEARCH odd").startswith("OK")
+
+    for client in clients:
+        client.send("NEXT 100000000")
+
+    Client().expect("PART NOTHING", "ERR no_part NOTHING")  # By now the searches have been read.
+    server.terminate()
+    assert [client.receive() for client in clients] == ["LIMIT"] * len(clients)
+    assert server.wait(timeout=20) == 0
+
+
 def timed(title, action, *args):
     began = time.monotonic()
     result = action(*args)
@@ -173,8 +191,7 @@ def main():
         server.wait()
         server = start_server()
         check_assemblies({name: serials for made in benches for name, serials in made.items()})
-        server.terminate()
-        assert server.wait(timeout=20) == 0
+        timed("a shutdown", check_shutdown, server)
     finally:
         server.kill()
 

@@ -1,0 +1,105 @@
+// A search takes no time in a scene, so nothing can happen there in the middle of a NEXT. These
+// tests use a store whose stock changes between the turns of one request.
+import sim
+import server/saved_state
+import ./designs { Slot, Term, Tolerance }
+import ./parts { Deviation, Deviations }
+import ./state { State }
+
+// What happens before a read. Another bench changes the lens C1, or the reader is canceled too.
+type Change = nothing | remeasure(Deviation) | remeasure_and_cancel(Deviation) | remove
+
+// Each read of the stock comes after the next of the changes.
+shared type BusyStock { state: State = thick_lens(), changes: Deque<Change> = Deque() }
+
+fn BusyStock.queue(edit self, changes: [Change]) {
+  for change in changes { @changes.push_back(change) }
+}
+
+fn BusyStock.read(edit self) -> Frozen<State> {
+  change = @changes.pop_front() else :nothing
+  if change is :remeasure_and_cancel(_) { Sim.disconnect(Sim.caller()) }
+  apply(edit @state, change) catch _ { panic("C1 is in stock") }
+  Frozen.of(copy @state)
+}
+
+fn apply(edit state: State, change: Change) {
+  match change {
+    :nothing => {}
+    :remeasure(to) | :remeasure_and_cancel(to) => state.remeasure("C1", thickness(to))
+    :remove => state.remove_part("C1")
+  }
+}
+
+shared port Stock = BusyStock { queue, read }
+
+type FakeStore {}
+
+FakeStore is saved_state.Store<State> {
+  fn state(self) -> Frozen<State> { Stock.read() }
+  forward members, jobs, upload_folder, number, turn, take_step, tend_engine
+}
+
+with Stock = BusyStock {}, saved_state.Store = FakeStore {}
+
+fn thickness(deviation: Deviation) -> Deviations { Map.of_pairs([(Name("thickness"), deviation)]) }
+
+// Only a perfect lens is acceptable, and the only one in stock is too thick.
+fn thick_lens() -> State {
+  terms = [Term { slot: 0, measurement: "thickness", weight: 1 }]
+  design = Design {
+    slots: [Slot { name: "lens", kind: "crown" }],
+    tolerances: [Tolerance { name: "focus", low: 0, high: 0, terms }],
+  }
+
+  var state = State()
+  state.add_design("singlet", design)
+  state.add_part("C1", "crown", thickness(9))
+  state
+}
+
+// A NEXT reads the stock once for each of its turns.
+fn session_with_turns(changes: [Change], pins: [Pin] = []) -> Session {
+  var session = Session()
+  expect session.search("singlet", pins) == "OK lens=1"
+  Stock.queue(changes)
+  session
+}
+
+const perfect_set = "SET 1 lens=C1 | focus=0"
+
+test "one NEXT starts over three times" {
+  var session = session_with_turns([:remeasure(2), :remeasure(1), :remeasure(0)])
+  expect session.next(100) == perfect_set
+}
+
+test "a NEXT that would start over a fourth time says LIMIT, and the next one carries on" {
+  (last, reply) = each((Change.remeasure(0), perfect_set), (Change.remeasure(5), "NONE"))
+  var session = session_with_turns([:remeasure(3), :remeasure(2), :remeasure(1), last])
+  expect session.next(100) == "LIMIT"
+  expect session.next(100) == reply
+}
+
+test "a NEXT is refused if a pinned part goes while it runs" {
+  var session = session_with_turns([:remove], [Pin { slot: "lens", serial: "C1" }])
+  expect session.next(100) fails Rejection { reason: :no_part, .. }
+}
+
+// A shutdown cancels the sessions that are still busy. test/run.py sends a real one.
+test "a NEXT that's canceled as it starts over says LIMIT" {
+  var session = session_with_turns([:remeasure_and_cancel(0)])
+  expect session.next(100) == "LIMIT"
+}
+
+test "a NEXT that's canceled between turns says LIMIT" {
+  var session = session_with_turns([:remeasure(0)])
+  reply = tasks.cancel_when(
+    () => {
+      _ = tasks.sleep(1s)
+      session.next(100)
+    },
+    () => {},
+  )
+  expect reply == "LIMIT"
+  expect session.next(100) == perfect_set
+}
