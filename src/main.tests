@@ -1,6 +1,8 @@
 // These tests run the real main on a simulated network, disk and clock.
 import tasks
-import server/scenarios { checkpoint, power_loss, send_sigterm, set_disk_fault, start, write_bytes }
+import server/scenarios {
+  checkpoint, kill, power_loss, send_sigterm, set_disk_fault, start, write_bytes,
+}
 
 with scenarios
 
@@ -289,6 +291,22 @@ test "when a part is remeasured as it's committed, only one of those happens" {
   })
 }
 
+test "a commit whose sync fails says that it may have been saved, and can be tried again" {
+  with_workshop(() => {
+    draft_c1("ann")
+    set_disk_fault(:error)
+    expect send("ann", "COMMIT 1 job-1") == "ERR maybe_saved change"
+    expect send("bo", "ASSEMBLY job-1") == "ERR no_assembly job-1"
+    expect send("bo", "PART C1") == "OK C1 crown thickness=4 radius=1"
+
+    set_disk_fault(:ok)
+    expect send("ann", "COMMIT 1 job-1") == "OK"
+    power_loss()
+    start([])
+    expect send("cy", "ASSEMBLY job-1") == assembly_of_c1
+  })
+}
+
 // This runs many times, with a crash, a power loss or a disk fault at each write and sync in turn.
 test "whatever fails, a commit takes all of its parts or none, and a confirmed one is kept" {
   with_workshop(() => {
@@ -302,6 +320,19 @@ test "whatever fails, a commit takes all of its parts or none, and a confirmed o
     } else {
       expect reply != "OK" and parts.all(part => part.starts_with("OK"))
     }
+  })
+}
+
+test "whatever fails, what a look finds after a commit is still so after a restart" {
+  is_power_lost = each(false, true)
+  with_workshop(() => {
+    draft_c1("ann")
+    _ = simulate(() => send("ann", "COMMIT 1 job-1"))
+
+    seen = send("bo", "ASSEMBLY job-1")
+    if is_power_lost { power_loss() } else { kill() }
+    start([])
+    expect send("cy", "ASSEMBLY job-1") == seen
   })
 }
 

@@ -60,3 +60,36 @@ test "assemblies and designs can't be changed" {
   expect not is_allowed(state => state.assembly_of.remove("USED"))
   expect not is_allowed(state => state.designs.put("singlet", singlet(2)))
 }
+
+// ## Limits
+
+test "there's room for 10,000 designs" {
+  var state = State()
+  for i in 0..10_000 { state.add_design("d{i}", singlet(1)) }
+
+  expect state.add_design("one-more", singlet(1)) fails Rejection {
+    reason: :too_many,
+    subject: "designs",
+  }
+
+  expect state.design("one-more") fails Rejection { reason: :no_design, .. }
+}
+
+test "there's room for 250,000 parts and 5,000 of a kind, and a part that goes makes room" {
+  set_time_limit(120s)
+  var state = State()
+  state.add_design("singlet", singlet(1))
+  for i in 0..5_000 { state.add_part("C{i}", "crown", perfect()) }
+
+  expect state.add_part("X", "crown", Map()) fails Rejection { reason: :too_many, subject: "crown" }
+  for i in 5_000..250_000 { state.add_part("P{i}", "kind-{i / 5_000}", Map()) }
+
+  expect state.add_part("X", "prism", Map()) fails Rejection { reason: :too_many, subject: "parts" }
+  expect state.remeasure("C0", perfect()) succeeds
+
+  state.remove_part("C1")
+  expect state.add_part("X", "prism", Map()) succeeds
+  commit_alone(edit state, "first", "C0")
+  expect state.add_part("Y", "crown", Map()) succeeds
+  expect state.add_part("Z", "crown", Map()) fails Rejection { reason: :too_many, subject: "parts" }
+}
