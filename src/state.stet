@@ -53,6 +53,14 @@ pub State is saved_state.Stored {
     )
     proved require kept_records
 
+    kept_measurements = tx.keeps_rule(
+      "a new assembly has its parts as they were in stock",
+      are_parts_from_stock(before, after),
+    )
+    proved require kept_measurements
+
+    tx.guard_rule("a new assembly meets its design", are_assemblies_acceptable(before, after))
+
     kept_apart =
       tx.keeps_rule("a part in an assembly isn't in stock", are_used_parts_gone(before, after))
     proved require kept_apart
@@ -70,6 +78,20 @@ pub State is saved_state.Stored {
 fn are_parts_recorded(before: State, after: State) -> Bool {
   after.assemblies.all_changes(before.assemblies, (name, _, assembly) => {
     assembly is not some(made) or made.picks.all(pick => after.assembly_of.get(pick.serial) == name)
+  })
+}
+
+fn are_parts_from_stock(before: State, after: State) -> Bool {
+  after.assemblies.all_changes(before.assemblies, (_, _, assembly) => {
+    assembly is not some(made) or made.picks.all(pick => before.stock.get(pick.serial) == pick.part)
+  })
+}
+
+fn are_assemblies_acceptable(before: State, after: State) -> Bool {
+  after.assemblies.all_changes(before.assemblies, (_, _, assembly) => {
+    made = assembly else return true
+    design = after.designs.get(made.design) else return false
+    Draft.of(made.design, design, made.picks) is not none
   })
 }
 
@@ -164,6 +186,7 @@ pub fn State.check_draft(self, draft: Draft) -> List<Pick> {
   claim succeeds == every stamp in draft.stamps { @is_current(stamp) }
   claim if succeeds {
     result.map(pick => pick.serial) == draft.stamps.map(stamp => stamp.serial)
+      and every pick in result { @has_in_stock(pick) }
   }
 
   var picks = List<Pick>()
@@ -181,10 +204,14 @@ pub fn State.commit(edit self, name: Name, draft: Draft) {
   spec is_draft_current = every stamp in draft.stamps { (old self).is_current(stamp) }
   claim succeeds == ((old @assemblies).row(name) is none and is_draft_current)
 
-  // Just the draft's parts leave the stock, and they become the assembly.
+  // Just the draft's parts leave the stock. They become an assembly of the draft's design, each in
+  // its slot and with the measurements that it had.
   spec serials = draft.stamps.map(stamp => stamp.serial)
   claim if succeeds {
-    @assemblies.row(name) is some(made) and made.picks.map(pick => pick.serial) == serials
+    @assemblies.row(name) is some(made)
+      and made.design == draft.design
+      and made.picks.map(pick => pick.serial) == serials
+      and every pick in made.picks { (old self).has_in_stock(pick) }
   }
 
   claim if succeeds {
@@ -207,6 +234,11 @@ pub fn State.commit(edit self, name: Name, draft: Draft) {
 }
 
 // ## What the claims mean
+
+// The part is in stock, with just these measurements.
+pub spec fn State.has_in_stock(self, pick: Pick) -> Bool {
+  @stock.row(pick.serial) is some(part) and identical(part, pick.part)
+}
 
 spec fn State.is_current(self, stamp: Stamp) -> Bool {
   @stock.row(stamp.serial) is some(part)

@@ -41,6 +41,29 @@ test "a serial number can't go into a second assembly" {
   })
 }
 
+// Does all that a commit of FREE does, but saves this assembly.
+fn assemble_free(edit state: State, design: Name, part: Part) {
+  state.stock.remove("FREE")
+  state.assembly_of.put("FREE", "second")
+  state.assemblies.put("second", Assembly { design, picks: [Pick { serial: "FREE", part }] })
+}
+
+test "a new assembly has its parts' true measurements, and meets its design" {
+  expect is_allowed(state => assemble_free(edit state, "singlet", state.part_in_stock("FREE")))
+  expect not is_allowed(state => {
+    var part = state.part_in_stock("FREE")
+    part.deviations["thickness"] = 1
+    assemble_free(edit state, "singlet", part)
+  })
+
+  expect not is_allowed(state => {
+    var thick_singlet = singlet(2)
+    thick_singlet.tolerances[0].low = 1
+    state.add_design("thick", thick_singlet)
+    assemble_free(edit state, each("thick", "missing"), state.part_in_stock("FREE"))
+  })
+}
+
 test "a part can't be both in stock and in an assembly" {
   expect not is_allowed(state => state.stock.put("USED", state.part_in_stock("FREE")))
   expect not is_allowed(state => state.assembly_of.put("FREE", "first"))
