@@ -71,6 +71,7 @@ pub State is saved_state.Stored {
 
     if not tx.skips_proof {
       proved require if before.is_valid() { after.is_valid() }
+      proved require after.follows(before)
     }
   }
 }
@@ -148,6 +149,10 @@ pub fn State.stock_of_kind(self, kind: Name) -> List<(Serial, Part)> {
 }
 
 pub fn State.add_part(edit self, serial: Serial, kind: Name, deviations: Deviations) {
+  claim if succeeds {
+    @has_measured(serial, kind, deviations) and @stock.differs_only_at(old @stock, serial)
+  }
+
   if @assembly_of.has(serial) { fail Rejection(:assembled, serial) }
   if @stock.has(serial) { fail Rejection(:exists, serial) }
   if @stock.size() >= max_stock { fail Rejection(:too_many, "parts") }
@@ -165,12 +170,24 @@ pub fn State.remeasure(edit self, serial: Serial, deviations: Deviations) {
     }
   }
 
+  claim succeeds
+    == ((old @stock).row(serial) is not none and (old @assembly_of).row(serial) is none)
+  claim if succeeds {
+    (old @stock).row(serial) is some(earlier)
+      and @has_measured(serial, earlier.kind, deviations)
+      and @stock.differs_only_at(old @stock, serial)
+  }
+
   part = @part_in_stock(serial)
   @latest_revision += 1
   @stock.put(serial, Part { ..part, deviations, revision: @latest_revision })
 }
 
 pub fn State.remove_part(edit self, serial: Serial) {
+  claim if succeeds {
+    @stock.row(serial) is none and @stock.differs_only_at(old @stock, serial)
+  }
+
   _ = @part_in_stock(serial)
   @stock.remove(serial)
 }
@@ -240,6 +257,10 @@ pub spec fn State.has_in_stock(self, pick: Pick) -> Bool {
   @stock.row(pick.serial) is some(part) and identical(part, pick.part)
 }
 
+spec fn State.has_measured(self, serial: Serial, kind: Name, deviations: Deviations) -> Bool {
+  @has_in_stock(Pick { serial, part: Part { kind, deviations, revision: @latest_revision } })
+}
+
 spec fn State.is_current(self, stamp: Stamp) -> Bool {
   @stock.row(stamp.serial) is some(part)
     and part.revision == stamp.revision
@@ -263,11 +284,52 @@ spec fn State.is_valid(self) -> Bool {
   (every serial: Serial {
     if @stock.row(serial) is some(part) { part.revision <= @latest_revision }
   })
+    and @has_distinct_revisions()
     and every name: Name {
       if @assemblies.row(name) is some(assembly) {
         every pick in assembly.picks { @assembly_of.row(pick.serial) == name }
       }
     }
+}
+
+spec fn State.has_distinct_revisions(self) -> Bool {
+  every first: Serial {
+    every second: Serial {
+      if @stock.row(first) is some(one) and @stock.row(second) is some(other) {
+        one.revision != other.revision or first == second
+      }
+    }
+  }
+}
+
+// Each part in stock has been measured since the earlier State, or else is just as it was there.
+// Every change keeps to this, so a State follows all those before it.
+pub spec fn State.follows(self, earlier: State) -> Bool {
+  @latest_revision >= earlier.latest_revision and every serial: Serial {
+    if @stock.row(serial) is some(part) and part.revision <= earlier.latest_revision {
+      earlier.has_in_stock(Pick { serial, part })
+    }
+  }
+}
+
+pub proof fn following_is_transitive(first: State, second: State, third: State) {
+  claim first.follows(first)
+  claim if second.follows(first) and third.follows(second) { third.follows(first) }
+}
+
+// **Revisions.** A revision names one measuring of one part, for good. So a draft whose parts
+// still have their revisions is committed with the very measurements that were judged.
+pub proof fn a_revision_names_one_measuring(earlier: State, later: State, was: Pick, now: Pick) {
+  require earlier.is_valid(), later.follows(earlier)
+  require earlier.has_in_stock(was), later.has_in_stock(now)
+  claim if was.part.revision == now.part.revision { identical(was, now) }
+}
+
+// **Stale for good.** Once a measuring has been replaced or removed, it's never current again.
+pub proof fn a_stale_stamp_stays_stale(offered: State, changed: State, later: State, stamp: Stamp) {
+  require offered.is_valid(), changed.follows(offered), later.follows(changed)
+  require offered.is_current(stamp), changed.stock.row(stamp.serial)?.revision != stamp.revision
+  claim not later.is_current(stamp)
 }
 
 pub proof fn new_state_is_valid() { claim State {}.is_valid() }
