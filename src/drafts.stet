@@ -1,5 +1,5 @@
 // A draft is a set of parts that can be offered. Only this module can make one, and it judges the
-// set from the design and the measurements alone, so it doesn't rely on the search.
+// set from the design, the pins and the measurements alone, so it doesn't rely on the search.
 import ./designs { Design, Tolerance }
 import ./names { Name, Serial }
 import ./parts { Part, Stamp }
@@ -9,29 +9,27 @@ pub data Pick { serial: Serial, part: Part }
 
 pub type Draft {
   pub readonly design: Name,
-  pub readonly stamps: List<Stamp>,  // one for each slot
-  pub readonly errors: List<Int>,    // one for each tolerance
+  pub readonly stamps: List<Stamp>,           // one for each slot
+  pub readonly errors: List<Int>,             // one for each tolerance
+  pub readonly picks: ProofOnly<List<Pick>>,  // the set that was judged
 }
+  claim @stamps == @picks.map(pick => Stamp { serial: pick.serial, revision: pick.part.revision })
 
-// Returns none if the set isn't acceptable.
-pub fn Draft.of(design_name: Name, design: Design, picks: [Pick]) -> Draft? {
+// Returns none if the set isn't acceptable. `pinned` has the part that each slot must have, if any.
+pub fn Draft.of(design_name: Name, design: Design, pinned: [Serial?], picks: [Pick]) -> Draft? {
   // **Offers.** A set becomes a draft exactly when it has a different part of the right kind in
-  // each slot, and meets every tolerance.
-  claim (result is not none)
-    == (fills_slots(design, picks) and every each in design.tolerances { meets(each, picks) })
+  // each slot, has the pinned parts, and meets every tolerance.
+  claim (result is not none) == is_acceptable(design, pinned, picks)
 
   // The draft names just those parts, and its errors are the exact sums.
   claim if result is some(draft) {
-    draft.design == design_name
-      and draft.stamps
-        == picks.map(pick => Stamp { serial: pick.serial, revision: pick.part.revision })
-      and draft.errors.size == design.tolerances.size
-      and every t, each in design.tolerances { draft.errors[t] == exact_error(each, picks) }
+    identical(draft.picks, picks) and draft.is_for(design_name, design)
   }
 
   if picks.size != design.slots.size { return none }
   for slot, pick in picks {
     if pick.part.kind != design.slots[slot].kind { return none }
+    if pinned.get(slot) is some(some(serial)) and serial != pick.serial { return none }
     if picks[..slot].any(earlier => earlier.serial == pick.serial) { return none }
   }
 
@@ -48,7 +46,7 @@ pub fn Draft.of(design_name: Name, design: Design, picks: [Pick]) -> Draft? {
   }
 
   stamps = picks.map(pick => Stamp { serial: pick.serial, revision: pick.part.revision })
-  Draft { design: design_name, stamps, errors }
+  Draft { design: design_name, stamps, errors, picks: proof_only(picks) }
 }
 
 // Returns none if a part lacks a measurement that the tolerance weighs.
@@ -66,6 +64,24 @@ fn error_of(tolerance: Tolerance, picks: [Pick]) -> Int? {
 }
 
 // ## What the claims mean
+
+pub spec fn is_acceptable(design: Design, pinned: [Serial?], picks: [Pick]) -> Bool {
+  fills_slots(design, picks)
+    and has_pins(pinned, picks)
+    and every tolerance in design.tolerances { meets(tolerance, picks) }
+}
+
+pub spec fn Draft.is_for(self, design_name: Name, design: Design) -> Bool {
+  @design == design_name
+    and @errors.size == design.tolerances.size
+    and every t, tolerance in design.tolerances { @errors[t] == exact_error(tolerance, @picks) }
+}
+
+spec fn has_pins(pinned: [Serial?], picks: [Pick]) -> Bool {
+  every slot, pick in picks {
+    if slot < pinned.size and pinned[slot] is some(serial) { pick.serial == serial }
+  }
+}
 
 spec fn fills_slots(design: Design, picks: [Pick]) -> Bool {
   picks.size == design.slots.size and every slot, pick in picks {

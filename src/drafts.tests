@@ -17,7 +17,7 @@ fn lens(serial: Serial, thickness: parts.Deviation) -> Pick {
   Pick { serial, part: Part { kind: "crown", deviations, revision: 1 } }
 }
 
-fn errors_of(picks: [Pick]) -> List<Int>? { Draft.of("pair", pair_design(), picks)?.errors }
+fn errors_of(picks: [Pick]) -> List<Int>? { Draft.of("pair", pair_design(), [], picks)?.errors }
 
 test "a thin partner rescues a thick lens, up to and including each limit" {
   expect errors_of([lens("A", 5), lens("B", -8)]) == [-1]
@@ -34,4 +34,10 @@ test "each slot needs a part of its own, of the right kind, with the measurement
   expect errors_of([lens("A", 0), lens("B", 0)]) == [0]
   expect errors_of([lens("A", 0), each(lens("A", 0), flint, unmeasured)]) is none
   expect errors_of([lens("A", 0)]) is none
+}
+
+test "a set has to have each pinned part, in its own slot" {
+  picks = [lens("A", 0), lens("B", 0)]
+  expect Draft.of("pair", pair_design(), [none, "B"], picks) is not none
+  expect Draft.of("pair", pair_design(), [none, each(Serial("A"), Serial("C"))], picks) is none
 }

@@ -29,6 +29,10 @@ pub fn Finder.new(take query: Query, take plan: Plan) -> Finder { Finder { query
 pub fn Finder.start_over(edit self, take plan: Plan) { @plan = plan }
 
 pub fn Finder.next(edit self, state: State, edit steps_left: Size) -> Answer {
+  // **Offers.** An offer is an acceptable set of parts in stock, as they're measured now.
+  claim if succeeds and result is :offer(draft) { @query.may_offer(draft, state) }
+  claim identical(@query, old @query)
+
   // It says that no set is left only if the search was exhausted, and not if it ran out of steps.
   claim if succeeds and result is :none_exists | :all_offered {
     last Search.resume returned :exhausted
@@ -50,7 +54,7 @@ pub fn Finder.next(edit self, state: State, edit steps_left: Size) -> Answer {
         if @offered.has(revisions) { continue }
 
         picks = current_picks(state, stamps) else return :outdated
-        draft = Draft.of(@query.design_name, @query.design, picks)
+        draft = Draft.of(@query.design_name, @query.design, @query.pinned, picks)
           else panic("the search finds only acceptable sets")
         @offered.add(revisions)
         return :offer(draft)
@@ -66,6 +70,8 @@ pub fn Finder.next(edit self, state: State, edit steps_left: Size) -> Answer {
 
 // Returns none if a part has left the stock or been remeasured.
 fn current_picks(state: State, stamps: [Stamp]) -> List<Pick>? {
+  claim if result is some(picks) { state.has_all(picks) }
+
   var picks = List<Pick>()
   for stamp in stamps {
     picks.push(Pick { serial: stamp.serial, part: try state.part_if_unchanged(stamp) })

@@ -1,5 +1,6 @@
 // What a session asks for, and how that becomes a Problem for the search.
 import ./designs { Design }
+import ./drafts { Draft, Pick }
 import ./names { Name, Serial }
 import ./ordering
 import ./parts { Part, Revision, Stamp }
@@ -17,11 +18,13 @@ type Weights = Map<Name, List<Int>>
 pub type Query {
   pub readonly design_name: Name,
   pub readonly design: Design,
-  pinned: List<Serial?>,   // one for each slot
-  weights: List<Weights>,  // one for each slot
+  pub readonly pinned: List<Serial?>,  // one for each slot
+  weights: List<Weights>,              // one for each slot
 }
 
 pub fn Query.new(state: State, design_name: Name, pins: [Pin]) -> Query {
+  claim if succeeds { result.asks_for(state, design_name, pins) }
+
   design = state.design(design_name)
   var pinned: List<Serial?> = List.filled(design.slots.size, none)
   for pin in pins {
@@ -133,4 +136,32 @@ pub fn Plan.stamps_on_path(self) -> List<Stamp> {
 
 fn Plan.stamp_at(self, depth: Size, position: Size) -> Stamp {
   @stamps[@search.problem.levels[depth][position].part]
+}
+
+// ## What the claims mean
+
+// It has the design of that name, and those pins and no others.
+pub spec fn Query.asks_for(self, state: State, design_name: Name, pins: [Pin]) -> Bool {
+  @design_name == design_name
+    and state.has_design(design_name, @design)
+    and @pinned.size == @design.slots.size
+    and (every pin in pins {
+      any slot in 0..@pinned.size { @pin_at(slot) == pin }
+    })
+    and every slot in 0..@pinned.size {
+      if @pin_at(slot) is some(pin) { pins.has(pin) }
+    }
+}
+
+spec fn Query.pin_at(self, slot: Int) -> Pin? {
+  Pin { slot: (try @design.slots.get(slot)).name, serial: try (try @pinned.get(slot)) }
+}
+
+// These parts are in stock, and are an acceptable set.
+pub spec fn Query.accepts(self, picks: [Pick], state: State) -> Bool {
+  state.has_all(picks) and drafts.is_acceptable(@design, @pinned, picks)
+}
+
+pub spec fn Query.may_offer(self, draft: Draft, state: State) -> Bool {
+  @accepts(draft.picks, state) and draft.is_for(@design_name, @design)
 }

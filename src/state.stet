@@ -92,7 +92,7 @@ fn are_assemblies_acceptable(before: State, after: State) -> Bool {
   after.assemblies.all_changes(before.assemblies, (_, _, assembly) => {
     made = assembly else return true
     design = after.designs.get(made.design) else return false
-    Draft.of(made.design, design, made.picks) is not none
+    Draft.of(made.design, design, [], made.picks) is not none
   })
 }
 
@@ -202,8 +202,7 @@ pub fn State.assembly(self, name: Name) -> Assembly {
 pub fn State.check_draft(self, draft: Draft) -> List<Pick> {
   claim succeeds == every stamp in draft.stamps { @is_current(stamp) }
   claim if succeeds {
-    result.map(pick => pick.serial) == draft.stamps.map(stamp => stamp.serial)
-      and every pick in result { @has_in_stock(pick) }
+    result.map(pick => pick.serial) == draft.stamps.map(stamp => stamp.serial) and @has_all(result)
   }
 
   var picks = List<Pick>()
@@ -228,7 +227,17 @@ pub fn State.commit(edit self, name: Name, draft: Draft) {
     @assemblies.row(name) is some(made)
       and made.design == draft.design
       and made.picks.map(pick => pick.serial) == serials
-      and every pick in made.picks { (old self).has_in_stock(pick) }
+      and (old self).has_all(made.picks)
+  }
+
+  // Those are the measurements that were judged when the draft was offered.
+  claim every offered: State {
+    if succeeds
+        and offered.is_valid()
+        and offered.has_all(draft.picks)
+        and (old self).follows(offered) {
+      @assemblies.row(name) is some(made) and identical(made.picks, draft.picks)
+    }
   }
 
   claim if succeeds {
@@ -255,6 +264,14 @@ pub fn State.commit(edit self, name: Name, draft: Draft) {
 // The part is in stock, with just these measurements.
 pub spec fn State.has_in_stock(self, pick: Pick) -> Bool {
   @stock.row(pick.serial) is some(part) and identical(part, pick.part)
+}
+
+pub spec fn State.has_all(self, picks: [Pick]) -> Bool {
+  every pick in picks { @has_in_stock(pick) }
+}
+
+pub spec fn State.has_design(self, name: Name, design: Design) -> Bool {
+  @designs.row(name) == design
 }
 
 spec fn State.has_measured(self, serial: Serial, kind: Name, deviations: Deviations) -> Bool {

@@ -13,7 +13,7 @@ fn perfect() -> Deviations { Map.of_pairs([(Name("thickness"), parts.Deviation(0
 
 fn commit_alone(edit state: State, name: Name, serial: Serial) {
   picks = [Pick { serial, part: state.part_in_stock(serial) }]
-  state.commit(name, Draft.of("singlet", singlet(1), picks) else panic("the part is perfect"))
+  state.commit(name, Draft.of("singlet", singlet(1), [], picks) else panic("the part is perfect"))
 }
 
 // Returns whether the rules allow this edit, when USED is in the assembly "first" and FREE is in
