@@ -1,6 +1,7 @@
 // Carries out a request, and words its reply. A write is answered only once it's on disk, and a
 // read sees only what's on disk.
 import server/rules
+import server/saved_state
 import ./designs { Design }
 import ./names { Name, Serial }
 import ./parts { Part }
@@ -10,6 +11,24 @@ import ./session { Session }
 import ./state { database, State }
 
 pub fn run(edit session: Session, request: Request) -> Text {
+  // **Committing.** Only a COMMIT commits a draft, and it takes the one that has its number.
+  claim before State.commit(_, name, draft) {
+    request is :commit(number, asked_name)
+      and name == asked_name
+      and identical((old session).numbered(number), some(draft))
+  }
+
+  // A write is confirmed only if the store says that it was saved.
+  claim if succeeds
+      and request is :add(_, _, _) | :remeasure(_, _) | :remove(_) | :design(_, _) | :commit(_, _) {
+    saved_state.Database<State>.change returned _
+  }
+
+  claim if succeeds and request is :commit(_, _) { State.commit returned _ }
+  claim if succeeds and request is :remeasure(serial, _) {
+    State.remeasure(serial: serial) returned _
+  }
+
   match request {
     :add(serial, kind, deviations) => save(state => state.add_part(serial, kind, deviations))
     :remeasure(serial, deviations) => save(state => state.remeasure(serial, deviations))

@@ -1,6 +1,7 @@
 // What one connection keeps between requests. None of it is saved.
 import cores
 import tasks
+import server/saved_state
 import ./designs { Design }
 import ./drafts { Draft }
 import ./finder { Finder }
@@ -20,10 +21,28 @@ const max_drafts = 1_000
 
 // Drafts are numbered from 1, and only the latest are kept.
 pub type Session { finder: Finder? = none, drafts: Deque<Draft> = Deque(), draft_count: Size = 0 }
+  claim @drafts.size == min(@draft_count, max_drafts)
+  // **Numbers.** A number names the same draft until 1,000 newer ones are kept, and then none.
+  claim every pub method {
+    @draft_count >= old @draft_count and every number in 1..=old @draft_count {
+      identical(
+        @numbered(number),
+        if number > @draft_count - 1_000 { (old self).numbered(number) } else { none },
+      )
+    }
+  }
 
 pub fn Session.new() -> Session { Session {} }
 
 pub fn Session.search(edit self, design_name: Name, pins: [Pin]) -> Text {
+  claim if succeeds {
+    @finder is some(finder)
+      and last saved_state.Database<State>.state returned state
+      and finder.query.asks_for(state, design_name, pins)
+  }
+
+  claim if fails { identical(self, old self) }
+
   state = database.state()
   query = Query(state, design_name, pins)
   plan = make_plan(query, state) else fail Rejection(:busy, "server")
@@ -42,6 +61,18 @@ pub fn Session.next(edit self, step_limit: Size) -> Text {
   // **Work limit.** These two replies come only from a search that reached its end.
   claim if succeeds and result == "NONE" { last Finder.next returned :none_exists }
   claim if succeeds and result == "DONE" { last Finder.next returned :all_offered }
+
+  // **Offering.** Any other reply shows the finder's offer, with the new number that it's kept
+  // under.
+  claim if succeeds and result is not "NONE" | "DONE" | "LIMIT" {
+    @draft_count == old @draft_count + 1
+      and last Finder.next returned :offer(draft)
+      and identical(@numbered(@draft_count), some(draft))
+      and @finder is some(finder)
+      and result == "SET {@draft_count} {describe_draft(draft, finder.query.design)}"
+  }
+
+  claim identical(@finder?.query, old @finder?.query)
 
   edit finder = @finder else fail Rejection(:no_search, "session")
   var steps_left = step_limit, plans_left = max_plans_per_request
@@ -82,6 +113,9 @@ fn Session.keep_draft(edit self, take draft: Draft) -> Size {
 }
 
 pub fn Session.draft(self, number: Size) -> Draft {
+  claim succeeds == (@numbered(number) is not none)
+  claim if succeeds { identical(@numbered(number), some(result)) }
+
   forgotten = @draft_count - @drafts.size
   @drafts.get(number - forgotten - 1) else fail Rejection(:no_draft, "{number}")
 }
@@ -94,4 +128,15 @@ fn describe_draft(draft: Draft, design: Design) -> Text {
   for t, error in draft.errors { text.add(" {design.tolerances[t].name}={error}") }
 
   text
+}
+
+// ## What the claims mean
+
+pub spec fn Session.numbered(self, number: Int) -> Draft? {
+  newer_count = @draft_count - number
+  if 0 <= newer_count < @drafts.size {
+    @drafts.items()[@drafts.size - 1 - newer_count]
+  } else {
+    none
+  }
 }
