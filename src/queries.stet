@@ -8,12 +8,10 @@ import ./problem { Candidate, Problem, Range }
 import ./rejection { Rejection }
 import ./search { Search }
 import ./state { State }
+import ./weights { Weights }
 
 // A part that the technician has already chosen.
 pub data Pin { slot: Name, serial: Serial }
-
-// For each measurement that counts in one slot, its weight in each tolerance.
-type Weights = Map<Name, List<Int>>
 
 pub type Query {
   pub readonly design_name: Name,
@@ -21,6 +19,8 @@ pub type Query {
   pub readonly pinned: List<Serial?>,  // one for each slot
   weights: List<Weights>,              // one for each slot
 }
+  claim @pinned.size == @design.slots.size and @weights.size == @design.slots.size
+  claim every slot, each in @weights { each.are_for(@design, slot) }
 
 pub fn Query.new(state: State, design_name: Name, pins: [Pin]) -> Query {
   claim if succeeds { result.asks_for(state, design_name, pins) }
@@ -34,22 +34,10 @@ pub fn Query.new(state: State, design_name: Name, pins: [Pin]) -> Query {
     pinned[slot] = pin.serial
   }
 
-  query = Query { design_name, design, pinned, weights: weights_by_slot(design) }
+  by_slot = List.filled_by(design.slots.size, slot => Weights(design, slot))
+  query = Query { design_name, design, pinned, weights: by_slot }
   query.check_pins(state)
   query
-}
-
-fn weights_by_slot(design: Design) -> List<Weights> {
-  var by_slot = List.filled(design.slots.size, Weights())
-  for t, tolerance in design.tolerances {
-    for term in tolerance.terms {
-      edit weights =
-        by_slot[term.slot].get_or_insert(term.measurement, List.filled(design.tolerances.size, 0))
-      weights[t] += term.weight
-    }
-  }
-
-  by_slot
 }
 
 // Fails unless each pinned part is in stock, and can go in its slot.
@@ -65,15 +53,13 @@ pub fn Query.check_pins(self, state: State) {
 // Returns what a part would add to each tolerance's error in this slot, or none if it can't go
 // there.
 pub fn Query.effects_in(self, slot: Size, serial: Serial, part: Part) -> List<Int>? {
+  proved require slot < @design.slots.size
+  claim (result is not none) == @suits(slot, Pick { serial, part })
+  claim if result is some(effects) { @are_effects(effects, slot, part) }
+
   if @pinned[slot] is some(pinned) and pinned != serial { return none }
   if part.kind != @design.slots[slot].kind { return none }
-  var effects = List.filled(@design.tolerances.size, 0)
-  for measurement, weights in @weights[slot] {
-    deviation = try part.deviations.get(measurement)
-    for t, weight in weights { effects[t] += weight * deviation }
-  }
-
-  effects
+  @weights[slot].effects(part.deviations)
 }
 
 // ## Plans
@@ -109,6 +95,8 @@ fn Query.candidates(
   slot: Size,
   edit numbers: Map<Stamp, Size>,
 ) -> List<Candidate> {
+  proved require slot < @design.slots.size
+
   var candidates = List<Candidate>()
   for (serial, part) in state.stock_of_kind(@design.slots[slot].kind) {
     effects = @effects_in(slot, serial, part) else continue
@@ -155,6 +143,22 @@ pub spec fn Query.asks_for(self, state: State, design_name: Name, pins: [Pin]) -
 
 spec fn Query.pin_at(self, slot: Int) -> Pin? {
   Pin { slot: (try @design.slots.get(slot)).name, serial: try (try @pinned.get(slot)) }
+}
+
+// Whether a part can go in a slot, whatever is in the others.
+pub spec fn Query.suits(self, slot: Int, pick: Pick) -> Bool {
+  0 <= slot < @design.slots.size
+    and pick.part.kind == @design.slots[slot].kind
+    and (@pinned[slot] is none or @pinned[slot] == pick.serial)
+    and every each in @design.tolerances {
+      weights.is_measured(each.terms, slot, pick.part.deviations)
+    }
+}
+
+pub spec fn Query.are_effects(self, effects: [Int], slot: Int, part: Part) -> Bool {
+  effects.size == @design.tolerances.size and every t, each in @design.tolerances {
+    effects[t] == weights.effect(each.terms, slot, part.deviations)
+  }
 }
 
 // These parts are in stock, and are an acceptable set.
