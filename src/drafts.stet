@@ -7,6 +7,8 @@ import ./parts { Part, Stamp }
 // A part as it was when it was put in a set. A set has one for each slot, in the design's order.
 pub data Pick { serial: Serial, part: Part }
 
+pub fn Pick.stamp(self) -> Stamp { Stamp { serial: @serial, revision: @part.revision } }
+
 pub type Draft {
   pub readonly design: Name,
   pub readonly stamps: List<Stamp>,           // one for each slot
@@ -45,7 +47,7 @@ pub fn Draft.of(design_name: Name, design: Design, pinned: [Serial?], picks: [Pi
     errors.push(error)
   }
 
-  stamps = picks.map(pick => Stamp { serial: pick.serial, revision: pick.part.revision })
+  stamps = picks.map(pick => pick.stamp())
   Draft { design: design_name, stamps, errors, picks: proof_only(picks) }
 }
 

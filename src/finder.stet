@@ -2,7 +2,8 @@
 // sessions go on changing that stock.
 import ./drafts { Draft, Pick }
 import ./parts { Revision, Stamp }
-import ./queries { Plan, Query }
+import ./plan { Plan }
+import ./queries { Query }
 import ./rejection { Rejection }
 import ./search { Search }
 import ./state { State }
@@ -47,7 +48,7 @@ pub fn Finder.next(edit self, state: State, edit steps_left: Size) -> Answer {
   }
 
   loop {
-    match @plan.search.resume(edit steps_left) {
+    match @plan.resume(edit steps_left) {
       :found(choice) => {
         stamps = @plan.stamps_by_slot(choice)
         revisions = stamps.map(stamp => stamp.revision)

@@ -121,7 +121,7 @@ fn check_search(edit rng: random.Rng, change_count: Size) {
 
   pins = shop.any_pins(edit rng, design)
   query = Query(shop.state, "d", pins)
-  var finder = Finder(query, query.plan(shop.state))
+  var finder = Finder(query, Plan(query, shop.state))
   loop {
     if changes_left > 0 and rng.below(6) == 0 {
       shop.change_any_part(edit rng)
@@ -155,7 +155,7 @@ fn check_search(edit rng: random.Rng, change_count: Size) {
       }
       :outdated => {
         expect not is_plan_fresh
-        finder.start_over(query.plan(shop.state))
+        finder.start_over(Plan(query, shop.state))
         is_plan_fresh = true
       }
     }

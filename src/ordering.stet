@@ -5,6 +5,8 @@ import ./problem { Candidate, Range }
 // Returns the slots in the order to fill them. Those that leave no choice come first. Then come
 // those that can do the most harm, which leaves the gentle ones for fine adjustment.
 pub fn order_slots(levels: [List<Candidate>], limits: [Range]) -> List<Size> {
+  claim result.size == levels.size and is_order(result)
+
   sways = levels.map(level => {
     badness(List.filled_by(limits.size, t => width(problem.spread_of(level, t))), limits)
   })
@@ -16,6 +18,9 @@ pub fn order_slots(levels: [List<Candidate>], limits: [Range]) -> List<Size> {
 // Sorts each level so that its first candidates best cancel the first of the levels before it,
 // given average parts in the levels after it.
 pub fn order_candidates(edit levels: [List<Candidate>], limits: [Range]) {
+  claim levels.size == old levels.size
+  claim every depth, level in levels { has_same_candidates(level, (old levels)[depth]) }
+
   // How far each total is expected to be from the middle of its limits.
   var misses = limits.map(limit => -F64(limit.low + limit.high) / 2.0)
   for level in levels {
@@ -23,17 +28,27 @@ pub fn order_candidates(edit levels: [List<Candidate>], limits: [Range]) {
   }
 
   var favorites = Set<Size>()
-  for edit level in levels {
+  for depth, edit level in levels {
+    invariant every done in 0..depth { has_same_candidates(levels[done], (old levels)[done]) }
+    invariant every later in depth..levels.size { levels[later] == (old levels)[later] }
+
     for t, edit miss in misses { miss -= mean_effect(level, t) }
 
     scores = level.map(candidate => badness(plus_effects(misses, candidate), limits))
-    ranking = List.filled_by(level.size, i => i).sorted_by(i => scores[i])
-    level = ranking.map(i => level[i])
+    level = sorted_by_score(level, scores)
 
     favorite = level.first_where(candidate => not favorites.has(candidate.part)) else continue
     favorites.add(favorite.part)
     misses = plus_effects(misses, favorite)
   }
+}
+
+fn sorted_by_score(level: [Candidate], scores: [F64]) -> List<Candidate> {
+  claim has_same_candidates(result, level)
+
+  ranking = List.filled_by(level.size, i => Size(i)).sorted_by(i => scores[i])
+  prove ranking.size == level.size and is_order(ranking)
+  ranking.map(i => level[i])
 }
 
 // Combines an amount for each total into one number, with each measured against its own limits.
@@ -53,4 +68,21 @@ fn plus_effects(amounts: [F64], candidate: Candidate) -> List<F64> {
 fn mean_effect(level: [Candidate], t: Size) -> F64 {
   if level.is_empty() { return 0.0 }
   level.sum(candidate => F64(candidate.effects[t])) / F64(level.size)
+}
+
+// ## What the claims mean
+
+// It has each number below its size, just once.
+pub spec fn is_order(order: [Size]) -> Bool {
+  (every at, number in order {
+    number < order.size and every earlier in 0..at { order[earlier] != number }
+  })
+    and every number in 0..order.size {
+      any each in order { each == number }
+    }
+}
+
+pub spec fn has_same_candidates(one: [Candidate], other: [Candidate]) -> Bool {
+  (every candidate in one { other.has(candidate) })
+    and every candidate in other { one.has(candidate) }
 }

@@ -1,12 +1,9 @@
-// What a session asks for, and how that becomes a Problem for the search.
+// What a session asks for, and which parts could go into it.
 import ./designs { Design }
 import ./drafts { Draft, Pick }
 import ./names { Name, Serial }
-import ./ordering
-import ./parts { Part, Revision, Stamp }
-import ./problem { Candidate, Problem, Range }
+import ./parts { Part }
 import ./rejection { Rejection }
-import ./search { Search }
 import ./state { State }
 import ./weights { Weights }
 
@@ -60,70 +57,6 @@ pub fn Query.effects_in(self, slot: Size, serial: Serial, part: Part) -> List<In
   if @pinned[slot] is some(pinned) and pinned != serial { return none }
   if part.kind != @design.slots[slot].kind { return none }
   @weights[slot].effects(part.deviations)
-}
-
-// ## Plans
-
-// A search of the stock as it was at one moment.
-pub type Plan {
-  pub search: Search,
-  pub readonly made_at: Revision,
-  depths: List<Size>,   // the level of the Problem that each slot became
-  stamps: List<Stamp>,  // the part that each Candidate's number stands for
-}
-
-pub fn Query.plan(self, state: State) -> Plan {
-  var by_slot = List<List<Candidate>>(), numbers = Map<Stamp, Size>()
-  for slot in 0..@design.slots.size { by_slot.push(@candidates(state, slot, edit numbers)) }
-
-  limits = @design.tolerances.map(tolerance => Range { low: tolerance.low, high: tolerance.high })
-  var levels = List<List<Candidate>>(), depths = List.filled(by_slot.size, Size(0))
-  for depth, slot in ordering.order_slots(by_slot, limits) {
-    levels.push(replace(edit by_slot[slot], []))
-    depths[slot] = depth
-  }
-
-  ordering.order_candidates(edit levels, limits)
-  search = Search(Problem(levels, limits))
-  Plan { search, made_at: state.latest_revision, depths, stamps: numbers.keys() }
-}
-
-// A part has the same number in every slot, which is how the search avoids using it twice.
-fn Query.candidates(
-  self,
-  state: State,
-  slot: Size,
-  edit numbers: Map<Stamp, Size>,
-) -> List<Candidate> {
-  proved require slot < @design.slots.size
-
-  var candidates = List<Candidate>()
-  for (serial, part) in state.stock_of_kind(@design.slots[slot].kind) {
-    effects = @effects_in(slot, serial, part) else continue
-    number = numbers.get_or_insert(Stamp { serial, revision: part.revision }, numbers.size)
-    candidates.push(Candidate { part: number, effects })
-  }
-
-  candidates
-}
-
-// How many parts can go in each slot.
-pub fn Plan.candidate_counts(self) -> List<Size> {
-  @depths.map(depth => @search.problem.levels[depth].size)
-}
-
-pub fn Plan.stamps_by_slot(self, choice: [Size]) -> List<Stamp> {
-  @depths.map(depth => @stamp_at(depth, choice[depth]))
-}
-
-// The parts that the search has chosen so far.
-pub fn Plan.stamps_on_path(self) -> List<Stamp> {
-  path = @search.path()
-  List.filled_by(path.size, depth => @stamp_at(depth, path[depth]))
-}
-
-fn Plan.stamp_at(self, depth: Size, position: Size) -> Stamp {
-  @stamps[@search.problem.levels[depth][position].part]
 }
 
 // ## What the claims mean

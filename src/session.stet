@@ -6,7 +6,8 @@ import ./designs { Design }
 import ./drafts { Draft }
 import ./finder { Finder }
 import ./names { Name }
-import ./queries { Pin, Plan, Query }
+import ./plan { Plan }
+import ./queries { Pin, Query }
 import ./rejection { Rejection }
 import ./state { State, database }
 
@@ -102,7 +103,7 @@ pub fn Session.next(edit self, step_limit: Size) -> Text {
 }
 
 // Returns none if the server is shutting down.
-fn make_plan(query: Query, state: State) -> Plan? { cores.compute(() => query.plan(state)) }
+fn make_plan(query: Query, state: State) -> Plan? { cores.compute(() => Plan(query, state)) }
 
 // Returns the draft's number.
 fn Session.keep_draft(edit self, take draft: Draft) -> Size {

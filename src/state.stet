@@ -145,6 +145,16 @@ pub fn State.measured_after(
 
 // The parts are in the order of their serial numbers.
 pub fn State.stock_of_kind(self, kind: Name) -> List<(Serial, Part)> {
+  claim every (serial, part) in result {
+    part.kind == kind and @has_in_stock(Pick { serial, part })
+  }
+
+  claim every pick: Pick {
+    if @has_in_stock(pick) and pick.part.kind == kind {
+      any row in result { row.0 == pick.serial }
+    }
+  }
+
   @stock.all_with_key(it => it.kind, kind).to_list()
 }
 
@@ -264,6 +274,12 @@ pub fn State.commit(edit self, name: Name, draft: Draft) {
 // The part is in stock, with just these measurements.
 pub spec fn State.has_in_stock(self, pick: Pick) -> Bool {
   @stock.row(pick.serial) is some(part) and identical(part, pick.part)
+}
+
+// The part in stock that the stamp names, if it hasn't been measured again.
+pub spec fn State.pick_for(self, stamp: Stamp) -> Pick? {
+  part = try @stock.row(stamp.serial)
+  if part.revision == stamp.revision { Pick { serial: stamp.serial, part } } else { none }
 }
 
 pub spec fn State.has_all(self, picks: [Pick]) -> Bool {

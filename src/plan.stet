@@ -1,0 +1,174 @@
+// Turns a query and the stock into a Problem for the search, and its solutions back into parts.
+import ./designs { Design }
+import ./drafts { Pick }
+import ./ordering
+import ./parts { Revision, Stamp }
+import ./problem { Candidate, Problem, Range }
+import ./queries { Query }
+import ./search { Outcome, Search }
+import ./state { State }
+
+// A search of the stock as it was at one moment.
+pub type Plan {
+  search: Search,
+  pub readonly made_at: Revision,
+  depths: List<Size>,   // the level of the Problem that each slot became
+  stamps: List<Stamp>,  // the part that each Candidate's number stands for
+  pub readonly query: ProofOnly<Query>,
+  pub readonly state: ProofOnly<State>,
+}
+  claim @made_at == @state.latest_revision
+  claim @search.problem.limits == limits_of(@query.design)
+  claim @search.problem.levels.size == @depths.size and @depths.size == @query.design.slots.size
+  claim ordering.is_order(@depths)
+  claim are_distinct(@stamps)
+  // **Candidates.** Each slot's level has just the parts that suit it, with their true effects.
+  claim every slot, depth in @depths {
+    is_level(@search.problem.levels[depth], @query, slot, @state, @stamps)
+  }
+
+pub fn Plan.new(query: Query, state: State) -> Plan {
+  claim identical(result.query, query) and identical(result.state, state)
+
+  var by_slot = List<List<Candidate>>(), numbers = Numbers {}
+  for slot in 0..query.design.slots.size {
+    invariant by_slot.size == slot
+    invariant every done, level in by_slot { is_level(level, query, done, state, numbers.stamps()) }
+
+    by_slot.push(candidates(query, slot, state, edit numbers))
+  }
+
+  limits = limits_of(query.design)
+  order = ordering.order_slots(by_slot, limits)
+  var levels = List<List<Candidate>>(), depths = List.filled(by_slot.size, Size(0))
+  spec unordered = by_slot
+  for depth, slot in order {
+    invariant levels.size == depth and depths.size == order.size and by_slot.size == order.size
+    invariant every done in 0..depth {
+      levels[done] == unordered[order[done]] and depths[order[done]] == done
+    }
+
+    invariant every later in depth..order.size { by_slot[order[later]] == unordered[order[later]] }
+
+    levels.push(replace(edit by_slot[slot], []))
+    depths[slot] = depth
+  }
+
+  prove every slot, depth in depths { depth < order.size and order[depth] == slot }
+  prove ordering.is_order(depths)
+  spec unsorted = levels
+  ordering.order_candidates(edit levels, limits)
+  prove every slot, depth in depths {
+    is_level(levels[depth], query, slot, state, numbers.stamps())
+  } by {
+    prove is_level(unsorted[depth], query, slot, state, numbers.stamps())
+    prove ordering.has_same_candidates(levels[depth], unsorted[depth])
+  }
+
+  Plan {
+    search: Search(Problem(levels, limits)),
+    made_at: state.latest_revision,
+    depths,
+    stamps: numbers.by_stamp.keys(),
+    query: proof_only(query),
+    state: proof_only(state),
+  }
+}
+
+fn limits_of(design: Design) -> List<Range> {
+  design.tolerances.map(tolerance => Range { low: tolerance.low, high: tolerance.high })
+}
+
+fn candidates(query: Query, slot: Size, state: State, edit numbers: Numbers) -> List<Candidate> {
+  proved require slot < query.design.slots.size
+  claim is_level(result, query, slot, state, numbers.stamps())
+  claim (old numbers).stamps().is_prefix_of(numbers.stamps())
+
+  var level = List<Candidate>()
+  stock = state.stock_of_kind(query.design.slots[slot].kind)
+  for done, (serial, part) in stock {
+    invariant (old numbers).stamps().is_prefix_of(numbers.stamps())
+    invariant every each in level { is_candidate(each, query, slot, state, numbers.stamps()) }
+    invariant every i in 0..done {
+      pick = Pick { serial: stock[i].0, part: stock[i].1 }
+      not query.suits(slot, pick) or has_candidate(level, pick, numbers.stamps())
+    }
+
+    effects = query.effects_in(slot, serial, part) else continue
+    number = numbers.number_of(Stamp { serial, revision: part.revision })
+    level.push(Candidate { part: number, effects })
+  }
+
+  level
+}
+
+// A part has the same number in every slot, which is how the search avoids using it twice.
+type Numbers { by_stamp: Map<Stamp, Size> = Map() }
+  claim every number, entry in @by_stamp.entry_list() { entry.value == number }
+
+fn Numbers.number_of(edit self, stamp: Stamp) -> Size {
+  claim @stamps().get(result) == stamp and (old self).stamps().is_prefix_of(@stamps())
+
+  @by_stamp.get_or_insert(stamp, @by_stamp.size)
+}
+
+pub fn Plan.resume(edit self, edit steps_left: Size) -> Outcome { @search.resume(edit steps_left) }
+
+// How many parts can go in each slot.
+pub fn Plan.candidate_counts(self) -> List<Size> {
+  @depths.map(depth => @search.problem.levels[depth].size)
+}
+
+pub fn Plan.stamps_by_slot(self, choice: [Size]) -> List<Stamp> {
+  @depths.map(depth => @stamp_at(depth, choice[depth]))
+}
+
+// The parts that the search has chosen so far.
+pub fn Plan.stamps_on_path(self) -> List<Stamp> {
+  path = @search.path()
+  List.filled_by(path.size, depth => @stamp_at(depth, path[depth]))
+}
+
+fn Plan.stamp_at(self, depth: Size, position: Size) -> Stamp {
+  @stamps[@search.problem.levels[depth][position].part]
+}
+
+// ## What the claims mean
+
+spec fn is_level(
+  level: [Candidate],
+  query: Query,
+  slot: Int,
+  state: State,
+  stamps: [Stamp],
+) -> Bool {
+  (every each in level { is_candidate(each, query, slot, state, stamps) }) and every pick: Pick {
+    if state.has_in_stock(pick) and query.suits(slot, pick) { has_candidate(level, pick, stamps) }
+  }
+}
+
+// It stands for a part in stock that suits the slot, and has that part's effects there.
+spec fn is_candidate(
+  candidate: Candidate,
+  query: Query,
+  slot: Int,
+  state: State,
+  stamps: [Stamp],
+) -> Bool {
+  stamps.get(candidate.part) is some(stamp)
+    and state.pick_for(stamp) is some(pick)
+    and query.suits(slot, pick)
+    and query.are_effects(candidate.effects, slot, pick.part)
+}
+
+spec fn has_candidate(level: [Candidate], pick: Pick, stamps: [Stamp]) -> Bool {
+  any candidate in level { stamps.get(candidate.part) == pick.stamp() }
+}
+
+spec fn are_distinct(stamps: [Stamp]) -> Bool {
+  every number, stamp in stamps {
+    every earlier in 0..number { stamps[earlier] != stamp }
+  }
+}
+
+spec fn Numbers.stamps(self) -> [Stamp] { @by_stamp.entry_list().map(entry => entry.key) }
