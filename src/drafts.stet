@@ -96,14 +96,14 @@ spec fn meets(tolerance: Tolerance, picks: [Pick]) -> Bool {
   is_measured(tolerance, picks) and tolerance.low <= exact_error(tolerance, picks) <= tolerance.high
 }
 
-spec fn is_measured(tolerance: Tolerance, picks: [Pick]) -> Bool {
+pub spec fn is_measured(tolerance: Tolerance, picks: [Pick]) -> Bool {
   every term in tolerance.terms { deviation_for(term, picks) is not none }
 }
 
-spec fn exact_error(tolerance: Tolerance, picks: [Pick]) -> Int {
+pub spec fn exact_error(tolerance: Tolerance, picks: [Pick]) -> Int {
   tolerance.terms.sum(term => term.weight * (deviation_for(term, picks) else 0))
 }
 
-spec fn deviation_for(term: designs.Term, picks: [Pick]) -> parts.Deviation? {
+pub spec fn deviation_for(term: designs.Term, picks: [Pick]) -> parts.Deviation? {
   if term.slot < picks.size { picks[term.slot].part.deviations.get(term.measurement) } else { none }
 }

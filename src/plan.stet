@@ -1,5 +1,7 @@
 // Turns a query and the stock into a Problem for the search, and its solutions back into parts.
-import ./designs { Design }
+part proofs/plan
+
+import ./designs { Design, Term }
 import ./drafts { Pick }
 import ./ordering
 import ./parts { Revision, Stamp }
@@ -7,6 +9,7 @@ import ./problem { Candidate, Problem, Range }
 import ./queries { Query }
 import ./search { Outcome, Search }
 import ./state { State }
+import ./weights
 
 // A search of the stock as it was at one moment.
 pub type Plan {
@@ -134,6 +137,21 @@ fn Plan.stamp_at(self, depth: Size, position: Size) -> Stamp {
 }
 
 // ## What the claims mean
+
+// The choice's candidates are these parts of the plan's stock.
+spec fn Plan.stands_for(self, choice: [Size], picks: [Pick]) -> Bool {
+  @names(choice, picks.map(pick => pick.stamp())) and @state.has_all(picks)
+}
+
+spec fn Plan.names(self, choice: [Size], stamps: [Stamp]) -> Bool {
+  choice.size == @depths.size and stamps.size == @depths.size and every slot, depth in @depths {
+    depth < choice.size and @stamp_of(depth, choice[depth]) == stamps[slot]
+  }
+}
+
+spec fn Plan.stamp_of(self, depth: Int, position: Int) -> Stamp? {
+  @stamps.get(@search.problem.part_at(depth, position))
+}
 
 spec fn is_level(
   level: [Candidate],
