@@ -79,6 +79,8 @@ pub spec fn Draft.is_for(self, design_name: Name, design: Design) -> Bool {
     and every t, tolerance in design.tolerances { @errors[t] == exact_error(tolerance, @picks) }
 }
 
+pub spec fn stamps_of(picks: [Pick]) -> [Stamp] { picks.map(pick => pick.stamp()) }
+
 spec fn has_pins(pinned: [Serial?], picks: [Pick]) -> Bool {
   every slot, pick in picks {
     if slot < pinned.size and pinned[slot] is some(serial) { pick.serial == serial }

@@ -23,23 +23,66 @@ pub type Finder {
 
   // These are kept so that a new plan doesn't offer them again. A revision names its part too.
   offered: Set<List<Revision>> = Set(),
+
+  // The plan found a set with a part that had gone. That set wasn't offered, so the plan's end
+  // would prove nothing.
+  is_outdated: Bool = false,
+}
+  claim identical(@plan.query, @query)
+  // Each acceptable set of the plan's stock has been offered, or is still to come.
+  claim @is_outdated or every picks: List<Pick> {
+    if @query.accepts(picks, @plan.state) { @has_offered(picks) or @plan.is_pending(picks) }
+  }
+
+pub fn Finder.new(take query: Query, take plan: Plan) -> Finder {
+  proved require plan.is_new(query)
+  claim identical(result.query, old query) and result.offered.is_empty()
+  claim identical(result.plan.state, old plan.state)
+
+  Finder { query, plan }
 }
 
-pub fn Finder.new(take query: Query, take plan: Plan) -> Finder { Finder { query, plan } }
+pub fn Finder.start_over(edit self, take plan: Plan) {
+  proved require plan.is_new(@query)
+  claim identical(@query, old @query) and @offered == old @offered
+  claim identical(@plan.state, old plan.state)
 
-pub fn Finder.start_over(edit self, take plan: Plan) { @plan = plan }
+  @plan = plan
+  @is_outdated = false
+}
 
 pub fn Finder.next(edit self, state: State, edit steps_left: Size) -> Answer {
   // **Offers.** An offer is an acceptable set of parts in stock, as they're measured now.
   claim if succeeds and result is :offer(draft) { @query.may_offer(draft, state) }
-  claim identical(@query, old @query)
+  claim identical(@query, old @query) and identical(@plan.state, old @plan.state)
+
+  // **No repeats.** An offer hadn't been made before, and only offers are recorded as made.
+  claim every picks: List<Pick> {
+    if succeeds and result is :offer(draft) and revisions_of(picks) == revisions_of(draft.picks) {
+      @has_offered(picks) and not (old self).has_offered(picks)
+    } else {
+      @has_offered(picks) == (old self).has_offered(picks)
+    }
+  }
+
+  // **The end.** These are true of the stock as it is now, and not just as it was for the plan.
+  claim every picks: List<Pick> {
+    if succeeds and (old self).has_planned_before(state) and @query.accepts(picks, state) {
+      result is not :none_exists and (result is not :all_offered or @has_offered(picks))
+    }
+  }
 
   // It says that no set is left only if the search was exhausted, and not if it ran out of steps.
   claim if succeeds and result is :none_exists | :all_offered {
     last Search.resume returned :exhausted
   }
 
+  claim if succeeds and result is :out_of_steps { steps_left == 0 }
+  claim fails == (old @offered.size == 100_000)
+
   if @offered.size == max_offers { fail Rejection(:too_many, "sets") }
+
+  if @is_outdated { return :outdated }
 
   // The search could go on without a part that has gone, but its later slots were ordered to cancel
   // that very part, and it would seldom find another set in time.
@@ -49,12 +92,15 @@ pub fn Finder.next(edit self, state: State, edit steps_left: Size) -> Answer {
 
   loop {
     match @plan.resume(edit steps_left) {
-      :found(choice) => {
-        stamps = @plan.stamps_by_slot(choice)
+      :found(stamps) => {
         revisions = stamps.map(stamp => stamp.revision)
         if @offered.has(revisions) { continue }
 
-        picks = current_picks(state, stamps) else return :outdated
+        picks = current_picks(state, stamps) else {
+          @is_outdated = true
+          return :outdated
+        }
+
         draft = Draft.of(@query.design_name, @query.design, @query.pinned, picks)
           else panic("the search finds only acceptable sets")
         @offered.add(revisions)
@@ -71,7 +117,7 @@ pub fn Finder.next(edit self, state: State, edit steps_left: Size) -> Answer {
 
 // Returns none if a part has left the stock or been remeasured.
 fn current_picks(state: State, stamps: [Stamp]) -> List<Pick>? {
-  claim if result is some(picks) { state.has_all(picks) }
+  claim if result is some(picks) { state.has_all(picks) and drafts.stamps_of(picks) == stamps }
 
   var picks = List<Pick>()
   for stamp in stamps {
@@ -83,11 +129,40 @@ fn current_picks(state: State, stamps: [Stamp]) -> List<Pick>? {
 
 // Returns whether a part that could go in a slot has been measured since the plan was made.
 fn Finder.has_unseen_parts(self, state: State) -> Bool {
+  claim result or every pick: Pick {
+    if state.has_in_stock(pick) and pick.part.revision > @plan.made_at {
+      every slot in 0..@query.design.slots.size { not @query.suits(slot, pick) }
+    }
+  }
+
   for row in state.measured_after(@plan.made_at) {
+    invariant every pick: Pick {
+      if state.has_in_stock(pick)
+          and pick.part.revision > @plan.made_at
+          and not _rest.rows_left().has(pick.serial) {
+        every slot in 0..@query.design.slots.size { not @query.suits(slot, pick) }
+      }
+    }
+
     for slot in 0..@query.design.slots.size {
+      invariant every earlier in 0..slot {
+        not @query.suits(earlier, Pick { serial: row.key(), part: row.value() })
+      }
+
       if @query.effects_in(slot, row.key(), row.value()) is not none { return true }
     }
   }
 
   false
 }
+
+// ## What the claims mean
+
+spec fn Finder.has_offered(self, picks: [Pick]) -> Bool {
+  any revisions in @offered { revisions == revisions_of(picks) }
+}
+
+spec fn revisions_of(picks: [Pick]) -> [Revision] { picks.map(pick => pick.part.revision) }
+
+// The store only ever moves on, so this is true of any State that's read from it.
+spec fn Finder.has_planned_before(self, state: State) -> Bool { state.follows(@plan.state) }

@@ -155,6 +155,7 @@ fn check_search(edit rng: random.Rng, change_count: Size) {
       }
       :outdated => {
         expect not is_plan_fresh
+        if rng.below(4) == 0 { continue }  // A request at its limit leaves the old plan in place.
         finder.start_over(Plan(query, shop.state))
         is_plan_fresh = true
       }
@@ -165,4 +166,28 @@ fn check_search(edit rng: random.Rng, change_count: Size) {
 test "every answer agrees with trying every set" (seed: u64, is_busy: Bool) {
   var rng = random.new(seed)
   check_search(edit rng, if is_busy { 20 } else { 0 })
+}
+
+test "once a set is lost with its part, the search goes no further on that plan" {
+  terms = [Term { slot: 0, measurement: "thickness", weight: 0 }]
+  design = Design {
+    slots: [Slot { name: "only", kind: "lens" }],
+    tolerances: [Tolerance { name: "focus", low: 0, high: 0, terms }],
+  }
+
+  var state = State(), steps_left: Size = 100
+  state.add_design("d", design)
+  for serial in [Serial("A"), "B"] {
+    state.add_part(serial, "lens", Map.of_pairs([(Name("thickness"), Deviation(0))]))
+  }
+
+  query = Query(state, "d", [])
+  var finder = Finder(query, Plan(query, state))
+  state.remove_part("A")
+  expect finder.next(state, edit steps_left) is :outdated
+  expect finder.next(state, edit steps_left) is :outdated
+
+  finder.start_over(Plan(query, state))
+  expect finder.next(state, edit steps_left) is :offer(draft) and draft.stamps[0].serial == "B"
+  expect finder.next(state, edit steps_left) is :all_offered
 }

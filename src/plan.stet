@@ -7,9 +7,11 @@ import ./ordering
 import ./parts { Revision, Stamp }
 import ./problem { Candidate, Problem, Range }
 import ./queries { Query }
-import ./search { Outcome, Search }
+import ./search { Search }
 import ./state { State }
 import ./weights
+
+pub type Outcome = found(stamps: List<Stamp>) | out_of_steps | exhausted
 
 // A search of the stock as it was at one moment.
 pub type Plan {
@@ -31,7 +33,7 @@ pub type Plan {
   }
 
 pub fn Plan.new(query: Query, state: State) -> Plan {
-  claim identical(result.query, query) and identical(result.state, state)
+  claim result.is_new(query) and identical(result.state, state)
 
   var by_slot = List<List<Candidate>>(), numbers = Numbers {}
   for slot in 0..query.design.slots.size {
@@ -68,7 +70,7 @@ pub fn Plan.new(query: Query, state: State) -> Plan {
     prove ordering.has_same_candidates(levels[depth], unsorted[depth])
   }
 
-  Plan {
+  plan = Plan {
     search: Search(Problem(levels, limits)),
     made_at: state.latest_revision,
     depths,
@@ -76,6 +78,14 @@ pub fn Plan.new(query: Query, state: State) -> Plan {
     query: proof_only(query),
     state: proof_only(state),
   }
+
+  prove every picks: List<Pick> {
+    if query.accepts(picks, state) { plan.is_pending(picks) }
+  } by {
+    acceptable_sets_are_solutions(plan, picks)
+  }
+
+  plan
 }
 
 fn limits_of(design: Design) -> List<Range> {
@@ -115,14 +125,47 @@ fn Numbers.number_of(edit self, stamp: Stamp) -> Size {
   @by_stamp.get_or_insert(stamp, @by_stamp.size)
 }
 
-pub fn Plan.resume(edit self, edit steps_left: Size) -> Outcome { @search.resume(edit steps_left) }
+// Looks for the next set, and takes 1 from `steps_left` for each step.
+pub fn Plan.resume(edit self, edit steps_left: Size) -> Outcome {
+  // What it finds is an acceptable set of the plan's stock.
+  claim if result is :found(stamps) {
+    any picks: List<Pick> {
+      @query.accepts(picks, @state) and drafts.stamps_of(picks) == stamps
+    }
+  }
+
+  // It passes over no other set, and is exhausted only if none was left.
+  claim every picks: List<Pick> {
+    if (old self).is_pending(picks) {
+      result is not :exhausted
+        and (@is_pending(picks) or (result is :found(stamps) and stamps == drafts.stamps_of(picks)))
+    }
+  }
+
+  claim if result is :exhausted { last Search.resume returned :exhausted }
+  claim if result is :out_of_steps { steps_left == 0 }
+  claim identical(@query, old @query) and identical(@state, old @state)
+
+  match @search.resume(edit steps_left) {
+    :found(choice) => {
+      stamps = @stamps_by_slot(choice)
+      proof a_solution_is_a_set(self, choice, stamps)
+      :found(stamps)
+    }
+    :out_of_steps => :out_of_steps
+    :exhausted => :exhausted
+  }
+}
 
 // How many parts can go in each slot.
 pub fn Plan.candidate_counts(self) -> List<Size> {
   @depths.map(depth => @search.problem.levels[depth].size)
 }
 
-pub fn Plan.stamps_by_slot(self, choice: [Size]) -> List<Stamp> {
+fn Plan.stamps_by_slot(self, choice: [Size]) -> List<Stamp> {
+  proved require @search.problem.is_solution(choice)
+  claim @names(choice, result)
+
   @depths.map(depth => @stamp_at(depth, choice[depth]))
 }
 
@@ -138,9 +181,22 @@ fn Plan.stamp_at(self, depth: Size, position: Size) -> Stamp {
 
 // ## What the claims mean
 
+// It's for this query, and every acceptable set of its stock is still to come.
+pub spec fn Plan.is_new(self, query: Query) -> Bool {
+  opaque
+  identical(@query, query) and every picks: List<Pick> {
+    if query.accepts(picks, @state) { @is_pending(picks) }
+  }
+}
+
+// The search has yet to reach this set.
+pub spec fn Plan.is_pending(self, picks: [Pick]) -> Bool {
+  any choice: List<Size> { @search.is_pending(choice) and @stands_for(choice, picks) }
+}
+
 // The choice's candidates are these parts of the plan's stock.
 spec fn Plan.stands_for(self, choice: [Size], picks: [Pick]) -> Bool {
-  @names(choice, picks.map(pick => pick.stamp())) and @state.has_all(picks)
+  @names(choice, drafts.stamps_of(picks)) and @state.has_all(picks)
 }
 
 spec fn Plan.names(self, choice: [Size], stamps: [Stamp]) -> Bool {

@@ -73,6 +73,9 @@ pub fn Session.next(edit self, step_limit: Size) -> Text {
       and result == "SET {@draft_count} {describe_draft(draft, finder.query.design)}"
   }
 
+  // Each turn and each plan is given the stock as the store last gave it.
+  claim before Finder.next(_, state, _) { is_latest(state) }
+  claim before make_plan(_, state) { is_latest(state) }
   claim identical(@finder?.query, old @finder?.query)
 
   edit finder = @finder else fail Rejection(:no_search, "session")
@@ -103,7 +106,11 @@ pub fn Session.next(edit self, step_limit: Size) -> Text {
 }
 
 // Returns none if the server is shutting down.
-fn make_plan(query: Query, state: State) -> Plan? { cores.compute(() => Plan(query, state)) }
+fn make_plan(query: Query, state: State) -> Plan? {
+  claim if result is some(plan) { plan.is_new(query) and identical(plan.state, state) }
+
+  cores.compute(() => Plan(query, state))
+}
 
 // Returns the draft's number.
 fn Session.keep_draft(edit self, take draft: Draft) -> Size {
@@ -132,6 +139,10 @@ fn describe_draft(draft: Draft, design: Design) -> Text {
 }
 
 // ## What the claims mean
+
+spec fn is_latest(state: State) -> Bool {
+  last saved_state.Database<State>.state returned latest and identical(latest.value, state)
+}
 
 pub spec fn Session.numbered(self, number: Int) -> Draft? {
   newer_count = @draft_count - number

@@ -140,6 +140,12 @@ pub fn State.measured_after(
   self,
   revision: Revision,
 ) -> store.Iter<Serial, Part, store.InMemory, store.ByIndex<Revision>> {
+  claim not result.plan.is_limited and every pick: Pick {
+    if @has_in_stock(pick) and pick.part.revision > revision {
+      identical(result.rows_left().get(pick.serial), some(pick.part))
+    }
+  }
+
   @stock.all_by(it => it.revision).after(revision)
 }
 

@@ -29,6 +29,21 @@ pub proof fn solutions_are_acceptable_sets(plan: Plan, choice: [Size], picks: [P
   parts_differ(plan, choice, picks)
 }
 
+proof fn a_solution_is_a_set(plan: Plan, choice: [Size], stamps: [Stamp]) {
+  require plan.search.problem.is_solution(choice), plan.names(choice, stamps)
+  claim any picks: List<Pick> {
+    plan.query.accepts(picks, plan.state) and drafts.stamps_of(picks) == stamps
+  }
+
+  prove every stamp in stamps { plan.state.pick_for(stamp) is not none }
+
+  solutions_are_acceptable_sets(
+    plan,
+    choice,
+    stamps.filter_map(stamp => plan.state.pick_for(stamp)),
+  )
+}
+
 // A choice uses a number twice just when its set has a serial number twice.
 proof fn parts_differ(plan: Plan, choice: [Size], picks: [Pick]) {
   require plan.stands_for(choice, picks)
