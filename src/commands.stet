@@ -25,9 +25,20 @@ pub fn run(edit session: Session, request: Request) -> Text {
   }
 
   claim if succeeds and request is :commit(_, _) { State.commit returned _ }
-  claim if succeeds and request is :remeasure(serial, _) {
-    State.remeasure(serial: serial) returned _
+  claim if succeeds and request is :add(serial, kind, deviations) {
+    State.add_part(serial: serial, kind: kind, deviations: deviations) returned _
   }
+
+  claim if succeeds and request is :remeasure(serial, deviations) {
+    State.remeasure(serial: serial, deviations: deviations) returned _
+  }
+
+  // A search is for the design and the pins that were asked for, and NEXT replies with its answer.
+  claim if succeeds and request is :search(design, pins) {
+    any Session.search(_, name, asked) returned _ { name == design and asked == pins }
+  }
+
+  claim if succeeds and request is :next(_) { last Session.next returned reply and reply == result }
 
   match request {
     :add(serial, kind, deviations) => save(state => state.add_part(serial, kind, deviations))
