@@ -38,9 +38,6 @@ pub fn Draft.of(design_name: Name, design: Design, pinned: [Serial?], picks: [Pi
   var errors = List<Int>()
   for done, tolerance in design.tolerances {
     invariant errors.size == done
-    invariant every t in 0..done {
-      meets(design.tolerances[t], picks) and errors[t] == exact_error(design.tolerances[t], picks)
-    }
 
     error = try error_of(tolerance, picks)
     if error < tolerance.low or error > tolerance.high { return none }

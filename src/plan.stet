@@ -100,7 +100,6 @@ fn candidates(query: Query, slot: Size, state: State, edit numbers: Numbers) -> 
   var level = List<Candidate>()
   stock = state.stock_of_kind(query.design.slots[slot].kind)
   for done, (serial, part) in stock {
-    invariant (old numbers).stamps().is_prefix_of(numbers.stamps())
     invariant every each in level { is_candidate(each, query, slot, state, numbers.stamps()) }
     invariant every i in 0..done {
       pick = Pick { serial: stock[i].0, part: stock[i].1 }

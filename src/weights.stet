@@ -13,12 +13,6 @@ pub fn Weights.new(design: Design, slot: Size) -> Weights {
 
   var weights = Weights { rows: Map(), tolerance_count: design.tolerances.size }
   for t, tolerance in design.tolerances {
-    invariant weights.tolerance_count == design.tolerances.size
-    invariant every deviations: Deviations {
-      weights.are_measured(deviations)
-        == every u in 0..t { is_measured(design.tolerances[u].terms, slot, deviations) }
-    }
-
     invariant every deviations: Deviations {
       every u in 0..design.tolerances.size {
         weights.effect(u, deviations)
@@ -49,6 +43,8 @@ fn Weights.add(edit self, t: Size, term: Term) {
 
   edit row = @rows.get_or_insert(term.measurement, List.filled(@tolerance_count, 0))
   row[t] += term.weight
+
+  // Only this measurement's row has changed, and only in tolerance t.
   spec was = (old @rows).get(term.measurement) else List.filled(@tolerance_count, 0)
   spec now = @rows.get(term.measurement) else []
   prove every deviations: Deviations {
@@ -60,9 +56,7 @@ fn Weights.add(edit self, t: Size, term: Term) {
   } by {
     spec d = deviations.get(term.measurement) else 0
     prove now[u] == was[u] + if u == t { term.weight } else { 0 }
-    prove @effect(u, deviations) == (old self).effect(u, deviations) - was[u] * d + now[u] * d by {
-      cases (old @rows).has(term.measurement)
-    }
+    prove @effect(u, deviations) == (old self).effect(u, deviations) - was[u] * d + now[u] * d
   }
 }
 

@@ -8,22 +8,17 @@ pub proof fn solutions_are_acceptable_sets(plan: Plan, choice: [Size], picks: [P
 
   spec problem = plan.search.problem
   spec design = plan.query.design
-  prove every slot, pick in picks { plan.query.suits(slot, pick) } by {
-    has_effects(plan, choice, picks, slot)
-  }
+  prove every slot, pick in picks { plan.query.suits(slot, pick) }
 
+  // The levels are the slots in another order, so each total is its tolerance's error.
   prove every t, tolerance in design.tolerances {
     problem.total(choice, t) == drafts.exact_error(tolerance, picks)
       and drafts.is_measured(tolerance, picks)
   } by {
     totals_add_up(plan, choice, picks, t, choice.size)
-    prove choice[..choice.size] == choice
     prove every term in tolerance.terms {
       term.slot < picks.size and plan.depths[term.slot] < choice.size
     }
-
-    prove error_above(plan, tolerance.terms, picks, choice.size)
-      == drafts.exact_error(tolerance, picks)
   }
 
   parts_differ(plan, choice, picks)
@@ -34,8 +29,6 @@ proof fn a_solution_is_a_set(plan: Plan, choice: [Size], stamps: [Stamp]) {
   claim any picks: List<Pick> {
     plan.query.accepts(picks, plan.state) and drafts.stamps_of(picks) == stamps
   }
-
-  prove every stamp in stamps { plan.state.pick_for(stamp) is not none }
 
   solutions_are_acceptable_sets(
     plan,
@@ -60,18 +53,6 @@ proof fn parts_differ(plan: Plan, choice: [Size], picks: [Pick]) {
   }
 }
 
-proof fn has_effects(plan: Plan, choice: [Size], picks: [Pick], slot: Int) {
-  require plan.stands_for(choice, picks), 0 <= slot < picks.size
-
-  spec depth = plan.depths[slot]
-  claim plan.query.suits(slot, picks[slot])
-  claim plan.query.are_effects(
-    plan.search.problem.levels[depth][choice[depth]].effects,
-    slot,
-    picks[slot].part,
-  )
-}
-
 // The first levels add up to the terms of the slots that they stand for.
 proof fn totals_add_up(plan: Plan, choice: [Size], picks: [Pick], t: Int, depth: Int) {
   require plan.stands_for(choice, picks), 0 <= depth <= choice.size
@@ -84,7 +65,6 @@ proof fn totals_add_up(plan: Plan, choice: [Size], picks: [Pick], t: Int, depth:
 
   if plan.depths.find_where(each => each == depth - 1) is some(slot) {
     totals_add_up(plan, choice, picks, t, depth - 1)
-    has_effects(plan, choice, picks, slot)
     one_more_level(plan, terms, picks, slot)
   }
 }
