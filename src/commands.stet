@@ -33,6 +33,10 @@ pub fn run(edit session: Session, request: Request) -> Text {
     State.remeasure(serial: serial, deviations: deviations) returned _
   }
 
+  claim if succeeds and request is :design(name, design) {
+    State.add_design(name: name, design: design) returned _
+  }
+
   // A search is for the design and the pins that were asked for, and NEXT replies with its answer.
   claim if succeeds and request is :search(design, pins) {
     any Session.search(_, name, asked) returned _ { name == design and asked == pins }

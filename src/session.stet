@@ -73,6 +73,11 @@ pub fn Session.next(edit self, step_limit: Size) -> Text {
       and result == "SET {@draft_count} {describe_draft(draft, finder.query.design)}"
   }
 
+  // No offer is dropped, and the record of what was offered isn't started afresh.
+  claim before Finder.next(_, _, _) { Finder.next never returned :offer(_) }
+  claim if Finder.next returned :offer(_) { succeeds and result is not "NONE" | "DONE" | "LIMIT" }
+  claim never uses Finder.new
+
   // Each turn and each plan is given the stock as the store last gave it.
   claim before Finder.next(_, state, _) { is_latest(state) }
   claim before make_plan(_, state) { is_latest(state) }

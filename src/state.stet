@@ -118,6 +118,8 @@ pub fn State.design(self, name: Name) -> Design {
 }
 
 pub fn State.add_design(edit self, name: Name, design: Design) {
+  claim if succeeds { @has_design(name, design) }
+
   if @designs.has(name) { fail Rejection(:exists, name) }
   if @designs.size() >= max_designs { fail Rejection(:too_many, "designs") }
   @designs.insert(name, design)
