@@ -23,6 +23,6 @@
 - Sets come in no promised order. The first tend to be near the middle of the tolerances, but needn't be the best.
 - A step tries one part in one slot, backs out of one slot, or reports a result.
 - A search starts over on the current stock when a part that it has chosen goes or is remeasured, or when it reaches its end and there are parts that it hasn't seen. Until then it doesn't try new parts, which a new `SEARCH` does at once.
-- One `NEXT` starts over at most three times, and replies `LIMIT` if it would have to again, or if the server is shutting down.
-- `NEXT` is refused if a pinned part has gone, or no longer suits its slot.
+- One `NEXT` starts over at most three times, and replies `LIMIT` if it would have to again, or if the server is shutting down and it hasn't finished in about three seconds.
+- `NEXT` is refused if a pinned part has gone, or no longer suits its slot, even if that happens while it runs.
 - The server allows 48 MB of memory for each connection, and takes as many as fit.

@@ -76,15 +76,24 @@ A refusal is `ERR reason subject`, and changes nothing. [src/rejection.stet](src
 At the largest sizes, a search takes about half a second to begin and holds 42 MB, and a full stock holds 480 MB.
 
 ## What's proved
-- **Offers.** A set can become a draft exactly when it has a different part of the right kind in each slot and meets every tolerance, and the draft's errors are the exact sums. That check runs on every offer.
-- **Assemblies.** No request can put a serial number in two assemblies, return a used part to stock, or change an assembly or a design.
-- **Commits.** Apart from a failure to save, a commit succeeds exactly when its name is free and each part is in stock and hasn't been measured since. It then takes just those parts. Remeasuring a part ends the drafts that use it.
-- **The search.** Given each candidate's effects as numbers, it finds only solutions, never finds one twice, and never prunes or skips one, wherever it's paused. It reports its end only when none is left, and `NONE` and `DONE` are only sent after it has.
+- **Offers.** Every offered set has a different part of the right kind in each slot, has the pinned parts, and meets every tolerance, with its parts in stock and as they're measured at that time. Its errors are the exact sums. The search finds only such sets, and each is also checked again before it's offered.
+- **Nothing is missed.** A search works on the design and the pins that were asked for, and on every part that suits a slot, with its true effects. `NONE` means that the stock has no acceptable set, and `DONE` that this search has offered each of them. That covers parts that were added or remeasured while it ran. A search that its work limit stops says neither.
+- **No repeats.** A search never offers a set twice, even after it starts over, unless one of the parts has been measured again.
+- **Draft numbers.** The number in a `SET` reply names that offer until the session has 1,000 newer ones, and never names another. `COMMIT` takes the draft with the number that it's given.
+- **Commits.** Apart from a failure to save or the check below, a commit succeeds exactly when its name is free and each part is in stock and hasn't been measured since. It then takes just those parts. The assembly has the draft's design, and each part in its slot with the very measurements that were judged.
+- **Measuring.** `ADD` and `REMEASURE` save the deviations that they're given, and touch no other part. Remeasuring a part ends the drafts that use it, for good.
+- **Assemblies.** No request can put a serial number in two assemblies, return a used part to stock, give a new assembly other measurements than its parts had, or change an assembly or a design.
+- **Confirming.** A write gets `OK` only after the store has said that it's saved.
 
-The proofs take the store library's word for its tables.
+The proofs begin at a parsed request, and are about requests that get a reply. They take the store library's word for its tables and indexes, and assume that it never goes back to an earlier stock while the server runs. `NONE`, `DONE` and a commit's measurements rest on that. No proof says that a `NEXT` ever gets further than `LIMIT`.
+
+## What's checked as it runs
+- Each new assembly is judged against its design once more as it's saved. If it failed, nothing would be saved.
 
 ## What's only tested
-- Turning the design, the pins and the stock into those numbers, following changes to the stock, and that a search gets to its end. These are compared with trying every set of a small stock, and both pins and the full meaning of `NONE` and `DONE` depend on them.
-- Parsing requests, wording replies, and finding a draft by its number.
-- That a commit is all or nothing, and a confirmed one is kept, through crashes, disk faults and races.
+- That a search gets to its end, and starts over only if the stock has changed. These are compared with trying every set of a small, changing stock.
+- Parsing requests, and wording replies. That includes the list of parts and errors after a `SET`'s number, and all that `SEARCH`, `PART`, `STOCK`, `SHOW` and `ASSEMBLY` show.
+- That a commit is all or nothing, and a confirmed one is kept, through crashes, disk faults and races. So are `not_saved` and `maybe_saved`.
+- That a `NEXT` says `LIMIT` at a fourth new start or a shutdown, and is refused once a pinned part has gone.
+- That a valid `ADD`, `DESIGN` or `SEARCH` is accepted, and the limits in the table. Those on designs and on the whole stock are reached in a test of the saved state, and not through a connection.
 - The largest design and search, and that a long search holds nobody up, which test/run.py tries on the built server.
