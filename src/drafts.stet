@@ -36,9 +36,7 @@ pub fn Draft.of(design_name: Name, design: Design, pinned: [Serial?], picks: [Pi
   }
 
   var errors = List<Int>()
-  for done, tolerance in design.tolerances {
-    invariant errors.size == done
-
+  for tolerance in design.tolerances {
     error = try error_of(tolerance, picks)
     if error < tolerance.low or error > tolerance.high { return none }
     errors.push(error)
