@@ -166,6 +166,27 @@ test "a search takes in new parts before it says that no set exists" {
   })
 }
 
+test "a search says at once that the spacers have run short, and finds a set when one is added" {
+  // There are two spacers for three slots. A third with too much wedge is no help.
+  var spacers: List<Text> = ["S1 spacer wedge=0", "S2 spacer wedge=1"]
+  if each(false, true) { spacers.push("S3 spacer wedge=3") }
+
+  lenses = List.filled_by(40, i => "L{i} lens thickness={i - 20}")
+  lens_slots = List.filled_by(6, i => "SLOT l{i} lens\n").join("")
+  lens_terms = List.filled_by(6, i => "l{i}.thickness=1").join(" ")
+  gaps = List.filled_by(3, i => "SLOT g{i} spacer\nTOLERANCE w{i} -2..2 g{i}.wedge=1\n").join("")
+  with_server(() => {
+    expect send("ann", "DESIGN zoom\n{lens_slots}{gaps}TOLERANCE focus -5..5 {lens_terms}\nEND")
+      == "OK"
+    for part in lenses + spacers { expect send("ann", "ADD {part}") == "OK" }
+
+    expect send("ann", "SEARCH zoom").starts_with("OK")
+    expect send("ann", "NEXT") == "NONE"
+    expect send("ann", "ADD S4 spacer wedge=-2") == "OK"
+    expect send("ann", "NEXT").starts_with("SET 1 ")
+  })
+}
+
 // ## Pins
 
 test "every set has the pinned parts" {
