@@ -168,6 +168,40 @@ test "every answer agrees with trying every set" (seed: u64, is_busy: Bool) {
   check_search(edit rng, if is_busy { 20 } else { 0 })
 }
 
+// Adds a slot for a spacer, with a tolerance that weighs no other slot.
+fn add_any_gap(edit rng: random.Rng, edit slots: List<Slot>, edit tolerances: List<Tolerance>) {
+  name: Name = "gap{slots.size}"
+  measurement = any_name(edit rng, measurements)
+  terms = [Term { slot: slots.size, measurement, weight: rng.below(3) - 1 }]
+  low = rng.below(5) - 4
+  slots.push(Slot { name, kind: "spacer" })
+  tolerances.push(Tolerance { name, low, high: low + 3 + rng.below(5), terms })
+}
+
+test "however many sets of lenses there are, a lack of spacers is found at once" (seed: u64) {
+  var rng = random.new(seed), shop = Workshop {}
+  var slots = List<Slot>(), tolerances = List<Tolerance>()
+  for _ in 0..1 + rng.below(5) { add_any_gap(edit rng, edit slots, edit tolerances) }
+  for _ in 0..rng.below(12) { shop.add_any_part(edit rng) }
+
+  gaps = Design { slots, tolerances }
+  pins = shop.any_pins(edit rng, gaps)
+  has_spacers = not acceptable_sets(gaps, pins, shop.stock).is_empty()
+
+  // Thousands of sets of these lenses are acceptable, whichever spacers go with them.
+  terms = List.filled_by(6, i => Term { slot: slots.size + i, measurement: "power", weight: 1 })
+  tolerances.push(Tolerance { name: "focus", low: -10, high: 10, terms })
+  for i in 0..6 { slots.push(Slot { name: "lens{i}", kind: "crown" }) }
+  for i in 0..21 {
+    shop.state.add_part("C{i}", "crown", Map.of_pairs([(Name("power"), Deviation(10 * i - 100))]))
+  }
+
+  shop.state.add_design("d", Design { slots, tolerances })
+  query = Query(shop.state, "d", pins)
+  var finder = Finder(query, Plan(query, shop.state)), steps_left: Size = 100
+  expect (finder.next(shop.state, edit steps_left) is :none_exists) == not has_spacers
+}
+
 test "once a set is lost with its part, the search goes no further on that plan" {
   terms = [Term { slot: 0, measurement: "thickness", weight: 0 }]
   design = Design {
