@@ -22,6 +22,7 @@
 - A session is one connection. Its drafts outlast a new `SEARCH`, and end when it closes, when the server restarts, or after eight hours of silence.
 - Sets come in no promised order. The first tend to be near the middle of the tolerances, but needn't be the best.
 - A step tries one part in one slot, backs out of one slot, or reports a result.
+- A search ends at once if the slots can't each have a part of their own. A part doesn't count for a slot if it breaks a tolerance there even with the most helpful parts in the others.
 - A search starts over on the current stock when a part that it has chosen goes or is remeasured, or when it reaches its end and there are parts that it hasn't seen. Until then it doesn't try new parts, which a new `SEARCH` does at once.
 - One `NEXT` starts over at most three times, and replies `LIMIT` if it would have to again, or if the server is shutting down and it hasn't finished in about three seconds.
 - `NEXT` is refused if a pinned part has gone, or no longer suits its slot, even if that happens while it runs.

@@ -92,6 +92,7 @@ The proofs begin at a parsed request, and are about requests that get a reply. T
 
 ## What's only tested
 - That a search gets to its end, and starts over only if the stock has changed. These are compared with trying every set of a small, changing stock.
+- That a search ends at once if too few parts are left to fill the slots, counting only those that could meet the tolerances.
 - Parsing requests, and wording replies. That includes the list of parts and errors after a `SET`'s number, and all that `SEARCH`, `PART`, `STOCK`, `SHOW` and `ASSEMBLY` show.
 - That a commit is all or nothing, and a confirmed one is kept, through crashes, disk faults and races. So are `not_saved` and `maybe_saved`.
 - That a `NEXT` says `LIMIT` at a fourth new start or a shutdown, and is refused once a pinned part has gone.

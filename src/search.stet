@@ -1,6 +1,7 @@
 // A depth-first search for a Problem's solutions, which can stop after any step and carry on later.
 // A solution is given as a *choice*, which is the position of a candidate in each level.
 import ./problem { Candidate, Problem }
+import ./shortage
 
 pub type Outcome = found(choice: List<Size>) | out_of_steps | exhausted
 
@@ -27,8 +28,10 @@ pub fn Search.new(take problem: Problem) -> Search {
     result.is_pending(choice) == result.problem.is_solution(choice)
   }
 
+  // With too few parts there's nothing to find, so it begins at its end.
+  next = if shortage.is_short(problem) { problem.levels[0].size } else { 0 }
   totals = List.filled(problem.limits.size, 0)
-  Search { problem, cursor: Cursor { path: [], next: 0, totals } }
+  Search { problem, cursor: Cursor { path: [], next, totals } }
 }
 
 // Looks for the next solution, and takes 1 from `steps_left` for each step. A step tries one
