@@ -1,7 +1,7 @@
 // These tests run the real main on a simulated network, disk and clock.
 import tasks
 import server/scenarios {
-  checkpoint, kill, power_loss, send_sigterm, set_disk_fault, start, write_bytes,
+  checkpoint, kill, power_loss, send_sigterm, set_disk_fault, start, wait, write_bytes,
 }
 
 with scenarios
@@ -371,6 +371,18 @@ test "a line that isn't a command closes the connection, and the lines after it 
 test "a line that's too long is refused" {
   with_server(() => {
     expect send("ann", "PART {"1".repeat(70_000)}") == "ERR too_long request"
+  })
+}
+
+test "a design can be typed by hand, a line every two minutes" {
+  with_workshop(() => {
+    draft_c1("ann")
+    for line in "DESIGN typed\n{doublet}".lines() {
+      expect send("ann", line) == ""
+      wait(2m, jumps: 2)
+    }
+
+    expect send("ann", "END\nCHECK 1") == "OK\nOK"
   })
 }
 
