@@ -386,6 +386,28 @@ test "a design can be typed by hand, a line every two minutes" {
   })
 }
 
+type PieceSize = Size where 1 <= it <= 200
+type PieceSizes = List<PieceSize> where it.size <= 3
+
+test "a session ends only after eight hours of silence, wherever it pauses" (sizes: PieceSizes) {
+  with_workshop(() => {
+    draft_c1("ann")
+    var unsent: Text = "CHECK 1\n\nDESIGN typed\n{doublet}\nEND\nCHECK 1\n", replies = List<u8>()
+    for size in sizes {
+      piece = unsent.first_bytes(size)
+      replies.extend(write_bytes("ann", piece, 1s).bytes())
+      unsent = unsent.last_bytes(unsent.size - piece.size)
+      wait(8h - 1m, jumps: 2)
+    }
+
+    replies.extend(write_bytes("ann", unsent, 1s).bytes())
+    expect replies == "OK\nOK\nOK\n"
+
+    wait(8h + 1m, jumps: 2)
+    expect write_bytes("ann", "", 1s).is_closed()
+  })
+}
+
 test "a shutdown doesn't wait for an idle client" {
   with_server(() => {
     expect send("ann", "ADD C1 crown") == "OK"
