@@ -19,7 +19,7 @@
 - A part that lacks a measurement which the design weighs in a slot is left out of that slot, even if the weight is 0. It's never taken to be perfect.
 - Remeasuring invalidates drafts even if the numbers are the same. A set with the remeasured part counts as a new set, and may be offered again.
 - A removed part's serial number can be added again, but an assembled part's can't.
-- A session is one connection. Its drafts outlast a new `SEARCH`, and end when it closes, when the server restarts, or after eight hours of silence.
+- A session is one connection. Its drafts outlast a new `SEARCH`, and end when it closes, when the server restarts, or after eight hours of silence, whether between requests or in the middle of one.
 - Sets come in no promised order. The first tend to be near the middle of the tolerances, but needn't be the best.
 - A step tries one part in one slot, backs out of one slot, or reports a result.
 - A search ends at once if the slots can't each have a part of their own. A part doesn't count for a slot if it breaks a tolerance there even with the most helpful parts in the others.

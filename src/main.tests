@@ -394,9 +394,9 @@ test "a session ends only after eight hours of silence, wherever it pauses" (siz
     draft_c1("ann")
     var unsent: Text = "CHECK 1\n\nDESIGN typed\n{doublet}\nEND\nCHECK 1\n", replies = List<u8>()
     for size in sizes {
-      piece = unsent.first_bytes(size)
-      replies.extend(write_bytes("ann", piece, 1s).bytes())
-      unsent = unsent.last_bytes(unsent.size - piece.size)
+      if size >= unsent.size { continue }
+      replies.extend(write_bytes("ann", unsent[..size], 1s).bytes())
+      unsent = unsent[size..]
       wait(8h - 1m, jumps: 2)
     }
 

@@ -11,9 +11,9 @@ const max_line_size = 64 << 10
 const max_body_lines = 100
 
 pub const options: listener.Options = listener.Options {
-  idle_timeout: 8h,  // A session's drafts have to outlast a long job at the bench.
-  read_timeout: 5m,
-  request_read_timeout: 5m,
+  // A session's drafts have to outlast a long job at the bench. People type their requests, so
+  // there's no shorter limit in the middle of one.
+  idle_timeout: 8h,
   shutdown_timeout: 4s,
   files_per_connection: 0,
   memory_per_connection: 48 << 20,  // The largest plan was measured at 42 MB.
