@@ -1,0 +1,72 @@
+#!/usr/bin/env python3
+"""Every connection that the server takes has room for the largest search, on limited memory."""
+import os
+from concurrent.futures import ThreadPoolExecutor
+
+from harness import PARTS, SLOTS, TOLERANCES
+from harness import Client, longest_name, start_server, timed
+
+MOST_OFFERS = 100_000
+
+
+def on_each(items, action):
+    with ThreadPoolExecutor(len(items)) as pool:
+        return list(pool.map(action, items))
+
+
+def connect_until_full():
+    clients = []
+    while True:
+        client = Client()
+        reply = client.ask("PART NOTHING")
+        if reply == "ERR too_many connections":
+            return clients
+
+        assert reply == "ERR no_part NOTHING", reply
+        clients.append(client)
+
+
+def ask_many(client, requests, reply_start):
+    for at in range(0, len(requests), 100):
+        batch = requests[at:at + 100]
+        client.send("\n".join(batch))
+        assert all(client.receive().startswith(reply_start) for _ in batch), f"no {reply_start}"
+
+
+def load_kind(kind):
+    ask_many(Client(), [f"ADD {longest_name(f'L{kind}-', i)} k{kind} m=0" for i in range(PARTS)], "OK")
+
+
+def load():
+    """A plan is largest if each slot has a kind of its own. How much is measured doesn't matter."""
+    on_each(range(SLOTS), load_kind)
+    slots = [f"SLOT s{slot} k{slot}" for slot in range(SLOTS)]
+    tolerances = [f"TOLERANCE t{t} 0..0 s0.m=1" for t in range(TOLERANCES)]
+    Client().expect("\n".join(["DESIGN largest", *slots, *tolerances, "END"]))
+
+
+def take_most_offers(client):
+    """It leaves one for later."""
+    assert client.ask("SEARCH largest").count(f"={PARTS}") == SLOTS
+    ask_many(client, ["NEXT"] * (MOST_OFFERS - 1), "SET ")
+
+
+def main():
+    os.environ["STET_MEMORY"] = "16G"  # This lets in a connection for each kind, which loads faster.
+    server = start_server()
+    try:
+        timed("loading", load)
+        server.kill()
+        server.wait()
+
+        os.environ["STET_MEMORY"] = "1G"
+        server = start_server()
+        clients = connect_until_full()
+        assert len(clients) >= 4
+        timed("the most offers", on_each, clients, take_most_offers)
+        on_each(clients, lambda client: client.expect(f"CHECK {MOST_OFFERS - 1}"))
+    finally:
+        server.kill()
+
+
+main()
