@@ -51,6 +51,17 @@ def take_most_offers(client):
     ask_many(client, ["NEXT"] * (MOST_OFFERS - 1), "SET ")
 
 
+def make_large_requests(client):
+    """Makes each request that needs much memory, while the session holds all that it can."""
+    assert len(client.listing("STOCK k0")) == PARTS
+    client.expect("\n".join(["DESIGN long", *["SLOT " + "a " * 32_000] * 100, "END"]), "ERR usage SLOT")
+
+    # The search starts over, and then a new one is planned while the old one is still held.
+    assert client.ask("NEXT").startswith(f"SET {MOST_OFFERS} ")
+    assert client.ask("SEARCH largest").startswith("OK")
+    client.expect(f"CHECK {MOST_OFFERS}")
+
+
 def main():
     os.environ["STET_MEMORY"] = "16G"  # This lets in a connection for each kind, which loads faster.
     server = start_server()
@@ -65,6 +76,11 @@ def main():
         assert len(clients) >= 4
         timed("the most offers", on_each, clients, take_most_offers)
         on_each(clients, lambda client: client.expect(f"CHECK {MOST_OFFERS - 1}"))
+
+        # Every search has chosen this part.
+        clients[0].expect(f"REMEASURE {longest_name('L0-', 0)} m=0")
+        clients[0].expect(f"CHECK {MOST_OFFERS - 1}", f"ERR stale {longest_name('L0-', 0)}")
+        timed("large requests", on_each, clients, make_large_requests)
     finally:
         server.kill()
 
