@@ -26,4 +26,4 @@
 - A search starts over on the current stock when a part that it has chosen goes or is remeasured, or when it reaches its end and there are parts that it hasn't seen. Until then it doesn't try new parts, which a new `SEARCH` does at once.
 - One `NEXT` starts over at most three times, and replies `LIMIT` if it would have to again, or if the server is shutting down and it hasn't finished in about three seconds.
 - `NEXT` is refused if a pinned part has gone, or no longer suits its slot, even if that happens while it runs.
-- The server allows 48 MB of memory for each connection, and takes as many as fit.
+- A connection that the server has no room for gets `ERR too_many connections`.

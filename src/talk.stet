@@ -16,7 +16,10 @@ pub const options: listener.Options = listener.Options {
   idle_timeout: 8h,
   shutdown_timeout: 4s,
   files_per_connection: 0,
-  memory_per_connection: 48 << 20,  // The largest plan was measured at 42 MB.
+
+  // A session holds up to 74 MB, which is a plan and the sets that it has offered. Making a new
+  // plan takes 100 MB more for a moment, but only a few are made at once. See test/memory.py.
+  memory_per_connection: 128 << 20,
 }
 
 pub fn handle_connection(edit connection: listener.Connection) {

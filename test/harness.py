@@ -16,8 +16,8 @@ def start_server():
 
 
 class Client:
-    def __init__(self):
-        self.socket = socket.create_connection(("127.0.0.1", PORT), timeout=120)
+    def __init__(self, address="127.0.0.1"):
+        self.socket = socket.create_connection(("127.0.0.1", PORT), 120, (address, 0))
         self.replies = self.socket.makefile()
 
     def send(self, request):

@@ -15,9 +15,10 @@ def on_each(items, action):
 
 
 def connect_until_full():
+    """Each has its own address, since the plans for one address are made one at a time."""
     clients = []
     while True:
-        client = Client()
+        client = Client(f"127.0.0.{len(clients) + 1}")
         reply = client.ask("PART NOTHING")
         if reply == "ERR too_many connections":
             return clients
