@@ -72,8 +72,6 @@ pub fn Problem.usable_parts(self, depth: Size) -> List<Size> {
   require depth < @levels.size
   claim every choice: List<Size> {
     if @is_solution(choice) { result.has(@part_at(depth, choice[depth])) }
-  } by {
-    prove @is_usable(depth, @levels[depth][choice[depth]])
   }
 
   @levels[depth].filter(candidate => @is_usable(depth, candidate)).map(candidate => candidate.part)

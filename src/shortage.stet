@@ -17,11 +17,6 @@ pub fn is_short(problem: Problem) -> Bool {
   prove every choice: List<Size> {
     if problem.is_solution(choice) { rivals.size <= scarce.size }
   } by {
-    prove rivals.all_distinct(depth => depth)
-    prove every depth in rivals {
-      depth < choice.size and options[depth].has(problem.part_at(depth, choice[depth]))
-    }
-
     each_takes_a_part(problem, choice, rivals, scarce)
   }
 
@@ -73,7 +68,5 @@ proof fn each_takes_a_part(problem: Problem, choice: [Size], depths: [Size], par
 
   spec taken = depths.map(depth => problem.part_at(depth, choice.get(depth) else 0))
   spec keys = parts.map(part => Int(part))
-  prove taken.all_distinct(part => part)
-  prove every part in taken { keys.has(part) }
   pigeonhole(taken, part => part, keys)
 }
