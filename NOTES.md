@@ -5,6 +5,10 @@
 - **Who may connect?** The spec names no accounts, so there's no sign-in, and whoever can reach the port can do everything.
 - **Does a pin or a draft reserve its parts?** Here it doesn't. The first to commit gets them.
 - **Can a design be revised, or an assembly taken apart?** Here neither can. A revised design takes a new name.
+- **How hard should a search try?** Here it backs out one slot at a time, so it can say `LIMIT` for hours when a late slot is what's stuck. That happens if no two rings meet a tolerance that they share, or if an early slot has taken the only spacer that suits a late one. Pinning the scarce part gets an answer at once. The alternative is a search that jumps back to the cause, which needs new proofs.
+- **Should a long search try new parts at once?** Here it doesn't until it starts over, so a technician who gets `LIMIT` and adds the missing part has to send `SEARCH` again. Starting over at each new part would keep a long search from ever ending in a busy workshop.
+- **Should a mistyped command end the session?** Here `commit` for `COMMIT` closes the connection, and its drafts go with it. That keeps another protocol's lines from being run. It could apply just to a connection's first line.
+- **How many benches connect at once?** Here each is allowed memory for the largest search, so 4 GB takes 16. Lower limits on designs and stock would let in more.
 
 ## Rules that must always hold
 1. Every set that I'm offered meets all of the design's tolerances, in whole units, and has the parts that I pinned.

@@ -73,7 +73,9 @@ A refusal is `ERR reason subject`, and changes nothing. [src/rejection.stet](src
 | A request | 64 KB a line, 100 lines in a design, and 100,000,000 steps |
 | A session | Its latest 1,000 drafts, and 100,000 sets from one search |
 
-At the largest sizes, a search takes about a second to begin and holds up to 74 MB, and a full stock holds 480 MB. The server takes one connection for each 256 MB of the machine's memory, or of `STET_MEMORY` if that's set. Keep the saved data under a sixth of that memory, or the largest searches may have their connections reset.
+At the largest sizes, a search takes about a second to begin and holds up to 74 MB, a full stock holds 480 MB, and each design 0.7 MB. Designs and assemblies stay in memory for good.
+
+The server takes one connection for each 256 MB of the machine's memory, or of `STET_MEMORY` if that's set. Keep the saved data under a sixth of that memory, or the largest searches may have their connections reset.
 
 ## What's proved
 - **Offers.** Every offered set has a different part of the right kind in each slot, has the pinned parts, and meets every tolerance, with its parts in stock and as they're measured at that time. Its errors are the exact sums. The search finds only such sets, and each is also checked again before it's offered.
@@ -96,5 +98,7 @@ The proofs begin at a parsed request, and are about requests that get a reply. T
 - Parsing requests, and wording replies. That includes the list of parts and errors after a `SET`'s number, and all that `SEARCH`, `PART`, `STOCK`, `SHOW` and `ASSEMBLY` show.
 - That a commit is all or nothing, and a confirmed one is kept, through crashes, disk faults and races. So are `not_saved` and `maybe_saved`.
 - That a `NEXT` says `LIMIT` at a fourth new start or a shutdown, and is refused once a pinned part has gone.
-- That a valid `ADD`, `DESIGN` or `SEARCH` is accepted, and the limits in the table. Those on designs and on the whole stock are reached in a test of the saved state, and not through a connection.
+- That a valid request is accepted, including a `COMMIT` on its way to the proved code. That `REMOVE` and `CHECK` act on what they're given, and that `NEXT` keeps to its number of steps.
+- That a session lasts until eight hours of silence.
+- The limits in the table. Those on designs and on the whole stock are reached in a test of the saved state, and not through a connection.
 - The largest design and search, and that a long search holds nobody up, which test/run.py tries on the built server. test/memory.py tries the largest search on as many connections as it takes.
