@@ -1,14 +1,8 @@
 # Notes
 
 ## Open questions about the spec
-- **Is every effect linear?** The spec speaks of a table and of whole units, so an error here is a sum of whole weights times whole deviations. A root sum of squares can't be written.
-- **Who may connect?** The spec names no accounts, so there's no sign-in, and whoever can reach the port can do everything.
-- **Does a pin or a draft reserve its parts?** Here it doesn't. The first to commit gets them.
-- **Can a design be revised, or an assembly taken apart?** Here neither can. A revised design takes a new name.
 - **How hard should a search try?** Here it backs out one slot at a time, so it can say `LIMIT` for hours when a late slot is what's stuck. That happens if no two rings meet a tolerance that they share, or if an early slot has taken the only spacer that suits a late one. Pinning the scarce part gets an answer at once. The alternative is a search that jumps back to the cause, which needs new proofs.
-- **Should a long search try new parts at once?** Here it doesn't until it starts over, so a technician who gets `LIMIT` and adds the missing part has to send `SEARCH` again. Starting over at each new part would keep a long search from ever ending in a busy workshop.
 - **Should a mistyped command end the session?** Here `commit` for `COMMIT` closes the connection, and its drafts go with it. That keeps another protocol's lines from being run. It could apply just to a connection's first line.
-- **How many benches connect at once?** Here each is allowed memory for the largest search, so 4 GB takes 16. Lower limits on designs and stock would let in more.
 
 ## Rules that must always hold
 1. Every set that I'm offered meets all of the design's tolerances, in whole units, and has the parts that I pinned.
@@ -19,6 +13,10 @@
 6. A search skips no acceptable set, and offers none twice.
 
 ## Other rules
+- Effects are linear: an error is a sum of whole weights times whole deviations.
+- There's no sign-in, and whoever can reach the port can do everything.
+- Pins and drafts reserve nothing. The first to commit gets the parts.
+- Designs and assemblies are permanent. A revised design takes a new name.
 - Serial numbers ignore case, and are shown in capitals. Commands and all other names have to match exactly.
 - A part that lacks a measurement which the design weighs in a slot is left out of that slot, even if the weight is 0. It's never taken to be perfect.
 - Remeasuring invalidates drafts even if the numbers are the same. A set with the remeasured part counts as a new set, and may be offered again.
@@ -27,7 +25,7 @@
 - Sets come in no promised order. The first tend to be near the middle of the tolerances, but needn't be the best.
 - A step tries one part in one slot, backs out of one slot, or reports a result.
 - A search ends at once if the slots can't each have a part of their own. A part doesn't count for a slot if it breaks a tolerance there even with the most helpful parts in the others.
-- A search starts over on the current stock when a part that it has chosen goes or is remeasured, or when it reaches its end and there are parts that it hasn't seen. Until then it doesn't try new parts, which a new `SEARCH` does at once.
+- A search starts over on the current stock when a part that it has chosen goes or is remeasured, or when it reaches its end and there are parts that it hasn't seen. However long it runs, it tries new parts only when it starts over, which a new `SEARCH` does at once.
 - One `NEXT` starts over at most three times, and replies `LIMIT` if it would have to again, or if the server is shutting down and it hasn't finished in about three seconds.
 - `NEXT` is refused if a pinned part has gone, or no longer suits its slot, even if that happens while it runs.
-- A connection that the server has no room for gets `ERR too_many connections`.
+- Each connection is allowed memory for the largest search, so 4 GB takes 16. One that the server has no room for gets `ERR too_many connections`.
