@@ -187,6 +187,59 @@ test "a search says at once that the spacers have run short, and finds a set whe
   })
 }
 
+// ## Scarce parts
+
+const six_lenses = "l1.t=7 l2.t=7 l3.t=7 l4.t=7 l5.t=7 l6.t=7"
+
+// There are billions of ways to put these lenses in six slots, so no search can try them all.
+fn with_many_lenses(scene: fn()) {
+  with_server(() => {
+    for n in 1..=41 { expect send("ann", "ADD L{n} lens t={n - 21}") == "OK" }
+    for i, len in [0, 2, -2, 3, -3] { expect send("ann", "ADD S{i + 1} spacer len={len}") == "OK" }
+
+    scene()
+  })
+}
+
+fn load_six_lens_design(name: Str, rest: [Str]) {
+  lens_slots = List.filled_by(6, i => "SLOT l{i + 1} lens\n").join("")
+  expect send("ann", "DESIGN {name}\n{lens_slots}{rest.join("\n")}\nEND") == "OK"
+}
+
+test "the only spacer that suits a slot is left for it" {
+  with_many_lenses(() => {
+    load_six_lens_design("one", [
+      "SLOT front spacer",
+      "SLOT back spacer",
+      "TOLERANCE focus -10..10 {six_lenses} front.len=60 back.len=1",
+      "TOLERANCE air -1..1 back.len=1",
+    ])
+
+    expect send("ann", "SEARCH one") == "OK l1=41 l2=41 l3=41 l4=41 l5=41 l6=41 front=5 back=5"
+    reply = send("ann", "NEXT")
+    expect reply.starts_with("SET 1 ") and reply.contains(" back=S1 ") and reply.ends_with(" air=0")
+    expect send("ann", "SEARCH one front=S1\nNEXT").ends_with(" front=1 back=5\nNONE")
+  })
+}
+
+test "two slots don't take both of the spacers that suit a third" {
+  with_many_lenses(() => {
+    expect send("ann", "ADD S6 spacer len=1") == "OK"
+    load_six_lens_design("two", [
+      "SLOT front spacer",
+      "SLOT mid spacer",
+      "SLOT back spacer",
+      "TOLERANCE focus -10..10 {six_lenses} front.len=60 mid.len=50 back.len=1",
+      "TOLERANCE air -1..1 back.len=1",
+    ])
+
+    expect send("ann", "SEARCH two").ends_with(" front=6 mid=6 back=6")
+    reply = send("ann", "NEXT")
+    expect reply.starts_with("SET 1 ")
+    expect reply.contains(" back=S1 ") or reply.contains(" back=S6 ")
+  })
+}
+
 // ## Pins
 
 test "every set has the pinned parts" {
