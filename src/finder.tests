@@ -168,6 +168,19 @@ test "every answer agrees with trying every set" (seed: u64, is_busy: Bool) {
   check_search(edit rng, if is_busy { 20 } else { 0 })
 }
 
+fn new_finder(edit state: State, design: Design, pins: [Pin]) -> Finder {
+  state.add_design("d", design)
+  query = Query(state, "d", pins)
+  Finder(query, Plan(query, state))
+}
+
+// There are millions of ways to put these in six slots.
+fn add_crowns(edit state: State) {
+  for i in 0..21 {
+    state.add_part("C{i}", "crown", Map.of_pairs([(Name("power"), Deviation(10 * i - 100))]))
+  }
+}
+
 // Adds a slot for a spacer, with a tolerance that weighs no other slot.
 fn add_any_gap(edit rng: random.Rng, edit slots: List<Slot>, edit tolerances: List<Tolerance>) {
   name: Name = "gap{slots.size}"
@@ -192,14 +205,62 @@ test "however many sets of lenses there are, a lack of spacers is found at once"
   terms = List.filled_by(6, i => Term { slot: slots.size + i, measurement: "power", weight: 1 })
   tolerances.push(Tolerance { name: "focus", low: -10, high: 10, terms })
   for i in 0..6 { slots.push(Slot { name: "lens{i}", kind: "crown" }) }
-  for i in 0..21 {
-    shop.state.add_part("C{i}", "crown", Map.of_pairs([(Name("power"), Deviation(10 * i - 100))]))
+
+  add_crowns(edit shop.state)
+  var finder = new_finder(edit shop.state, Design { slots, tolerances }, pins)
+  var steps_left: Size = 100
+  expect (finder.next(shop.state, edit steps_left) is :none_exists) == not has_spacers
+}
+
+// For each spacer, whether it suits each gap. Every gap can have a spacer of its own, which is the
+// one with its number, but there are few to spare.
+fn any_suitability(edit rng: random.Rng, gap_count: Size) -> List<List<Bool>> {
+  chances = List.filled_by(gap_count, _ => rng.below(5))
+  List.filled_by(gap_count + rng.below(3), spacer => {
+    List.filled_by(gap_count, gap => gap == spacer or rng.below(4) < chances[gap])
+  })
+}
+
+test "however many sets of lenses there are, scarce spacers hold no set up" (seed: u64) {
+  var rng = random.new(seed), state = State(), pins = List<Pin>()
+  gaps = List.filled_by(1 + rng.below(15), gap => Name("gap{gap}"))
+
+  // Each gap weighs a measurement of its own. How far that can be out decides whether the gap is
+  // filled before the lenses or after them.
+  misses = gaps.map(_ => if rng.below(2) == 0 { Deviation(1) } else { 1000 })
+  for spacer, suits in any_suitability(edit rng, gaps.size) {
+    var deviations = Map<Name, Deviation>()
+    for gap, name in gaps {
+      deviations[name] = if suits[gap] { 0 } else { misses[gap] }
+    }
+
+    serial: Serial = "S{rng.below(100)}-{spacer}"
+    state.add_part(serial, "spacer", deviations)
+    if spacer < gaps.size and rng.below(8) == 0 { pins.push(Pin { slot: gaps[spacer], serial }) }
   }
 
-  shop.state.add_design("d", Design { slots, tolerances })
-  query = Query(shop.state, "d", pins)
-  var finder = Finder(query, Plan(query, shop.state)), steps_left: Size = 100
-  expect (finder.next(shop.state, edit steps_left) is :none_exists) == not has_spacers
+  var slots = gaps.map(name => Slot { name, kind: "spacer" })
+  for i in 0..6 { slots.push(Slot { name: "lens{i}", kind: "crown" }) }
+
+  rng.shuffle(edit slots)
+  var tolerances = List<Tolerance>(), focus = List<Term>()
+  for slot, each in slots {
+    if each.kind == "crown" {
+      focus.push(Term { slot, measurement: "power", weight: 1 })
+    } else {
+      term = Term { slot, measurement: each.name, weight: 1 }
+      tolerances.push(Tolerance { name: each.name, low: 0, high: 0, terms: [term] })
+      focus.push(Term { ..term, weight: rng.below(20) })
+    }
+  }
+
+  tolerances.push(Tolerance { name: "focus", low: -10, high: 10, terms: focus })
+  add_crowns(edit state)
+  var finder = new_finder(edit state, Design { slots, tolerances }, pins)
+  for _ in 0..10 {
+    var steps_left: Size = 2_000
+    expect finder.next(state, edit steps_left) is :offer(_)
+  }
 }
 
 test "once a set is lost with its part, the search goes no further on that plan" {
