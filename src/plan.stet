@@ -3,6 +3,7 @@ part proofs/plan
 
 import ./designs { Design, Term }
 import ./drafts { Pick }
+import ./narrowing
 import ./ordering
 import ./parts { Revision, Stamp }
 import ./problem { Candidate, Problem, Range }
@@ -17,8 +18,9 @@ pub type Outcome = found(stamps: List<Stamp>) | out_of_steps | exhausted
 pub type Plan {
   search: Search,
   pub readonly made_at: Revision,
-  depths: List<Size>,   // the level of the Problem that each slot became
-  stamps: List<Stamp>,  // the part that each Candidate's number stands for
+  pub readonly candidate_counts: List<Size>,  // how many parts can go in each slot
+  depths: List<Size>,                         // the level of the Problem that each slot became
+  stamps: List<Stamp>,                        // the part that each Candidate's number stands for
   pub readonly query: ProofOnly<Query>,
   pub readonly state: ProofOnly<State>,
 }
@@ -44,7 +46,9 @@ pub fn Plan.new(query: Query, state: State) -> Plan {
   }
 
   limits = limits_of(query.design)
+  candidate_counts = by_slot.map(level => Size(level.size))
   order = ordering.order_slots(by_slot, limits)
+  narrowing.narrow(edit by_slot, limits)
   var levels = List<List<Candidate>>(), depths = List.filled(by_slot.size, Size(0))
   spec unordered = by_slot
   for depth, slot in order {
@@ -73,6 +77,7 @@ pub fn Plan.new(query: Query, state: State) -> Plan {
   plan = Plan {
     search: Search(Problem(levels, limits)),
     made_at: state.latest_revision,
+    candidate_counts,
     depths,
     stamps: numbers.by_stamp.keys(),
     query: proof_only(query),
@@ -154,11 +159,6 @@ pub fn Plan.resume(edit self, edit steps_left: Size) -> Outcome {
     :out_of_steps => :out_of_steps
     :exhausted => :exhausted
   }
-}
-
-// How many parts can go in each slot.
-pub fn Plan.candidate_counts(self) -> List<Size> {
-  @depths.map(depth => @search.problem.levels[depth].size)
 }
 
 fn Plan.stamps_by_slot(self, choice: [Size]) -> List<Stamp> {

@@ -49,9 +49,7 @@ pub fn Session.search(edit self, design_name: Name, pins: [Pin]) -> Text {
   plan = make_plan(query, state) else fail Rejection(:busy, "server")
 
   var reply = "OK"
-  for slot, count in plan.candidate_counts() {
-    reply.add(" {query.design.slots[slot].name}={count}")
-  }
+  for slot, count in plan.candidate_counts { reply.add(" {query.design.slots[slot].name}={count}") }
 
   @finder = Finder(query, plan)
   reply
