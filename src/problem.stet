@@ -67,47 +67,6 @@ pub fn spread_of(level: [Candidate], t: Size) -> Range {
   Range { low, high }
 }
 
-// Returns a level's parts, apart from those that miss a limit whatever the other levels add.
-pub fn Problem.usable_parts(self, depth: Size) -> List<Size> {
-  require depth < @levels.size
-  claim every choice: List<Size> {
-    if @is_solution(choice) { result.has(@part_at(depth, choice[depth])) }
-  }
-
-  @levels[depth].filter(candidate => @is_usable(depth, candidate)).map(candidate => candidate.part)
-}
-
-fn Problem.is_usable(self, depth: Size, candidate: Candidate) -> Bool {
-  require depth < @levels.size, candidate.effects.size == @limits.size
-  claim result or every choice: List<Size> {
-    if @is_solution(choice) { @levels[depth][choice[depth]] != candidate }
-  }
-
-  for t, window in @windows[depth + 1] {
-    earlier = @reach(depth, t)
-    effect = candidate.effects[t]
-    if earlier.high + effect < window.low or earlier.low + effect > window.high {
-      prove every choice: List<Size> {
-        if @is_solution(choice) { @levels[depth][choice[depth]] != candidate }
-      } by {
-        stays_in_reach(self, choice, depth, t)
-        stays_in_windows(self, choice, depth + 1, t)
-      }
-
-      return false
-    }
-  }
-
-  true
-}
-
-// The least and the most that the levels before this depth can add to total t. That's how much they
-// widened the windows.
-fn Problem.reach(self, depth: Size, t: Size) -> Range {
-  (first, later) = (@windows[0][t], @windows[depth][t])
-  Range { low: later.high - first.high, high: later.low - first.low }
-}
-
 // ## What the claims mean
 
 // A *choice* has the position of a candidate in each level, or in each of the first few.
@@ -134,10 +93,6 @@ pub spec fn Problem.total(self, choice: [Size], t: Int) -> Int {
 pub spec fn Problem.is_in_windows(self, choice: [Size]) -> Bool {
   choice.size < @windows.size
     and every t, window in @windows[choice.size] { window.low <= @total(choice, t) <= window.high }
-}
-
-pub spec fn Problem.has_part(self, choice: [Size], part: Int) -> Bool {
-  any depth, position in choice { @part_at(depth, position) == part }
 }
 
 pub spec fn Problem.part_at(self, depth: Int, position: Int) -> Int {
@@ -176,15 +131,6 @@ pub proof fn stays_in_windows(problem: Problem, choice: [Size], depth: Int, t: I
   decreases choice.size - depth
 
   if depth < choice.size { stays_in_windows(problem, choice, depth + 1, t) }
-}
-
-proof fn stays_in_reach(problem: Problem, choice: [Size], depth: Int, t: Int) {
-  require problem.is_solution(choice), 0 <= depth <= choice.size, 0 <= t < problem.limits.size
-  claim problem.windows[depth][t].high - problem.windows[0][t].high
-    <= problem.total(choice[..depth], t)
-    <= problem.windows[depth][t].low - problem.windows[0][t].low
-
-  if depth > 0 { stays_in_reach(problem, choice, depth - 1, t) }
 }
 
 pub proof fn starts_in_windows(problem: Problem, start: [Size]) {

@@ -1,7 +1,7 @@
 // A depth-first search for a Problem's solutions, which can stop after any step and carry on later.
 // A solution is given as a *choice*, which is the position of a candidate in each level.
-import ./problem { Candidate, Problem }
-import ./shortage
+import ./matching { Matching }
+import ./problem { Candidate, Problem, starts_in_windows }
 
 pub type Outcome = found(choice: List<Size>) | out_of_steps | exhausted
 
@@ -12,7 +12,14 @@ data Cursor {
   totals: List<Int>,  // the sums of the chosen candidates' effects
 }
 
-pub type Search { pub readonly problem: Problem, cursor: Cursor }
+pub type Search {
+  pub readonly problem: Problem,
+  cursor: Cursor,
+
+  // The parts that are chosen so far, and one for each level after those. It's none if there are
+  // too few parts, and then there's nothing to find.
+  matching: Matching?,
+}
   claim @cursor.is_valid(@problem)
   claim if @cursor.path.size == @problem.levels.size { @problem.is_solution(@cursor.path) }
 
@@ -28,10 +35,9 @@ pub fn Search.new(take problem: Problem) -> Search {
     result.is_pending(choice) == result.problem.is_solution(choice)
   }
 
-  // With too few parts there's nothing to find, so it begins at its end.
-  next = if shortage.is_short(problem) { problem.levels[0].size } else { 0 }
+  matching = Matching.of(problem.levels)
   totals = List.filled(problem.limits.size, 0)
-  Search { problem, cursor: Cursor { path: [], next, totals } }
+  Search { problem, cursor: Cursor { path: [], next: 0, totals }, matching }
 }
 
 // Looks for the next solution, and takes 1 from `steps_left` for each step. A step tries one
@@ -82,6 +88,7 @@ fn Search.step(edit self) -> Outcome? {
 
   claim result is not some(:out_of_steps) and @problem == old @problem
 
+  edit matching = @matching else return :exhausted
   depth = @cursor.path.size
   if depth == @problem.levels.size {
     choice = copy @cursor.path
@@ -93,7 +100,7 @@ fn Search.step(edit self) -> Outcome? {
   if @cursor.next == @problem.levels[depth].size {
     if depth == 0 { return :exhausted }
     @cursor.back_out(@problem)
-  } else if @is_next_promising() {
+  } else if @cursor.take_next(@problem, edit matching) {
     @cursor.descend(@problem)
   } else {
     @cursor.next += 1
@@ -102,22 +109,27 @@ fn Search.step(edit self) -> Outcome? {
   none
 }
 
-fn Search.is_next_promising(self) -> Bool {
-  proved require @cursor.has_next(@problem)
-  spec longer = @cursor.path + [@cursor.next]
+// Takes the next candidate's part, if it's promising and leaves a part for each later level.
+fn Cursor.take_next(self, problem: Problem, edit matching: Matching) -> Bool {
+  proved require @is_valid(problem) and @has_next(problem)
+  spec longer = @path + [@next]
 
   claim if result {
-    @problem.is_choice(longer)
-      and if longer.size == @problem.levels.size { @problem.is_solution(longer) }
+    problem.is_choice(longer)
+      and if longer.size == problem.levels.size { problem.is_solution(longer) }
   }
 
   claim if not result {
-    every choice: List<Size> { not (longer.is_prefix_of(choice) and @is_pending(choice)) }
+    every choice: List<Size> {
+      not (longer.is_prefix_of(choice) and problem.is_solution(choice))
+    }
   }
 
-  proof problem.starts_in_windows(@problem, longer)
-  candidate = @problem.levels[@cursor.path.size][@cursor.next]
-  @cursor.is_in_reach(@problem, candidate) and not @cursor.has_part(@problem, candidate.part)
+  proof starts_in_windows(problem, longer)
+  depth = @path.size
+  candidate = problem.levels[depth][@next]
+  @is_in_reach(problem, candidate)
+    and matching.give(problem.levels, depth, candidate.part, settled: depth)
 }
 
 // Returns false if every branch below this candidate is hopeless.
@@ -131,17 +143,6 @@ fn Cursor.is_in_reach(self, problem: Problem, candidate: Candidate) -> Bool {
   }
 
   true
-}
-
-fn Cursor.has_part(self, problem: Problem, part: Size) -> Bool {
-  proved require problem.is_choice(@path)
-  claim result == problem.has_part(@path, part)
-
-  for depth, position in @path {
-    if problem.levels[depth][position].part == part { return true }
-  }
-
-  false
 }
 
 // Chooses the next candidate.

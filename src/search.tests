@@ -56,6 +56,16 @@ test "it finds what trying every choice does" (sample: Sample, step_limit: StepL
   expect remaining_solutions(edit search, step_limit) == []
 }
 
+test "if only the parts limit it, every choice that it makes leads to a solution" (sample: Sample) {
+  var search =
+    Search(Problem(sample.problem().levels, List.filled(2, Range { low: -99, high: 99 })))
+  solutions = plain_solutions(search.problem.levels, search.problem.limits)
+  while search.step() is not some(:exhausted) {
+    path = search.path()
+    expect solutions.any(choice => choice[..path.size] == path)
+  }
+}
+
 // Ten levels, each with ten parts of its own whose effects are 0, 2, 4 and so on up to 18.
 fn search_for_total(total: Int) -> Search {
   levels = List.filled_by(10, depth => {
