@@ -1,7 +1,6 @@
 # Notes
 
 ## Open questions about the spec
-- **How hard should a search try?** Here it backs out one slot at a time, so it can say `LIMIT` for hours when a late slot is what's stuck. That happens if no two rings meet a tolerance that they share, or if an early slot has taken the only spacer that suits a late one. Pinning the scarce part gets an answer at once. The alternative is a search that jumps back to the cause, which needs new proofs.
 - **Should a mistyped command end the session?** Here `commit` for `COMMIT` closes the connection, and its drafts go with it. That keeps another protocol's lines from being run. It could apply just to a connection's first line.
 
 ## Rules that must always hold
@@ -25,6 +24,7 @@
 - Sets come in no promised order. The first tend to be near the middle of the tolerances, but needn't be the best.
 - A step tries one part in one slot, backs out of one slot, or reports a result.
 - A search ends at once if the slots can't each have a part of their own. A part doesn't count for a slot if it breaks a tolerance there even with the most helpful parts in the others.
+- A slot never takes a part if that would leave the others too few that count for them.
 - A search starts over on the current stock when a part that it has chosen goes or is remeasured, or when it reaches its end and there are parts that it hasn't seen. However long it runs, it tries new parts only when it starts over, which a new `SEARCH` does at once.
 - One `NEXT` starts over at most three times, and replies `LIMIT` if it would have to again, or if the server is shutting down and it hasn't finished in about three seconds.
 - `NEXT` is refused if a pinned part has gone, or no longer suits its slot, even if that happens while it runs.

@@ -240,6 +240,25 @@ test "two slots don't take both of the spacers that suit a third" {
   })
 }
 
+test "the lenses are chosen to cancel a spacer that its slot can really have" {
+  // Either `front` or `mid` has to do without S1 and S6, which takes a lot of canceling.
+  more_slots = List.filled_by(10, i => "SLOT m{i} lens").join("\n")
+  more_lenses = List.filled_by(10, i => "m{i}.t=7").join(" ")
+  with_many_lenses(() => {
+    expect send("ann", "ADD S6 spacer len=0\nREMOVE S3\nREMOVE S5") == "OK\nOK\nOK"
+    load_six_lens_design("long", [
+      more_slots,
+      "SLOT front spacer",
+      "SLOT mid spacer",
+      "SLOT back spacer",
+      "TOLERANCE focus -10..10 {six_lenses} {more_lenses} front.len=600 mid.len=500",
+      "TOLERANCE air -1..1 back.len=1",
+    ])
+
+    expect send("ann", "SEARCH long{each("", " back=S1")}\nNEXT").contains("\nSET 1 ")
+  })
+}
+
 // ## Pins
 
 test "every set has the pinned parts" {

@@ -1,5 +1,6 @@
 // Chooses the order in which the search tries slots and parts. That decides how soon a set is
 // found, but never whether it's acceptable, so it can use floats.
+import ./matching { Matching }
 import ./problem { Candidate, Range }
 
 // Returns the slots in the order to fill them. Those that leave no choice come first. Then come
@@ -15,11 +16,13 @@ pub fn order_slots(levels: [List<Candidate>], limits: [Range]) -> List<Size> {
   slots.sorted_by(slot => (levels[slot].size > 1, -sways[slot]))
 }
 
-// Sorts each level so that its first candidates best cancel the first of the levels before it,
-// given average parts in the levels after it.
+// Sorts each level so that its first candidates best cancel the search's first choices at the
+// levels before it, given average parts in the levels after it.
 pub fn order_candidates(edit levels: [List<Candidate>], limits: [Range]) {
   claim levels.size == old levels.size
   claim every depth, level in levels { has_same_candidates(level, (old levels)[depth]) }
+
+  var matching = Matching.of(levels) else return
 
   // How far each total is expected to be from the middle of its limits.
   var misses = limits.map(limit => -F64(limit.low + limit.high) / 2.0)
@@ -27,16 +30,14 @@ pub fn order_candidates(edit levels: [List<Candidate>], limits: [Range]) {
     for t, edit miss in misses { miss += mean_effect(level, t) }
   }
 
-  var favorites = Set<Size>()
-  for edit level in levels {
-    for t, edit miss in misses { miss -= mean_effect(level, t) }
+  for depth in 0..levels.size {
+    for t, edit miss in misses { miss -= mean_effect(levels[depth], t) }
 
-    scores = level.map(candidate => badness(plus_effects(misses, candidate), limits))
-    level = sorted_by_score(level, scores)
+    scores = levels[depth].map(candidate => badness(plus_effects(misses, candidate), limits))
+    levels[depth] = sorted_by_score(levels[depth], scores)
 
-    favorite = level.first_where(candidate => not favorites.has(candidate.part)) else continue
-    favorites.add(favorite.part)
-    misses = plus_effects(misses, favorite)
+    first = matching.give_first(levels, depth, settled: depth) else panic("it can keep its part")
+    misses = plus_effects(misses, levels[depth][first])
   }
 }
 
