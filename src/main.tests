@@ -259,6 +259,35 @@ test "the lenses are chosen to cancel a spacer that its slot can really have" {
   })
 }
 
+// Each inner ring is at least 2 from each outer one.
+fn load_mismatched_rings() {
+  for n in 1..=4 {
+    expect send("ann", "ADD A{n} inner d={4 * n}\nADD B{n} outer d={4 * n + 2}") == "OK\nOK"
+  }
+
+  load_six_lens_design("rings", [
+    "SLOT a inner",
+    "SLOT b outer",
+    "TOLERANCE focus -10..10 {six_lenses}",
+    "TOLERANCE fit -1..1 a.d=1 b.d=-1",
+  ])
+}
+
+test "a search says at once that no two rings fit, each time that it starts" {
+  with_many_lenses(() => {
+    load_mismatched_rings()
+    expect send("ann", "SEARCH rings\nNEXT").ends_with(" a=4 b=4\nNONE")
+
+    expect send("ann", "ADD B5 outer d=13") == "OK"
+    reply = send("ann", "NEXT")
+    expect reply.starts_with("SET 1 ")
+      and reply.contains(" a=A3 b=B5 ")
+      and reply.ends_with(" fit=-1")
+    expect send("bo", "SEARCH rings a=A2\nNEXT").ends_with(" a=1 b=5\nNONE")
+    expect send("ann", "COMMIT 1 job-1\nPART B5\nNEXT") == "OK\nERR assembled B5\nDONE"
+  })
+}
+
 // ## Pins
 
 test "every set has the pinned parts" {
