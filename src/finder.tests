@@ -1,6 +1,6 @@
 // Compares a Finder with a plain model that tries every set, while the stock changes under it.
 import random
-import ./designs { Design, Slot, Term, Tolerance }
+import ./designs { Design, Slot, Term, Tolerance, Weight }
 import ./names { Name, Serial }
 import ./parts { Deviation, Deviations }
 import ./queries { Pin }
@@ -181,6 +181,23 @@ fn add_crowns(edit state: State) {
   }
 }
 
+// Adds six lenses to a design. Thousands of sets of them are acceptable, whatever goes with them.
+// The greater their weight, the sooner the search fills their slots.
+fn finder_with_lenses(
+  edit state: State,
+  take slots: List<Slot>,
+  take tolerances: List<Tolerance>,
+  pins: [Pin],
+  weight: Weight,
+) -> Finder {
+  terms = List.filled_by(6, i => Term { slot: slots.size + i, measurement: "power", weight })
+  tolerances.push(Tolerance { name: "focus", low: -10, high: 10, terms })
+  for i in 0..6 { slots.push(Slot { name: "lens{i}", kind: "crown" }) }
+
+  add_crowns(edit state)
+  new_finder(edit state, Design { slots, tolerances }, pins)
+}
+
 // Adds a slot for a spacer, with a tolerance that weighs no other slot.
 fn add_any_gap(edit rng: random.Rng, edit slots: List<Slot>, edit tolerances: List<Tolerance>) {
   name: Name = "gap{slots.size}"
@@ -201,13 +218,7 @@ test "however many sets of lenses there are, a lack of spacers is found at once"
   pins = shop.any_pins(edit rng, gaps)
   has_spacers = not acceptable_sets(gaps, pins, shop.stock).is_empty()
 
-  // Thousands of sets of these lenses are acceptable, whichever spacers go with them.
-  terms = List.filled_by(6, i => Term { slot: slots.size + i, measurement: "power", weight: 1 })
-  tolerances.push(Tolerance { name: "focus", low: -10, high: 10, terms })
-  for i in 0..6 { slots.push(Slot { name: "lens{i}", kind: "crown" }) }
-
-  add_crowns(edit shop.state)
-  var finder = new_finder(edit shop.state, Design { slots, tolerances }, pins)
+  var finder = finder_with_lenses(edit shop.state, slots, tolerances, pins, weight: 1)
   var steps_left: Size = 100
   expect (finder.next(shop.state, edit steps_left) is :none_exists) == not has_spacers
 }
@@ -261,6 +272,44 @@ test "however many sets of lenses there are, scarce spacers hold no set up" (see
     var steps_left: Size = 2_000
     expect finder.next(state, edit steps_left) is :offer(_)
   }
+}
+
+// The rings are the first two slots. They may be of one kind, or have tolerances of their own, and
+// a third slot may be pinned to a part that they need.
+test "however many sets of lenses there are, it's soon known whether two rings fit" (seed: u64) {
+  var rng = random.new(seed), shop = Workshop {}
+  for _ in 0..4 + rng.below(10) { shop.add_any_part(edit rng) }
+
+  var slots = List.filled_by(3, i => Slot { name: "ring{i}", kind: any_name(edit rng, kinds) })
+  terms = List.filled_by(2, slot => {
+    Term { slot, measurement: any_name(edit rng, measurements), weight: rng.below(7) - 3 }
+  })
+
+  low = rng.below(7) - 3
+  var tolerances: List<Tolerance> = [
+    Tolerance { name: "fit", low, high: low + rng.below(2), terms },
+  ]
+  for term in terms {
+    if rng.below(3) > 0 { continue }
+    tolerances.push(Tolerance { name: "own{term.slot}", low: -6, high: 3, terms: [term] })
+  }
+
+  var pins = shop.any_pins(edit rng, Design { slots: slots[..2], tolerances })
+  spare = shop.stock.first_where(part => {
+    part.kind == slots[2].kind and pins.all(pin => pin.serial != part.serial)
+  })
+
+  if spare is some(part) and rng.below(2) == 0 {
+    pins.push(Pin { slot: "ring2", serial: part.serial })
+  } else {
+    slots.truncate(2)
+  }
+
+  has_rings = not acceptable_sets(Design { slots, tolerances }, pins, shop.stock).is_empty()
+  var finder = finder_with_lenses(edit shop.state, slots, tolerances, pins, weight: 100)
+  var steps_left: Size = if has_rings { 2_000 } else { 1 }
+  answer = finder.next(shop.state, edit steps_left)
+  expect if has_rings { answer is :offer(_) } else { answer is :none_exists }
 }
 
 test "once a set is lost with its part, the search goes no further on that plan" {
