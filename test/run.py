@@ -76,6 +76,25 @@ def check_longest_search(client):
     assert client.receive() == "LIMIT"
 
 
+def check_most_rings(client):
+    """Of 25 million pairs of rings, none fits, and then just one does."""
+    for i in range(PARTS):
+        client.expect(f"ADD A{i} inner d={4 * i}")
+        client.expect(f"ADD B{i} outer d={4 * i + 2}")
+
+    slots = [*(f"SLOT s{slot} lens" for slot in range(SLOTS - 2)), "SLOT a inner", "SLOT b outer"]
+    client.expect("\n".join(["DESIGN rings", *slots, "TOLERANCE fit -1..1 a.d=1 b.d=-1", "END"]))
+    assert client.ask("SEARCH rings").count(f"={PARTS}") == SLOTS
+    client.expect("NEXT", "NONE")
+
+    client.expect("REMEASURE B7 d=13")
+    _, serials, errors = parse_set(client.ask("NEXT"))
+    assert serials[-2:] == ["A3", "B7"] and errors == [-1]
+
+    client.expect("REMOVE B7")
+    client.expect("NEXT", "DONE")
+
+
 def assemble(bench):
     """Commits three sets, while other benches try for the same parts."""
     client, made, stops = Client(), {}, 0
@@ -139,6 +158,7 @@ def main():
         timed("1,001 offers", check_offers, client, stock, weights, limit)
         timed("100,000 offers", check_most_offers)
         timed("the longest search", check_longest_search, client)
+        timed("the most rings", check_most_rings, client)
         with ThreadPoolExecutor(4) as pool:
             benches = timed("four benches", lambda: list(pool.map(assemble, range(4))))
 
