@@ -469,6 +469,15 @@ test "a line that isn't a command closes the connection, and the lines after it 
   })
 }
 
+test "a command in lower case costs neither the draft nor the search" {
+  with_many_lenses(() => {
+    load_mismatched_rings()
+    expect send("ann", "ADD B5 outer d=13\nSEARCH rings\nNEXT").contains("\nSET 1 ")
+    expect send("ann", "commit 1 job-1") == "ERR unknown command"
+    expect send("ann", "COMMIT 1 job-1\nPART B5\nNEXT") == "OK\nERR assembled B5\nDONE"
+  })
+}
+
 test "a line that's too long is refused" {
   with_server(() => {
     expect send("ann", "PART {"1".repeat(70_000)}") == "ERR too_long request"
