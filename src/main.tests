@@ -478,6 +478,68 @@ test "a command in lower case costs neither the draft nor the search" {
   })
 }
 
+test "an unknown command closes a connection that has had only refusals" {
+  (requests, replies) = each(
+    ("stock lens\n", "ERR unknown command\n"),
+    ("PART nosuch\nhello\nREMOVE S2\n", "ERR no_part NOSUCH\nERR unknown command\n"),
+    (
+      "\nSEARCH triplet\nNEXT\nhello\nREMOVE S2\n",
+      "ERR no_design triplet\nERR no_search session\nERR unknown command\n",
+    ),
+  )
+
+  with_many_lenses(() => {
+    reply = write_bytes("stranger", requests, 1s)
+    expect reply.bytes() == replies and reply.is_closed()
+    expect send("ann", "PART S2") == "OK S2 spacer len=2"
+  })
+}
+
+test "after any reply but a refusal, an unknown command closes nothing, and a long line does" {
+  with_workshop(() => {
+    expect send("ann", each("PART C1", "STOCK prism", "ADD P1 prism", "SEARCH doublet"))
+      .starts_with("OK")
+    expect send("ann", "PART C9\nhello") == "ERR no_part C9\nERR unknown command"
+
+    reply = write_bytes("ann", "PART {"1".repeat(70_000)}\n", 1s)
+    expect reply.bytes() == "ERR too_long request\n" and reply.is_closed()
+  })
+}
+
+// A line that isn't a command, which is made from the request that's due or from any bytes.
+type Slip = lower_case | first_letter_lost | noise(List<u8>)
+type Slips = List<Slip> where it.size <= 3
+
+fn Slip.line(self, request: Str) -> List<u8> {
+  match self {
+    :lower_case => concat([request.lower_ascii(), "\n"])
+    :first_letter_lost => concat([request[1..], "\n"])
+    :noise(bytes) => concat(["?", bytes.filter(byte => byte != '\n'), "\n"])
+  }
+}
+
+test "unknown commands change no other reply, wherever they come in a search" (slips: [Slips; 6]) {
+  dialogue: List<(Text, Text)> = [
+    ("NEXT 3", "LIMIT"),
+    ("NEXT 1", "SET 1 {set_of_c1}"),
+    ("CHECK 2", "ERR no_draft 2"),
+    ("NEXT", "SET 2 {set_of_c2}"),
+    ("COMMIT 1 job-1", "OK"),
+    ("NEXT", "DONE"),
+  ]
+
+  with_workshop(() => {
+    expect send("ann", "SEARCH doublet") == "OK front=2 gap=2 rear=2"
+    for i, (request, reply) in dialogue {
+      for slip in slips[i] {
+        expect write_bytes("ann", slip.line(request), 1s).bytes() == "ERR unknown command\n"
+      }
+
+      expect send("ann", request) == reply
+    }
+  })
+}
+
 test "a line that's too long is refused" {
   with_server(() => {
     expect send("ann", "PART {"1".repeat(70_000)}") == "ERR too_long request"

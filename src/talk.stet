@@ -23,6 +23,9 @@ pub const options: listener.Options = listener.Options {
 }
 
 pub fn handle_connection(edit connection: listener.Connection) {
+  // **Slips.** It hangs up of its own accord only if no request has succeeded.
+  claim if succeeds { commands.run never returned _ }
+
   var session = Session()
   loop {
     connection.mark_idle()  // A shutdown doesn't wait for a connection that is between requests.
