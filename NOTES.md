@@ -1,7 +1,7 @@
 # Notes
 
 ## Open questions about the spec
-- **Should a mistyped command end the session?** Here `commit` for `COMMIT` closes the connection, and its drafts go with it. That keeps another protocol's lines from being run. It could apply just to a connection's first line.
+There are none.
 
 ## Rules that must always hold
 1. Every set that I'm offered meets all of the design's tolerances, in whole units, and has the parts that I pinned.
@@ -10,6 +10,7 @@
 4. Once a part has been remeasured, no earlier draft that uses it can be committed.
 5. I'm told that no set exists only if none does. A search that its work limit stopped says so.
 6. A search skips no acceptable set, and offers none twice.
+7. Once I have a search or a draft, an unknown command never costs me either.
 
 ## Other rules
 - Effects are linear: an error is a sum of whole weights times whole deviations.

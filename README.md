@@ -62,7 +62,7 @@ A request is one line of words, apart from a design. Each gets one reply, and a 
 | `NONE` | The stock has no acceptable set. |
 | `DONE` | The stock has no acceptable set besides those that this search has offered. |
 
-A refusal is `ERR reason subject`, and changes nothing. [src/rejection.stet](src/rejection.stet) explains the reasons, and there are three more. `not_saved` means that the disk or memory failed a write. `too_long` closes the connection, as `unknown` does. After `maybe_saved`, or no reply, a write may have happened, so look with `PART`, `SHOW` or `ASSEMBLY`.
+A refusal is `ERR reason subject`, and changes nothing. [src/rejection.stet](src/rejection.stet) explains the reasons, and there are three more. `not_saved` means that the disk or memory failed a write. `too_long` closes the connection. So does `unknown` if the connection has had no reply but `ERR`, and then no later line is run. After any other reply, `unknown` leaves it open, with its search and drafts. After `maybe_saved`, or no reply, a write may have happened, so look with `PART`, `SHOW` or `ASSEMBLY`.
 
 | Limit | |
 |-|-|

@@ -26,19 +26,29 @@ pub fn handle_connection(edit connection: listener.Connection) {
   // **Slips.** It hangs up of its own accord only if no request has succeeded.
   claim if succeeds { commands.run never returned _ }
 
-  var session = Session()
+  var session = Session(), has_succeeded = false
   loop {
+    invariant has_succeeded or commands.run never returned _
+
     connection.mark_idle()  // A shutdown doesn't wait for a connection that is between requests.
     line = read_line(edit connection)
     if line.is_blank() { continue }
     body = if protocol.has_body(line) { read_body(edit connection) } else { [] }
-    reply = commands.run(edit session, protocol.parse(line, body)) catch e {
+    reply = {
+      text = commands.run(edit session, protocol.parse(line, body))
+      has_succeeded = true
+      text
+    } catch e {
       match e {
         Rejection(rejection) => {
           text = "ERR {rejection.reason.name} {rejection.subject}"
 
-          // The client may be speaking another protocol, so its later lines mustn't be run.
-          if rejection.reason is :unknown { return connection.send("{text}\n") }
+          // Until a request has succeeded, the client may be speaking another protocol, so its
+          // later lines mustn't be run.
+          if rejection.reason is :unknown and not has_succeeded {
+            return connection.send("{text}\n")
+          }
+
           text
         }
         error.Error(failure) => {
