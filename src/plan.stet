@@ -6,7 +6,7 @@ import ./drafts { Pick }
 import ./narrowing
 import ./ordering
 import ./parts { Revision, Stamp }
-import ./problem { Candidate, Problem, Range }
+import ./problem { Candidate, Problem, Range, is_selection }
 import ./queries { Query }
 import ./search { Search }
 import ./state { State }
@@ -29,7 +29,8 @@ pub type Plan {
   claim @search.problem.levels.size == @depths.size and @depths.size == @query.design.slots.size
   claim ordering.is_order(@depths)
   claim are_distinct(@stamps)
-  // **Candidates.** Each slot's level has just the parts that suit it, with their true effects.
+  // **Candidates.** Each slot's level has only parts that suit it, with their true effects, and
+  // has each one that an acceptable set puts there.
   claim every slot, depth in @depths {
     is_level(@search.problem.levels[depth], @query, slot, @state, @stamps)
   }
@@ -40,7 +41,9 @@ pub fn Plan.new(query: Query, state: State) -> Plan {
   var by_slot = List<List<Candidate>>(), numbers = Numbers {}
   for slot in 0..query.design.slots.size {
     invariant by_slot.size == slot
-    invariant every done, level in by_slot { is_level(level, query, done, state, numbers.stamps()) }
+    invariant every done, level in by_slot {
+      is_whole_level(level, query, done, state, numbers.stamps())
+    }
 
     by_slot.push(candidates(query, slot, state, edit numbers))
   }
@@ -48,7 +51,10 @@ pub fn Plan.new(query: Query, state: State) -> Plan {
   limits = limits_of(query.design)
   candidate_counts = by_slot.map(level => Size(level.size))
   order = ordering.order_slots(by_slot, limits)
+  spec whole = by_slot
   narrowing.narrow(edit by_slot, limits)
+  proof narrowing_loses_no_set(by_slot, whole, limits, query, state, numbers.stamps())
+
   var levels = List<List<Candidate>>(), depths = List.filled(by_slot.size, Size(0))
   spec unordered = by_slot
   for depth, slot in order {
@@ -99,7 +105,7 @@ fn limits_of(design: Design) -> List<Range> {
 
 fn candidates(query: Query, slot: Size, state: State, edit numbers: Numbers) -> List<Candidate> {
   proved require slot < query.design.slots.size
-  claim is_level(result, query, slot, state, numbers.stamps())
+  claim is_whole_level(result, query, slot, state, numbers.stamps())
   claim (old numbers).stamps().is_prefix_of(numbers.stamps())
 
   var level = List<Candidate>()
@@ -209,6 +215,22 @@ spec fn Plan.stamp_of(self, depth: Int, position: Int) -> Stamp? {
 }
 
 spec fn is_level(
+  level: [Candidate],
+  query: Query,
+  slot: Int,
+  state: State,
+  stamps: [Stamp],
+) -> Bool {
+  (every each in level { is_candidate(each, query, slot, state, stamps) })
+    and every picks: List<Pick> {
+      if query.accepts(picks, state) and 0 <= slot < picks.size {
+        has_candidate(level, picks[slot], stamps)
+      }
+    }
+}
+
+// It has just the parts that suit the slot, as it does before it's narrowed.
+spec fn is_whole_level(
   level: [Candidate],
   query: Query,
   slot: Int,

@@ -107,6 +107,23 @@ spec fn Problem.has_candidate(self, depth: Int, position: Int) -> Bool {
   0 <= depth < @levels.size and 0 <= position < @levels[depth].size
 }
 
+// A *selection* has a candidate from each level, and no part twice. Unlike a choice, it keeps its
+// meaning when other candidates are dropped.
+pub spec fn is_selection(chosen: [Candidate], levels: [List<Candidate>]) -> Bool {
+  chosen.size == levels.size and every depth, candidate in chosen {
+    levels[depth].has(candidate)
+      and every earlier in 0..depth { chosen[earlier].part != candidate.part }
+  }
+}
+
+pub spec fn Problem.selection(self, choice: [Size]) -> [Candidate] {
+  require choice.size == @levels.size and @is_choice(choice)
+  claim is_selection(result, @levels)
+  claim every depth, candidate in result { candidate.part == @part_at(depth, choice[depth]) }
+
+  range_list(0, choice.size).map(depth => @levels[depth][choice[depth]])
+}
+
 spec fn has_effects(level: [Candidate], count: Int) -> Bool {
   every candidate in level { candidate.effects.size == count }
 }

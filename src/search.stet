@@ -1,7 +1,7 @@
 // A depth-first search for a Problem's solutions, which can stop after any step and carry on later.
 // A solution is given as a *choice*, which is the position of a candidate in each level.
 import ./matching { Matching }
-import ./problem { Candidate, Problem, starts_in_windows }
+import ./problem { Candidate, Problem, is_selection, starts_in_windows }
 
 pub type Outcome = found(choice: List<Size>) | out_of_steps | exhausted
 
@@ -21,6 +21,12 @@ pub type Search {
   matching: Matching?,
 }
   claim @cursor.is_valid(@problem)
+  claim if @matching is some(matching) {
+    holds_all(matching, @problem, @cursor.path)
+  } else {
+    every choice: List<Size> { not @problem.is_solution(choice) }
+  }
+
   claim if @cursor.path.size == @problem.levels.size { @problem.is_solution(@cursor.path) }
 
 // A solution is *pending* if the search has yet to reach it.
@@ -36,6 +42,12 @@ pub fn Search.new(take problem: Problem) -> Search {
   }
 
   matching = Matching.of(problem.levels)
+  prove every choice: List<Size> {
+    if problem.is_solution(choice) { matching is not none }
+  } by {
+    prove is_selection(problem.selection(choice), problem.levels)
+  }
+
   totals = List.filled(problem.limits.size, 0)
   Search { problem, cursor: Cursor { path: [], next: 0, totals }, matching }
 }
@@ -111,9 +123,10 @@ fn Search.step(edit self) -> Outcome? {
 
 // Takes the next candidate's part, if it's promising and leaves a part for each later level.
 fn Cursor.take_next(self, problem: Problem, edit matching: Matching) -> Bool {
-  proved require @is_valid(problem) and @has_next(problem)
+  proved require @is_valid(problem) and @has_next(problem) and holds_all(matching, problem, @path)
   spec longer = @path + [@next]
 
+  claim holds_all(matching, problem, if result { longer } else { @path })
   claim if result {
     problem.is_choice(longer)
       and if longer.size == problem.levels.size { problem.is_solution(longer) }
@@ -128,8 +141,15 @@ fn Cursor.take_next(self, problem: Problem, edit matching: Matching) -> Bool {
   proof starts_in_windows(problem, longer)
   depth = @path.size
   candidate = problem.levels[depth][@next]
-  @is_in_reach(problem, candidate)
-    and matching.give(problem.levels, depth, candidate.part, settled: depth)
+  if not @is_in_reach(problem, candidate) { return false }
+  prove every choice: List<Size> {
+    if longer.is_prefix_of(choice) and problem.is_solution(choice) {
+      matching.begins(problem.selection(choice), problem.levels, depth)
+        and problem.selection(choice)[depth].part == candidate.part
+    }
+  }
+
+  matching.give(problem.levels, depth, candidate.part, settled: depth)
 }
 
 // Returns false if every branch below this candidate is hopeless.
@@ -178,6 +198,10 @@ spec fn Cursor.is_valid(self, problem: Problem) -> Bool {
 
 spec fn Cursor.has_next(self, problem: Problem) -> Bool {
   @path.size < problem.levels.size and @next < problem.levels[@path.size].size
+}
+
+spec fn holds_all(matching: Matching, problem: Problem, path: [Size]) -> Bool {
+  every depth, position in path { matching.holds(depth, problem.part_at(depth, position)) }
 }
 
 // Whether a cursor has yet to reach this choice, going in dictionary order.
