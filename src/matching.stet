@@ -42,7 +42,6 @@ pub fn Matching.give_first(
   }
 
   for position, candidate in levels[depth] {
-    invariant identical(self, old self)
     invariant every chosen: List<Candidate> {
       if @begins(chosen, levels, settled) { not levels[depth][..position].has(chosen[depth]) }
     }
@@ -73,30 +72,18 @@ pub fn Matching.give(
 
   if @holders[part] is some(holder) and holder != depth {
     prove @holds(holder, part)
-    if holder < settled {
-      prove every chosen: List<Candidate> {
-        if @begins(chosen, levels, settled) { chosen[holder].part == part }
-      } by {
-        prove @holds(holder, chosen[holder].part)
-      }
-
-      return false
-    }
+    if holder < settled { return false }
 
     var is_stuck = List.filled_by(levels.size, each => each < settled)
     if not @move(levels, holder, depth, edit is_stuck) {
       prove every chosen: List<Candidate> {
         if @begins(chosen, levels, settled) { chosen.get(depth)?.part != part }
       } by {
-        prove @holder_of(part) == holder and is_stuck.get(holder) == true
         stuck_levels_need_their_parts(self, levels, is_stuck, settled, chosen, depth)
       }
 
       return false
     }
-
-    prove every each in 0..settled { @is_unmoved(each, old self) }
-    prove every each in 0..settled { not (old self).holds(each, part) and not @holds(each, part) }
   }
 
   @hold(depth, part)
@@ -136,9 +123,8 @@ fn Matching.move(
     return true
   }
 
-  for done, candidate in levels[depth] {
+  for candidate in levels[depth] {
     invariant identical(self, old self) and is_stuck[depth] and is_stuck.get(taker) != true
-    invariant @are_stuck(levels[depth][..done], is_stuck)
     invariant every each, was_stuck in old is_stuck {
       if was_stuck {
         is_stuck[each]
@@ -216,8 +202,6 @@ proof fn stuck_levels_need_their_parts(
     prove every depth in stuck { is_stuck.get(holders[depth]) == true }
     prove every depth in 0..levels.size {
       if is_stuck[depth] { stuck.has(depth) }
-    } by {
-      prove range_list(0, levels.size)[depth] == depth
     }
 
     prove every depth in stuck + [taker] {

@@ -19,11 +19,7 @@ pub fn narrow(edit levels: [List<Candidate>], limits: [Range]) {
 fn drop_all_misfits(edit levels: [List<Candidate>], limits: [Range]) {
   claim is_narrowed(levels, old levels, limits)
 
-  for t, limit in limits {
-    invariant is_narrowed(levels, old levels, limits)
-
-    drop_misfits(edit levels, t, limit)
-  }
+  for t, limit in limits { drop_misfits(edit levels, t, limit) }
 }
 
 // Drops the candidates that take total t outside its limit, whatever the other levels add.
@@ -47,13 +43,6 @@ fn drop_misfits(edit levels: [List<Candidate>], t: Size, limit: Range) {
   }
 
   for depth in 0..levels.size {
-    invariant is_within(levels, old levels)
-    invariant every chosen: List<Candidate> {
-      if is_selection(chosen, old levels) and meets(chosen, t, limit) {
-        is_selection(chosen, levels)
-      }
-    }
-
     window = window_for(depth, depth, spreads, limit)
     levels[depth].retain(candidate => window.low <= candidate.effects[t] <= window.high)
   }
@@ -90,8 +79,6 @@ fn has_partner(candidate: Candidate, rising: [Candidate], t: Size, window: Range
   effect = candidate.effects[t]
   needed = window.low - effect
   start = rising.partition_point(partner => partner.effects[t] < needed)
-  prove start == 0 or effect + effect_on(rising[start - 1], t) < window.low
-  prove start == rising.size or effect + effect_on(rising[start], t) >= window.low
   least = rising[start..].first_where(partner => partner.part != candidate.part) else return false
   effect + least.effects[t] <= window.high
 }
@@ -106,13 +93,9 @@ fn drop_needed_elsewhere(edit levels: [List<Candidate>]) {
   var matching = Matching.of(levels) else return
   for depth in 0..levels.size {
     invariant is_within(levels, old levels)
-    invariant every chosen: List<Candidate> {
-      if is_selection(chosen, old levels) { is_selection(chosen, levels) }
-    }
 
     var kept = List<Candidate>()
     for done, candidate in levels[depth] {
-      invariant every each in kept { levels[depth].has(each) }
       invariant every chosen: List<Candidate> {
         if is_selection(chosen, levels) and levels[depth][..done].has(chosen[depth]) {
           kept.has(chosen[depth])

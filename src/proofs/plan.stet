@@ -94,7 +94,6 @@ pub proof fn acceptable_sets_are_solutions(plan: Plan, picks: [Pick]) {
   }
 
   spec choice = range_list(0, picks.size).map(depth => position_for(plan, picks, depth))
-  prove every slot, pick in picks { plan.query.suits(slot, pick) }
   prove every slot, depth in plan.depths {
     plan.stamp_of(depth, position_for(plan, picks, depth)) == picks[slot].stamp()
   } by {
@@ -172,16 +171,7 @@ proof fn effects_add_up(query: Query, chosen: [Candidate], picks: [Pick], t: Int
   spec terms = query.design.tolerances[t].terms
   claim narrowing.total(chosen[..count], t) == error_before(terms, picks, count)
 
-  if count > 0 {
-    effects_add_up(query, chosen, picks, t, count - 1)
-    one_more_slot(terms, picks, count - 1)
-  }
-}
-
-proof fn one_more_slot(terms: [Term], picks: [Pick], slot: Int) {
-  require 0 <= slot < picks.size
-  claim error_before(terms, picks, slot + 1)
-    == error_before(terms, picks, slot) + weights.effect(terms, slot, picks[slot].part.deviations)
+  if count > 0 { effects_add_up(query, chosen, picks, t, count - 1) }
 }
 
 // The sum of the terms of the slots before this one.
