@@ -58,9 +58,11 @@ A request is one line of words, apart from a design. Each gets one reply, and a 
 | Reply to `NEXT` | What it means |
 |-|-|
 | `SET draft slot=serial … \| tolerance=error …` | This set is acceptable. The connection keeps it as a draft with that number. |
-| `LIMIT` | The work limit stopped the search, and there may be more sets. `NEXT` carries on. |
+| `LIMIT` | The work limit stopped the search, and there may be more sets. `NEXT` carries on. A hard search may keep saying this, whether or not a set exists. Try pinning a scarce part, or send `SEARCH` again after adding parts. |
 | `NONE` | The stock has no acceptable set. |
 | `DONE` | The stock has no acceptable set besides those that this search has offered. |
+
+A search leaves each slot a part that it can use. It ends at once if there are too few, or if a tolerance names just two slots and no two parts meet it. One that's hard for any other reason may still say `LIMIT`.
 
 A refusal is `ERR reason subject`, and changes nothing. [src/rejection.stet](src/rejection.stet) explains the reasons, and there are three more. `not_saved` means that the disk or memory failed a write. `too_long` closes the connection. So does `unknown` if the connection has had no reply but `ERR`, and then no later line is run. After any other reply, `unknown` leaves it open, with its search and drafts. After `maybe_saved`, or no reply, a write may have happened, so look with `PART`, `SHOW` or `ASSEMBLY`.
 
@@ -73,19 +75,20 @@ A refusal is `ERR reason subject`, and changes nothing. [src/rejection.stet](src
 | A request | 64 KB a line, 100 lines in a design, and 100,000,000 steps |
 | A session | Its latest 1,000 drafts, and 100,000 sets from one search |
 
-At the largest sizes, a search takes about a second to begin and holds up to 74 MB, a full stock holds 480 MB, and each design 0.7 MB. Designs and assemblies stay in memory for good.
+At the largest sizes, a search takes about a second to begin and holds up to 76 MB, a full stock holds 480 MB, and each design 0.7 MB. Designs and assemblies stay in memory for good.
 
 The server takes one connection for each 256 MB of the machine's memory, or of `STET_MEMORY` if that's set. Keep the saved data under a sixth of that memory, or the largest searches may have their connections reset.
 
 ## What's proved
 - **Offers.** Every offered set has a different part of the right kind in each slot, has the pinned parts, and meets every tolerance, with its parts in stock and as they're measured at that time. Its errors are the exact sums. The search finds only such sets, and each is also checked again before it's offered.
-- **Nothing is missed.** A search works on the design and the pins that were asked for, and on every part that suits a slot, with its true effects. `NONE` means that the stock has no acceptable set, and `DONE` that this search has offered each of them. That covers parts that were added or remeasured while it ran. A search that its work limit stops says neither.
+- **Nothing is missed.** A search works on the design and the pins that were asked for, and on the parts' true effects. It leaves a part out of a slot only if no acceptable set has it there. `NONE` means that the stock has no acceptable set, and `DONE` that this search has offered each of them. That covers parts that were added or remeasured while it ran. A search that its work limit stops says neither.
 - **No repeats.** A search never offers a set twice, even after it starts over, unless one of the parts has been measured again.
 - **Draft numbers.** The number in a `SET` reply names that offer until the session has 1,000 newer ones, and never names another. `COMMIT` takes the draft with the number that it's given.
 - **Commits.** Apart from a failure to save or the check below, a commit succeeds exactly when its name is free and each part is in stock and hasn't been measured since. It then takes just those parts. The assembly has the draft's design, and each part in its slot with the very measurements that were judged.
 - **Measuring.** `ADD` and `REMEASURE` save the deviations that they're given, and touch no other part. Remeasuring a part ends the drafts that use it, for good.
 - **Assemblies.** No request can put a serial number in two assemblies, return a used part to stock, give a new assembly other measurements than its parts had, or change an assembly or a design.
 - **Confirming.** A write gets `OK` only after the store has said that it's saved.
+- **Slips.** Once a request has succeeded on a connection, the server never hangs up because it has refused a later one, such as an unknown command. That leaves out `too_long`, silence, a shutdown and a failed connection.
 
 The proofs begin at a parsed request, and are about requests that get a reply. They take the store library's word for its tables and indexes, and assume that it never goes back to an earlier stock while the server runs. `NONE`, `DONE` and a commit's measurements rest on that. No proof says that a `NEXT` ever gets further than `LIMIT`.
 
@@ -95,6 +98,8 @@ The proofs begin at a parsed request, and are about requests that get a reply. T
 ## What's only tested
 - That a search gets to its end, and starts over only if the stock has changed. These are compared with trying every set of a small, changing stock.
 - That a search ends at once if too few parts are left to fill the slots, counting only those that could meet the tolerances.
+- That it ends at once if no two parts meet a tolerance on two slots, and that no slot holds it up by taking the parts that others need. Both are tried on drawn stocks, and the first with 5,000 parts of each kind.
+- That an unknown command leaves a search and its drafts as they were, and closes a connection that has had only refusals.
 - Parsing requests, and wording replies. That includes the list of parts and errors after a `SET`'s number, and all that `SEARCH`, `PART`, `STOCK`, `SHOW` and `ASSEMBLY` show.
 - That a commit is all or nothing, and a confirmed one is kept, through crashes, disk faults and races. So are `not_saved` and `maybe_saved`.
 - That a `NEXT` says `LIMIT` at a fourth new start or a shutdown, and is refused once a pinned part has gone.
