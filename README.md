@@ -88,7 +88,7 @@ The server takes one connection for each 256 MB of the machine's memory, or of `
 - **Measuring.** `ADD` and `REMEASURE` save the deviations that they're given, and touch no other part. Remeasuring a part ends the drafts that use it, for good.
 - **Assemblies.** No request can put a serial number in two assemblies, return a used part to stock, give a new assembly other measurements than its parts had, or change an assembly or a design.
 - **Confirming.** A write gets `OK` only after the store has said that it's saved.
-- **Slips.** Once a request has succeeded on a connection, the server never hangs up because it has refused a later one, such as an unknown command. That leaves out `too_long`, silence, a shutdown and a failed connection.
+- **Slips.** Once a request has succeeded on a connection, only a failure ends it, such as `too_long`, silence, a shutdown or the client's leaving. That an unknown command causes no such failure is only tested.
 
 The proofs begin at a parsed request, and are about requests that get a reply. They take the store library's word for its tables and indexes, and assume that it never goes back to an earlier stock while the server runs. `NONE`, `DONE` and a commit's measurements rest on that. No proof says that a `NEXT` ever gets further than `LIMIT`.
 
