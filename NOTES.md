@@ -11,6 +11,9 @@ There are none.
 5. I'm told that no set exists only if none does. A search that its work limit stopped says so.
 6. A search skips no acceptable set, and offers none twice.
 7. Once I have a search or a draft, an unknown command never costs me either.
+8. Every set in a lot meets every tolerance, and no part is in two of them.
+9. I'm told `MOST` only if no larger lot exists.
+10. `BUILD` makes all of its assemblies or none, even through a crash or a race with another bench.
 
 ## Other rules
 - Effects are linear: an error is a sum of whole weights times whole deviations.
@@ -23,11 +26,20 @@ There are none.
 - A removed part's serial number can be added again, but an assembled part's can't.
 - A session is one connection. Its drafts outlast a new `SEARCH`, and end when it closes, when the server restarts, or after eight hours of silence, whether between requests or in the middle of one.
 - Sets come in no promised order. The first tend to be near the middle of the tolerances, but needn't be the best.
-- A step tries one part in one slot, backs out of one slot, or reports a result. Parts that are ruled out before the search begins take no steps.
+- A step of `NEXT` tries one part in one slot, backs out of one slot, or reports a result. Parts that are ruled out before the search begins take no steps.
 - A search ends at once if the slots can't each have a part of their own. A part doesn't count for a slot if it breaks a tolerance there even with the most helpful parts in the others.
 - A search also ends at once if a tolerance names just two slots, and no two different parts that count for them meet it. A part that's pinned in another slot doesn't count. Both of these apply again whenever the search starts over.
 - A slot never takes a part if that would leave the others too few that count for them.
 - A search starts over on the current stock when a part that it has chosen goes or is remeasured, or when it reaches its end and there are parts that it hasn't seen. However long it runs, it tries new parts only when it starts over, which a new `SEARCH` does at once.
 - One `NEXT` starts over at most three times, and replies `LIMIT` if it would have to again, or if the server is shutting down and it hasn't finished in about three seconds.
 - `NEXT` is refused if a pinned part has gone, or no longer suits its slot, even if that happens while it runs.
+- A lot is true of the stock when its reply is given. One `LOT` starts over at most three times, keeping the sets that are still good. After that, or at a shutdown, it replies with the good sets that it has.
+- On an unchanging stock, a plain `LOT` answers within about ten seconds at any size, and does this well:
+  - For two slots of different kinds, with up to 500 parts of each, it says `FULL` or `MOST`.
+  - It never says `LIMIT` if some kind has too few parts for a larger lot, and says `LOT 0 MOST` wherever a new search's first plain `NEXT` would say `NONE`.
+  - With up to 16 slots and 100 parts of a kind, a lot that's short of its count leaves over no set that such a `NEXT` would find.
+- A `LOT` may say `LIMIT` with steps to spare, if trading parts has long gained nothing.
+- A lot's sets are ordinary drafts. They reserve nothing, and the session's search doesn't count them as offered.
+- A session keeps its latest lot until another `LOT` succeeds, even one with no sets. Neither `BUILD` nor newer drafts end it.
+- A `BUILD` whose name is malformed in itself gets `ERR bad`, as any malformed request does, even if there's no lot.
 - Each connection is allowed memory for the largest search, so 4 GB takes 16. One that the server has no room for gets `ERR too_many connections`.
