@@ -1,7 +1,7 @@
 // One session's search. It follows a plan that was made from the stock at one moment, while other
 // sessions go on changing that stock.
 import ./drafts { Draft, Pick }
-import ./parts { Revision, Stamp }
+import ./parts { Revision }
 import ./plan { Plan }
 import ./queries { Query }
 import ./rejection { Rejection }
@@ -96,7 +96,7 @@ pub fn Finder.next(edit self, state: State, edit steps_left: Size) -> Answer {
         revisions = stamps.map(stamp => stamp.revision)
         if @offered.has(revisions) { continue }
 
-        picks = current_picks(state, stamps) else {
+        picks = state.picks_if_unchanged(stamps) else {
           @is_outdated = true
           return :outdated
         }
@@ -108,52 +108,11 @@ pub fn Finder.next(edit self, state: State, edit steps_left: Size) -> Answer {
       }
       :out_of_steps => return :out_of_steps
       :exhausted => {
-        if @has_unseen_parts(state) { return :outdated }
+        if @query.has_parts_after(state, @plan.made_at) { return :outdated }
         return if @offered.is_empty() { :none_exists } else { :all_offered }
       }
     }
   }
-}
-
-// Returns none if a part has left the stock or been remeasured.
-fn current_picks(state: State, stamps: [Stamp]) -> List<Pick>? {
-  claim if result is some(picks) { state.has_all(picks) and drafts.stamps_of(picks) == stamps }
-
-  var picks = List<Pick>()
-  for stamp in stamps {
-    picks.push(Pick { serial: stamp.serial, part: try state.part_if_unchanged(stamp) })
-  }
-
-  picks
-}
-
-// Returns whether a part that could go in a slot has been measured since the plan was made.
-fn Finder.has_unseen_parts(self, state: State) -> Bool {
-  claim result or every pick: Pick {
-    if state.has_in_stock(pick) and pick.part.revision > @plan.made_at {
-      every slot in 0..@query.design.slots.size { not @query.suits(slot, pick) }
-    }
-  }
-
-  for row in state.measured_after(@plan.made_at) {
-    invariant every pick: Pick {
-      if state.has_in_stock(pick)
-          and pick.part.revision > @plan.made_at
-          and not _rest.rows_left().has(pick.serial) {
-        every slot in 0..@query.design.slots.size { not @query.suits(slot, pick) }
-      }
-    }
-
-    for slot in 0..@query.design.slots.size {
-      invariant every earlier in 0..slot {
-        not @query.suits(earlier, Pick { serial: row.key(), part: row.value() })
-      }
-
-      if @query.effects_in(slot, row.key(), row.value()) is not none { return true }
-    }
-  }
-
-  false
 }
 
 // ## What the claims mean

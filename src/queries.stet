@@ -2,7 +2,7 @@
 import ./designs { Design }
 import ./drafts { Draft, Pick }
 import ./names { Name, Serial }
-import ./parts { Part }
+import ./parts { Part, Revision }
 import ./rejection { Rejection }
 import ./state { State }
 import ./weights { Weights }
@@ -57,6 +57,35 @@ pub fn Query.effects_in(self, slot: Size, serial: Serial, part: Part) -> List<In
   if @pinned[slot] is some(pinned) and pinned != serial { return none }
   if part.kind != @design.slots[slot].kind { return none }
   @weights[slot].effects(part.deviations)
+}
+
+// Returns whether a part that could go in a slot has been measured after this revision.
+pub fn Query.has_parts_after(self, state: State, revision: Revision) -> Bool {
+  claim result or every pick: Pick {
+    if state.has_in_stock(pick) and pick.part.revision > revision {
+      every slot in 0..@design.slots.size { not @suits(slot, pick) }
+    }
+  }
+
+  for row in state.measured_after(revision) {
+    invariant every pick: Pick {
+      if state.has_in_stock(pick)
+          and pick.part.revision > revision
+          and not _rest.rows_left().has(pick.serial) {
+        every slot in 0..@design.slots.size { not @suits(slot, pick) }
+      }
+    }
+
+    for slot in 0..@design.slots.size {
+      invariant every earlier in 0..slot {
+        not @suits(earlier, Pick { serial: row.key(), part: row.value() })
+      }
+
+      if @effects_in(slot, row.key(), row.value()) is not none { return true }
+    }
+  }
+
+  false
 }
 
 // ## What the claims mean

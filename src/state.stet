@@ -138,6 +138,18 @@ pub fn State.part_if_unchanged(self, stamp: Stamp) -> Part? {
   if part.revision == stamp.revision { part } else { none }
 }
 
+// Returns none if any of the parts has left the stock, or has been measured again.
+pub fn State.picks_if_unchanged(self, stamps: [Stamp]) -> List<Pick>? {
+  claim if result is some(picks) { @has_all(picks) and drafts.stamps_of(picks) == stamps }
+
+  var picks = List<Pick>()
+  for stamp in stamps {
+    picks.push(Pick { serial: stamp.serial, part: try @part_if_unchanged(stamp) })
+  }
+
+  picks
+}
+
 pub fn State.measured_after(
   self,
   revision: Revision,
