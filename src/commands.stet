@@ -57,6 +57,7 @@ pub fn run(edit session: Session, request: Request) -> Text {
     :show(name) => listing(describe_design(database.state().design(name)))
     :search(design, pins) => session.search(design, pins)
     :next(step_limit) => session.next(step_limit)
+    :lot(design, count, step_limit) => listing(session.find_lot(design, count, step_limit))
     :check_draft(number) => {
       _ = database.state().check_draft(session.draft(number))
       "OK"

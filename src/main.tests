@@ -458,6 +458,38 @@ test "whatever fails, what a look finds after a commit is still so after a resta
   })
 }
 
+// ## Lots
+
+test "a lot's sets are ordinary drafts, and reserve nothing" {
+  with_workshop(() => {
+    expect send("ann", "LOT doublet 2") == "OK 3\nLOT 2 FULL\nSET 1 {set_of_c1}\nSET 2 {set_of_c2}"
+    expect send("ann", "LOT triplet 2") == "ERR no_design triplet"
+    expect send("bo", "LOT doublet 2").starts_with("OK 3\nLOT 2 FULL\nSET 1 ")
+    expect send("ann", "COMMIT 2 job-1\nCHECK 1") == "OK\nOK"
+    expect send("bo", "CHECK 1\nCHECK 2") == "OK\nERR assembled C2"
+  })
+}
+
+test "a lot is listed in the order of the stock, whichever sets are found first" {
+  with_server(() => {
+    expect send("ann", "DESIGN one\nSLOT a lens\nTOLERANCE t -9..9 a.t=1\nEND") == "OK"
+    for t, serial in ["P2", "P_", "P10", "PA", "P1", "9", "P-"] {
+      expect send("ann", "ADD {serial} lens t={t}") == "OK"
+    }
+
+    stock = send("ann", "STOCK lens").lines()[1..].map(line => "a={line.cut(' ').0}")
+    lot = send("ann", "LOT one 7").lines()[2..].map(line => "{line.words().list()[2]}")
+    expect lot == stock
+  })
+}
+
+test "a lot says at once that there's no set, wherever a search would" {
+  with_many_lenses(() => {
+    load_mismatched_rings()
+    expect send("ann", "LOT rings 3") == "OK 1\nLOT 0 MOST"
+  })
+}
+
 // ## Connections
 
 test "a line that isn't a command closes the connection, and the lines after it aren't run" {

@@ -5,9 +5,11 @@ import ./parts { Deviation, Deviations }
 import ./queries { Pin }
 import ./rejection { Rejection }
 
-const default_step_limit = 1_000_000
+pub const plain_next_steps = 1_000_000
+pub const plain_lot_steps = 20_000_000
 
 type StepLimit = Size where 1 <= it <= 100_000_000
+type SetCount = Size where 1 <= it <= 500
 
 pub type Request =
   | add(serial: Serial, kind: Name, deviations: Deviations)
@@ -19,6 +21,7 @@ pub type Request =
   | show(design: Name)
   | search(design: Name, pins: List<Pin>)
   | next(step_limit: Size)
+  | lot(design: Name, count: Size, step_limit: Size)
   | check_draft(draft: Size)
   | commit(draft: Size, assembly: Name)
   | assembly(name: Name)
@@ -39,8 +42,11 @@ pub fn parse(line: Str, body: [Text]) -> Request {
     ["DESIGN", name] => :design(parse_name(name), parse_design(body))
     ["SHOW", design] => :show(parse_name(design))
     ["SEARCH", design, ..] => :search(parse_name(design), words[2..].map(word => parse_pin(word)))
-    ["NEXT"] => :next(default_step_limit)
-    ["NEXT", limit] => :next(StepLimit.of(parse_number(limit)) else fail bad_word(limit))
+    ["NEXT"] => :next(plain_next_steps)
+    ["NEXT", limit] => :next(parse_step_limit(limit))
+    ["LOT", design, count] => :lot(parse_name(design), parse_count(count), plain_lot_steps)
+    ["LOT", design, count, limit] =>
+      :lot(parse_name(design), parse_count(count), parse_step_limit(limit))
     ["CHECK", draft] => :check_draft(parse_draft_number(draft))
     ["COMMIT", draft, assembly] => :commit(parse_draft_number(draft), parse_name(assembly))
     ["ASSEMBLY", name] => :assembly(parse_name(name))
@@ -51,7 +57,7 @@ pub fn parse(line: Str, body: [Text]) -> Request {
 
 fn is_command(word: Str) -> Bool {
   word is "ADD" | "REMEASURE" | "REMOVE" | "PART" | "STOCK" | "DESIGN" | "SHOW" | "SEARCH" | "NEXT"
-    | "CHECK" | "COMMIT" | "ASSEMBLY"
+    | "LOT" | "CHECK" | "COMMIT" | "ASSEMBLY"
 }
 
 // Reads words such as "thickness=-3".
@@ -144,6 +150,8 @@ fn split_pair(word: Str, separator: Ascii) -> (Str, Str) {
 fn parse_name(word: Str) -> Name { Name.of(word) else fail bad_word(word) }
 fn parse_serial(word: Str) -> Serial { Serial.of(word.upper_ascii()) else fail bad_word(word) }
 fn parse_draft_number(word: Str) -> Size { Size.of(parse_number(word)) else fail bad_word(word) }
+fn parse_count(word: Str) -> Size { SetCount.of(parse_number(word)) else fail bad_word(word) }
+fn parse_step_limit(word: Str) -> Size { StepLimit.of(parse_number(word)) else fail bad_word(word) }
 fn parse_number(word: Str) -> Int { word.to_int() else fail bad_word(word) }
 
 // The reply quotes the start of the word, with "?" for each byte that isn't printable ASCII.

@@ -21,6 +21,13 @@ test verdict {
   "NEXT 100000000"                    => "accepted"
   "NEXT 100000001"                    => "bad 100000001"
   "NEXT 0"                            => "bad 0"
+  "LOT pair 500 100000000"            => "accepted"
+  "LOT pair 0"                        => "bad 0"
+  "LOT pair 501"                      => "bad 501"
+  "LOT pair 1 0"                      => "bad 0"
+  "LOT pair 1 100000001"              => "bad 100000001"
+  "LOT pair"                          => "usage LOT"
+  "LOT pair 1 1 1"                    => "usage LOT"
   "add C1 crown"                      => "unknown command"
 }
 

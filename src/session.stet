@@ -6,6 +6,7 @@ import ./designs { Design }
 import ./drafts { Draft }
 import ./finder { Finder }
 import ./names { Name }
+import ./packer
 import ./plan { Plan }
 import ./queries { Pin, Query }
 import ./rejection { Rejection }
@@ -106,6 +107,21 @@ pub fn Session.next(edit self, step_limit: Size) -> Text {
   }
 
   "LIMIT"
+}
+
+// Returns the lines of the reply.
+pub fn Session.find_lot(edit self, design_name: Name, count: Size, step_limit: Size) -> List<Text> {
+  claim identical(@finder, old @finder)
+  claim if fails { identical(self, old self) }
+
+  query = Query(database.state(), design_name, [])
+  lot = packer.find_lot(query, count, step_limit)
+  var lines: List<Text> = ["LOT {lot.drafts.size} {lot.verdict.word}"]
+  for draft in lot.drafts {
+    lines.push("SET {@keep_draft(draft)} {describe_draft(draft, query.design)}")
+  }
+
+  lines
 }
 
 // Returns none if the server is shutting down.

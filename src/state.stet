@@ -138,6 +138,10 @@ pub fn State.part_if_unchanged(self, stamp: Stamp) -> Part? {
   if part.revision == stamp.revision { part } else { none }
 }
 
+pub fn State.has_unchanged(self, stamps: [Stamp]) -> Bool {
+  stamps.all(stamp => @part_if_unchanged(stamp) is not none)
+}
+
 // Returns none if any of the parts has left the stock, or has been measured again.
 pub fn State.picks_if_unchanged(self, stamps: [Stamp]) -> List<Pick>? {
   claim if result is some(picks) { @has_all(picks) and drafts.stamps_of(picks) == stamps }
@@ -178,6 +182,20 @@ pub fn State.stock_of_kind(self, kind: Name) -> List<(Serial, Part)> {
   @stock.all_with_key(it => it.kind, kind).to_list()
 }
 
+pub fn State.count_of_kind(self, kind: Name) -> Size { @stock.count_by(it => it.kind, kind) }
+
+// Returns a copy in which these parts have left the stock, for searching what would be left.
+pub fn State.without(self, serials: Set<Serial>) -> State {
+  claim every pick: Pick {
+    result.has_in_stock(pick) == (@has_in_stock(pick) and not serials.has(pick.serial))
+  }
+
+  var rest = copy self
+  for serial in serials { rest.stock.remove(serial) }
+
+  rest
+}
+
 pub fn State.add_part(edit self, serial: Serial, kind: Name, deviations: Deviations) {
   claim if succeeds {
     @has_measured(serial, kind, deviations) and @stock.differs_only_at(old @stock, serial)
@@ -186,7 +204,7 @@ pub fn State.add_part(edit self, serial: Serial, kind: Name, deviations: Deviati
   if @assembly_of.has(serial) { fail Rejection(:assembled, serial) }
   if @stock.has(serial) { fail Rejection(:exists, serial) }
   if @stock.size() >= max_stock { fail Rejection(:too_many, "parts") }
-  if @stock.count_by(it => it.kind, kind) >= max_stock_of_a_kind { fail Rejection(:too_many, kind) }
+  if @count_of_kind(kind) >= max_stock_of_a_kind { fail Rejection(:too_many, kind) }
   @latest_revision += 1
   @stock.insert(serial, Part { kind, deviations, revision: @latest_revision })
 }
