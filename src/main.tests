@@ -483,6 +483,15 @@ test "a lot is listed in the order of the stock, whichever sets are found first"
   })
 }
 
+test "a lot is the most if a kind has too few parts for another set, or a slot too few that suit" {
+  with_many_lenses(() => {
+    load_six_lens_design("loose", ["TOLERANCE focus -999..999 {six_lenses}"])
+    expect send("ann", "LOT loose 7").starts_with("OK 7\nLOT 6 MOST\n")
+    load_six_lens_design("aired", ["SLOT back spacer", "TOLERANCE air -2..2 back.len=1"])
+    expect send("ann", "LOT aired 7").starts_with("OK 4\nLOT 3 MOST\n")
+  })
+}
+
 test "a lot says at once that there's no set, wherever a search would" {
   with_many_lenses(() => {
     load_mismatched_rings()

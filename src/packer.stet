@@ -1,5 +1,6 @@
 // Looks for as large a lot as it can, while other sessions go on changing the stock.
 import cores
+import ./ceilings
 import ./lots { Lot, Packing }
 import ./names { Serial }
 import ./parts { Stamp }
@@ -14,8 +15,30 @@ const tries_to_plan_a_part = 600
 
 pub fn find_lot(query: Query, count: Size, step_limit: Size) -> Lot {
   var work = Work(step_limit), packing = Packing(query, database.state(), count)
-  fill(edit packing, edit work)
+  pack(edit packing, edit work)
   packing.lot(database.state())
+}
+
+fn pack(edit packing: Packing, edit work: Work) {
+  claim packing.is_like(old packing)
+
+  pack_by_plan(edit packing, edit work)
+  fill(edit packing, edit work)
+}
+
+// The plan is dropped when this returns, which leaves room for those that `fill` makes.
+fn pack_by_plan(edit packing: Packing, edit work: Work) {
+  claim packing.is_like(old packing)
+
+  var plan = cores.compute(() => Plan(packing.query, packing.state.value)) else return
+  packing.lower_ceiling(cores.compute(() => ceilings.by_counting(plan, packing.query)) else return)
+  if packing.drafts.is_empty() and not packing.is_finished() {
+    match first_outcome(edit plan, plain_next_steps, edit work) {
+      :found(stamps) => packing.add(stamps)
+      :exhausted => packing.lower_ceiling(0)
+      :out_of_steps => {}
+    }
+  }
 }
 
 // Adds one set at a time, for as long as a plain NEXT would find one among the parts left over.
@@ -23,32 +46,23 @@ fn fill(edit packing: Packing, edit work: Work) {
   claim packing.is_like(old packing)
 
   while not packing.is_finished() {
-    packing.add(
-      search_without(edit packing, copy packing.used, plain_next_steps, edit work) else break
-    )
+    packing.add(search_without(packing, packing.used, plain_next_steps, edit work) else break)
   }
 }
 
 // Looks for a set just as a new search would if these parts had gone.
 fn search_without(
-  edit packing: Packing,
+  packing: Packing,
   serials: Set<Serial>,
   try_limit: Size,
   edit work: Work,
 ) -> List<Stamp>? {
-  claim packing.is_like(old packing)
-
   cost = plan_cost(packing)
   if work.left < cost { return none }
   var plan = try cores.compute(() => Plan(packing.query, packing.state.without(serials)))
   work.spend(cost)
-  match first_outcome(edit plan, try_limit, edit work) {
-    :found(stamps) => return stamps
-    :exhausted => if serials.is_empty() { packing.lower_ceiling(0) }
-    :out_of_steps => {}
-  }
-
-  none
+  :found(stamps) = first_outcome(edit plan, try_limit, edit work) else return none
+  stamps
 }
 
 fn plan_cost(packing: Packing) -> Size {

@@ -3,6 +3,7 @@ part proofs/plan
 
 import ./designs { Design, Term }
 import ./drafts { Pick }
+import ./names { Serial }
 import ./narrowing
 import ./ordering
 import ./parts { Revision, Stamp }
@@ -178,6 +179,19 @@ fn Plan.stamps_by_slot(self, choice: [Size]) -> List<Stamp> {
 pub fn Plan.stamps_on_path(self) -> List<Stamp> {
   path = @search.path()
   List.filled_by(path.size, depth => @stamp_at(depth, path[depth]))
+}
+
+// Adds each part that an acceptable set could have in this slot.
+pub fn Plan.add_usable_parts(self, slot: Size, edit serials: Set<Serial>) {
+  proved require slot < @query.design.slots.size
+  claim every serial in old serials { serials.has(serial) }
+  claim every picks: List<Pick> {
+    if @query.accepts(picks, @state) { serials.has(picks[slot].serial) }
+  }
+
+  for candidate in @search.problem.levels[@depths[slot]] {
+    serials.add(@stamps[candidate.part].serial)
+  }
 }
 
 fn Plan.stamp_at(self, depth: Size, position: Size) -> Stamp {
