@@ -57,6 +57,13 @@ pub fn Packing.add(edit self, stamps: [Stamp]) {
   @drafts.insert(at, draft)
 }
 
+pub fn Packing.clear(edit self) {
+  claim @is_like(old self)
+
+  @drafts.clear()
+  @used.clear()
+}
+
 pub fn Packing.lower_ceiling(edit self, most: Size) {
   proved require is_ceiling(most, @query, @state.value)
   claim @is_like(old self)

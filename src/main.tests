@@ -499,6 +499,76 @@ test "a lot says at once that there's no set, wherever a search would" {
   })
 }
 
+const pair_sets = ["front=C1 rear=F2 | focus=2", "front=C2 rear=F1 | focus=2"]
+
+// C1 and F1 make the best pair, but leave no other.
+fn with_pairs(scene: fn()) {
+  with_server(() => {
+    for n, t in [0, 2, 9] { expect send("setup", "ADD C{n + 1} crown t={t}") == "OK" }
+    for n, t in [0, 2, 20] { expect send("setup", "ADD F{n + 1} flint t={t}") == "OK" }
+
+    slots = "SLOT front crown\nSLOT rear flint"
+    expect send("setup", "DESIGN pair\n{slots}\nTOLERANCE focus -2..2 front.t=1 rear.t=1\nEND")
+      == "OK"
+    scene()
+  })
+}
+
+fn lot_of_pairs(verdict: Str, first_number: Int) -> Text {
+  "OK 3\nLOT 2 {verdict}\nSET {first_number} {pair_sets[0]}\nSET {first_number + 1} {pair_sets[1]}"
+}
+
+test "a lot passes over a pair that would strand the rest, and leaves the search as it was" {
+  with_pairs(() => {
+    expect send("ann", "LOT pair 3") == lot_of_pairs("MOST", 1)
+    expect send("ann", "SEARCH pair") == "OK front=3 rear=3"
+    first = send("ann", "NEXT")
+    expect send("ann", "LOT pair 2") == lot_of_pairs("FULL", 4)
+
+    offers = [first, send("ann", "NEXT"), send("ann", "NEXT")]
+    expect offers.map(offer => "{offer[..6]}") == ["SET 3 ", "SET 6 ", "SET 7 "]
+    expect offers.map(offer => offer[6..]).sorted()
+      == ["front=C1 rear=F1 | focus=0", pair_sets[0], pair_sets[1]]
+    expect send("ann", "NEXT") == "DONE"
+  })
+}
+
+// Adds this many parts of each kind, whose serial numbers begin with the kind's second letter.
+fn add_drawn_parts(kinds: [Str], count: Size) {
+  var x = 1
+  for kind in kinds {
+    for n in 1..=count {
+      var request: Text = "ADD {kind[1..]}{n} {kind}"
+      for measurement in ["t", "r"] {
+        x = 75 * x % 65_537
+        request.add(" {measurement}={x % 41 - 20}")
+      }
+
+      expect send("ann", request) == "OK"
+    }
+  }
+}
+
+const doublets = """
+  DESIGN doublets
+  SLOT p kp
+  SLOT q kq
+  TOLERANCE focus -18..18 p.t=3 q.t=2
+  TOLERANCE sph -18..18 p.r=2 q.r=-3
+  END
+  """
+
+test "100 pairs of lenses make 84 doublets, and no more" {
+  with_server(() => {
+    add_drawn_parts(["kp", "kq"], 100)
+    expect send("ann", "PART P1\nPART Q100") == "OK P1 kp t=14 r=-12\nOK Q100 kq t=-9 r=6"
+    expect send("ann", doublets) == "OK"
+    expect send("ann", "LOT doublets 100").starts_with("OK 85\nLOT 84 MOST\n")
+    expect send("ann", "LOT doublets 84").starts_with("OK 85\nLOT 84 FULL\n")
+    expect send("ann", "LOT doublets 100 1").lines()[1].ends_with(" LIMIT")
+  })
+}
+
 // ## Connections
 
 test "a line that isn't a command closes the connection, and the lines after it aren't run" {

@@ -3,6 +3,7 @@ import cores
 import ./ceilings
 import ./lots { Lot, Packing }
 import ./names { Serial }
+import ./pairing
 import ./parts { Stamp }
 import ./plan { Plan }
 import ./protocol { plain_next_steps }
@@ -39,6 +40,37 @@ fn pack_by_plan(edit packing: Packing, edit work: Work) {
       :out_of_steps => {}
     }
   }
+
+  if packing.is_finished() { return }
+  if packing.query.design.slots is [one, other] and one.kind != other.kind {
+    pack_pairs(edit packing, plan, edit work)
+  }
+}
+
+fn pack_pairs(edit packing: Packing, plan: Plan, edit work: Work) {
+  claim packing.is_like(old packing)
+
+  found = pairing.pair_up(plan.problem(), packing.goal(), edit work)
+  adopt_if_larger(edit packing, plan, found.pairs, edit work)
+  if packing.is_finished() { return }
+
+  // The cover is only believed once a search has found that there's no set without it.
+  cover = Set.of((found.cover else return).map(part => plan.serial_of(part)))
+  if search_without(packing, cover, work.left, edit work) is :exhausted {
+    packing.lower_ceiling(cover.size)
+  }
+}
+
+// Each set has a part for each of the plan's levels.
+fn adopt_if_larger(edit packing: Packing, plan: Plan, sets: [List<Size>], edit work: Work) {
+  claim packing.is_like(old packing)
+
+  if sets.size <= packing.drafts.size { return }
+  packing.clear()
+  for parts in sets {
+    packing.add(plan.stamps_of(parts))
+    work.give_turn()
+  }
 }
 
 // Adds one set at a time, for as long as a plain NEXT would find one among the parts left over.
@@ -46,7 +78,8 @@ fn fill(edit packing: Packing, edit work: Work) {
   claim packing.is_like(old packing)
 
   while not packing.is_finished() {
-    packing.add(search_without(packing, packing.used, plain_next_steps, edit work) else break)
+    :found(stamps) = search_without(packing, packing.used, plain_next_steps, edit work) else return
+    packing.add(stamps)
   }
 }
 
@@ -56,13 +89,13 @@ fn search_without(
   serials: Set<Serial>,
   try_limit: Size,
   edit work: Work,
-) -> List<Stamp>? {
+) -> plan.Outcome {
   cost = plan_cost(packing)
-  if work.left < cost { return none }
-  var plan = try cores.compute(() => Plan(packing.query, packing.state.without(serials)))
+  if work.left < cost { return :out_of_steps }
+  var plan = cores.compute(() => Plan(packing.query, packing.state.without(serials)))
+    else return :out_of_steps
   work.spend(cost)
-  :found(stamps) = first_outcome(edit plan, try_limit, edit work) else return none
-  stamps
+  first_outcome(edit plan, try_limit, edit work)
 }
 
 fn plan_cost(packing: Packing) -> Size {

@@ -142,3 +142,18 @@ test "a plain lot leaves no set over, and knows when the parts have run out" (se
 
   if is_any_kind_short or lot.drafts.is_empty() { expect lot.verdict is :most }
 }
+
+test "for two slots of different kinds, a plain lot is full or the most" (seed: u64) {
+  var rng = random.new(seed)
+  shop = any_shop(edit rng, ["crown", "flint"], rng.below(15))
+  count = 1 + rng.below(8)
+  lot = shop.lot(count)
+  check_lot(shop, count, lot)
+  expect lot.verdict is not :limit
+}
+
+// There are too many lots to try them all, but a cover that's wrong would leave the verdict LIMIT.
+test "that's so for longer chains of trades too" (seed: u64) {
+  var rng = random.new(seed)
+  expect any_shop(edit rng, ["crown", "flint"], rng.below(120)).lot(500).verdict is :most
+}

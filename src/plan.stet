@@ -181,6 +181,15 @@ pub fn Plan.stamps_on_path(self) -> List<Stamp> {
   List.filled_by(path.size, depth => @stamp_at(depth, path[depth]))
 }
 
+pub fn Plan.problem(self) -> read Problem { @search.problem }
+
+pub fn Plan.serial_of(self, part: Size) -> Serial { @stamps[part].serial }
+
+// Turns a part for each level into a stamp for each slot.
+pub fn Plan.stamps_of(self, parts: [Size]) -> List<Stamp> {
+  @depths.map(depth => @stamps[parts[depth]])
+}
+
 // Adds each part that an acceptable set could have in this slot.
 pub fn Plan.add_usable_parts(self, slot: Size, edit serials: Set<Serial>) {
   proved require slot < @query.design.slots.size
