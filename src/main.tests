@@ -569,6 +569,59 @@ test "100 pairs of lenses make 84 doublets, and no more" {
   })
 }
 
+const stack = """
+  DESIGN stack
+  SLOT a shim
+  SLOT b shim
+  SLOT c shim
+  TOLERANCE height 0..0 a.t=1 b.t=1 c.t=1
+  END
+  """
+
+// H1, H2 and H3 make the best stack, but leave no other.
+fn load_shims() {
+  for n, t in [0, 1, -1, 5, -5, 6, -7] { expect send("setup", "ADD H{n + 1} shim t={t}") == "OK" }
+
+  expect send("setup", stack) == "OK"
+}
+
+// The serial numbers in each of a lot's sets, in the order of their slots.
+fn sets_in(reply: Str) -> List<List<Text>> {
+  reply.lines()[2..].map(line => {
+    line.cut('|').0.words().list()[2..].map(word => "{word.cut('=').1 else ""}")
+  })
+}
+
+test "a lot trades parts between slots of the same kind" {
+  with_server(() => {
+    load_shims()
+    reply = send("bo", "LOT stack 5")
+    expect reply.starts_with("OK 3\nLOT 2 MOST\nSET 1 ") and reply.count(" | height=0") == 2
+    expect sets_in(reply).map(set => set.sorted().join(" ")).sorted() == ["H1 H4 H5", "H2 H6 H7"]
+  })
+}
+
+const triplets = """
+  DESIGN triplets
+  SLOT u ku
+  SLOT v kv
+  SLOT w kw
+  SLOT g kg
+  TOLERANCE focus -15..15 u.t=3 v.t=-4 w.t=2 g.t=5
+  TOLERANCE sph -15..15 u.r=4 v.r=3 w.r=-5 g.r=1
+  TOLERANCE coma -15..15 u.t=2 u.r=-3 v.t=1 w.r=2 w.t=3
+  END
+  """
+
+test "trading makes at least 48 triplets, where one at a time makes 45" {
+  set_time_limit(120s)
+  with_server(() => {
+    add_drawn_parts(["ku", "kv", "kw", "kg"], 50)
+    expect send("ann", triplets) == "OK"
+    expect sets_in(send("ann", "LOT triplets 50")).size >= 48
+  })
+}
+
 // ## Connections
 
 test "a line that isn't a command closes the connection, and the lines after it aren't run" {

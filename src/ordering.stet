@@ -62,7 +62,7 @@ fn plus_effects(amounts: [F64], candidate: Candidate) -> List<F64> {
   List.filled_by(amounts.size, t => amounts[t] + F64(candidate.effects[t]))
 }
 
-fn mean_effect(level: [Candidate], t: Size) -> F64 {
+pub fn mean_effect(level: [Candidate], t: Size) -> F64 {
   if level.is_empty() { return 0.0 }
   level.sum(candidate => F64(candidate.effects[t])) / F64(level.size)
 }

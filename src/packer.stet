@@ -9,6 +9,7 @@ import ./plan { Plan }
 import ./protocol { plain_next_steps }
 import ./queries { Query }
 import ./state { State, database }
+import ./trading
 import ./work { Work, tries_per_turn }
 
 // What a plan costs for each part that it looks at for each slot, in the largest design.
@@ -44,7 +45,25 @@ fn pack_by_plan(edit packing: Packing, edit work: Work) {
   if packing.is_finished() { return }
   if packing.query.design.slots is [one, other] and one.kind != other.kind {
     pack_pairs(edit packing, plan, edit work)
+  } else {
+    start = plan.parts_of(packing.drafts)
+    sets = trading.trade(
+      plan.problem(),
+      start,
+      packing.goal(),
+      reserve_for_fill(packing, work),
+      edit work,
+    )
+    adopt_if_larger(edit packing, plan, sets, edit work)
   }
+}
+
+// Trading leaves enough work for `fill` to finish, unless that could take over half of the limit. A
+// plain LOT can afford it with 16 slots and 100 parts of a kind. One search more makes up for the
+// last swap's overrun.
+fn reserve_for_fill(packing: Packing, work: Work) -> Size {
+  needed = (packing.goal() - packing.drafts.size + 1) * (plan_cost(packing) + plain_next_steps)
+  if needed <= work.limit / 2 { needed } else { 0 }
 }
 
 fn pack_pairs(edit packing: Packing, plan: Plan, edit work: Work) {

@@ -126,7 +126,9 @@ test "however few steps it has, a lot is good and its verdict is true" (seed: u6
   check_lot(shop, count, shop.lot(count, 1 + rng.below(1 << rng.below(12))))
 }
 
-test "a plain lot leaves no set over, and knows when the parts have run out" (seed: u64) {
+test "a plain lot of a small stock is the largest, and knows when the parts have run out" (
+  seed: u64,
+) {
   var rng = random.new(seed)
   shop = any_small_shop(edit rng)
   count = 1 + rng.below(6)
@@ -134,7 +136,7 @@ test "a plain lot leaves no set over, and knows when the parts have run out" (se
   check_lot(shop, count, lot)
   if lot.verdict is :full { return }
 
-  expect without_parts(shop.acceptable_sets(), sets_of(lot).flatten()).is_empty()
+  expect lot.drafts.size == largest_lot(shop.acceptable_sets())
   is_any_kind_short = shop.design.slots.any(slot => {
     needed = (lot.drafts.size + 1) * shop.design.slots.count(each => each.kind == slot.kind)
     shop.stock.count(part => part.kind == slot.kind) < needed
@@ -156,4 +158,53 @@ test "for two slots of different kinds, a plain lot is full or the most" (seed: 
 test "that's so for longer chains of trades too" (seed: u64) {
   var rng = random.new(seed)
   expect any_shop(edit rng, ["crown", "flint"], rng.below(120)).lot(500).verdict is :most
+}
+
+// Eight pairs of rings, of which each has to match exactly. Each kind has two of every size from 0
+// to 9, and ten more that only one ring of the other kind fits.
+test "trading mends the slots that are at fault, and leaves the others alone" {
+  slots = List.filled_by(16, i => Slot { name: "s{i}", kind: "k{i}" })
+  tolerances = List.filled_by(8, t => {
+    terms = List.filled_by(2, i => Term { slot: 2 * t + i, measurement: "t", weight: 1 - 2 * i })
+    Tolerance { name: "t{t}", low: 0, high: 0, terms }
+  })
+
+  var stock = List<ModelPart>()
+  for i, slot in slots {
+    for n in 0..20 {
+      stock.push(ModelPart { kind: slot.kind, values: [n / 2, none] })
+    }
+
+    for _ in 0..10 {
+      stock.push(ModelPart { kind: slot.kind, values: [10 + i % 2, none] })
+    }
+
+    stock.push(ModelPart { kind: slot.kind, values: [11 - i % 2, none] })
+  }
+
+  // There are too few steps for `fill` to do it.
+  expect Shop { design: Design { slots, tolerances }, stock }.lot(22, 20_000).verdict is :full
+}
+
+test "with 16 slots and 100 parts of a kind, a plain lot can afford a search for each set" {
+  var rng = random.new(1)
+  var shop = any_shop(edit rng, List.filled_by(16, i => Name("k{i}")), 0)
+  for i in 0..1_600 {
+    shop.stock.push(ModelPart { kind: "k{i % 16}", values: [0, 0] })
+  }
+
+  state = Frozen.of(shop.state())
+  packing = Packing(Query(state.value, "d", []), state, 100)
+  expect reserve_for_fill(packing, Work(plain_lot_steps)) > 100 * plain_next_steps
+}
+
+test "filling leaves no set over" (seed: u64) {
+  var rng = random.new(seed), work = Work(plain_lot_steps)
+  shop = any_small_shop(edit rng)
+  state = Frozen.of(shop.state())
+  var packing = Packing(Query(state.value, "d", []), state, 500)
+  fill(edit packing, edit work)
+  lot = packing.lot(state.value)
+  check_lot(shop, 500, lot)
+  expect without_parts(shop.acceptable_sets(), sets_of(lot).flatten()).is_empty()
 }

@@ -2,7 +2,7 @@
 part proofs/plan
 
 import ./designs { Design, Term }
-import ./drafts { Pick }
+import ./drafts { Draft, Pick }
 import ./names { Serial }
 import ./narrowing
 import ./ordering
@@ -188,6 +188,21 @@ pub fn Plan.serial_of(self, part: Size) -> Serial { @stamps[part].serial }
 // Turns a part for each level into a stamp for each slot.
 pub fn Plan.stamps_of(self, parts: [Size]) -> List<Stamp> {
   @depths.map(depth => @stamps[parts[depth]])
+}
+
+// Does the reverse for several sets, whose parts have to be in the plan.
+pub fn Plan.parts_of(self, sets: [Draft]) -> List<List<Size>> {
+  var numbers = Map<Revision, Size>()  // A revision names its part too.
+  for part, stamp in @stamps { numbers[stamp.revision] = part }
+
+  sets.map(draft => {
+    var parts = List.filled(@depths.size, Size(0))
+    for slot, depth in @depths {
+      parts[depth] = numbers.get(draft.stamps[slot].revision) else panic("the part is in the plan")
+    }
+
+    parts
+  })
 }
 
 // Adds each part that an acceptable set could have in this slot.
