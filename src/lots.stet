@@ -90,10 +90,12 @@ pub fn Packing.lot(self, now: State) -> Lot {
 
   good = @drafts.filter(draft => now.has_unchanged(draft.stamps))
   if good.size == @count { return Lot { drafts: good, verdict: :full } }
-  is_most = @ceiling is some(most)
-    and good.size >= most
-    and not @query.has_parts_after(now, @state.latest_revision)
+  is_most = @ceiling is some(most) and good.size >= most and not @has_unseen_parts(now)
   Lot { drafts: good, verdict: if is_most { :most } else { :limit } }
+}
+
+pub fn Packing.has_unseen_parts(self, now: State) -> Bool {
+  @query.has_parts_after(now, @state.latest_revision)
 }
 
 // ## What the claims mean

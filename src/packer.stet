@@ -8,17 +8,41 @@ import ./parts { Stamp }
 import ./plan { Plan }
 import ./protocol { plain_next_steps }
 import ./queries { Query }
-import ./state { State, database }
+import ./state { database, is_latest }
 import ./trading
 import ./work { Work, tries_per_turn }
 
 // What a plan costs for each part that it looks at for each slot, in the largest design.
 const tries_to_plan_a_part = 600
 
+// This keeps a request short while the stock keeps changing, however many steps it has left.
+const max_restarts = 3
+
+// It works on the stock as it was at one moment. If that has cost it a set, or a part has come that
+// might make another, it starts over with the sets that are still good.
 pub fn find_lot(query: Query, count: Size, step_limit: Size) -> Lot {
-  var work = Work(step_limit), packing = Packing(query, database.state(), count)
-  pack(edit packing, edit work)
-  packing.lot(database.state())
+  // The lot is for this request, and is what could be said of the stock as the store last gave it.
+  claim last Packing.lot returned lot and identical(lot, result)
+  claim before Packing.lot(packing, now) {
+    identical(packing.query, query) and packing.count == count and is_latest(now)
+  }
+
+  var work = Work(step_limit), packing = Packing(query, database.state(), count), restarts = 0
+  loop {
+    pack(edit packing, edit work)
+    now = database.state()
+    lot = packing.lot(now)
+    if lot.verdict is not :limit or restarts == max_restarts or work.left == 0 { return lot }
+    if lot.drafts.size == packing.drafts.size and not packing.has_unseen_parts(now) { return lot }
+
+    restarts += 1
+    packing = Packing(query, now, count)
+    work.spend(plan_cost(packing))
+    for draft in lot.drafts {
+      packing.add(draft.stamps)
+      work.give_turn()
+    }
+  }
 }
 
 fn pack(edit packing: Packing, edit work: Work) {

@@ -10,7 +10,7 @@ import ./packer
 import ./plan { Plan }
 import ./queries { Pin, Query }
 import ./rejection { Rejection }
-import ./state { State, database }
+import ./state { State, database, is_latest }
 
 // Other connections get a turn after this many steps of a search.
 const steps_per_turn = 20_000
@@ -158,10 +158,6 @@ fn describe_draft(draft: Draft, design: Design) -> Text {
 }
 
 // ## What the claims mean
-
-spec fn is_latest(state: State) -> Bool {
-  last saved_state.Database<State>.state returned latest and identical(latest.value, state)
-}
 
 pub spec fn Session.numbered(self, number: Int) -> Draft? {
   newer_count = @draft_count - number

@@ -3,11 +3,18 @@
 import sim
 import server/saved_state
 import ./designs { Slot, Term, Tolerance }
+import ./names { Serial }
 import ./parts { Deviation, Deviations }
 import ./state { State }
 
-// What happens before a read. Another bench changes the lens C1, or the reader is canceled too.
-type Change = nothing | remeasure(Deviation) | remeasure_and_cancel(Deviation) | remove
+// What happens before a read. Another bench changes the lens C1 or adds a perfect one, and the
+// reader may be canceled too.
+type Change =
+  | nothing
+  | remeasure(Deviation)
+  | remeasure_and_cancel(Deviation)
+  | remove
+  | add(Serial)
 
 // Each read of the stock comes after the next of the changes.
 shared type BusyStock { state: State = thick_lens(), changes: Deque<Change> = Deque() }
@@ -28,6 +35,7 @@ fn apply(edit state: State, change: Change) {
     :nothing => {}
     :remeasure(to) | :remeasure_and_cancel(to) => state.remeasure("C1", thickness(to))
     :remove => state.remove_part("C1")
+    :add(serial) => state.add_part(serial, "crown", thickness(0))
   }
 }
 
@@ -102,4 +110,43 @@ test "a NEXT that's canceled between turns says LIMIT" {
   )
   expect reply == "LIMIT"
   expect session.next(100) == perfect_set
+}
+
+// ## Lots
+
+// A LOT reads the stock twice as it begins, and then each time that it has done its work.
+fn lot_after(first: Change, meanwhile: [Change], count: Size = 9) -> Text {
+  Stock.queue([first, :nothing] + meanwhile)
+  var session = Session()
+  session.find_lot("singlet", count, 1_000).join("\n")
+}
+
+test "a lot shows no part that went, and no measurement that was replaced, while it ran" {
+  expect lot_after(:remeasure(0), [each(Change.remove, :remeasure(1))], each(1, 9)) == "LOT 0 MOST"
+}
+
+test "a set whose part was measured again while a lot ran is judged again, and can be committed" {
+  Stock.queue([:remeasure(0), :nothing, :remeasure(0)])
+  var session = Session()
+  expect session.find_lot("singlet", 1, 1_000) == ["LOT 1 FULL", perfect_set]
+  expect Stock.read().check_draft(session.draft(1)) succeeds
+}
+
+test "MOST covers the parts that came while a lot ran" {
+  expect lot_after(:nothing, [:add("C2")]) == "LOT 1 MOST\nSET 1 lens=C2 | focus=0"
+}
+
+test "a lot starts over three times, and then says LIMIT with the good sets that it has" {
+  (last, first_line) = each(
+    (Change.nothing, "LOT 4 MOST"),
+    (Change.add("C5"), "LOT 4 LIMIT"),
+    (Change.remove, "LOT 3 LIMIT"),
+  )
+
+  reply = lot_after(:remeasure(0), [:add("C2"), :add("C3"), :add("C4"), last])
+  expect reply.lines()[0] == first_line and reply.contains("=C1 ") == (last is not :remove)
+}
+
+test "a lot that's canceled as it starts over says LIMIT with the good sets that it has" {
+  expect lot_after(:add("C2"), [:remeasure_and_cancel(0)]) == "LOT 1 LIMIT\nSET 1 lens=C2 | focus=0"
 }

@@ -309,6 +309,11 @@ pub fn State.commit(edit self, name: Name, draft: Draft) {
 
 // ## What the claims mean
 
+// It's the State that the store last gave.
+pub spec fn is_latest(state: State) -> Bool {
+  last saved_state.Database<State>.state returned latest and identical(latest.value, state)
+}
+
 // The part is in stock, with just these measurements.
 pub spec fn State.has_in_stock(self, pick: Pick) -> Bool {
   @stock.row(pick.serial) is some(part) and identical(part, pick.part)
