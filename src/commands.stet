@@ -11,20 +11,35 @@ import ./session { Session }
 import ./state { database, State }
 
 pub fn run(edit session: Session, request: Request) -> Text {
-  // **Committing.** Only a COMMIT commits a draft, and it takes the one that has its number.
+  // **Committing.** Only a COMMIT or a BUILD commits a draft. A COMMIT takes the one that has its
+  // number, and a BUILD takes the session's lot.
   claim before State.commit(_, name, draft) {
-    request is :commit(number, asked_name)
-      and name == asked_name
-      and identical((old session).numbered(number), some(draft))
+    request is :build(_)
+      or (request is :commit(number, asked_name)
+        and name == asked_name
+        and identical((old session).numbered(number), some(draft)))
   }
+
+  claim before State.build(_, name, lot) {
+    request == :build(name) and identical(lot, (old session).lot)
+  }
+
+  // **All or none.** Whatever a request writes, it writes in one change to the store.
+  claim saved_state.Database<State>.change.calls.size <= 1
 
   // A write is confirmed only if the store says that it was saved.
   claim if succeeds
-      and request is :add(_, _, _) | :remeasure(_, _) | :remove(_) | :design(_, _) | :commit(_, _) {
+      and request is :add(_, _, _)
+        | :remeasure(_, _)
+        | :remove(_)
+        | :design(_, _)
+        | :commit(_, _)
+        | :build(_) {
     saved_state.Database<State>.change returned _
   }
 
   claim if succeeds and request is :commit(_, _) { State.commit returned _ }
+  claim if succeeds and request is :build(_) { State.build returned _ }
   claim if succeeds and request is :add(serial, kind, deviations) {
     State.add_part(serial: serial, kind: kind, deviations: deviations) returned _
   }
@@ -65,6 +80,10 @@ pub fn run(edit session: Session, request: Request) -> Text {
     :commit(number, name) => {
       draft = session.draft(number)
       save(state => state.commit(name, draft))
+    }
+    :build(name) => {
+      if session.lot.is_empty() { fail Rejection(:no_lot, "session") }
+      save(state => state.build(name, session.lot))
     }
     :assembly(name) => listing(describe_assembly(database.state(), name))
   }

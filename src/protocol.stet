@@ -24,6 +24,7 @@ pub type Request =
   | lot(design: Name, count: Size, step_limit: Size)
   | check_draft(draft: Size)
   | commit(draft: Size, assembly: Name)
+  | build(name: Name)
   | assembly(name: Name)
 
 // A request that begins with this line goes on until a line that `ends_body`.
@@ -49,6 +50,7 @@ pub fn parse(line: Str, body: [Text]) -> Request {
       :lot(parse_name(design), parse_count(count), parse_step_limit(limit))
     ["CHECK", draft] => :check_draft(parse_draft_number(draft))
     ["COMMIT", draft, assembly] => :commit(parse_draft_number(draft), parse_name(assembly))
+    ["BUILD", name] => :build(parse_name(name))
     ["ASSEMBLY", name] => :assembly(parse_name(name))
     [command, ..] if is_command(command) => fail Rejection(:usage, command)
     else => fail Rejection(:unknown, "command")
@@ -57,7 +59,7 @@ pub fn parse(line: Str, body: [Text]) -> Request {
 
 fn is_command(word: Str) -> Bool {
   word is "ADD" | "REMEASURE" | "REMOVE" | "PART" | "STOCK" | "DESIGN" | "SHOW" | "SEARCH" | "NEXT"
-    | "LOT" | "CHECK" | "COMMIT" | "ASSEMBLY"
+    | "LOT" | "CHECK" | "COMMIT" | "BUILD" | "ASSEMBLY"
 }
 
 // Reads words such as "thickness=-3".

@@ -28,6 +28,8 @@ test verdict {
   "LOT pair 1 100000001"              => "bad 100000001"
   "LOT pair"                          => "usage LOT"
   "LOT pair 1 1 1"                    => "usage LOT"
+  "BUILD"                             => "usage BUILD"
+  "BUILD a/b"                         => "bad a/b"
   "add C1 crown"                      => "unknown command"
 }
 

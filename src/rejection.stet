@@ -18,6 +18,7 @@ pub type Reason =
   | wrong_kind   // The pinned part isn't of the kind that its slot takes.
   | unmeasured   // The pinned part lacks a measurement that the design weighs.
   | no_search    // The session hasn't begun a search.
+  | no_lot       // The session has no lot, or its latest has no sets.
   | busy         // The server is overloaded or shutting down.
 
 pub data Rejection { reason: Reason, subject: Text }

@@ -22,7 +22,12 @@ const max_plans_per_request = 3
 const max_drafts = 1_000
 
 // Drafts are numbered from 1, and only the latest are kept.
-pub type Session { finder: Finder? = none, drafts: Deque<Draft> = Deque(), draft_count: Size = 0 }
+pub type Session {
+  finder: Finder? = none,
+  drafts: Deque<Draft> = Deque(),
+  draft_count: Size = 0,
+  pub readonly lot: List<Draft> = [],  // the sets of the latest lot, however old their drafts are
+}
   claim @drafts.size == min(@draft_count, max_drafts)
   // **Numbers.** A number names the same draft until 1,000 newer ones are kept, and then none.
   claim every pub method {
@@ -121,6 +126,7 @@ pub fn Session.find_lot(edit self, design_name: Name, count: Size, step_limit: S
     lines.push("SET {@keep_draft(draft)} {describe_draft(draft, query.design)}")
   }
 
+  @lot = lot.drafts
   lines
 }
 

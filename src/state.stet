@@ -307,6 +307,20 @@ pub fn State.commit(edit self, name: Name, draft: Draft) {
   @assemblies.insert(name, Assembly { design: draft.design, picks })
 }
 
+// Commits each draft, as name-1, name-2 and so on.
+pub fn State.build(edit self, name: Name, lot: [Draft]) {
+  var names = List<Name>()
+  for at in 0..lot.size {
+    names.push(Name.of("{name}-{at + 1}") else fail Rejection(:bad, name))
+  }
+
+  if names.first_where(each => @assemblies.has(each)) is some(taken) {
+    fail Rejection(:exists, taken)
+  }
+
+  for at, draft in lot { @commit(names[at], draft) }
+}
+
 // ## What the claims mean
 
 // It's the State that the store last gave.
