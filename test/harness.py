@@ -42,6 +42,15 @@ def longest_name(prefix, number):
     return f"{prefix}{number}".ljust(40, "X")
 
 
+def parse_set(reply):
+    """Returns the draft's number, its serial numbers and its errors."""
+    assert reply.startswith("SET "), reply
+    head, errors = reply.split(" | ")
+    _, number, *picks = head.split()
+    serials = [pick.split("=")[1] for pick in picks]
+    return number, serials, [int(error.split("=")[1]) for error in errors.split()]
+
+
 def timed(title, action, *args):
     began = time.monotonic()
     result = action(*args)

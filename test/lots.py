@@ -1,8 +1,85 @@
 #!/usr/bin/env python3
 """Asks the built server for lots that take long, or are of the largest size."""
+import random
 import select
+from concurrent.futures import ThreadPoolExecutor
 
-from harness import Client, start_server, timed
+from harness import MEASUREMENTS, SLOTS, TOLERANCES
+from harness import Client, longest_name, parse_set, start_server, timed
+
+SETS = 500
+
+
+def add_parts(parts):
+    """Each part is a serial number, a kind and its deviations. Several clients save them sooner."""
+    def add(share):
+        client = Client()
+        for serial, kind, deviations in share:
+            words = [f"{longest_name('m', m)}={value}" for m, value in enumerate(deviations)]
+            client.expect(f"ADD {serial} {kind} {' '.join(words)}")
+
+    with ThreadPoolExecutor(4) as pool:
+        list(pool.map(add, [parts[i::4] for i in range(4)]))
+
+
+def load_design(name, kinds, weights, limit):
+    lines = [f"SLOT {longest_name('s', slot)} {kind}" for slot, kind in enumerate(kinds)]
+    for t, row in enumerate(weights):
+        terms = [f"{longest_name('s', s)}.{longest_name('m', m)}={w}" for (s, m), w in row.items()]
+        lines.append(f"TOLERANCE t{t} {-limit}..{limit} {' '.join(terms)}")
+
+    Client().expect("\n".join([f"DESIGN {name}", *lines, "END"]))
+
+
+def check_most_pairs():
+    """Each lens fits only its two neighbors, so all must be paired the same way. One fits none."""
+    add_parts([(f"A{i}", "inner", [2 * i]) for i in range(SETS)])
+    add_parts([(f"B{i}", "outer", [2 * i + 3]) for i in range(SETS)])
+    load_design("chain", ["inner", "outer"], [{(0, 0): 1, (1, 0): -1}], 1)
+    assert Client().listing(f"LOT chain {SETS}")[0] == f"LOT {SETS - 1} MOST"
+
+    # Now 300 of one kind compete for 100 of the other, which counting the parts doesn't show.
+    client = Client()
+    for i in range(SETS):
+        client.expect(f"REMEASURE A{i} {longest_name('m', 0)}={0 if i < 300 else 9}")
+        client.expect(f"REMEASURE B{i} {longest_name('m', 0)}={0 if i < 100 else 9}")
+
+    assert client.listing(f"LOT chain {SETS}")[0] == "LOT 300 MOST"
+
+
+def check_largest_lot(rng):
+    """Returns the serial numbers of each assembly that it has built."""
+    kinds = [f"k{slot}" for slot in range(SLOTS)]
+    parts = [
+        (longest_name(f"{kind.upper()}-", i), kind, [rng.randint(-10**6, 10**6) for _ in range(MEASUREMENTS)])
+        for kind in kinds for i in range(SETS + 20)
+    ]
+    cells = [(slot, m) for slot in range(SLOTS) for m in range(MEASUREMENTS)]
+    weights = [{cell: rng.randint(-10**6, 10**6) for cell in cells} for _ in range(TOLERANCES)]
+    limit, stock = 5 * 10**12, {serial: deviations for serial, _, deviations in parts}
+    timed("loading", add_parts, parts)
+    load_design("largest", kinds, weights, limit)
+
+    client = Client()
+    verdict, *lines = timed("the largest lot", client.listing, f"LOT largest {SETS}")
+    assert verdict == f"LOT {SETS} FULL"
+    sets = [parse_set(line) for line in lines]
+    assert len({serial for _, serials, _ in sets for serial in serials}) == SETS * SLOTS
+    for _, serials, errors in sets:
+        assert errors == [sum(w * stock[serials[s]][m] for (s, m), w in row.items()) for row in weights]
+        assert all(abs(error) <= limit for error in errors)
+
+    name = "n" * 36
+    timed("the largest build", client.expect, f"BUILD {name}")
+    return {f"{name}-{n}": serials for n, (_, serials, _) in enumerate(sets, 1)}
+
+
+def check_assemblies(made):
+    client = Client()
+    for name, serials in made.items():
+        assert [line.split()[2] for line in client.listing(f"ASSEMBLY {name}")[1:]] == serials
+
+    assert len(client.listing("STOCK k0")) == 20
 
 
 def load_odd_design(client):
@@ -21,7 +98,7 @@ def check_nobody_waits():
     for each in [client, other]:
         each.expect("PART NOTHING", "ERR no_part NOTHING")
 
-    client.send("LOT odd 5")
+    client.send("LOT odd 5 100000000")
     for i in range(10):
         other.expect(f"ADD X{i} other")
         assert Client().ask("SEARCH odd").startswith("OK")
@@ -30,11 +107,53 @@ def check_nobody_waits():
     assert [client.receive(), client.receive()] == ["OK 1", "LOT 0 LIMIT"]
 
 
+def check_changing_stock():
+    """The only set comes while the lot runs, and its one odd part is then measured again."""
+    client, other = Client(), Client()
+    client.expect("DESIGN half\nSLOT h half\n" + "".join(f"SLOT s{s} even\n" for s in range(6))
+                  + f"TOLERANCE t 1..1 h.t=1 {' '.join(f's{s}.t=2' for s in range(6))}\nEND")
+    other.expect("ADD H1 half t=0")
+    client.send("LOT half 1 100000000")
+    other.expect("ADD H2 half t=2")
+    other.expect("REMEASURE H2 t=3")
+    assert [client.receive(), client.receive()] == ["OK 2", "LOT 1 FULL"]
+    assert client.receive().startswith("SET 1 h=H2 ")
+    client.expect("CHECK 1")
+
+
+def check_shutdown(server):
+    """Lots that a shutdown cuts short say LIMIT, with the sets that they have."""
+    clients = [Client() for _ in range(8)]
+    clients[0].expect("ADD H3 half t=0")
+    for client in clients:
+        client.expect("PART NOTHING", "ERR no_part NOTHING")
+
+    for client in clients:
+        client.send("LOT half 2 100000000")
+
+    Client().expect("PART NOTHING", "ERR no_part NOTHING")  # By now the lots have been read.
+    server.terminate()
+    for client in clients:
+        assert [client.receive(), client.receive()] == ["OK 2", "LOT 1 LIMIT"]
+        assert client.receive().startswith("SET 1 h=H2 ")
+
+    assert server.wait(timeout=20) == 0
+
+
 def main():
     server = start_server()
     try:
+        timed("the most pairs", check_most_pairs)
+        made = check_largest_lot(random.Random(1))
+        server.kill()
+        server.wait()
+
+        server = start_server()
+        check_assemblies(made)
         load_odd_design(Client())
         timed("a long lot", check_nobody_waits)
+        timed("a changing stock", check_changing_stock)
+        timed("a shutdown", check_shutdown, server)
     finally:
         server.kill()
 

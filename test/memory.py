@@ -35,7 +35,8 @@ def ask_many(client, requests, reply_start):
 
 
 def load_kind(kind):
-    ask_many(Client(), [f"ADD {longest_name(f'L{kind}-', i)} k{kind} m=0" for i in range(PARTS)], "OK")
+    serials = [longest_name(f"L{kind}-", i) for i in range(PARTS)]
+    ask_many(Client(), [f"ADD {serial} k{kind} m=0 e={i % 2}" for i, serial in enumerate(serials)], "OK")
 
 
 def load():
@@ -44,6 +45,10 @@ def load():
     slots = [f"SLOT s{slot} k{slot}" for slot in range(SLOTS)]
     tolerances = [f"TOLERANCE t{t} 0..0 s0.m=1" for t in range(TOLERANCES)]
     Client().expect("\n".join(["DESIGN largest", *slots, *tolerances, "END"]))
+
+    # A lot for this one trades in vain, since every error is even, and then plans another search.
+    odd = f"TOLERANCE odd 33..33 {' '.join(f's{slot}.e=2' for slot in range(SLOTS))}"
+    Client().expect("\n".join(["DESIGN odd", *slots, *tolerances[1:], odd, "END"]))
 
 
 def take_most_offers(client):
@@ -57,10 +62,13 @@ def make_large_requests(client):
     assert len(client.listing("STOCK k0")) == PARTS
     client.expect("\n".join(["DESIGN long", *["SLOT " + "a " * 32_000] * 100, "END"]), "ERR usage SLOT")
 
+    assert client.listing("LOT odd 500 10000000") == ["LOT 0 LIMIT"]
+    assert client.listing("LOT largest 500")[0] == "LOT 500 FULL"
+
     # The search starts over, and then a new one is planned while the old one is still held.
-    assert client.ask("NEXT").startswith(f"SET {MOST_OFFERS} ")
+    assert client.ask("NEXT").startswith(f"SET {MOST_OFFERS + 500} ")
     assert client.ask("SEARCH largest").startswith("OK")
-    client.expect(f"CHECK {MOST_OFFERS}")
+    client.expect(f"CHECK {MOST_OFFERS + 500}")
 
 
 def main():

@@ -5,7 +5,7 @@ import select
 from concurrent.futures import ThreadPoolExecutor
 
 from harness import MEASUREMENTS, PARTS, SLOTS, TOLERANCES
-from harness import Client, longest_name, start_server, timed
+from harness import Client, longest_name, parse_set, start_server, timed
 
 
 def load_largest_stock(client, rng):
@@ -29,15 +29,6 @@ def load_largest_design(client, name, weights, limit):
 
     client.expect("\n".join([f"DESIGN {name}", *lines, "END"]))
     assert client.listing(f"SHOW {name}") == lines
-
-
-def parse_set(reply):
-    """Returns the draft's number, its serial numbers and its errors."""
-    assert reply.startswith("SET "), reply
-    head, errors = reply.split(" | ")
-    _, number, *picks = head.split()
-    serials = [pick.split("=")[1] for pick in picks]
-    return number, serials, [int(error.split("=")[1]) for error in errors.split()]
 
 
 def check_offers(client, stock, weights, limit):
