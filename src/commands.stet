@@ -59,6 +59,13 @@ pub fn run(edit session: Session, request: Request) -> Text {
 
   claim if succeeds and request is :next(_) { last Session.next returned reply and reply == result }
 
+  // A LOT is for what was asked, and no other request touches the session's lot.
+  claim before Session.find_lot(_, design, count, _) {
+    request is :lot(name, wanted, _) and design == name and count == wanted
+  }
+
+  claim request is :lot(_, _, _) or identical(session.lot, old session.lot)
+
   match request {
     :add(serial, kind, deviations) => save(state => state.add_part(serial, kind, deviations))
     :remeasure(serial, deviations) => save(state => state.remeasure(serial, deviations))

@@ -6,6 +6,8 @@ import ./parts { Stamp }
 import ./queries { Query }
 import ./state { State }
 
+pub type SetCount = Size where 1 <= it <= 500
+
 pub table Verdict | word: Str {
   full            | "FULL"   // It has as many sets as were asked for.
   most            | "MOST"   // The stock has no larger lot.
@@ -77,7 +79,7 @@ pub fn Packing.lot(self, now: State) -> Lot {
   // **Lots.** Each set is acceptable, with its parts in stock and as they're measured now, and no
   // part is in two of them.
   claim every draft in result.drafts {
-    if now.follows(@state.value) { @query.may_offer(draft, now) }
+    if @state.is_valid() and now.follows(@state.value) { @query.may_offer(draft, now) }
   }
 
   claim share_no_part(result.drafts)
@@ -89,6 +91,14 @@ pub fn Packing.lot(self, now: State) -> Lot {
   }
 
   good = @drafts.filter(draft => now.has_unchanged(draft.stamps))
+  prove every draft in good {
+    if @state.is_valid() and now.follows(@state.value) { now.has_all(draft.picks) }
+  } by {
+    prove every slot, pick in draft.picks { now.has_in_stock(pick) } by {
+      prove @state.has_in_stock(pick) and now.pick_for(draft.stamps[slot]) is not none
+    }
+  }
+
   if good.size == @count { return Lot { drafts: good, verdict: :full } }
   is_most = @ceiling is some(most) and good.size >= most and not @has_unseen_parts(now)
   Lot { drafts: good, verdict: if is_most { :most } else { :limit } }

@@ -1,14 +1,14 @@
 // Looks for as large a lot as it can, while other sessions go on changing the stock.
 import cores
 import ./ceilings
+import ./drafts { Pick }
 import ./lots { Lot, Packing }
 import ./names { Serial }
 import ./pairing
-import ./parts { Stamp }
-import ./plan { Plan }
+import ./plan { Plan, make_plan }
 import ./protocol { plain_next_steps }
 import ./queries { Query }
-import ./state { database, is_latest }
+import ./state { State, database, is_latest }
 import ./trading
 import ./work { Work, tries_per_turn }
 
@@ -23,6 +23,7 @@ const max_restarts = 3
 pub fn find_lot(query: Query, count: Size, step_limit: Size) -> Lot {
   // The lot is for this request, and is what could be said of the stock as the store last gave it.
   claim last Packing.lot returned lot and identical(lot, result)
+  claim result.drafts.size <= count
   claim before Packing.lot(packing, now) {
     identical(packing.query, query) and packing.count == count and is_latest(now)
   }
@@ -56,12 +57,19 @@ fn pack(edit packing: Packing, edit work: Work) {
 fn pack_by_plan(edit packing: Packing, edit work: Work) {
   claim packing.is_like(old packing)
 
-  var plan = cores.compute(() => Plan(packing.query, packing.state.value)) else return
-  packing.lower_ceiling(cores.compute(() => ceilings.by_counting(plan, packing.query)) else return)
+  var plan = make_plan(packing.query, packing.state.value) else return
+  packing.lower_ceiling(count_parts(plan, packing.query) else return)
   if packing.drafts.is_empty() and not packing.is_finished() {
+    prove every picks: List<Pick> {
+      if packing.query.accepts(picks, packing.state.value) { plan.is_pending(picks) }
+    }
+
     match first_outcome(edit plan, plain_next_steps, edit work) {
       :found(stamps) => packing.add(stamps)
-      :exhausted => packing.lower_ceiling(0)
+      :exhausted => {
+        proof ceilings.by_no_set(packing.query, packing.state.value)
+        packing.lower_ceiling(0)
+      }
       :out_of_steps => {}
     }
   }
@@ -100,6 +108,7 @@ fn pack_pairs(edit packing: Packing, plan: Plan, edit work: Work) {
   // The cover is only believed once a search has found that there's no set without it.
   cover = Set.of((found.cover else return).map(part => plan.serial_of(part)))
   if search_without(packing, cover, work.left, edit work) is :exhausted {
+    proof ceilings.by_cover(cover, packing.query, packing.state.value)
     packing.lower_ceiling(cover.size)
   }
 }
@@ -133,12 +142,35 @@ fn search_without(
   try_limit: Size,
   edit work: Work,
 ) -> plan.Outcome {
+  claim if result is :exhausted {
+    ceilings.is_cover(serials, packing.query, packing.state.value)
+  }
+
   cost = plan_cost(packing)
   if work.left < cost { return :out_of_steps }
-  var plan = cores.compute(() => Plan(packing.query, packing.state.without(serials)))
-    else return :out_of_steps
+  var plan = plan_without(packing.query, packing.state.value, serials) else return :out_of_steps
   work.spend(cost)
   first_outcome(edit plan, try_limit, edit work)
+}
+
+// This and `plan_without` return none if the server is shutting down.
+fn count_parts(plan: Plan, query: Query) -> Size? {
+  proved require identical(plan.query, query)
+  claim if result is some(most) { lots.is_ceiling(most, query, plan.state) }
+
+  cores.compute(() => ceilings.by_counting(plan, query))
+}
+
+fn plan_without(query: Query, state: State, serials: Set<Serial>) -> Plan? {
+  claim if result is some(plan) {
+    every picks: List<Pick> {
+      if query.accepts(picks, state) and (every pick in picks { not serials.has(pick.serial) }) {
+        plan.is_pending(picks)
+      }
+    }
+  }
+
+  cores.compute(() => Plan(query, state.without(serials)))
 }
 
 fn plan_cost(packing: Packing) -> Size {
@@ -146,9 +178,18 @@ fn plan_cost(packing: Packing) -> Size {
     * packing.query.design.slots.sum(slot => packing.state.count_of_kind(slot.kind))
 }
 
+// Runs a search a turn at a time, as NEXT does.
 fn first_outcome(edit plan: Plan, try_limit: Size, edit work: Work) -> plan.Outcome {
+  claim if result is :exhausted {
+    every picks: List<Pick> { not (old plan).is_pending(picks) }
+  }
+
   var tries_left = try_limit
   while tries_left > 0 and work.left > 0 {
+    invariant every picks: List<Pick> {
+      if (old plan).is_pending(picks) { plan.is_pending(picks) }
+    }
+
     turn: Size = min(min(tries_left, work.left), tries_per_turn)
     var unused = turn
     outcome = plan.resume(edit unused)

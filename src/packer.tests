@@ -4,7 +4,6 @@ import ./designs { Design, Slot, Term, Tolerance }
 import ./names { Name }
 import ./parts { Deviation }
 import ./protocol { plain_lot_steps }
-import ./state { State }
 
 // A part that has no value for a measurement lacks it.
 data ModelPart { kind: Name, values: List<Int?> }

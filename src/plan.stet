@@ -1,6 +1,7 @@
 // Turns a query and the stock into a Problem for the search, and its solutions back into parts.
 part proofs/plan
 
+import cores
 import ./designs { Design, Term }
 import ./drafts { Draft, Pick }
 import ./names { Serial }
@@ -98,6 +99,13 @@ pub fn Plan.new(query: Query, state: State) -> Plan {
   }
 
   plan
+}
+
+// Returns none if the server is shutting down.
+pub fn make_plan(query: Query, state: State) -> Plan? {
+  claim if result is some(plan) { plan.is_new(query) and identical(plan.state, state) }
+
+  cores.compute(() => Plan(query, state))
 }
 
 fn limits_of(design: Design) -> List<Range> {

@@ -1,5 +1,6 @@
 // Parses what a client sends into a Request. README.md describes the commands.
 import ./designs { Design, Limit, Slot, Term, Tolerance, Weight }
+import ./lots { SetCount }
 import ./names { Name, Serial }
 import ./parts { Deviation, Deviations }
 import ./queries { Pin }
@@ -9,7 +10,6 @@ pub const plain_next_steps = 1_000_000
 pub const plain_lot_steps = 20_000_000
 
 type StepLimit = Size where 1 <= it <= 100_000_000
-type SetCount = Size where 1 <= it <= 500
 
 pub type Request =
   | add(serial: Serial, kind: Name, deviations: Deviations)
@@ -21,7 +21,7 @@ pub type Request =
   | show(design: Name)
   | search(design: Name, pins: List<Pin>)
   | next(step_limit: Size)
-  | lot(design: Name, count: Size, step_limit: Size)
+  | lot(design: Name, count: SetCount, step_limit: Size)
   | check_draft(draft: Size)
   | commit(draft: Size, assembly: Name)
   | build(name: Name)
@@ -152,7 +152,7 @@ fn split_pair(word: Str, separator: Ascii) -> (Str, Str) {
 fn parse_name(word: Str) -> Name { Name.of(word) else fail bad_word(word) }
 fn parse_serial(word: Str) -> Serial { Serial.of(word.upper_ascii()) else fail bad_word(word) }
 fn parse_draft_number(word: Str) -> Size { Size.of(parse_number(word)) else fail bad_word(word) }
-fn parse_count(word: Str) -> Size { SetCount.of(parse_number(word)) else fail bad_word(word) }
+fn parse_count(word: Str) -> SetCount { SetCount.of(parse_number(word)) else fail bad_word(word) }
 fn parse_step_limit(word: Str) -> Size { StepLimit.of(parse_number(word)) else fail bad_word(word) }
 fn parse_number(word: Str) -> Int { word.to_int() else fail bad_word(word) }
 

@@ -1,13 +1,13 @@
 // What one connection keeps between requests. None of it is saved.
-import cores
 import tasks
 import server/saved_state
 import ./designs { Design }
 import ./drafts { Draft }
 import ./finder { Finder }
+import ./lots { SetCount }
 import ./names { Name }
 import ./packer
-import ./plan { Plan }
+import ./plan { make_plan }
 import ./queries { Pin, Query }
 import ./rejection { Rejection }
 import ./state { State, database, is_latest }
@@ -115,26 +115,51 @@ pub fn Session.next(edit self, step_limit: Size) -> Text {
 }
 
 // Returns the lines of the reply.
-pub fn Session.find_lot(edit self, design_name: Name, count: Size, step_limit: Size) -> List<Text> {
+pub fn Session.find_lot(
+  edit self,
+  design_name: Name,
+  count: SetCount,
+  step_limit: Size,
+) -> List<Text> {
+  // **Lots.** The lot is for the design and the count that were asked for, with no pins.
+  claim before packer.find_lot(query, wanted, _) {
+    wanted == count
+      and last saved_state.Database<State>.state returned state
+      and query.asks_for(state, design_name, [])
+  }
+
+  // The session keeps its sets, and each is the draft with the next number.
+  claim if succeeds {
+    last packer.find_lot returned lot
+      and identical(@lot, lot.drafts)
+      and result.size == lot.drafts.size + 1
+      and result[0] == "LOT {lot.drafts.size} {lot.verdict.word}"
+      and @draft_count == old @draft_count + lot.drafts.size
+      and every at, draft in lot.drafts {
+        identical(@numbered(old @draft_count + at + 1), some(draft))
+      }
+  }
+
   claim identical(@finder, old @finder)
   claim if fails { identical(self, old self) }
 
   query = Query(database.state(), design_name, [])
   lot = packer.find_lot(query, count, step_limit)
   var lines: List<Text> = ["LOT {lot.drafts.size} {lot.verdict.word}"]
-  for draft in lot.drafts {
+  spec first_line = lines[0]
+  for at, draft in lot.drafts {
+    invariant lines.size == at + 1
+      and lines[0] == first_line
+      and @draft_count == old @draft_count + at
+    invariant every done in 0..at {
+      identical(@numbered(old @draft_count + done + 1), some(lot.drafts[done]))
+    }
+
     lines.push("SET {@keep_draft(draft)} {describe_draft(draft, query.design)}")
   }
 
   @lot = lot.drafts
   lines
-}
-
-// Returns none if the server is shutting down.
-fn make_plan(query: Query, state: State) -> Plan? {
-  claim if result is some(plan) { plan.is_new(query) and identical(plan.state, state) }
-
-  cores.compute(() => Plan(query, state))
 }
 
 // Returns the draft's number.

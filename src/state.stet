@@ -139,6 +139,8 @@ pub fn State.part_if_unchanged(self, stamp: Stamp) -> Part? {
 }
 
 pub fn State.has_unchanged(self, stamps: [Stamp]) -> Bool {
+  claim result == every stamp in stamps { @pick_for(stamp) is not none }
+
   stamps.all(stamp => @part_if_unchanged(stamp) is not none)
 }
 
@@ -191,7 +193,16 @@ pub fn State.without(self, serials: Set<Serial>) -> State {
   }
 
   var rest = copy self
-  for serial in serials { rest.stock.remove(serial) }
+  for serial in serials {
+    invariant every each: Serial {
+      identical(
+        rest.stock.row(each),
+        if serials.has(each) and not _rest.has(each) { none } else { @stock.row(each) },
+      )
+    }
+
+    rest.stock.remove(serial)
+  }
 
   rest
 }
@@ -292,6 +303,8 @@ pub fn State.commit(edit self, name: Name, draft: Draft) {
     every serial: Serial { @has_moved_if(serials.has(serial), old self, serial, name) }
   }
 
+  claim if succeeds { @assemblies.differs_only_at(old @assemblies, name) }
+
   if @assemblies.has(name) { fail Rejection(:exists, name) }
   picks = @check_draft(draft)
   prove every pick in picks { serials.has(pick.serial) }
@@ -309,17 +322,40 @@ pub fn State.commit(edit self, name: Name, draft: Draft) {
 
 // Commits each draft, as name-1, name-2 and so on.
 pub fn State.build(edit self, name: Name, lot: [Draft]) {
+  // **Building.** Each set becomes the assembly with its number, and its parts leave the stock.
+  claim if succeeds {
+    every at, draft in lot {
+      numbered_name(name, at) is some(each) and @has_built(old self, each, draft)
+    }
+  }
+
+  // No other part does.
+  claim if succeeds {
+    every serial: Serial { @is_unmoved(old self, serial) or is_used_by(lot, serial) }
+  }
+
   var names = List<Name>()
   for at in 0..lot.size {
-    names.push(Name.of("{name}-{at + 1}") else fail Rejection(:bad, name))
+    invariant names.size == at and every done, each in names { numbered_name(name, done) == each }
+
+    names.push(numbered_name(name, at) else fail Rejection(:bad, name))
   }
 
   if names.first_where(each => @assemblies.has(each)) is some(taken) {
     fail Rejection(:exists, taken)
   }
 
-  for at, draft in lot { @commit(names[at], draft) }
+  for at, draft in lot {
+    invariant @has_only_assembled(old self)
+    invariant every done in 0..at { @has_built(old self, names[done], lot[done]) }
+    invariant every serial: Serial { @is_unmoved(old self, serial) or is_used_by(lot, serial) }
+
+    @commit(names[at], draft)
+  }
 }
+
+// Returns none if it would be too long.
+fn numbered_name(name: Name, position: Size) -> Name? { Name.of("{name}-{position + 1}") }
 
 // ## What the claims mean
 
@@ -364,13 +400,53 @@ spec fn State.has_moved_if(self, is_used: Bool, before: State, serial: Serial, n
       and @assembly_of.row(serial) == name
       and @stock.row(serial) is none
   } else {
-    @assembly_of.row(serial) == before.assembly_of.row(serial)
-      and identical(@stock.row(serial), before.stock.row(serial))
+    @is_unmoved(before, serial)
   }
 }
 
+// The assembly is new, and has the draft's design and parts, which had been in stock as they were
+// offered.
+spec fn State.has_built(self, before: State, name: Name, draft: Draft) -> Bool {
+  before.assemblies.row(name) is none
+    and @assemblies.row(name) is some(made)
+    and made.design == draft.design
+    and made.picks.size == draft.stamps.size
+    and every slot, pick in made.picks {
+      pick.stamp() == draft.stamps[slot]
+        and before.has_in_stock(pick)
+        and @stock.row(pick.serial) is none
+    }
+}
+
+spec fn State.is_unmoved(self, before: State, serial: Serial) -> Bool {
+  @assembly_of.row(serial) == before.assembly_of.row(serial)
+    and identical(@stock.row(serial), before.stock.row(serial))
+}
+
+spec fn is_used_by(lot: [Draft], serial: Serial) -> Bool {
+  any draft in lot {
+    any stamp in draft.stamps { stamp.serial == serial }
+  }
+}
+
+// Nothing has happened but that parts have gone from stock into new assemblies.
+spec fn State.has_only_assembled(self, before: State) -> Bool {
+  (every serial: Serial {
+    @is_unmoved(before, serial)
+      or (before.assembly_of.row(serial) is none and @stock.row(serial) is none)
+  })
+    and every name: Name {
+      identical(@assemblies.row(name), before.assemblies.row(name))
+        or (before.assemblies.row(name) is none
+          and @assemblies.row(name) is some(made)
+          and every pick in made.picks {
+            before.has_in_stock(pick) and @assembly_of.row(pick.serial) == name
+          })
+    }
+}
+
 // This is true of a new State, and every change keeps it true.
-spec fn State.is_valid(self) -> Bool {
+pub spec fn State.is_valid(self) -> Bool {
   (every serial: Serial {
     if @stock.row(serial) is some(part) { part.revision <= @latest_revision }
   })
