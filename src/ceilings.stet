@@ -53,10 +53,6 @@ fn for_slots(plan: Plan, slots: [Size]) -> Size {
 pub proof fn by_no_set(query: Query, state: State) {
   require every picks: List<Pick> { not query.accepts(picks, state) }
   claim is_ceiling(0, query, state)
-
-  prove every sets: List<List<Pick>> {
-    if sets.size > 0 { not query.accepts(sets[0], state) }
-  }
 }
 
 // **Covers.** If every acceptable set has one of these parts, a lot has no more sets than that.

@@ -60,10 +60,6 @@ fn pack_by_plan(edit packing: Packing, edit work: Work) {
   var plan = make_plan(packing.query, packing.state.value) else return
   packing.lower_ceiling(count_parts(plan, packing.query) else return)
   if packing.drafts.is_empty() and not packing.is_finished() {
-    prove every picks: List<Pick> {
-      if packing.query.accepts(picks, packing.state.value) { plan.is_pending(picks) }
-    }
-
     match first_outcome(edit plan, plain_next_steps, edit work) {
       :found(stamps) => packing.add(stamps)
       :exhausted => {
