@@ -51,8 +51,8 @@ def check_largest_lot(rng):
     """Returns the serial numbers of each assembly that it has built."""
     kinds = [f"k{slot}" for slot in range(SLOTS)]
     parts = [
-        (longest_name(f"{kind.upper()}-", i), kind, [rng.randint(-10**6, 10**6) for _ in range(MEASUREMENTS)])
-        for kind in kinds for i in range(SETS + 20)
+        (longest_name(f"K{slot}-", i), kind, [rng.randint(-10**6, 10**6) for _ in range(MEASUREMENTS)])
+        for slot, kind in enumerate(kinds) for i in range(SETS + 20)
     ]
     cells = [(slot, m) for slot in range(SLOTS) for m in range(MEASUREMENTS)]
     weights = [{cell: rng.randint(-10**6, 10**6) for cell in cells} for _ in range(TOLERANCES)]
@@ -72,6 +72,23 @@ def check_largest_lot(rng):
     name = "n" * 36
     timed("the largest build", client.expect, f"BUILD {name}")
     return {f"{name}-{n}": serials for n, (_, serials, _) in enumerate(sets, 1)}
+
+
+def check_nothing_left_over(rng):
+    """This is the largest size at which a plain lot has to leave no set that NEXT would find."""
+    kinds = [f"short{slot}" for slot in range(16)]
+    add_parts([
+        (f"{kind}-{i}", kind, [rng.randint(-100, 100) for _ in range(8)])
+        for kind in kinds for i in range(100)
+    ])
+    cells = [(slot, m) for slot in range(16) for m in range(8)]
+    load_design("tight", kinds, [{cell: rng.randint(-5, 5) for cell in cells} for _ in range(8)], 300)
+
+    client = Client()
+    assert client.listing("LOT tight 100")[0].endswith(" LIMIT")
+    client.expect("BUILD tight")
+    assert client.ask("SEARCH tight").startswith("OK")
+    assert client.ask("NEXT") in ["NONE", "LIMIT"]
 
 
 def check_assemblies(made):
@@ -144,6 +161,7 @@ def main():
     server = start_server()
     try:
         timed("the most pairs", check_most_pairs)
+        timed("a lot that falls short", check_nothing_left_over, random.Random(1))
         made = check_largest_lot(random.Random(1))
         server.kill()
         server.wait()
