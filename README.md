@@ -1,5 +1,5 @@
 # Matched Lens Set Finder
-A parts server that searches measured lenses and spacers for sets whose errors cancel. It hands out acceptable sets one at a time, and takes a chosen set out of stock atomically.
+A parts server that searches measured lenses and spacers for sets whose errors cancel. It hands out acceptable sets one at a time or as a whole lot, and takes a chosen set or lot out of stock atomically.
 
     stet build
     tmp/main --listen 127.0.0.1:7400 --data data
@@ -51,8 +51,10 @@ A request is one line of words, apart from a design. Each gets one reply, and a 
 | `SHOW design` | Lists a design's lines. |
 | `SEARCH design slot=serial …` | Begins a search, with any parts pinned. The reply says how many parts can go in each slot. |
 | `NEXT`, `NEXT steps` | Searches for another set, for up to a million steps or the number given. |
+| `LOT design count`, `LOT design count steps` | Looks for up to `count` acceptable sets that share no part, for up to 20,000,000 steps or the number given. |
 | `CHECK draft` | Says whether a draft can still be committed. |
 | `COMMIT draft name` | Takes the draft's parts out of stock, as an assembly with that name. |
+| `BUILD name` | Commits every set of the session's latest lot, or none, as assemblies `name-1` to `name-n` in the order listed. |
 | `ASSEMBLY name` | Lists an assembly's design, and its parts as they were measured. |
 
 | Reply to `NEXT` | What it means |
@@ -64,6 +66,18 @@ A request is one line of words, apart from a design. Each gets one reply, and a 
 
 A search leaves each slot a part that it can use. It ends at once if there are too few, or if a tolerance names just two slots and no two parts meet it. One that's hard for any other reason may still say `LIMIT`.
 
+The reply to `LOT` is a listing. Its first line is `LOT n verdict`, and n `SET` lines follow, in the order of their first slot's serial number. Each is an ordinary draft, and nothing is reserved.
+
+| Verdict | What it means |
+|-|-|
+| `FULL` | The lot has `count` sets. |
+| `MOST` | The stock has no larger lot. |
+| `LIMIT` | The sets are good, but a larger lot may exist. More steps may find one. If the stock was changing, ask again. |
+
+For two slots of different kinds, `LOT` finds the largest lot, and with up to 500 parts of each, a plain one on an unchanging stock always says `FULL` or `MOST`. For other designs it trades parts between the sets to make as many as it can, and **more may exist.** It then says `MOST` only if there's no set at all, or if a slot or a kind has too few usable parts for another. A step of `LOT` is about the work of 25 steps of `NEXT`, and a plain `LOT` answers within about ten seconds. [NOTES.md](NOTES.md) has what else it promises.
+
+`BUILD` is refused with the first of these that applies: `no_lot` if there's no lot or it has no sets, `bad` if `name-n` is too long, `exists` with the lowest name that's taken, and what `CHECK` would say of the first set that can't be committed.
+
 A refusal is `ERR reason subject`, and changes nothing. [src/rejection.stet](src/rejection.stet) explains the reasons, and there are three more. `not_saved` means that the disk or memory failed a write. `too_long` closes the connection. So does `unknown` if the connection has had no reply but `ERR`, and then no later line is run. After any other reply, `unknown` leaves it open, with its search and drafts. After `maybe_saved`, or no reply, a write may have happened, so look with `PART`, `SHOW` or `ASSEMBLY`.
 
 | Limit | |
@@ -73,9 +87,10 @@ A refusal is `ERR reason subject`, and changes nothing. [src/rejection.stet](src
 | Stock | 250,000 parts, 5,000 of a kind, and 16 measurements each |
 | Designs | 10,000, each with 32 slots and 16 tolerances of 512 terms |
 | A request | 64 KB a line, 100 lines in a design, and 100,000,000 steps |
-| A session | Its latest 1,000 drafts, and 100,000 sets from one search |
+| A lot | 500 sets |
+| A session | Its latest 1,000 drafts, its latest lot, and 100,000 sets from one search |
 
-At the largest sizes, a search takes about a second to begin and holds up to 76 MB, a full stock holds 480 MB, and each design 0.7 MB. Designs and assemblies stay in memory for good.
+At the largest sizes, a search takes about a second to begin and holds up to 76 MB, a full stock holds 480 MB, and each design 0.7 MB. A `LOT` holds nearly as much as a search while it runs, and the largest `BUILD` makes other requests wait for about a second. Designs and assemblies stay in memory for good.
 
 The server takes one connection for each 256 MB of the machine's memory, or of `STET_MEMORY` if that's set. Keep the saved data under a sixth of that memory, or the largest searches may have their connections reset.
 
@@ -85,25 +100,31 @@ The server takes one connection for each 256 MB of the machine's memory, or of `
 - **No repeats.** A search never offers a set twice, even after it starts over, unless one of the parts has been measured again.
 - **Draft numbers.** The number in a `SET` reply names that offer until the session has 1,000 newer ones, and never names another. `COMMIT` takes the draft with the number that it's given.
 - **Commits.** Apart from a failure to save or the check below, a commit succeeds exactly when its name is free and each part is in stock and hasn't been measured since. It then takes just those parts. The assembly has the draft's design, and each part in its slot with the very measurements that were judged.
+- **`MOST`.** It means that the stock has no larger lot, counting parts that were added or remeasured while the `LOT` ran. `FULL` is said exactly when there are `count` sets.
+- **Lots.** A lot is for the design and the count that were asked for. Its sets' parts are in stock when it ends, as they were measured when judged. Each set is kept as the draft with the next number, and the search is left as it was. No other request changes the session's lot.
+- **Builds.** A `BUILD` is one change to the store. If it succeeds, each set of the session's lot has become a new assembly with its number, from parts that were in stock and hadn't been measured since, and no other part has left the stock.
 - **Measuring.** `ADD` and `REMEASURE` save the deviations that they're given, and touch no other part. Remeasuring a part ends the drafts that use it, for good.
 - **Assemblies.** No request can put a serial number in two assemblies, return a used part to stock, give a new assembly other measurements than its parts had, or change an assembly or a design.
 - **Confirming.** A write gets `OK` only after the store has said that it's saved.
 - **Slips.** Once a request has succeeded on a connection, only a failure ends it, such as `too_long`, silence, a shutdown or the client's leaving. That an unknown command causes no such failure is only tested.
 
-The proofs begin at a parsed request, and are about requests that get a reply. They take the store library's word for its tables and indexes, and assume that it never goes back to an earlier stock while the server runs. `NONE`, `DONE` and a commit's measurements rest on that. No proof says that a `NEXT` ever gets further than `LIMIT`.
+The proofs begin at a parsed request, and are about requests that get a reply. They take the store library's word for its tables and indexes, and assume that it never goes back to an earlier stock while the server runs. `NONE`, `DONE`, `MOST` and the measurements of a lot or a commit rest on that. No proof says that a `NEXT` or a `LOT` ever gets further than `LIMIT`, or that nothing else runs between a `LOT`'s last look at the stock and its reply, though the code doesn't wait there.
 
 ## What's checked as it runs
+- Each set is judged as it goes into a lot, and has to meet every tolerance and share no part with the others. It's proved that no lot has a set that doesn't, and that its errors are the exact sums. If a set failed, the connection would end with no reply.
 - Each new assembly is judged against its design once more as it's saved. If it failed, nothing would be saved.
 
 ## What's only tested
 - That a search gets to its end, and starts over only if the stock has changed. These are compared with trying every set of a small, changing stock.
 - That a search ends at once if too few parts are left to fill the slots, counting only those that could meet the tolerances.
 - That it ends at once if no two parts meet a tolerance on two slots, and that no slot holds it up by taking the parts that others need. Both are tried on drawn stocks, and the first with 5,000 parts of each kind.
+- How many sets a lot gets, and when it says `MOST` and not `LIMIT`. These are compared with trying every lot of a small stock. That it leaves over no set that `NEXT` would find is also tried with 16 slots and 100 parts of a kind.
+- That a `LOT` starts over when the stock changes, and says `LIMIT` with its good sets at a fourth new start or a shutdown.
 - That an unknown command leaves a search and its drafts as they were, and closes a connection that has had only refusals.
-- Parsing requests, and wording replies. That includes the list of parts and errors after a `SET`'s number, and all that `SEARCH`, `PART`, `STOCK`, `SHOW` and `ASSEMBLY` show.
-- That a commit is all or nothing, and a confirmed one is kept, through crashes, disk faults and races. So are `not_saved` and `maybe_saved`.
+- Parsing requests, and wording replies. That includes the list of parts and errors after a `SET`'s number, a lot's `SET` lines and their order, and all that `SEARCH`, `PART`, `STOCK`, `SHOW` and `ASSEMBLY` show.
+- That a commit or a build is all or nothing, and a confirmed one is kept, through crashes, disk faults and races. So are `not_saved` and `maybe_saved`.
 - That a `NEXT` says `LIMIT` at a fourth new start or a shutdown, and is refused once a pinned part has gone.
-- That a valid request is accepted, including a `COMMIT` on its way to the proved code. That `REMOVE` and `CHECK` act on what they're given, and that `NEXT` keeps to its number of steps.
+- That a valid request is accepted, including a `BUILD`, and a `COMMIT` on its way to the proved code. Which refusal a `BUILD` gets. That `REMOVE` and `CHECK` act on what they're given, and that `NEXT` and `LOT` keep to their numbers of steps.
 - That a session lasts until eight hours of silence.
 - The limits in the table. Those on designs and on the whole stock are reached in a test of the saved state, and not through a connection.
-- The largest design and search, and that a long search holds nobody up, which test/run.py tries on the built server. test/memory.py tries the largest search on as many connections as it takes.
+- The largest design and search, and that a long search holds nobody up, which test/run.py tries on the built server. test/lots.py does the same for lots and builds. test/memory.py tries the largest search and lot on as many connections as it takes.
