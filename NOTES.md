@@ -11,9 +11,11 @@ There are none.
 5. I'm told that no set exists only if none does. A search that its work limit stopped says so.
 6. A search skips no acceptable set, and offers none twice.
 7. Once I have a search or a draft, an unknown command never costs me either.
-8. Every set in a lot meets every tolerance, and no part is in two of them.
+8. Every set in a lot meets every tolerance, and no part is in two of them, even after a `REPLACE`.
 9. I'm told `MOST` only if no larger lot exists.
 10. `BUILD` makes all of its assemblies or none, even through a crash or a race with another bench.
+11. The set that `REPLACE` gives me meets every tolerance, with its parts as they're measured then.
+12. `REPLACE` changes only that slot of that set, and never the stock.
 
 ## Other rules
 - Effects are linear: an error is a sum of whole weights times whole deviations.
@@ -41,5 +43,10 @@ There are none.
 - A `LOT` may say `LIMIT` with steps to spare, if trading parts has long gained nothing.
 - A lot's sets are ordinary drafts. They reserve nothing, and the session's search doesn't count them as offered.
 - A session keeps its latest lot until another `LOT` succeeds, even one with no sets. Neither `BUILD` nor newer drafts end it.
-- A `BUILD` whose name is malformed in itself gets `ERR bad`, as any malformed request does, even if there's no lot.
+- `REPLACE` never takes a serial number that another set of the lot has, even if that set can no longer be built. It says `no_match` if only such parts would do.
+- To `REPLACE`, as to `CHECK`, a part that was removed and added again has been remeasured. So it stays if it still suits.
+- A part that `REPLACE` took out of the lot is ordinary stock until it's removed, so a later `REPLACE` may put it back.
+- A set from `REPLACE` doesn't count as offered by the session's search, and pins don't apply to it.
+- `REPLACE` has no work limit, and answers within a second at any size.
+- A `BUILD` or a `REPLACE` whose name or serial number is malformed in itself gets `ERR bad`, as any malformed request does, even if there's no lot.
 - Each connection is allowed memory for the largest search, so 4 GB takes 16. One that the server has no room for gets `ERR too_many connections`.
