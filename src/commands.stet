@@ -81,7 +81,7 @@ pub fn run(edit session: Session, request: Request) -> Text {
     :next(step_limit) => session.next(step_limit)
     :lot(design, count, step_limit) => listing(session.find_lot(design, count, step_limit))
     :check_draft(number) => {
-      _ = database.state().check_draft(session.draft(number))
+      _ = database.state().check_stamps(session.draft(number).stamps)
       "OK"
     }
     :commit(number, name) => {

@@ -129,7 +129,7 @@ test "a set whose part was measured again while a lot ran is judged again, and c
   Stock.queue([:remeasure(0), :nothing, :remeasure(0)])
   var session = Session()
   expect session.find_lot("singlet", 1, 1_000) == ["LOT 1 FULL", perfect_set]
-  expect Stock.read().check_draft(session.draft(1)) succeeds
+  expect Stock.read().check_stamps(session.draft(1).stamps) succeeds
 }
 
 test "MOST covers the parts that came while a lot ran" {

@@ -257,15 +257,15 @@ pub fn State.assembly(self, name: Name) -> Assembly {
   @assemblies.get(name) else fail Rejection(:no_assembly, name)
 }
 
-// Fails unless every part of the draft is in stock, and hasn't been measured since it was offered.
-pub fn State.check_draft(self, draft: Draft) -> List<Pick> {
-  claim succeeds == every stamp in draft.stamps { @is_current(stamp) }
+// Fails unless each of these parts is in stock, and hasn't been measured since it was offered.
+pub fn State.check_stamps(self, stamps: [Stamp]) -> List<Pick> {
+  claim succeeds == every stamp in stamps { @is_current(stamp) }
   claim if succeeds {
-    result.map(pick => pick.serial) == draft.stamps.map(stamp => stamp.serial) and @has_all(result)
+    result.map(pick => pick.serial) == stamps.map(stamp => stamp.serial) and @has_all(result)
   }
 
   var picks = List<Pick>()
-  for stamp in draft.stamps {
+  for stamp in stamps {
     part = @part_in_stock(stamp.serial)
     if part.revision != stamp.revision { fail Rejection(:stale, stamp.serial) }
     picks.push(Pick { serial: stamp.serial, part })
@@ -306,7 +306,7 @@ pub fn State.commit(edit self, name: Name, draft: Draft) {
   claim if succeeds { @assemblies.differs_only_at(old @assemblies, name) }
 
   if @assemblies.has(name) { fail Rejection(:exists, name) }
-  picks = @check_draft(draft)
+  picks = @check_stamps(draft.stamps)
   prove every pick in picks { serials.has(pick.serial) }
   for done, pick in picks {
     invariant every serial: Serial {
