@@ -59,12 +59,12 @@ pub fn run(edit session: Session, request: Request) -> Text {
 
   claim if succeeds and request is :next(_) { last Session.next returned reply and reply == result }
 
-  // A LOT is for what was asked, and no other request touches the session's lot.
+  // A LOT is for what was asked, and only that or a REPLACE touches the session's lot.
   claim before Session.find_lot(_, design, count, _) {
     request is :lot(name, wanted, _) and design == name and count == wanted
   }
 
-  claim request is :lot(_, _, _) or identical(session.lot, old session.lot)
+  claim request is :lot(_, _, _) | :replace(_) or identical(session.lot, old session.lot)
 
   match request {
     :add(serial, kind, deviations) => save(state => state.add_part(serial, kind, deviations))
@@ -80,6 +80,7 @@ pub fn run(edit session: Session, request: Request) -> Text {
     :search(design, pins) => session.search(design, pins)
     :next(step_limit) => session.next(step_limit)
     :lot(design, count, step_limit) => listing(session.find_lot(design, count, step_limit))
+    :replace(serial) => session.replace_part(serial)
     :check_draft(number) => {
       _ = database.state().check_stamps(session.draft(number).stamps)
       "OK"

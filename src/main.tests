@@ -749,6 +749,136 @@ test "a build that can't be saved says so, and can be tried again" {
   })
 }
 
+// ## Replacing
+
+// J1 goes with K1, J2 with K2, and J3 with K3.
+fn with_duos(scene: fn()) {
+  with_server(() => {
+    for n, t in [0, 10, 20] { expect send("setup", "ADD J{n + 1} kj t={t}") == "OK" }
+    for n, t in [0, -10, -20] { expect send("setup", "ADD K{n + 1} kk t={t}") == "OK" }
+
+    expect send("setup", "DESIGN duo\nSLOT a kj\nSLOT b kk\nTOLERANCE focus -2..2 a.t=1 b.t=1\nEND")
+      == "OK"
+    scene()
+  })
+}
+
+const lot_of_duos = """
+  OK 4
+  LOT 3 FULL
+  SET 1 a=J1 b=K1 | focus=0
+  SET 2 a=J2 b=K2 | focus=0
+  SET 3 a=J3 b=K3 | focus=0
+  """
+
+test "a lot is mended one part at a time, and each set is built under its old number" {
+  with_duos(() => {
+    expect send("ann", "REPLACE K2") == "ERR no_lot session"
+    expect send("ann", "LOT duo 3") == lot_of_duos
+    expect send("ann", "REPLACE") == "ERR usage REPLACE"
+    expect send("ann", "REPLACE K9") == "ERR not_in_lot K9"
+    expect send("ann", "REPLACE K2") == "ERR no_match K2"
+
+    // A removed part gives way to the first that will do, and not to the best.
+    for part in ["K6 kk t=-10", "K5 kk t=-8", "K4 kk t=-13"] {
+      expect send("bo", "ADD {part}") == "OK"
+    }
+
+    expect send("bo", "REMOVE K2") == "OK"
+    expect send("ann", "BUILD kit") == "ERR no_part K2"
+    expect send("ann", "REPLACE k2") == "SET 4 a=J2 b=K5 | focus=2"
+    expect send("ann", "CHECK 4\nREPLACE K2") == "OK\nERR not_in_lot K2"
+
+    // A remeasured part stays if it still suits.
+    expect send("ann", "ADD J0 kj t=0\nREMEASURE J1 t=1") == "OK\nOK"
+    expect send("ann", "REPLACE J1") == "SET 5 a=J1 b=K1 | focus=1"
+    expect send("ann", "CHECK 1") == "ERR stale J1"
+
+    // One that's unchanged doesn't, but it's still in stock.
+    expect send("ann", "ADD I7 kj t=19") == "OK"
+    expect send("ann", "REPLACE J3") == "SET 6 a=I7 b=K3 | focus=-1"
+    expect send("ann", "PART J3\nCHECK 3") == "OK J3 kj t=20\nOK"
+
+    // Nor does one that no longer suits.
+    expect send("ann", "REMEASURE K1 t=7") == "OK"
+    expect send("ann", "REPLACE J1\nREPLACE K1") == "ERR stale K1\nERR no_match K1"
+    expect send("ann", "ADD K7 kk t=-1") == "OK"
+    expect send("ann", "REPLACE K1") == "SET 7 a=J1 b=K7 | focus=0"
+
+    expect send("ann", "BUILD kit\nREPLACE K7") == "OK\nERR assembled J1"
+    power_loss()
+    start([])
+    expect send("cy", "ASSEMBLY kit-1") == "OK 3\nDESIGN duo\nSLOT a J1 kj t=1\nSLOT b K7 kk t=-1"
+    expect send("cy", "ASSEMBLY kit-2") == "OK 3\nDESIGN duo\nSLOT a J2 kj t=10\nSLOT b K5 kk t=-8"
+    expect send("cy", "ASSEMBLY kit-3") == "OK 3\nDESIGN duo\nSLOT a I7 kj t=19\nSLOT b K3 kk t=-20"
+  })
+}
+
+test "a part isn't taken from another set of the lot, until that set has let it go" {
+  with_duos(() => {
+    expect send("ann", "LOT duo 3") == lot_of_duos
+    expect send("bo", "REMEASURE K1 t=-10\nREMOVE K2") == "OK\nOK"
+    expect send("ann", "REPLACE K2") == "ERR no_match K2"
+    expect send("bo", "ADD K4 kk t=0") == "OK"
+    expect send("ann", "REPLACE K1") == "SET 4 a=J1 b=K4 | focus=0"
+    expect send("ann", "REPLACE K2\nBUILD kit") == "SET 5 a=J2 b=K1 | focus=0\nOK"
+  })
+}
+
+test "a part that was removed and added again stays only if it suits" {
+  (part, set) = each(
+    ("kk t=-9", "b=K2 | focus=1"),
+    ("kj t=-9", "b=K0 | focus=0"),
+    ("kk r=-9", "b=K0 | focus=0"),
+  )
+
+  with_duos(() => {
+    expect send("ann", "LOT duo 3") == lot_of_duos
+    expect send("bo", "ADD K0 kk t=-10\nREMOVE K2\nADD K2 {part}") == "OK\nOK\nOK"
+    expect send("ann", "REPLACE K2") == "SET 4 a=J2 {set}"
+  })
+}
+
+test "a replacement leaves the search as it was, and doesn't count as offered by it" {
+  with_duos(() => {
+    expect send("ann", "LOT duo 3") == lot_of_duos
+    expect send("ann", "ADD K4 kk t=2\nSEARCH duo a=J1") == "OK\nOK a=1 b=4"
+    expect send("ann", "NEXT") == "SET 4 a=J1 b=K1 | focus=0"
+    expect send("ann", "REPLACE K1") == "SET 5 a=J1 b=K4 | focus=2"
+    expect send("ann", "NEXT\nNEXT") == "SET 6 a=J1 b=K4 | focus=2\nDONE"
+  })
+}
+
+test "a replacement reserves nothing, and a bench that loses the race for it can mend again" {
+  with_duos(() => {
+    expect send("ann", "LOT duo 3") == lot_of_duos
+    expect send("bo", "ADD J4 kj t=10\nADD K4 kk t=-10\nADD K5 kk t=-9") == "OK\nOK\nOK"
+    expect send("ann", "REPLACE K2") == "SET 4 a=J2 b=K4 | focus=0"
+    expect send("bo", "REMOVE K2\nSEARCH duo a=J4 b=K4\nNEXT").contains("\nSET 1 a=J4 b=K4 ")
+
+    replies = simulate(only: [], () => {
+      tasks.all(() => send("ann", "BUILD kit"), () => send("bo", "COMMIT 1 job"))
+    })
+
+    if replies == ("OK", "ERR assembled K4") { return }
+    expect replies == ("ERR assembled K4", "OK")
+    expect send("ann", "REPLACE K4\nBUILD kit") == "SET 5 a=J2 b=K5 | focus=1\nOK"
+  })
+}
+
+test "a lot can be mended after 1,000 newer drafts, but not after a lot with no sets" {
+  with_duos(() => {
+    expect send("ann", "LOT duo 3") == lot_of_duos
+    for n in 1..=33 { expect send("ann", "ADD H{n} shim t=0") == "OK" }
+
+    expect send("ann", "ADD K4 kk t=1\n{stack}\nSEARCH stack").starts_with("OK\nOK\nOK")
+    expect send("ann", "NEXT\n".repeat(1_000)).count("SET ") == 1_000
+    expect send("ann", "CHECK 1\nREPLACE K1") == "ERR no_draft 1\nSET 1004 a=J1 b=K4 | focus=1"
+    expect send("ann", "DESIGN none\nSLOT a prism\nTOLERANCE t 0..0 a.t=1\nEND") == "OK"
+    expect send("ann", "LOT none 1\nREPLACE K4") == "OK 1\nLOT 0 MOST\nERR no_lot session"
+  })
+}
+
 // ## Connections
 
 test "a line that isn't a command closes the connection, and the lines after it aren't run" {

@@ -22,6 +22,7 @@ pub type Request =
   | search(design: Name, pins: List<Pin>)
   | next(step_limit: Size)
   | lot(design: Name, count: SetCount, step_limit: Size)
+  | replace(serial: Serial)
   | check_draft(draft: Size)
   | commit(draft: Size, assembly: Name)
   | build(name: Name)
@@ -48,6 +49,7 @@ pub fn parse(line: Str, body: [Text]) -> Request {
     ["LOT", design, count] => :lot(parse_name(design), parse_count(count), plain_lot_steps)
     ["LOT", design, count, limit] =>
       :lot(parse_name(design), parse_count(count), parse_step_limit(limit))
+    ["REPLACE", serial] => :replace(parse_serial(serial))
     ["CHECK", draft] => :check_draft(parse_draft_number(draft))
     ["COMMIT", draft, assembly] => :commit(parse_draft_number(draft), parse_name(assembly))
     ["BUILD", name] => :build(parse_name(name))
@@ -59,7 +61,7 @@ pub fn parse(line: Str, body: [Text]) -> Request {
 
 fn is_command(word: Str) -> Bool {
   word is "ADD" | "REMEASURE" | "REMOVE" | "PART" | "STOCK" | "DESIGN" | "SHOW" | "SEARCH" | "NEXT"
-    | "LOT" | "CHECK" | "COMMIT" | "BUILD" | "ASSEMBLY"
+    | "LOT" | "REPLACE" | "CHECK" | "COMMIT" | "BUILD" | "ASSEMBLY"
 }
 
 // Reads words such as "thickness=-3".

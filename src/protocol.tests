@@ -28,6 +28,9 @@ test verdict {
   "LOT pair 1 100000001"              => "bad 100000001"
   "LOT pair"                          => "usage LOT"
   "LOT pair 1 1 1"                    => "usage LOT"
+  "REPLACE"                           => "usage REPLACE"
+  "REPLACE K1 K2"                     => "usage REPLACE"
+  "REPLACE K/1"                       => "bad K/1"
   "BUILD"                             => "usage BUILD"
   "BUILD a/b"                         => "bad a/b"
   "add C1 crown"                      => "unknown command"

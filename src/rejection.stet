@@ -19,6 +19,8 @@ pub type Reason =
   | unmeasured   // The pinned part lacks a measurement that the design weighs.
   | no_search    // The session hasn't begun a search.
   | no_lot       // The session has no lot, or its latest has no sets.
+  | not_in_lot   // No set of the session's lot has the part.
+  | no_match     // No part that's free can take this one's place in its set.
   | busy         // The server is overloaded or shutting down.
 
 pub data Rejection { reason: Reason, subject: Text }

@@ -5,7 +5,8 @@ import ./designs { Design }
 import ./drafts { Draft }
 import ./finder { Finder }
 import ./lots { SetCount }
-import ./names { Name }
+import ./mending
+import ./names { Name, Serial }
 import ./packer
 import ./plan { make_plan }
 import ./queries { Pin, Query }
@@ -160,6 +161,18 @@ pub fn Session.find_lot(
 
   @lot = lot.drafts
   lines
+}
+
+// It never waits, so the reply is true of the stock at the time that it's given.
+pub fn Session.replace_part(edit self, serial: Serial) -> Text {
+  if @lot.is_empty() { fail Rejection(:no_lot, "session") }
+  place = mending.find_place(@lot, serial) else fail Rejection(:not_in_lot, serial)
+  state = database.state()
+  query = Query(state, @lot[place.set].design, [])
+  draft = mending.mend(@lot, place, query, state)
+
+  @lot[place.set] = draft
+  "SET {@keep_draft(draft)} {describe_draft(draft, query.design)}"
 }
 
 // Returns the draft's number.
