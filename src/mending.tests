@@ -1,0 +1,179 @@
+// Compares REPLACE with a plain model, as a small stock changes under a session's lot.
+import random
+import server/saved_state
+import ./designs { Design, Slot, Tolerance }
+import ./names { Name }
+import ./parts { Deviation, Deviations }
+import ./session { Session }
+
+shared type OneState { state: State = State() }
+
+fn OneState.read(self) -> Frozen<State> { Frozen.of(copy @state) }
+fn OneState.write(edit self, take state: State) { @state = state }
+
+shared port Saved = OneState { read, write }
+
+type FakeStore {}
+
+FakeStore is saved_state.Store<State> {
+  fn state(self) -> Frozen<State> { Saved.read() }
+  forward members, jobs, upload_folder, number, turn, take_step, tend_engine
+}
+
+with Saved = OneState {}, saved_state.Store = FakeStore {}
+
+data ModelPart { kind: Name, deviations: Deviations }
+
+// `measured` has the parts that have been measured since the set was offered.
+data ModelSet { serials: List<Serial>, measured: Set<Serial> = Set() }
+
+data Model {
+  design: Design,
+  stock: Map<Serial, ModelPart> = Map(),
+  assembled: Set<Serial> = Set(),
+  lot: List<ModelSet> = [],
+  draft_count: Int = 0,
+}
+
+fn Model.replace(edit self, named: Serial) -> Text {
+  if @lot.is_empty() { return "ERR no_lot session" }
+  at = @lot.find_where(set => set.serials.has(named)) else return "ERR not_in_lot {named}"
+  set = copy @lot[at]
+  for other in set.serials {
+    if other == named { continue }
+    if @assembled.has(other) { return "ERR assembled {other}" }
+    if not @stock.has(other) { return "ERR no_part {other}" }
+    if set.measured.has(other) { return "ERR stale {other}" }
+  }
+
+  var choices = @stock.keys().sorted().filter(each => not @lot.any(it => it.serials.has(each)))
+  if set.measured.has(named) { choices.insert(0, named) }
+  for choice in choices {
+    serials = set.serials.map(each => if each == named { choice } else { each })
+    words = @words_for(serials) else continue
+    @lot[at] = ModelSet { serials }
+    @draft_count += 1
+    return "SET {@draft_count} {words}"
+  }
+
+  "ERR no_match {named}"
+}
+
+// Returns none if the set isn't acceptable.
+fn Model.words_for(self, serials: [Serial]) -> Text? {
+  var words = List<Text>(), set = List<ModelPart>()
+  for i, slot in @design.slots {
+    set.push(try @stock.get(serials[i]))
+    if set[i].kind != slot.kind { return none }
+    words.push("{slot.name}={serials[i]}")
+  }
+
+  words.push("|")
+  for tolerance in @design.tolerances {
+    var error = 0
+    for term in tolerance.terms {
+      error += term.weight * try set[term.slot].deviations.get(term.measurement)
+    }
+
+    if error < tolerance.low or error > tolerance.high { return none }
+    words.push("{tolerance.name}={error}")
+  }
+
+  words.join(" ")
+}
+
+const measurements: List<Name> = ["t", "r"]
+
+fn any_kind(edit rng: random.Rng) -> Name { Name("k{rng.below(2)}") }
+
+// These don't sort as their numbers do.
+fn any_serial(edit rng: random.Rng) -> Serial { Serial("P{rng.below(24)}") }
+
+fn any_design(edit rng: random.Rng) -> Design {
+  slots = List.filled_by(1 + rng.below(4), i => Slot { name: "s{i}", kind: any_kind(edit rng) })
+  var tolerances = List<Tolerance>()
+  for t in 0..1 + rng.below(2) {
+    var terms = List<Term>()
+    for slot in 0..slots.size {
+      for measurement in measurements {
+        if rng.below(3) > 0 {
+          terms.push(Term { slot, measurement, weight: rng.below(5) - 2 })
+        }
+      }
+    }
+
+    low = rng.below(6) - 5
+    tolerances.push(Tolerance { name: "t{t}", low, high: low + rng.below(10), terms })
+  }
+
+  Design { slots, tolerances }
+}
+
+// Remeasures a part, or adds it if it isn't in stock.
+fn Model.measure(edit self, edit state: State, serial: Serial, edit rng: random.Rng) {
+  if @assembled.has(serial) { return }
+  var deviations = Map<Name, Deviation>()
+  for name in measurements {
+    if rng.below(20) > 0 { deviations[name] = rng.below(5) - 2 }
+  }
+
+  kind = @stock.get(serial)?.kind else any_kind(edit rng)
+  if @stock.has(serial) {
+    state.remeasure(serial, deviations)
+  } else {
+    state.add_part(serial, kind, deviations)
+  }
+
+  @stock[serial] = ModelPart { kind, deviations }
+  for edit set in @lot { set.measured.add(serial) }
+}
+
+fn Model.commit_if_possible(edit self, edit state: State, name: Name, draft: Draft) {
+  state.commit(name, draft) catch _ { return }
+  for stamp in draft.stamps {
+    @stock.swap_remove(stamp.serial)
+    @assembled.add(stamp.serial)
+  }
+}
+
+fn sets_of(session: Session) -> List<List<Serial>> {
+  session.lot.map(draft => draft.stamps.map(stamp => stamp.serial))
+}
+
+test "REPLACE agrees with a plain model, whatever happens to the stock" (seed: u64) {
+  var rng = random.new(seed), state = State(), session = Session()
+  var model = Model { design: any_design(edit rng) }
+  state.add_design("d", model.design)
+  for _ in 0..30 { model.measure(edit state, any_serial(edit rng), edit rng) }
+
+  Saved.write(copy state)
+  _ = session.find_lot("d", 1 + rng.below(3), 100)
+  model.lot = sets_of(session).map(serials => ModelSet { serials })
+  model.draft_count = model.lot.size
+
+  for step in 0..30 {
+    in_lot = sets_of(session).flatten()
+    serial = if in_lot.is_empty() or rng.below(3) == 0 {
+      any_serial(edit rng)
+    } else {
+      in_lot[rng.below(in_lot.size)]
+    }
+
+    match rng.below(20) {
+      0..=5 => model.measure(edit state, serial, edit rng)
+      6..=7 if model.stock.swap_remove(serial) is not none => state.remove_part(serial)
+      8 if model.draft_count > 0 => {
+        draft = session.draft(1 + rng.below(model.draft_count))
+        model.commit_if_possible(edit state, "job-{step}", draft)
+      }
+      else => {}
+    }
+
+    if rng.below(5) == 0 { continue }  // This lets several changes pile up.
+    Saved.write(copy state)
+    reply = session.replace_part(serial) catch e { "ERR {e.reason.name} {e.subject}" }
+    expect reply == model.replace(serial)
+    expect sets_of(session) == model.lot.map(set => set.serials)
+    expect Set.of(sets_of(session).flatten()).size == in_lot.size
+  }
+}
