@@ -2,9 +2,10 @@
 """Asks the built server for lots that take long, or are of the largest size."""
 import random
 import select
+import time
 from concurrent.futures import ThreadPoolExecutor
 
-from harness import MEASUREMENTS, SLOTS, TOLERANCES
+from harness import MEASUREMENTS, PARTS, SLOTS, TOLERANCES
 from harness import Client, longest_name, parse_set, start_server, timed
 
 SETS = 500
@@ -72,6 +73,36 @@ def check_largest_lot(rng):
     name = "n" * 36
     timed("the largest build", client.expect, f"BUILD {name}")
     return {f"{name}-{n}": serials for n, (_, serials, _) in enumerate(sets, 1)}
+
+
+def check_largest_replacement():
+    """Every spare part breaks just the last tolerance, and then the last of them is put right."""
+    kinds, last = [f"tray{slot}" for slot in range(SLOTS)], SLOTS - 1
+    zeros = [0] * MEASUREMENTS
+    spares = [longest_name("SPARE-", f"{i:04}") for i in range(PARTS - SETS)]
+    add_parts([(longest_name(f"{kind}-", i), kind, zeros) for kind in kinds for i in range(SETS)])
+    add_parts([(serial, kinds[last], [1] * MEASUREMENTS) for serial in spares])
+    cells = [(slot, m) for slot in range(SLOTS) for m in range(MEASUREMENTS)]
+    weights = [{cell: int(t == TOLERANCES - 1) for cell in cells} for t in range(TOLERANCES)]
+    load_design("trays", kinds, weights, 1)
+
+    client = Client()
+    verdict, *lines = client.listing(f"LOT trays {SETS}")
+    assert verdict == f"LOT {SETS} FULL"
+    *others, chipped = parse_set(lines[-1])[1]
+
+    def replace():
+        began = time.monotonic()
+        reply = client.ask(f"REPLACE {chipped}")
+        seconds = time.monotonic() - began
+        print(f"the largest replacement: {seconds:.3f} s", flush=True)
+        assert seconds < 1
+        return reply
+
+    assert replace() == f"ERR no_match {chipped}"
+    words = [f"{longest_name('m', m)}={int(m == 0)}" for m in range(MEASUREMENTS)]
+    client.expect(f"REMEASURE {spares[-1]} {' '.join(words)}")
+    assert parse_set(replace()) == (f"{SETS + 1}", [*others, spares[-1]], [0] * (TOLERANCES - 1) + [1])
 
 
 def check_nothing_left_over(rng):
@@ -162,6 +193,7 @@ def main():
     try:
         timed("the most pairs", check_most_pairs)
         timed("a lot that falls short", check_nothing_left_over, random.Random(1))
+        timed("mending the largest lot", check_largest_replacement)
         made = check_largest_lot(random.Random(1))
         server.kill()
         server.wait()
