@@ -66,6 +66,13 @@ pub fn run(edit session: Session, request: Request) -> Text {
 
   claim request is :lot(_, _, _) | :replace(_) or identical(session.lot, old session.lot)
 
+  // A REPLACE is for the part that was named, and writes nothing.
+  claim if succeeds and request is :replace(serial) {
+    last Session.replace_part(_, named) returned reply and named == serial and reply == result
+  }
+
+  claim if request is :replace(_) { saved_state.Database<State>.change never called }
+
   match request {
     :add(serial, kind, deviations) => save(state => state.add_part(serial, kind, deviations))
     :remeasure(serial, deviations) => save(state => state.remeasure(serial, deviations))

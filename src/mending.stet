@@ -1,7 +1,9 @@
 // Mends one set of a lot, by finding another part for one of its slots.
 import ./designs { Term }
 import ./drafts { Draft, Pick }
+import ./lots
 import ./names { Serial }
+import ./parts { Stamp }
 import ./queries { Query }
 import ./rejection { Rejection }
 import ./state { State }
@@ -10,6 +12,9 @@ import ./state { State }
 pub data Place { set: Size, slot: Size }
 
 pub fn find_place(lot: [Draft], serial: Serial) -> Place? {
+  claim (result is not none) == has_part(lot, serial)
+  claim if result is some(place) { stamp_at(lot, place)?.serial == serial }
+
   for set, draft in lot {
     if draft.stamps.find_where(stamp => stamp.serial == serial) is some(slot) {
       return Place { set, slot }
@@ -21,6 +26,20 @@ pub fn find_place(lot: [Draft], serial: Serial) -> Place? {
 
 // Returns the set that can take the place of the old one. The query is for the lot's design.
 pub fn mend(lot: [Draft], place: Place, query: Query, state: State) -> Draft {
+  // **Replacing.** The new set is acceptable, with its parts in stock and as they're measured now.
+  claim if succeeds { query.may_offer(result, state) }
+
+  // Only that slot changes, and its part is in no other set.
+  claim if succeeds {
+    differs_only_at(place.slot, result.stamps, lot[place.set].stamps)
+  }
+
+  claim if succeeds and lots.share_no_part(lot) {
+    every set, draft in lot {
+      set == place.set or lots.are_apart(draft.picks, result.picks)
+    }
+  }
+
   stamps = lot[place.set].stamps
   named = stamps[place.slot]
   others = state.check_stamps(stamps[..place.slot] + stamps[place.slot + 1..])
@@ -41,6 +60,8 @@ pub fn mend(lot: [Draft], place: Place, query: Query, state: State) -> Draft {
 }
 
 fn serials_in(lot: [Draft]) -> Set<Serial> {
+  claim every serial: Serial { result.has(serial) == has_part(lot, serial) }
+
   var serials = Set<Serial>()
   for draft in lot {
     for stamp in draft.stamps { serials.add(stamp.serial) }
@@ -57,8 +78,11 @@ type Gap {
   others: List<Pick>,  // the parts in the other slots, in order
   errors: List<Int>,   // what they add to each tolerance's error
 }
+  claim @slot < @query.design.slots.size
 
 fn Gap.new(query: Query, slot: Size, others: [Pick]) -> Gap {
+  require others.size == query.design.slots.size - 1, slot <= others.size
+
   errors = query.design.tolerances.map(tolerance => error_around(tolerance.terms, slot, others))
   Gap { query, slot, others, errors }
 }
@@ -86,4 +110,20 @@ fn error_around(terms: [Term], slot: Size, others: [Pick]) -> Int {
   }
 
   total
+}
+
+// ## What the claims mean
+
+pub spec fn has_part(lot: [Draft], serial: Serial) -> Bool {
+  any draft in lot {
+    any stamp in draft.stamps { stamp.serial == serial }
+  }
+}
+
+pub spec fn stamp_at(lot: [Draft], place: Place) -> Stamp? {
+  (try lot.get(place.set)).stamps.get(place.slot)
+}
+
+pub spec fn differs_only_at(slot: Int, stamps: [Stamp], was: [Stamp]) -> Bool {
+  stamps.size == was.size and every each, stamp in was { each == slot or stamps[each] == stamp }
 }

@@ -23,7 +23,7 @@ const max_restarts = 3
 pub fn find_lot(query: Query, count: Size, step_limit: Size) -> Lot {
   // The lot is for this request, and is what could be said of the stock as the store last gave it.
   claim last Packing.lot returned lot and identical(lot, result)
-  claim result.drafts.size <= count
+  claim result.drafts.size <= count and lots.share_no_part(result.drafts)
   claim before Packing.lot(packing, now) {
     identical(packing.query, query) and packing.count == count and is_latest(now)
   }

@@ -30,6 +30,7 @@ pub type Session {
   pub readonly lot: List<Draft> = [],  // the sets of the latest lot, however old their drafts are
 }
   claim @drafts.size == min(@draft_count, max_drafts)
+  claim lots.share_no_part(@lot)
   // **Numbers.** A number names the same draft until 1,000 newer ones are kept, and then none.
   claim every pub method {
     @draft_count >= old @draft_count and every number in 1..=old @draft_count {
@@ -165,6 +166,29 @@ pub fn Session.find_lot(
 
 // It never waits, so the reply is true of the stock at the time that it's given.
 pub fn Session.replace_part(edit self, serial: Serial) -> Text {
+  // **Replacing.** It mends the place that has this part, from the stock as the store last gave it.
+  claim before mending.mend(lot, place, query, state) {
+    identical(lot, old @lot)
+      and mending.stamp_at(lot, place)?.serial == serial
+      and is_latest(state)
+      and query.asks_for(state, lot[place.set].design, [])
+  }
+
+  // The new set takes the old one's place, and is the draft with the next number.
+  claim if succeeds {
+    last mending.mend(_, place, query, _) returned draft
+      and @lot.size == (old @lot).size
+      and (every set, each in old @lot {
+        identical(@lot[set], if set == place.set { draft } else { each })
+      })
+      and @draft_count == old @draft_count + 1
+      and identical(@numbered(@draft_count), some(draft))
+      and result == "SET {@draft_count} {describe_draft(draft, query.design)}"
+  }
+
+  claim identical(@finder, old @finder)
+  claim if fails { identical(self, old self) }
+
   if @lot.is_empty() { fail Rejection(:no_lot, "session") }
   place = mending.find_place(@lot, serial) else fail Rejection(:not_in_lot, serial)
   state = database.state()
