@@ -7,6 +7,7 @@ import ./parts { Stamp }
 import ./queries { Query }
 import ./rejection { Rejection }
 import ./state { State }
+import ./weights
 
 // Where a part is in a lot.
 pub data Place { set: Size, slot: Size }
@@ -38,6 +39,43 @@ pub fn mend(lot: [Draft], place: Place, query: Query, state: State) -> Draft {
     every set, draft in lot {
       set == place.set or lots.are_apart(draft.picks, result.picks)
     }
+  } by {
+    stays_apart(lot, place, result)
+  }
+
+  // **Choosing.** The part stays only if it has been remeasured, and then it does if it still
+  // suits.
+  spec was = lot[place.set].stamps
+  claim if succeeds {
+    is_remeasuring(result.stamps[place.slot], was[place.slot])
+      or not has_part(lot, result.stamps[place.slot].serial)
+  }
+
+  claim every picks: List<Pick> {
+    if succeeds
+        and will_do(picks, was, place.slot, query, state)
+        and is_remeasuring(picks[place.slot].stamp(), was[place.slot]) {
+      result.stamps[place.slot].serial == was[place.slot].serial
+    }
+  }
+
+  // Otherwise it's the first that will do, by serial number.
+  claim every picks: List<Pick> {
+    if succeeds
+        and will_do(picks, was, place.slot, query, state)
+        and not has_part(lot, picks[place.slot].serial) {
+      result.stamps[place.slot].serial == was[place.slot].serial
+        or result.stamps[place.slot].serial <= picks[place.slot].serial
+    }
+  }
+
+  // `no_match` means that no part will do, apart from those that the lot already has.
+  claim every picks: List<Pick> {
+    if fails Rejection { reason: :no_match, subject: _ }
+        and will_do(picks, was, place.slot, query, state) {
+      has_part(lot, picks[place.slot].serial)
+        and not is_remeasuring(picks[place.slot].stamp(), was[place.slot])
+    }
   }
 
   stamps = lot[place.set].stamps
@@ -46,6 +84,16 @@ pub fn mend(lot: [Draft], place: Place, query: Query, state: State) -> Draft {
   gap = Gap(query, place.slot, others)
 
   stock = state.stock_of_kind(query.design.slots[place.slot].kind)
+  prove every picks: List<Pick> {
+    if will_do(picks, was, place.slot, query, state) {
+      any (serial, part) in stock {
+        identical(Pick { serial, part }, picks[place.slot]) and gap.takes(Pick { serial, part })
+      }
+    }
+  } by {
+    if will_do(picks, was, place.slot, query, state) { a_set_fills_the_gap(gap, picks, was, state) }
+  }
+
   for (serial, part) in stock {
     is_remeasured = serial == named.serial and part.revision != named.revision
     if is_remeasured and gap.fill(Pick { serial, part }) is some(draft) { return draft }
@@ -78,7 +126,11 @@ type Gap {
   others: List<Pick>,  // the parts in the other slots, in order
   errors: List<Int>,   // what they add to each tolerance's error
 }
-  claim @slot < @query.design.slots.size
+  claim @slot <= @others.size == @query.design.slots.size - 1
+  claim @errors.size == @query.design.tolerances.size
+  claim every t, tolerance in @query.design.tolerances {
+    @errors[t] == exact_error_around(tolerance.terms, @slot, @others)
+  }
 
 fn Gap.new(query: Query, slot: Size, others: [Pick]) -> Gap {
   require others.size == query.design.slots.size - 1, slot <= others.size
@@ -89,6 +141,12 @@ fn Gap.new(query: Query, slot: Size, others: [Pick]) -> Gap {
 
 // Returns none if the part doesn't suit the slot, or the set would break a tolerance.
 fn Gap.fill(self, pick: Pick) -> Draft? {
+  claim (result is not none) == @takes(pick)
+  claim if result is some(draft) {
+    identical(draft.picks, @filled_with(pick)) and draft.is_for(@query.design_name, @query.design)
+  }
+
+  proof errors_add_up(self, pick)
   effects = try @query.effects_in(@slot, pick.serial, pick.part)
   for t, tolerance in @query.design.tolerances {
     if not tolerance.low <= @errors[t] + effects[t] <= tolerance.high { return none }
@@ -101,6 +159,8 @@ fn Gap.fill(self, pick: Pick) -> Draft? {
 
 // The sum of the terms of every slot but this one.
 fn error_around(terms: [Term], slot: Size, others: [Pick]) -> Int {
+  claim result == exact_error_around(terms, slot, others)
+
   var total = 0
   for term in terms {
     if term.slot == slot { continue }
@@ -126,4 +186,58 @@ pub spec fn stamp_at(lot: [Draft], place: Place) -> Stamp? {
 
 pub spec fn differs_only_at(slot: Int, stamps: [Stamp], was: [Stamp]) -> Bool {
   stamps.size == was.size and every each, stamp in was { each == slot or stamps[each] == stamp }
+}
+
+// These parts are an acceptable set of the stock, and are the old set's in every other slot.
+spec fn will_do(picks: [Pick], was: [Stamp], slot: Int, query: Query, state: State) -> Bool {
+  query.accepts(picks, state) and differs_only_at(slot, drafts.stamps_of(picks), was)
+}
+
+spec fn is_remeasuring(stamp: Stamp, was: Stamp) -> Bool {
+  stamp.serial == was.serial and stamp.revision != was.revision
+}
+
+spec fn Gap.filled_with(self, pick: Pick) -> [Pick] { @others[..@slot] + [pick] + @others[@slot..] }
+
+spec fn Gap.takes(self, pick: Pick) -> Bool {
+  drafts.is_acceptable(@query.design, @query.pinned, @filled_with(pick))
+}
+
+spec fn exact_error_around(terms: [Term], slot: Int, others: [Pick]) -> Int {
+  terms.sum(term => {
+    other = others.get(if term.slot < slot { term.slot } else { term.slot - 1 })
+    if term.slot != slot and other is some(pick) {
+      term.weight * (pick.part.deviations.get(term.measurement) else 0)
+    } else {
+      0
+    }
+  })
+}
+
+// The error of the whole set is what the other slots add, and what this one does.
+proof fn errors_add_up(gap: Gap, pick: Pick) {
+  claim every t, tolerance in gap.query.design.tolerances {
+    drafts.exact_error(tolerance, gap.filled_with(pick))
+      == gap.errors[t] + weights.effect(tolerance.terms, gap.slot, pick.part.deviations)
+  }
+}
+
+// A stamp names one part of the stock, so any set that will do has the gap's other parts.
+proof fn a_set_fills_the_gap(gap: Gap, picks: [Pick], was: [Stamp], state: State) {
+  require will_do(picks, was, gap.slot, gap.query, state), state.has_all(gap.others)
+  require gap.others.map(pick => pick.serial)
+    == (was[..gap.slot] + was[gap.slot + 1..]).map(stamp => stamp.serial)
+  claim identical(picks, gap.filled_with(picks[gap.slot]))
+}
+
+proof fn stays_apart(lot: [Draft], place: Place, mended: Draft) {
+  require lots.share_no_part(lot), stamp_at(lot, place) is not none
+  require differs_only_at(place.slot, mended.stamps, lot[place.set].stamps)
+
+  spec serial = mended.stamps[place.slot].serial
+  claim if stamp_at(lot, place)?.serial == serial or not has_part(lot, serial) {
+    every set, draft in lot {
+      set == place.set or lots.are_apart(draft.picks, mended.picks)
+    }
+  }
 }

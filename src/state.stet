@@ -181,6 +181,10 @@ pub fn State.stock_of_kind(self, kind: Name) -> List<(Serial, Part)> {
     }
   }
 
+  claim every at, row in result {
+    every earlier in 0..at { result[earlier].0 < row.0 }
+  }
+
   @stock.all_with_key(it => it.kind, kind).to_list()
 }
 
