@@ -84,6 +84,8 @@ pub fn mend(lot: [Draft], place: Place, query: Query, state: State) -> Draft {
   gap = Gap(query, place.slot, others)
 
   stock = state.stock_of_kind(query.design.slots[place.slot].kind)
+
+  // Each set that will do is the gap, filled with one of these parts.
   prove every picks: List<Pick> {
     if will_do(picks, was, place.slot, query, state) {
       any (serial, part) in stock {
@@ -102,6 +104,13 @@ pub fn mend(lot: [Draft], place: Place, query: Query, state: State) -> Draft {
   taken = serials_in(lot)
   for (serial, part) in stock {
     if not taken.has(serial) and gap.fill(Pick { serial, part }) is some(draft) { return draft }
+  }
+
+  // Both loops have tried every part of the kind.
+  prove every (serial, part) in stock {
+    if gap.takes(Pick { serial, part }) {
+      has_part(lot, serial) and not is_remeasuring(Pick { serial, part }.stamp(), named)
+    }
   }
 
   fail Rejection(:no_match, named.serial)

@@ -94,6 +94,8 @@ pub proof fn acceptable_sets_are_solutions(plan: Plan, picks: [Pick]) {
   }
 
   spec choice = range_list(0, picks.size).map(depth => position_for(plan, picks, depth))
+
+  // Each of the set's parts is a candidate at its slot's level, and the choice names it.
   prove every slot, depth in plan.depths {
     plan.stamp_of(depth, position_for(plan, picks, depth)) == picks[slot].stamp()
   } by {
