@@ -52,9 +52,10 @@ A request is one line of words, apart from a design. Each gets one reply, and a 
 | `SEARCH design slot=serial …` | Begins a search, with any parts pinned. The reply says how many parts can go in each slot. |
 | `NEXT`, `NEXT steps` | Searches for another set, for up to a million steps or the number given. |
 | `LOT design count`, `LOT design count steps` | Looks for up to `count` acceptable sets that share no part, for up to 20,000,000 steps or the number given. |
+| `REPLACE serial` | Mends the set of the session's latest lot that has this part, with a part from stock for that slot. |
 | `CHECK draft` | Says whether a draft can still be committed. |
 | `COMMIT draft name` | Takes the draft's parts out of stock, as an assembly with that name. |
-| `BUILD name` | Commits every set of the session's latest lot, or none, as assemblies `name-1` to `name-n` in the order listed. |
+| `BUILD name` | Commits every set of the session's latest lot, or none, as assemblies `name-1` to `name-n` in the order that `LOT` listed them. A mended set keeps its place. |
 | `ASSEMBLY name` | Lists an assembly's design, and its parts as they were measured. |
 
 | Reply to `NEXT` | What it means |
@@ -75,6 +76,10 @@ The reply to `LOT` is a listing. Its first line is `LOT n verdict`, and n `SET` 
 | `LIMIT` | The sets are good, but a larger lot may exist. More steps may find one. If the stock was changing, ask again. |
 
 For two slots of different kinds, `LOT` finds the largest lot, and with up to 500 parts of each, a plain one on an unchanging stock always says `FULL` or `MOST`. For other designs it trades parts between the sets to make as many as it can, and **more may exist.** It then says `MOST` only if there's no set at all, or if a slot or a kind has too few usable parts for another. A step of `LOT` is about the work of 25 steps of `NEXT`, and a plain `LOT` answers within about ten seconds. [NOTES.md](NOTES.md) has what else it promises.
+
+`REPLACE` is for a part that's chipped or remeasured after its lot was laid out. The part may be in stock, removed or assembled. If it has been remeasured since its set was offered, and still suits, it stays, with its new measurements. Otherwise the slot gets the first part in `STOCK`'s order that meets every tolerance, leaving out those that the lot already has. The reply is one `SET` line with the next draft number, and comes within a second. That draft takes the old set's place in the lot, and the old one stays an ordinary draft. Nothing is reserved, so `REMOVE` a chipped part, or a later `REPLACE` may take it.
+
+`REPLACE` is refused with the first of these that applies: `no_lot` if there's no lot or it has no sets, `not_in_lot` if no set has the part, what `CHECK` would say of the set's other parts, and `no_match` if no part will do. So a set that has lost two parts can't be mended.
 
 `BUILD` is refused with the first of these that applies: `no_lot` if there's no lot or it has no sets, `bad` if `name-n` is too long, `exists` with the lowest name that's taken, and what `CHECK` would say of the first set that can't be committed.
 
@@ -101,17 +106,20 @@ The server takes one connection for each 256 MB of the machine's memory, or of `
 - **Draft numbers.** The number in a `SET` reply names that offer until the session has 1,000 newer ones, and never names another. `COMMIT` takes the draft with the number that it's given.
 - **Commits.** Apart from a failure to save or the check below, a commit succeeds exactly when its name is free and each part is in stock and hasn't been measured since. It then takes just those parts. The assembly has the draft's design, and each part in its slot with the very measurements that were judged.
 - **`MOST`.** It means that the stock has no larger lot, counting parts that were added or remeasured while the `LOT` ran. `FULL` is said exactly when there are `count` sets.
-- **Lots.** A lot is for the design and the count that were asked for. Its sets' parts are in stock when it ends, as they were measured when judged. Each set is kept as the draft with the next number, and the search is left as it was. No other request changes the session's lot.
+- **Lots.** A lot is for the design and the count that were asked for. Its sets' parts are in stock when it ends, as they were measured when judged. Each set is kept as the draft with the next number, and the search is left as it was. No other request but `REPLACE` changes the session's lot, and its sets never share a part.
+- **Replacing.** `REPLACE` changes only the slot that has the named part, in only that set of the lot, and saves nothing. The new set meets every tolerance of its design, with its parts in stock and as they're measured then, and its errors are the exact sums. It's kept as the draft with the next number, and the search is left as it was. A refusal leaves the session as it was.
+- **Which part.** The named part stays exactly when it has been remeasured and still suits. Otherwise, of the parts that will do and aren't in the lot, the one with the first serial number is taken. The search for a part says `no_match` only if there's none.
 - **Builds.** A `BUILD` is one change to the store. If it succeeds, each set of the session's lot has become a new assembly with its number, from parts that were in stock and hadn't been measured since, and no other part has left the stock.
 - **Measuring.** `ADD` and `REMEASURE` save the deviations that they're given, and touch no other part. Remeasuring a part ends the drafts that use it, for good.
 - **Assemblies.** No request can put a serial number in two assemblies, return a used part to stock, give a new assembly other measurements than its parts had, or change an assembly or a design.
 - **Confirming.** A write gets `OK` only after the store has said that it's saved.
 - **Slips.** Once a request has succeeded on a connection, only a failure ends it, such as `too_long`, silence, a shutdown or the client's leaving. That an unknown command causes no such failure is only tested.
 
-The proofs begin at a parsed request, and are about requests that get a reply. They take the store library's word for its tables and indexes, and assume that it never goes back to an earlier stock while the server runs. `NONE`, `DONE`, `MOST` and the measurements of a lot or a commit rest on that. No proof says that a `NEXT` or a `LOT` ever gets further than `LIMIT`, or that nothing else runs between a `LOT`'s last look at the stock and its reply, though the code doesn't wait there.
+The proofs begin at a parsed request, and are about requests that get a reply. They take the store library's word for its tables and indexes, and assume that it never goes back to an earlier stock while the server runs. `NONE`, `DONE`, `MOST` and the measurements of a lot or a commit rest on that. No proof says that a `NEXT` or a `LOT` ever gets further than `LIMIT`, or that nothing else runs between the last look that a `LOT` or a `REPLACE` takes at the stock and its reply, though the code doesn't wait there.
 
 ## What's checked as it runs
 - Each set is judged as it goes into a lot, and has to meet every tolerance and share no part with the others. It's proved that no lot has a set that doesn't, and that its errors are the exact sums. If a set failed, the connection would end with no reply.
+- A mended set is judged once more, as a whole, before it's offered. It's proved that `REPLACE` offers no set that fails, but not that none ever gets that far. If one did, the connection would end with no reply.
 - Each new assembly is judged against its design once more as it's saved. If it failed, nothing would be saved.
 
 ## What's only tested
@@ -120,6 +128,7 @@ The proofs begin at a parsed request, and are about requests that get a reply. T
 - That it ends at once if no two parts meet a tolerance on two slots, and that no slot holds it up by taking the parts that others need. Both are tried on drawn stocks, and the first with 5,000 parts of each kind.
 - How many sets a lot gets, and when it says `MOST` and not `LIMIT`. These are compared with trying every lot of a small stock. That it leaves over no set that `NEXT` would find is also tried with 16 slots and 100 parts of a kind.
 - That a `LOT` starts over when the stock changes, and says `LIMIT` with its good sets at a fourth new start or a shutdown.
+- That a `REPLACE` is refused only for the reasons above, and for the first that applies. Its replies are compared with a plain model's, as a small stock changes under a lot.
 - That an unknown command leaves a search and its drafts as they were, and closes a connection that has had only refusals.
 - Parsing requests, and wording replies. That includes the list of parts and errors after a `SET`'s number, a lot's `SET` lines and their order, and all that `SEARCH`, `PART`, `STOCK`, `SHOW` and `ASSEMBLY` show.
 - That a commit or a build is all or nothing, and a confirmed one is kept, through crashes, disk faults and races. So are `not_saved` and `maybe_saved`.
@@ -127,4 +136,4 @@ The proofs begin at a parsed request, and are about requests that get a reply. T
 - That a valid request is accepted, including a `BUILD`, and a `COMMIT` on its way to the proved code. Which refusal a `BUILD` gets. That `REMOVE` and `CHECK` act on what they're given, and that `NEXT` and `LOT` keep to their numbers of steps.
 - That a session lasts until eight hours of silence.
 - The limits in the table. Those on designs and on the whole stock are reached in a test of the saved state, and not through a connection.
-- The largest design and search, and that a long search holds nobody up, which test/run.py tries on the built server. test/lots.py does the same for lots and builds. test/memory.py tries the largest search and lot on as many connections as it takes.
+- The largest design and search, and that a long search holds nobody up, which test/run.py tries on the built server. test/lots.py does the same for lots and builds, and times the largest `REPLACE`. test/memory.py tries the largest search and lot on as many connections as it takes.
