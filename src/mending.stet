@@ -96,7 +96,13 @@ pub fn mend(lot: [Draft], place: Place, query: Query, state: State) -> Draft {
     if will_do(picks, was, place.slot, query, state) { a_set_fills_the_gap(gap, picks, was, state) }
   }
 
-  for (serial, part) in stock {
+  for at, (serial, part) in stock {
+    // No remeasured part that suits has been passed over.
+    invariant every row in stock[..at] {
+      pick = Pick { serial: row.0, part: row.1 }
+      not (is_remeasuring(pick.stamp(), named) and gap.takes(pick))
+    }
+
     is_remeasured = serial == named.serial and part.revision != named.revision
     if is_remeasured and gap.fill(Pick { serial, part }) is some(draft) { return draft }
   }
