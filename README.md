@@ -102,20 +102,25 @@ The server takes one connection for each 256 MB of the machine's memory, or of `
 ## What's proved
 - **Offers.** Every offered set has a different part of the right kind in each slot, has the pinned parts, and meets every tolerance, with its parts in stock and as they're measured at that time. Its errors are the exact sums. The search finds only such sets, and each is also checked again before it's offered.
 - **Nothing is missed.** A search works on the design and the pins that were asked for, and on the parts' true effects. It leaves a part out of a slot only if no acceptable set has it there. `NONE` means that the stock has no acceptable set, and `DONE` that this search has offered each of them. That covers parts that were added or remeasured while it ran. A search that its work limit stops says neither.
-- **No repeats.** A search never offers a set twice, even after it starts over, unless one of the parts has been measured again.
-- **Draft numbers.** The number in a `SET` reply names that offer until the session has 1,000 newer ones, and never names another. `COMMIT` takes the draft with the number that it's given.
-- **Commits.** Apart from a failure to save or the check below, a commit succeeds exactly when its name is free and each part is in stock and hasn't been measured since. It then takes just those parts. The assembly has the draft's design, and each part in its slot with the very measurements that were judged.
+- **No repeats.** A search never offers a set twice, even after it starts over, unless one of the parts has been measured again. The same parts in other slots count as another set.
+- **Draft numbers.** A draft keeps its number until the session has 1,000 newer ones, and that number never names another. `COMMIT` takes the draft with the number that it's given. `NEXT` and `REPLACE` show the right number. That `LOT` does is only tested.
+- **Commits.** Apart from a failure to save or the check below, a commit succeeds exactly when its name is free and each part is in stock and hasn't been remeasured since the offer. It then takes just those parts. The assembly has the draft's design, and each part in its slot with the very measurements that were judged.
 - **`MOST`.** It means that the stock has no larger lot, counting parts that were added or remeasured while the `LOT` ran. `FULL` is said exactly when there are `count` sets.
-- **Lots.** A lot is for the design and the count that were asked for. Its sets' parts are in stock when it ends, as they were measured when judged. Each set is kept as the draft with the next number, and the search is left as it was. No other request but `REPLACE` changes the session's lot, and its sets never share a part.
+- **Lots.** A lot is for the design and the count that were asked for. When the `LOT` ends, each set meets every tolerance, with its parts in stock and as they're measured then. Each set is kept as the draft with the next number, and the search is left as it was. Only `LOT` and `REPLACE` change the session's lot, and its sets never share a part.
 - **Replacing.** `REPLACE` changes only the slot that has the named part, in only that set of the lot, and saves nothing. The new set meets every tolerance of its design, with its parts in stock and as they're measured then, and its errors are the exact sums. It's kept as the draft with the next number, and the search is left as it was. A refusal leaves the session as it was.
-- **Which part.** The named part stays exactly when it has been remeasured and still suits. Otherwise, of the parts that will do and aren't in the lot, the one with the first serial number is taken. The search for a part says `no_match` only if there's none.
-- **Builds.** A `BUILD` is one change to the store. If it succeeds, each set of the session's lot has become a new assembly with its number, from parts that were in stock and hadn't been measured since, and no other part has left the stock.
+- **Which part.** If a `REPLACE` succeeds, the named part stays exactly when it has been remeasured and still suits. Otherwise, of the parts that will do and aren't in the lot, the one with the first serial number is taken. The search for a part says `no_match` only if there's none.
+- **Builds.** A `BUILD` is one change to the store. If it succeeds, each set of the session's lot has become a new assembly, from parts that were in stock and hadn't been remeasured, and no other part has left the stock. That the assemblies are named `name-1` to `name-n` is only tested.
 - **Measuring.** `ADD` and `REMEASURE` save the deviations that they're given, and touch no other part. Remeasuring a part ends the drafts that use it, for good.
 - **Assemblies.** No request can put a serial number in two assemblies, return a used part to stock, give a new assembly other measurements than its parts had, or change an assembly or a design.
 - **Confirming.** A write gets `OK` only after the store has said that it's saved.
 - **Slips.** Once a request has succeeded on a connection, only a failure ends it, such as `too_long`, silence, a shutdown or the client's leaving. That an unknown command causes no such failure is only tested.
 
-The proofs begin at a parsed request, and are about requests that get a reply. They take the store library's word for its tables and indexes, and assume that it never goes back to an earlier stock while the server runs. `NONE`, `DONE`, `MOST` and the measurements of a lot or a commit rest on that. No proof says that a `NEXT` or a `LOT` ever gets further than `LIMIT`, or that nothing else runs between the last look that a `LOT` or a `REPLACE` takes at the stock and its reply, though the code doesn't wait there.
+These gaps are shared by several of the rules:
+- The proofs begin at a parsed request, and are about requests that get a reply.
+- `NONE`, `DONE` and `MOST` are proved true only if the `SEARCH` or `LOT` began from the whole stock. That it does is only tested.
+- The proofs take the store library's word for its tables and indexes, and assume that it never goes back to an earlier stock while the server runs. `NONE`, `DONE`, `MOST` and the measurements of a lot or a commit rest on that.
+- No proof says that a `NEXT` or a `LOT` ever gets further than `LIMIT`.
+- A `NEXT`, `LOT` or `REPLACE` is proved true of the stock at its last look. The code doesn't wait between that look and its reply, but that isn't proved.
 
 ## What's checked as it runs
 - Each set is judged as it goes into a lot, and has to meet every tolerance and share no part with the others. It's proved that no lot has a set that doesn't, and that its errors are the exact sums. If a set failed, the connection would end with no reply.
