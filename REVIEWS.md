@@ -51,3 +51,52 @@ All of it was on the built server, over TCP.
 
 ### What's called proved
 Four slips were made in a scratch copy, and `stet prove` still passed: `SEARCH` began from a stock that lacked a part, so did `LOT`, a lot's `SET` lines showed the wrong draft numbers, and `BUILD` numbered its assemblies from 0. The program has none of these slips, but no claim rules them out.
+
+## 2027-01-08, a second review, at 1a33ede
+One new bug was found. The code is the same as above, and that review's bug is still there. No panic, lost write or part used twice was seen.
+
+### Bug: one stray part in stock stops `NEXT` from finding any set of the good ones
+**Input.** Add L1 to L41, of kind `lens`, where Ln has `t` equal to n − 21. Load this:
+
+    DESIGN ten
+    SLOT l1 lens
+    … and so on, to SLOT l10 lens
+    TOLERANCE focus -10..10 l1.t=-5 l2.t=-4 l3.t=-4 l4.t=1 l5.t=-3 l6.t=-1 l7.t=-1 l8.t=5 l9.t=-2 l10.t=5
+    END
+
+After `SEARCH ten`, `NEXT 30` gives a set. Now send `ADD L42 lens t=1000`, as if 10.00 had been typed without its point, and then `SEARCH ten` and `NEXT`.
+
+**The right answer** is a `SET`, at once. Every set that was acceptable still is, and about one in 22 sets that are drawn blindly meets the tolerance. `LOT ten 1` finds one in under 0.01 s.
+
+**What it did.** It said `LIMIT`, and so did 433 requests of `NEXT 100000000` in a row, which took three minutes. No reply points to L42. README.md's advice seldom helps: a new `SEARCH` does the same, no part is scarce, and with one good lens pinned, a plain `NEXT` says `LIMIT` for 313 of the 410 choices. After `REMOVE L42`, a plain `NEXT` still says `LIMIT`, and a new `SEARCH` finds a set at once.
+
+`LIMIT` is true, and the owner allowed it for a hard search. It's counted because this search is an easy one, and one slip at the gauge stops it for every bench.
+
+The table is for 100 such designs of each size, on the same stock, with weights drawn from ±1 to ±5. It has how many got `LIMIT` from a plain `NEXT`, and in brackets how many still did from `NEXT 100000000`.
+
+| L42's `t` | 6 slots | 8 slots | 10 slots |
+|-|-|-|-|
+| No L42, 200 or 500 | 0 | 0 | 0 |
+| 1000 | 6 (0) | 15 (8) | 25 (11) |
+| 2000 | 20 (0) | 41 (16) | 59 (38) |
+
+It can happen when each slot has its own kind, too. Take the first review's stock with 1,000 of each kind, and its design with each tolerance at `-15..15`. Add one part of each kind with `t=0 r=99999`. A plain `NEXT` then says `LIMIT`, while a `LOT` of 100 says `FULL` in 0.01 s.
+
+### For the owner to decide
+Each of these was seen, and is in addition to the seven above.
+1. **A server that's started without its data folder begins empty.** It only logs a warning, and an assembled serial number can then be added again. The default folder, `data`, depends on where the server is started. With `DATA_THERE=1` it refuses to start, but README.md mentions neither that nor backups.
+2. **An old draft number can commit another set.** Numbers begin at 1 on each connection. A bench was offered `SET 1 a=J1 b=K1`, reconnected, and was offered `SET 1 a=J2 b=K2`. A `COMMIT 1 job` that's meant for the first tray then assembles J2 and K2, for good. Its `OK` doesn't name the parts.
+3. **`REMEASURE` drops the measurements that it isn't given.** For a part with `t` and `r`, `REMEASURE J1 t=1` gets `OK`, and `r` is lost. J1 then drops out of each design that weighs `r`, and `LOT` says `MOST` with one set fewer. Should it refuse, or keep the others?
+4. **A `LOT` that's only a question ends the lot that's laid out,** even if it's for another design and finds no set. `BUILD` then gets `ERR no_lot session`. The ticket for lots asks for that.
+5. **A last line with no line ending isn't run, and gets no `ERR`.** So a file of `ADD`s that's piped in can lose its last part, and the only sign is one `OK` too few.
+6. **`NEXT` also gives up on some searches that a `LOT` does at once, on stocks of odd shapes.** On 12 of 300 that were drawn, one set at a time stopped at `LIMIT` while at least one set in 3,000 was acceptable, and on four of those `NEXT 100000000` did too. Should README.md suggest `LOT design 1` after a `LIMIT`?
+
+### What was tried
+All of it was on the built server, over TCP. The first review's model, races and damaged files weren't tried again.
+- `NEXT` and `COMMIT` in turn on 450 drawn stocks, of 3 to 12 slots, with bell curves, two batches, graded spacers, biases, ties and stray parts. Where it stopped, it was compared with drawing sets blindly. On 300 of them it was compared with a `LOT` of up to 48, which never got fewer.
+- Lots with a known answer: pairs of one kind, and doublets with a housing that no tolerance weighs. `LOT` got the largest on all 11. Stray parts cost it at most three sets.
+- The same 200 designs in other units, with shifted limits and with one-sided ones. Units and shifts changed no lot's size, and a plain `NEXT` always found a set.
+- Plain lots that can't succeed, with up to 32 slots of one kind and as few as 32 parts. The slowest took 6 s. Eight lots of the largest design at once, on 160,000 parts, took 7 s, and a `REPLACE` beside them 0.1 s.
+- 99 stops, mostly by `kill -9`, while the journal was being rewritten and eight clients wrote. Each confirmed write was kept.
+- A limit on the journal's size, in place of a full disk, which was then lifted. Memory that was filled with designs, and a restart with it full. Data that was saved by the build from before `LOT`.
+- A client that closes its sending side before long requests, CRLF, tabs, a byte order mark, a Unicode minus, and `END` as every name.
