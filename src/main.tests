@@ -52,6 +52,21 @@ test "remeasuring replaces a part's deviations, and removing takes it off its ki
   })
 }
 
+test "a remeasuring that leaves out a measurement is refused, and one may add a measurement" {
+  with_server(() => {
+    expect send("ann", "ADD Z1 kz t=4 r=1 w=2") == "OK"
+    expect send("ann", "REMEASURE Z1 t=3") == "ERR missing r"
+    expect send("ann", "REMEASURE Z1 w=0") == "ERR missing t"
+    expect send("ann", "REMEASURE Z1 t=x\nREMEASURE Z1 t=1 t=1") == "ERR bad x\nERR repeated t"
+    expect send("ann", "PART Z1") == "OK Z1 kz t=4 r=1 w=2"
+    expect send("ann", "REMEASURE Z1 t=3 r=1 w=2 c=7\nPART Z1") == "OK\nOK Z1 kz t=3 r=1 w=2 c=7"
+
+    power_loss()
+    start([])
+    expect send("bo", "REMEASURE Z1 t=3 r=1") == "ERR missing w"
+  })
+}
+
 test "a write that can't be saved says so, and isn't seen" {
   with_server(() => {
     set_disk_fault(:full)
