@@ -69,6 +69,10 @@ pub State is saved_state.Stored {
       tx.keeps_rule("each measuring gets a new revision", are_revisions_new(before, after))
     proved require kept_revisions
 
+    kept_names =
+      tx.keeps_rule("a part in stock never loses a measurement", is_nothing_dropped(before, after))
+    proved require kept_names
+
     if not tx.skips_proof {
       proved require if before.is_valid() { after.is_valid() }
       proved require after.follows(before)
@@ -109,6 +113,13 @@ fn are_revisions_new(before: State, after: State) -> Bool {
       part is not some(measured)
         or before.latest_revision < measured.revision <= after.latest_revision
     })
+}
+
+fn is_nothing_dropped(before: State, after: State) -> Bool {
+  after.stock.all_changes(before.stock, (_, old_part, new_part) => {
+    (some(was), some(now)) = (old_part, new_part) else return true
+    was.deviations.all((name, _) => now.deviations.has(name))
+  })
 }
 
 // ## Designs
