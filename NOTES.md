@@ -16,6 +16,7 @@ There are none.
 10. `BUILD` makes all of its assemblies or none, even through a crash or a race with another bench.
 11. The set that `REPLACE` gives me meets every tolerance, with its parts as they're measured then.
 12. `REPLACE` changes only that slot of that set, and never the stock.
+13. `REMEASURE` never drops a measurement.
 
 ## Other rules
 - Effects are linear: an error is a sum of whole weights times whole deviations.
@@ -25,6 +26,7 @@ There are none.
 - Serial numbers ignore case, and are shown in capitals. Commands and all other names have to match exactly.
 - A part that lacks a measurement which the design weighs in a slot is left out of that slot, even if the weight is 0. It's never taken to be perfect.
 - Remeasuring invalidates drafts even if the numbers are the same. A set with the remeasured part counts as a new set, and may be offered again.
+- `ERR missing` names the first measurement that's left out, in `PART`'s order, which is that of the latest `ADD` or `REMEASURE`. It comes after the refusals for a malformed request and for a part that isn't in stock.
 - A removed part's serial number can be added again, but an assembled part's can't.
 - A session is one connection. Its drafts outlast a new `SEARCH`, and end when it closes, when the server restarts, or after eight hours of silence, whether between requests or in the middle of one.
 - Sets come in no promised order. The first tend to be near the middle of the tolerances, but needn't be the best.

@@ -44,7 +44,7 @@ A request is one line of words, apart from a design. Each gets one reply, and a 
 | Request | What it does |
 |-|-|
 | `ADD serial kind measurement=deviation …` | Puts a part in stock. |
-| `REMEASURE serial measurement=deviation …` | Replaces all of a part's deviations, and invalidates the drafts that use it. |
+| `REMEASURE serial measurement=deviation …` | Replaces a part's deviations, and invalidates the drafts that use it. It may add measurements, but one that's left out gets `ERR missing`. To drop one, `REMOVE` the part and `ADD` it again. |
 | `REMOVE serial` | Takes a part out of stock, as when it's broken. |
 | `PART serial`, `STOCK kind` | Shows a part, or lists the parts of a kind. |
 | `DESIGN name`, its lines, `END` | Loads a design. Its lines are `SLOT name kind`, and then `TOLERANCE name low..high slot.measurement=weight …`. The error is the sum of each weight times its deviation, and both limits are included. |
@@ -110,7 +110,7 @@ The server takes one connection for each 256 MB of the machine's memory, or of `
 - **Replacing.** `REPLACE` changes only the slot that has the named part, in only that set of the lot, and saves nothing. The new set meets every tolerance of its design, with its parts in stock and as they're measured then, and its errors are the exact sums. It's kept as the draft with the next number, and the search is left as it was. A refusal leaves the session as it was.
 - **Which part.** If a `REPLACE` succeeds, the named part stays exactly when it has been remeasured and still suits. Otherwise, of the parts that will do and aren't in the lot, the one with the first serial number is taken. The search for a part says `no_match` only if there's none.
 - **Builds.** A `BUILD` is one change to the store. If it succeeds, each set of the session's lot has become a new assembly, from parts that were in stock and hadn't been remeasured, and no other part has left the stock. That the assemblies are named `name-1` to `name-n` is only tested.
-- **Measuring.** `ADD` and `REMEASURE` save the deviations that they're given, and touch no other part. Remeasuring a part ends the drafts that use it, for good.
+- **Measuring.** `ADD` and `REMEASURE` save the deviations that they're given, and touch no other part. No request takes a measurement from a part that stays in stock. Remeasuring a part ends the drafts that use it, for good.
 - **Assemblies.** No request can put a serial number in two assemblies, return a used part to stock, give a new assembly other measurements than its parts had, or change an assembly or a design.
 - **Confirming.** A write gets `OK` only after the store has said that it's saved.
 - **Slips.** Once a request has succeeded on a connection, only a failure ends it, such as `too_long`, silence, a shutdown or the client's leaving. That an unknown command causes no such failure is only tested.

@@ -92,7 +92,13 @@ fn Workshop.change_any_part(edit self, edit rng: random.Rng) {
   if rng.below(2) == 0 { return @state.remove_part(part.serial) }
 
   deviations = any_deviations(edit rng)
-  @state.remeasure(part.serial, deviations)
+  if part.deviations.all((name, _) => deviations.has(name)) {
+    @state.remeasure(part.serial, deviations)
+  } else {
+    @state.remove_part(part.serial)
+    @state.add_part(part.serial, part.kind, deviations)
+  }
+
   @stock.push(ModelPart { ..part, deviations })
 }
 

@@ -41,11 +41,11 @@ test "remeasuring replaces a part's deviations, and removing takes it off its ki
       expect send("ann", "ADD {part}") == "OK"
     }
 
-    expect send("ann", "REMEASURE C2 b=5") == "OK"
-    expect send("ann", "STOCK crown") == "OK 2\nC1 crown a=3\nC2 crown b=5"
+    expect send("ann", "REMEASURE C2 b=5 a=6") == "OK"
+    expect send("ann", "STOCK crown") == "OK 2\nC1 crown a=3\nC2 crown b=5 a=6"
 
     expect send("ann", "REMOVE C1") == "OK"
-    expect send("ann", "STOCK crown") == "OK 1\nC2 crown b=5"
+    expect send("ann", "STOCK crown") == "OK 1\nC2 crown b=5 a=6"
     expect send("ann", "REMOVE C1") == "ERR no_part C1"
     expect send("ann", "REMEASURE C1 a=1") == "ERR no_part C1"
     expect send("ann", "STOCK spacer") == "OK 0"
@@ -153,7 +153,7 @@ test "a search that its work limit stops says so, and carries on from there" {
 
 test "a part that lacks a measurement isn't taken to be perfect" {
   with_workshop(() => {
-    expect send("ann", "REMEASURE C1 thickness=4\nREMOVE C2") == "OK\nOK"
+    expect send("ann", "REMOVE C1\nADD C1 crown thickness=4\nREMOVE C2") == "OK\nOK\nOK"
     expect send("ann", "SEARCH doublet") == "OK front=0 gap=2 rear=2"
     expect send("ann", "NEXT") == "NONE"
   })
@@ -331,7 +331,7 @@ test "a search follows a pinned part's new measurements, and says if it can't be
     expect send("ann", "SEARCH doublet front=C1") == "OK front=1 gap=2 rear=2"
     expect send("bo", "REMEASURE C1 thickness=3 radius=1") == "OK"
     expect send("ann", "NEXT") == "SET 1 front=C1 gap=S1 rear=F1 | focus=-2 spherical=-1"
-    expect send("bo", "REMEASURE C1 thickness=3") == "OK"
+    expect send("bo", "REMOVE C1\nADD C1 crown thickness=3") == "OK\nOK"
     expect send("ann", "NEXT 1") == "ERR unmeasured C1"
     expect send("bo", "REMOVE C1") == "OK"
     expect send("ann", "NEXT 1") == "ERR no_part C1"

@@ -118,7 +118,12 @@ fn Model.measure(edit self, edit state: State, serial: Serial, edit rng: random.
   }
 
   kind = @stock.get(serial)?.kind else any_kind(edit rng)
-  if @stock.has(serial) {
+  if @stock.get(serial) is some(part) {
+    if part.deviations.keys().first_where(name => not deviations.has(name)) is some(name) {
+      expect state.remeasure(serial, deviations) fails Rejection { reason: :missing, subject: name }
+      return
+    }
+
     state.remeasure(serial, deviations)
   } else {
     state.add_part(serial, kind, deviations)

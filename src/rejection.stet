@@ -15,6 +15,7 @@ pub type Reason =
   | no_assembly  // No assembly has that name.
   | assembled    // The part has gone into an assembly.
   | stale        // The part has been measured again since the draft was offered.
+  | missing      // The part has this measurement, and the request leaves it out.
   | wrong_kind   // The pinned part isn't of the kind that its slot takes.
   | unmeasured   // The pinned part lacks a measurement that the design weighs.
   | no_search    // The session hasn't begun a search.

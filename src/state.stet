@@ -235,7 +235,7 @@ pub fn State.add_part(edit self, serial: Serial, kind: Name, deviations: Deviati
   @stock.insert(serial, Part { kind, deviations, revision: @latest_revision })
 }
 
-// The new deviations replace all of the old ones.
+// The new deviations replace the old ones, and have to include each of their measurements.
 pub fn State.remeasure(edit self, serial: Serial, deviations: Deviations) {
   // **Remeasuring.** No earlier measuring of this part is current any more.
   claim if succeeds and (old self).is_valid() {
@@ -245,7 +245,9 @@ pub fn State.remeasure(edit self, serial: Serial, deviations: Deviations) {
   }
 
   claim succeeds
-    == ((old @stock).row(serial) is not none and (old @assembly_of).row(serial) is none)
+    == ((old @stock).row(serial) is some(earlier)
+      and (old @assembly_of).row(serial) is none
+      and every name, _ in earlier.deviations { deviations.has(name) })
   claim if succeeds {
     (old @stock).row(serial) is some(earlier)
       and @has_measured(serial, earlier.kind, deviations)
@@ -253,6 +255,10 @@ pub fn State.remeasure(edit self, serial: Serial, deviations: Deviations) {
   }
 
   part = @part_in_stock(serial)
+  for name, _ in part.deviations {
+    if not deviations.has(name) { fail Rejection(:missing, name) }
+  }
+
   @latest_revision += 1
   @stock.put(serial, Part { ..part, deviations, revision: @latest_revision })
 }

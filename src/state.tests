@@ -70,12 +70,20 @@ test "a part can't be both in stock and in an assembly" {
 }
 
 test "a part can't change and keep its revision" {
-  expect is_allowed(state => state.remeasure("FREE", Map()))
+  expect is_allowed(state => state.remeasure("FREE", perfect()))
   expect not is_allowed(state => {
-    _ = state.stock.update("FREE", part => part.deviations.clear())
+    _ = state.stock.update("FREE", part => { part.deviations["thickness"] = 1 })
   })
 
   expect not is_allowed(state => { state.latest_revision = 0 })
+}
+
+test "a part can't lose a measurement, even with a new revision" {
+  (deviations, is_whole) = each((perfect(), true), (Deviations(Map()), false))
+  expect is_whole == is_allowed(state => {
+    state.latest_revision += 1
+    state.stock.put("FREE", Part { kind: "crown", deviations, revision: state.latest_revision })
+  })
 }
 
 test "assemblies and designs can't be changed" {

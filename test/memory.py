@@ -87,7 +87,7 @@ def main():
         on_each(clients, lambda client: client.expect(f"CHECK {MOST_OFFERS - 1}"))
 
         # Every search has chosen this part.
-        clients[0].expect(f"REMEASURE {longest_name('L0-', 0)} m=0")
+        clients[0].expect(f"REMEASURE {longest_name('L0-', 0)} m=0 e=0")
         clients[0].expect(f"CHECK {MOST_OFFERS - 1}", f"ERR stale {longest_name('L0-', 0)}")
         timed("large requests", on_each, clients, make_large_requests)
     finally:
