@@ -894,6 +894,41 @@ test "a lot can be mended after 1,000 newer drafts, but not after a lot with no 
   })
 }
 
+// The lot has M1 with N1, and M2 with N2.
+fn with_lot_of_twins(scene: fn()) {
+  with_server(() => {
+    for part in ["M1 km t=0", "M2 km t=2", "N1 kn t=1", "N2 kn t=-3"] {
+      expect send("setup", "ADD {part}") == "OK"
+    }
+
+    slots = "SLOT a km\nSLOT b kn"
+    expect send("setup", "DESIGN twin\n{slots}\nTOLERANCE focus -2..3 a.t=1 b.t=1\nEND") == "OK"
+    expect send("ann", "LOT twin 2")
+      == "OK 3\nLOT 2 FULL\nSET 1 a=M1 b=N1 | focus=1\nSET 2 a=M2 b=N2 | focus=-1"
+    scene()
+  })
+}
+
+test "a part that was taken out of a lot isn't put back until it has been remeasured" {
+  with_lot_of_twins(() => {
+    expect send("ann", "ADD N3 kn t=0\nREPLACE N1") == "OK\nSET 3 a=M1 b=N3 | focus=0"
+    expect send("ann", "REPLACE N2\nREPLACE N3") == "ERR no_match N2\nERR no_match N3"
+    expect send("ann", "PART N1\nCHECK 1") == "OK N1 kn t=1\nOK"
+    expect send("ann", "ADD N4 kn t=0\nREPLACE N2") == "OK\nSET 4 a=M2 b=N4 | focus=2"
+    expect send("ann", "REMEASURE N1 t=1\nREPLACE N4") == "OK\nSET 5 a=M2 b=N1 | focus=3"
+  })
+}
+
+test "a part that was taken out of a lot is ordinary stock to a new lot, in any session" {
+  bench = each("ann", "bo")
+  with_lot_of_twins(() => {
+    expect send("ann", "ADD N3 kn t=0\nREPLACE N1") == "OK\nSET 3 a=M1 b=N3 | focus=0"
+    expect send(bench, "REMOVE M2\nREMEASURE M1 t=2\nREMOVE N2") == "OK\nOK\nOK"
+    expect send(bench, "LOT twin 1").ends_with(" a=M1 b=N3 | focus=2")
+    expect send(bench, "REPLACE N3").ends_with(" a=M1 b=N1 | focus=3")
+  })
+}
+
 // ## Connections
 
 test "a line that isn't a command closes the connection, and the lines after it aren't run" {
