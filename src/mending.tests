@@ -32,6 +32,7 @@ data Model {
   stock: Map<Serial, ModelPart> = Map(),
   assembled: Set<Serial> = Set(),
   lot: List<ModelSet> = [],
+  taken_out: Set<Serial> = Set(),  // the parts that left the lot, and haven't been measured since
   draft_count: Int = 0,
 }
 
@@ -47,10 +48,12 @@ fn Model.replace(edit self, named: Serial) -> Text {
   }
 
   var choices = @stock.keys().sorted().filter(each => not @lot.any(it => it.serials.has(each)))
+  choices.retain(each => not @taken_out.has(each))
   if set.measured.has(named) { choices.insert(0, named) }
   for choice in choices {
     serials = set.serials.map(each => if each == named { choice } else { each })
     words = @words_for(serials) else continue
+    if choice != named { @taken_out.add(named) }
     @lot[at] = ModelSet { serials }
     @draft_count += 1
     return "SET {@draft_count} {words}"
@@ -130,6 +133,7 @@ fn Model.measure(edit self, edit state: State, serial: Serial, edit rng: random.
   }
 
   @stock[serial] = ModelPart { kind, deviations }
+  @taken_out.swap_remove(serial)
   for edit set in @lot { set.measured.add(serial) }
 }
 
@@ -145,18 +149,23 @@ fn sets_of(session: Session) -> List<List<Serial>> {
   session.lot.map(draft => draft.stamps.map(stamp => stamp.serial))
 }
 
+fn Model.begin_lot(edit self, edit session: Session, state: State, edit rng: random.Rng) {
+  Saved.write(copy state)
+  _ = session.find_lot("d", 1 + rng.below(3), 100)
+  @lot = sets_of(session).map(serials => ModelSet { serials })
+  @draft_count += @lot.size
+  @taken_out.clear()
+}
+
 test "REPLACE agrees with a plain model, whatever happens to the stock" (seed: u64) {
   var rng = random.new(seed), state = State(), session = Session()
   var model = Model { design: any_design(edit rng) }
   state.add_design("d", model.design)
   for _ in 0..30 { model.measure(edit state, any_serial(edit rng), edit rng) }
 
-  Saved.write(copy state)
-  _ = session.find_lot("d", 1 + rng.below(3), 100)
-  model.lot = sets_of(session).map(serials => ModelSet { serials })
-  model.draft_count = model.lot.size
-
-  for step in 0..30 {
+  model.begin_lot(edit session, state, edit rng)
+  for step in 0..45 {
+    if step == 30 { model.begin_lot(edit session, state, edit rng) }
     in_lot = sets_of(session).flatten()
     serial = if in_lot.is_empty() or rng.below(3) == 0 {
       any_serial(edit rng)
