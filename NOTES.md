@@ -17,6 +17,7 @@ There are none.
 11. The set that `REPLACE` gives me meets every tolerance, with its parts as they're measured then.
 12. `REPLACE` changes only that slot of that set, and never the stock.
 13. `REMEASURE` never drops a measurement.
+14. `REPLACE` never puts back a part that it took out of that lot, unless it has been measured since.
 
 ## Other rules
 - Effects are linear: an error is a sum of whole weights times whole deviations.
@@ -47,7 +48,7 @@ There are none.
 - A session keeps its latest lot until another `LOT` succeeds, even one with no sets. Neither `BUILD` nor newer drafts end it.
 - `REPLACE` never takes a serial number that another set of the lot has, even if that set can no longer be built. It says `no_match` if only such parts would do.
 - To `REPLACE`, as to `CHECK`, a part that was removed and added again has been remeasured. So it stays if it still suits.
-- A part that `REPLACE` took out of the lot is ordinary stock until it's removed, so a later `REPLACE` may put it back.
+- A part that `REPLACE` took out is passed over even if it left only because its new measurements didn't suit that set. It has to be measured again after it left. If only such parts would do, the reply is `no_match`.
 - A set from `REPLACE` doesn't count as offered by the session's search, and pins don't apply to it.
 - `REPLACE` has no work limit, and answers within a second at any size.
 - A `BUILD` or a `REPLACE` whose name or serial number is malformed in itself gets `ERR bad`, as any malformed request does, even if there's no lot.

@@ -64,7 +64,9 @@ pub fn run(edit session: Session, request: Request) -> Text {
     request is :lot(name, wanted, _) and design == name and count == wanted
   }
 
-  claim request is :lot(_, _, _) | :replace(_) or identical(session.lot, old session.lot)
+  claim request is :lot(_, _, _) | :replace(_)
+    or (identical(session.lot, old session.lot)
+      and identical(session.taken_out, old session.taken_out))
 
   // A REPLACE is for the part that was named, and writes nothing.
   claim if succeeds and request is :replace(serial) {

@@ -829,13 +829,14 @@ test "a lot is mended one part at a time, and each set is built under its old nu
   })
 }
 
-test "a part isn't taken from another set of the lot, until that set has let it go" {
+test "a part isn't taken from another set of the lot, until it's let go and remeasured" {
   with_duos(() => {
     expect send("ann", "LOT duo 3") == lot_of_duos
     expect send("bo", "REMEASURE K1 t=-10\nREMOVE K2") == "OK\nOK"
     expect send("ann", "REPLACE K2") == "ERR no_match K2"
     expect send("bo", "ADD K4 kk t=0") == "OK"
     expect send("ann", "REPLACE K1") == "SET 4 a=J1 b=K4 | focus=0"
+    expect send("ann", "REPLACE K2\nREMEASURE K1 t=-10") == "ERR no_match K2\nOK"
     expect send("ann", "REPLACE K2\nBUILD kit") == "SET 5 a=J2 b=K1 | focus=0\nOK"
   })
 }

@@ -3,7 +3,7 @@ import ./designs { Term }
 import ./drafts { Draft, Pick }
 import ./lots
 import ./names { Serial }
-import ./parts { Stamp }
+import ./parts { Revision, Stamp }
 import ./queries { Query }
 import ./rejection { Rejection }
 import ./state { State }
@@ -11,6 +11,10 @@ import ./weights
 
 // Where a part is in a lot.
 pub data Place { set: Size, slot: Size }
+
+// For each part that has been taken out of a lot, the stock's latest revision at that time. It may
+// be chipped, so it's passed over until it's measured again.
+pub type TakenOut = Map<Serial, Revision>
 
 pub fn find_place(lot: [Draft], serial: Serial) -> Place? {
   claim (result is not none) == has_part(lot, serial)
@@ -26,7 +30,7 @@ pub fn find_place(lot: [Draft], serial: Serial) -> Place? {
 }
 
 // Returns the set that can take the place of the old one. The query is for the lot's design.
-pub fn mend(lot: [Draft], place: Place, query: Query, state: State) -> Draft {
+pub fn mend(lot: [Draft], place: Place, query: Query, state: State, taken_out: TakenOut) -> Draft {
   // **Replacing.** The new set is acceptable, with its parts in stock and as they're measured now.
   claim if succeeds { query.may_offer(result, state) }
 
@@ -48,7 +52,7 @@ pub fn mend(lot: [Draft], place: Place, query: Query, state: State) -> Draft {
   spec was = lot[place.set].stamps
   claim if succeeds {
     is_remeasuring(result.stamps[place.slot], was[place.slot])
-      or not has_part(lot, result.stamps[place.slot].serial)
+      or is_spare(result.stamps[place.slot], lot, taken_out)
   }
 
   claim every picks: List<Pick> {
@@ -59,21 +63,21 @@ pub fn mend(lot: [Draft], place: Place, query: Query, state: State) -> Draft {
     }
   }
 
-  // Otherwise it's the first that will do, by serial number.
+  // Otherwise it's the first spare that will do, by serial number.
   claim every picks: List<Pick> {
     if succeeds
         and will_do(picks, was, place.slot, query, state)
-        and not has_part(lot, picks[place.slot].serial) {
+        and is_spare(picks[place.slot].stamp(), lot, taken_out) {
       result.stamps[place.slot].serial == was[place.slot].serial
         or result.stamps[place.slot].serial <= picks[place.slot].serial
     }
   }
 
-  // `no_match` means that no part will do, apart from those that the lot already has.
+  // `no_match` means that no spare will do.
   claim every picks: List<Pick> {
     if fails Rejection { reason: :no_match, subject: _ }
         and will_do(picks, was, place.slot, query, state) {
-      has_part(lot, picks[place.slot].serial)
+      not is_spare(picks[place.slot].stamp(), lot, taken_out)
         and not is_remeasuring(picks[place.slot].stamp(), was[place.slot])
     }
   }
@@ -107,15 +111,18 @@ pub fn mend(lot: [Draft], place: Place, query: Query, state: State) -> Draft {
     if is_remeasured and gap.fill(Pick { serial, part }) is some(draft) { return draft }
   }
 
-  taken = serials_in(lot)
+  in_lot = serials_in(lot)
   for (serial, part) in stock {
-    if not taken.has(serial) and gap.fill(Pick { serial, part }) is some(draft) { return draft }
+    if in_lot.has(serial) { continue }
+    if taken_out.get(serial) is some(then) and part.revision <= then { continue }
+    if gap.fill(Pick { serial, part }) is some(draft) { return draft }
   }
 
   // Both loops have tried every part of the kind.
   prove every (serial, part) in stock {
     if gap.takes(Pick { serial, part }) {
-      has_part(lot, serial) and not is_remeasuring(Pick { serial, part }.stamp(), named)
+      stamp = Pick { serial, part }.stamp()
+      not is_spare(stamp, lot, taken_out) and not is_remeasuring(stamp, named)
     }
   }
 
@@ -193,6 +200,12 @@ pub spec fn has_part(lot: [Draft], serial: Serial) -> Bool {
   any draft in lot {
     any stamp in draft.stamps { stamp.serial == serial }
   }
+}
+
+// The part isn't in the lot, and if it was taken out, it has been measured since.
+spec fn is_spare(stamp: Stamp, lot: [Draft], taken_out: TakenOut) -> Bool {
+  not has_part(lot, stamp.serial)
+    and if taken_out.get(stamp.serial) is some(then) { stamp.revision > then }
 }
 
 pub spec fn stamp_at(lot: [Draft], place: Place) -> Stamp? {

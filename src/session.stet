@@ -28,6 +28,7 @@ pub type Session {
   drafts: Deque<Draft> = Deque(),
   draft_count: Size = 0,
   pub readonly lot: List<Draft> = [],  // the sets of the latest lot, however old their drafts are
+  pub readonly taken_out: mending.TakenOut = Map(),
 }
   claim @drafts.size == min(@draft_count, max_drafts)
   claim lots.share_no_part(@lot)
@@ -134,6 +135,7 @@ pub fn Session.find_lot(
   claim if succeeds {
     last packer.find_lot returned lot
       and identical(@lot, lot.drafts)
+      and @taken_out.is_empty()
       and result.size == lot.drafts.size + 1
       and result[0] == "LOT {lot.drafts.size} {lot.verdict.word}"
       and @draft_count == old @draft_count + lot.drafts.size
@@ -161,14 +163,16 @@ pub fn Session.find_lot(
   }
 
   @lot = lot.drafts
+  @taken_out.clear()
   lines
 }
 
 // It never waits, so the reply is true of the stock at the time that it's given.
 pub fn Session.replace_part(edit self, serial: Serial) -> Text {
   // **Replacing.** It mends the place that has this part, from the stock as the store last gave it.
-  claim before mending.mend(lot, place, query, state) {
+  claim before mending.mend(lot, place, query, state, taken_out) {
     identical(lot, old @lot)
+      and identical(taken_out, old @taken_out)
       and mending.stamp_at(lot, place)?.serial == serial
       and is_latest(state)
       and query.asks_for(state, lot[place.set].design, [])
@@ -176,7 +180,7 @@ pub fn Session.replace_part(edit self, serial: Serial) -> Text {
 
   // The new set takes the old one's place, and is the draft with the next number.
   claim if succeeds {
-    last mending.mend(_, place, query, _) returned draft
+    last mending.mend(_, place, query, _, _) returned draft
       and @lot.size == (old @lot).size
       and (every set, each in old @lot {
         identical(@lot[set], if set == place.set { draft } else { each })
@@ -186,6 +190,17 @@ pub fn Session.replace_part(edit self, serial: Serial) -> Text {
       and result == "SET {@draft_count} {describe_draft(draft, query.design)}"
   }
 
+  // **Taking out.** The part is recorded if it has left its place, and no other is forgotten.
+  claim if succeeds {
+    last mending.mend(_, place, _, now, _) returned draft and every each: Serial {
+      if each == serial and draft.stamps.get(place.slot)?.serial != serial {
+        @taken_out.get(each) == now.latest_revision
+      } else {
+        @taken_out.get(each) == (old @taken_out).get(each)
+      }
+    }
+  }
+
   claim identical(@finder, old @finder)
   claim if fails { identical(self, old self) }
 
@@ -193,8 +208,9 @@ pub fn Session.replace_part(edit self, serial: Serial) -> Text {
   place = mending.find_place(@lot, serial) else fail Rejection(:not_in_lot, serial)
   state = database.state()
   query = Query(state, @lot[place.set].design, [])
-  draft = mending.mend(@lot, place, query, state)
+  draft = mending.mend(@lot, place, query, state, @taken_out)
 
+  if draft.stamps[place.slot].serial != serial { @taken_out[serial] = state.latest_revision }
   @lot[place.set] = draft
   "SET {@keep_draft(draft)} {describe_draft(draft, query.design)}"
 }
