@@ -910,14 +910,17 @@ fn with_lot_of_twins(scene: fn()) {
   })
 }
 
+// This leaves M1 with N3, and M2 with N1.
+fn replace_chipped_twins() {
+  expect send("ann", "ADD N3 kn t=0\nREPLACE N1") == "OK\nSET 3 a=M1 b=N3 | focus=0"
+  expect send("ann", "REPLACE N2\nREPLACE N3") == "ERR no_match N2\nERR no_match N3"
+  expect send("ann", "PART N1\nCHECK 1") == "OK N1 kn t=1\nOK"
+  expect send("ann", "ADD N4 kn t=0\nREPLACE N2") == "OK\nSET 4 a=M2 b=N4 | focus=2"
+  expect send("ann", "REMEASURE N1 t=1\nREPLACE N4") == "OK\nSET 5 a=M2 b=N1 | focus=3"
+}
+
 test "a part that was taken out of a lot isn't put back until it has been remeasured" {
-  with_lot_of_twins(() => {
-    expect send("ann", "ADD N3 kn t=0\nREPLACE N1") == "OK\nSET 3 a=M1 b=N3 | focus=0"
-    expect send("ann", "REPLACE N2\nREPLACE N3") == "ERR no_match N2\nERR no_match N3"
-    expect send("ann", "PART N1\nCHECK 1") == "OK N1 kn t=1\nOK"
-    expect send("ann", "ADD N4 kn t=0\nREPLACE N2") == "OK\nSET 4 a=M2 b=N4 | focus=2"
-    expect send("ann", "REMEASURE N1 t=1\nREPLACE N4") == "OK\nSET 5 a=M2 b=N1 | focus=3"
-  })
+  with_lot_of_twins(replace_chipped_twins)
 }
 
 test "a part that was taken out of a lot is ordinary stock to a new lot, in any session" {
@@ -927,6 +930,30 @@ test "a part that was taken out of a lot is ordinary stock to a new lot, in any 
     expect send(bench, "REMOVE M2\nREMEASURE M1 t=2\nREMOVE N2") == "OK\nOK\nOK"
     expect send(bench, "LOT twin 1").ends_with(" a=M1 b=N3 | focus=2")
     expect send(bench, "REPLACE N3").ends_with(" a=M1 b=N1 | focus=3")
+  })
+}
+
+test "a set's other parts are taken as they're measured now, unless they've gone or don't suit" {
+  with_lot_of_twins(() => {
+    replace_chipped_twins()
+    expect send("ann", "REMEASURE M1 t=1\nREMEASURE N3 t=1") == "OK\nOK"
+    expect send("ann", "REPLACE M1") == "SET 6 a=M1 b=N3 | focus=2"
+    expect send("ann", "CHECK 6\nCHECK 3\nREPLACE N3") == "OK\nERR stale M1\nERR no_match N3"
+    expect send("ann", "REMEASURE M2 t=3\nREMEASURE N1 t=9") == "OK\nOK"
+    expect send("ann", "REPLACE M2\nREPLACE N1") == "ERR no_match M2\nERR no_match N1"
+    expect send("ann", "ADD N5 kn t=-4\nREPLACE N1") == "OK\nSET 7 a=M2 b=N5 | focus=-1"
+    expect send("ann", "BUILD tray\nASSEMBLY tray-2")
+      == "OK\nOK 3\nDESIGN twin\nSLOT a M2 km t=3\nSLOT b N5 kn t=-4"
+
+    expect send("ann", "ADD M3 km t=-2\nLOT twin 1").ends_with("\nSET 8 a=M3 b=N4 | focus=-2")
+    expect send("ann", "REMOVE M3\nREPLACE N4") == "OK\nERR no_part M3"
+    expect send("ann", "ADD M3 {each("kz t=5", "km r=5")}\nREPLACE N4") == "OK\nERR stale M3"
+    expect send("ann", "REMOVE M3\nADD M3 km t=5") == "OK\nOK"
+    expect send("ann", "REPLACE N4") == "SET 9 a=M3 b=N2 | focus=2"
+
+    // A remeasuring that's refused ends no draft.
+    expect send("ann", "REMEASURE M3 tt=5\nCHECK 9") == "ERR missing t\nOK"
+    expect send("ann", "REMEASURE M1 r=0") == "ERR assembled M1"
   })
 }
 
