@@ -40,11 +40,11 @@ fn Model.replace(edit self, named: Serial) -> Text {
   if @lot.is_empty() { return "ERR no_lot session" }
   at = @lot.find_where(set => set.serials.has(named)) else return "ERR not_in_lot {named}"
   set = copy @lot[at]
-  for other in set.serials {
+  for slot, other in set.serials {
     if other == named { continue }
     if @assembled.has(other) { return "ERR assembled {other}" }
-    if not @stock.has(other) { return "ERR no_part {other}" }
-    if set.measured.has(other) { return "ERR stale {other}" }
+    part = @stock.get(other) else return "ERR no_part {other}"
+    if not @suits(part, slot) { return "ERR stale {other}" }
   }
 
   var choices = @stock.keys().sorted().filter(each => not @lot.any(it => it.serials.has(each)))
@@ -60,6 +60,12 @@ fn Model.replace(edit self, named: Serial) -> Text {
   }
 
   "ERR no_match {named}"
+}
+
+fn Model.suits(self, part: ModelPart, slot: Int) -> Bool {
+  terms = @design.tolerances.flat_map(tolerance => tolerance.terms)
+  part.kind == @design.slots[slot].kind
+    and terms.all(term => term.slot != slot or part.deviations.has(term.measurement))
 }
 
 // Returns none if the set isn't acceptable.
@@ -187,6 +193,10 @@ test "REPLACE agrees with a plain model, whatever happens to the stock" (seed: u
     Saved.write(copy state)
     reply = session.replace_part(serial) catch e { "ERR {e.reason.name} {e.subject}" }
     expect reply == model.replace(serial)
+    if reply.starts_with("SET") {
+      expect state.check_stamps(session.draft(model.draft_count).stamps) succeeds
+    }
+
     expect sets_of(session) == model.lot.map(set => set.serials)
     expect Set.of(sets_of(session).flatten()).size == in_lot.size
   }
