@@ -14,8 +14,8 @@ There are none.
 8. Every set in a lot meets every tolerance, and no part is in two of them, even after a `REPLACE`.
 9. I'm told `MOST` only if no larger lot exists.
 10. `BUILD` makes all of its assemblies or none, even through a crash or a race with another bench.
-11. The set that `REPLACE` gives me meets every tolerance, with its parts as they're measured then.
-12. `REPLACE` changes only that slot of that set, and never the stock.
+11. The set that `REPLACE` gives me meets every tolerance, with all its parts as they're measured then.
+12. `REPLACE` changes only that set, whose other slots keep their serial numbers, and never the stock.
 13. `REMEASURE` never drops a measurement.
 14. `REPLACE` never puts back a part that it took out of that lot, unless it has been measured since.
 
@@ -49,6 +49,7 @@ There are none.
 - `REPLACE` never takes a serial number that another set of the lot has, even if that set can no longer be built. It says `no_match` if only such parts would do.
 - To `REPLACE`, as to `CHECK`, a part that was removed and added again has been remeasured. So it stays if it still suits.
 - A part that `REPLACE` took out is passed over even if it left only because its new measurements didn't suit that set. It has to be measured again after it left. If only such parts would do, the reply is `no_match`.
+- To keep a set's parts after remeasuring, `REPLACE` has to name one that was remeasured. If it names one that wasn't, that part is taken out.
 - A set from `REPLACE` doesn't count as offered by the session's search, and pins don't apply to it.
 - `REPLACE` has no work limit, and answers within a second at any size.
 - A `BUILD` or a `REPLACE` whose name or serial number is malformed in itself gets `ERR bad`, as any malformed request does, even if there's no lot.

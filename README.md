@@ -77,9 +77,9 @@ The reply to `LOT` is a listing. Its first line is `LOT n verdict`, and n `SET` 
 
 For two slots of different kinds, `LOT` finds the largest lot, and with up to 500 parts of each, a plain one on an unchanging stock always says `FULL` or `MOST`. For other designs it trades parts between the sets to make as many as it can, and **more may exist.** It then says `MOST` only if there's no set at all, or if a slot or a kind has too few usable parts for another. A step of `LOT` is about the work of 25 steps of `NEXT`, and a plain `LOT` answers within about ten seconds. [NOTES.md](NOTES.md) has what else it promises.
 
-`REPLACE` is for a part that's chipped or remeasured after its lot was laid out. The part may be in stock, removed or assembled. If it has been remeasured since its set was offered, and still suits, it stays, with its new measurements. Otherwise the slot gets the first part in `STOCK`'s order that meets every tolerance, leaving out those that the lot already has. It also passes over a part that an earlier `REPLACE` took out of this lot, until that's remeasured, or removed and added again. The reply is one `SET` line with the next draft number, and comes within a second. That draft takes the old set's place in the lot, and the old one stays an ordinary draft. Nothing is reserved, and a part that's taken out is still in stock. So `REMOVE` a chipped one, or a search, a new lot or another session may take it.
+`REPLACE` is for a part that's chipped or remeasured after its lot was laid out. The part may be in stock, removed or assembled. If it has been remeasured since its set was offered, and still suits, it stays, with its new measurements. Otherwise the slot gets the first part in `STOCK`'s order that meets every tolerance, leaving out those that the lot already has. It also passes over a part that an earlier `REPLACE` took out of this lot, until that's remeasured, or removed and added again. The set's other parts are taken as they're measured now, so one `REPLACE` does for all that were remeasured, and a second asks for another part. The reply is one `SET` line with the next draft number, and comes within a second. That draft takes the old set's place in the lot, and the old one stays an ordinary draft. Nothing is reserved, and a part that's taken out is still in stock. So `REMOVE` a chipped one, or a search, a new lot or another session may take it.
 
-`REPLACE` is refused with the first of these that applies: `no_lot` if there's no lot or it has no sets, `not_in_lot` if no set has the part, what `CHECK` would say of the set's other parts, and `no_match` if no part will do. So a set that has lost two parts can't be mended.
+`REPLACE` is refused with the first of these that applies: `no_lot` if there's no lot or it has no sets, `not_in_lot` if no set has the part, `no_part`, `assembled` or `stale` for the first of the set's other parts that can't be used, and `no_match` if no part will do. Here `stale` means that the part is now of the wrong kind, or lacks a measurement that the design weighs in its slot. So a set that has lost two parts can't be mended.
 
 `BUILD` is refused with the first of these that applies: `no_lot` if there's no lot or it has no sets, `bad` if `name-n` is too long, `exists` with the lowest name that's taken, and what `CHECK` would say of the first set that can't be committed.
 
@@ -107,8 +107,8 @@ The server takes one connection for each 256 MB of the machine's memory, or of `
 - **Commits.** Apart from a failure to save or the check below, a commit succeeds exactly when its name is free and each part is in stock and hasn't been remeasured since the offer. It then takes just those parts. The assembly has the draft's design, and each part in its slot with the very measurements that were judged.
 - **`MOST`.** It means that the stock has no larger lot, counting parts that were added or remeasured while the `LOT` ran. `FULL` is said exactly when there are `count` sets.
 - **Lots.** A lot is for the design and the count that were asked for. When the `LOT` ends, each set meets every tolerance, with its parts in stock and as they're measured then. Each set is kept as the draft with the next number, and the search is left as it was. Only `LOT` and `REPLACE` change the session's lot, and its sets never share a part.
-- **Replacing.** `REPLACE` changes only the slot that has the named part, in only that set of the lot, and saves nothing. The new set meets every tolerance of its design, with its parts in stock and as they're measured then, and its errors are the exact sums. It's kept as the draft with the next number, and the search is left as it was. A refusal leaves the session as it was.
-- **Which part.** If a `REPLACE` succeeds, the named part stays exactly when it has been remeasured and still suits. Otherwise, of the spares that will do, the one with the first serial number is taken. A spare is a part that isn't in the lot, and that `REPLACE` hasn't taken out of it since it was last measured. The search for a part says `no_match` only if there's none.
+- **Replacing.** `REPLACE` changes only the set of the lot that has the named part, leaves its other slots their serial numbers, and saves nothing. The new set meets every tolerance of its design, with its parts in stock and as they're measured then, and its errors are the exact sums. It's kept as the draft with the next number, and the search is left as it was. A refusal leaves the session as it was.
+- **Which part.** If a `REPLACE` succeeds, the named part stays exactly when it has been remeasured and still suits. Otherwise, of the spares that will do, the one with the first serial number is taken. A spare is a part that isn't in the lot, and that `REPLACE` hasn't taken out of it since it was last measured. The search for a part says `no_match`, `no_part` or `stale` only if there's none.
 - **Builds.** A `BUILD` is one change to the store. If it succeeds, each set of the session's lot has become a new assembly, from parts that were in stock and hadn't been remeasured, and no other part has left the stock. That the assemblies are named `name-1` to `name-n` is only tested.
 - **Measuring.** `ADD` and `REMEASURE` save the deviations that they're given, and touch no other part. No request takes a measurement from a part that stays in stock. Remeasuring a part ends the drafts that use it, for good.
 - **Assemblies.** No request can put a serial number in two assemblies, return a used part to stock, give a new assembly other measurements than its parts had, or change an assembly or a design.

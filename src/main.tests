@@ -816,7 +816,7 @@ test "a lot is mended one part at a time, and each set is built under its old nu
 
     // Nor does one that no longer suits.
     expect send("ann", "REMEASURE K1 t=7") == "OK"
-    expect send("ann", "REPLACE J1\nREPLACE K1") == "ERR stale K1\nERR no_match K1"
+    expect send("ann", "REPLACE J1\nREPLACE K1") == "ERR no_match J1\nERR no_match K1"
     expect send("ann", "ADD K7 kk t=-1") == "OK"
     expect send("ann", "REPLACE K1") == "SET 7 a=J1 b=K7 | focus=0"
 

@@ -34,7 +34,7 @@ pub fn mend(lot: [Draft], place: Place, query: Query, state: State, taken_out: T
   // **Replacing.** The new set is acceptable, with its parts in stock and as they're measured now.
   claim if succeeds { query.may_offer(result, state) }
 
-  // Only that slot changes, and its part is in no other set.
+  // The other slots keep their serial numbers, and this one's part is in no other set.
   claim if succeeds {
     differs_only_at(place.slot, result.stamps, lot[place.set].stamps)
   }
@@ -73,9 +73,11 @@ pub fn mend(lot: [Draft], place: Place, query: Query, state: State, taken_out: T
     }
   }
 
-  // `no_match` means that no spare will do.
+  // `no_match`, `no_part` and `stale` each mean that no set will do, either with a spare or with
+  // the part as it has been remeasured.
   claim every picks: List<Pick> {
-    if fails Rejection { reason: :no_match, subject: _ }
+    if fails
+        and not (fails Rejection { reason: :assembled, subject: _ })
         and will_do(picks, was, place.slot, query, state) {
       not is_spare(picks[place.slot].stamp(), lot, taken_out)
         and not is_remeasuring(picks[place.slot].stamp(), was[place.slot])
@@ -84,8 +86,7 @@ pub fn mend(lot: [Draft], place: Place, query: Query, state: State, taken_out: T
 
   stamps = lot[place.set].stamps
   named = stamps[place.slot]
-  others = state.check_stamps(stamps[..place.slot] + stamps[place.slot + 1..])
-  gap = Gap(query, place.slot, others)
+  gap = Gap(query, place.slot, other_parts(stamps, place.slot, query, state))
 
   stock = state.stock_of_kind(query.design.slots[place.slot].kind)
 
@@ -112,21 +113,43 @@ pub fn mend(lot: [Draft], place: Place, query: Query, state: State, taken_out: T
   }
 
   in_lot = serials_in(lot)
-  for (serial, part) in stock {
+  for at, (serial, part) in stock {
+    // Nor has any spare that suits.
+    invariant every row in stock[..at] {
+      pick = Pick { serial: row.0, part: row.1 }
+      not (is_spare(pick.stamp(), lot, taken_out) and gap.takes(pick))
+    }
+
     if in_lot.has(serial) { continue }
     if taken_out.get(serial) is some(then) and part.revision <= then { continue }
     if gap.fill(Pick { serial, part }) is some(draft) { return draft }
   }
 
-  // Both loops have tried every part of the kind.
-  prove every (serial, part) in stock {
-    if gap.takes(Pick { serial, part }) {
-      stamp = Pick { serial, part }.stamp()
-      not is_spare(stamp, lot, taken_out) and not is_remeasuring(stamp, named)
-    }
+  fail Rejection(:no_match, named.serial)
+}
+
+// Returns the parts in every slot of a set but one, as they're measured now.
+fn other_parts(stamps: [Stamp], empty_slot: Size, query: Query, state: State) -> List<Pick> {
+  require empty_slot < stamps.size == query.design.slots.size
+  claim if succeeds {
+    state.has_all(result) and are_around(empty_slot, result, stamps)
   }
 
-  fail Rejection(:no_match, named.serial)
+  claim succeeds
+    or fails Rejection { reason: :assembled, subject: _ }
+    or every picks: List<Pick> { not will_do(picks, stamps, empty_slot, query, state) }
+
+  var others = List<Pick>()
+  for slot, stamp in stamps {
+    invariant state.has_all(others) and are_around(empty_slot, others, stamps[..slot])
+
+    if slot == empty_slot { continue }
+    part = state.part_in_stock(stamp.serial)
+    if query.effects_in(slot, stamp.serial, part) is none { fail Rejection(:stale, stamp.serial) }
+    others.push(Pick { serial: stamp.serial, part })
+  }
+
+  others
 }
 
 fn serials_in(lot: [Draft]) -> Set<Serial> {
@@ -176,7 +199,7 @@ fn Gap.fill(self, pick: Pick) -> Draft? {
 
   picks = @others[..@slot] + [pick] + @others[@slot..]
   Draft.of(@query.design_name, @query.design, @query.pinned, picks)
-    else panic("the other parts are as they were offered, and this isn't one of them")
+    else panic("the other parts suit their slots, and this isn't one of them")
 }
 
 // The sum of the terms of every slot but this one.
@@ -187,7 +210,7 @@ fn error_around(terms: [Term], slot: Size, others: [Pick]) -> Int {
   for term in terms {
     if term.slot == slot { continue }
     part = others[if term.slot < slot { term.slot } else { term.slot - 1 }].part
-    deviation = part.deviations.get(term.measurement) else panic("it's as it was offered")
+    deviation = part.deviations.get(term.measurement) else panic("the part suits its slot")
     total += term.weight * deviation
   }
 
@@ -213,12 +236,21 @@ pub spec fn stamp_at(lot: [Draft], place: Place) -> Stamp? {
 }
 
 pub spec fn differs_only_at(slot: Int, stamps: [Stamp], was: [Stamp]) -> Bool {
-  stamps.size == was.size and every each, stamp in was { each == slot or stamps[each] == stamp }
+  stamps.size == was.size
+    and every each, stamp in was { each == slot or stamps[each].serial == stamp.serial }
 }
 
 // These parts are an acceptable set of the stock, and are the old set's in every other slot.
 spec fn will_do(picks: [Pick], was: [Stamp], slot: Int, query: Query, state: State) -> Bool {
   query.accepts(picks, state) and differs_only_at(slot, drafts.stamps_of(picks), was)
+}
+
+// These parts have the set's serial numbers, in order, apart from the one in this slot.
+spec fn are_around(slot: Int, others: [Pick], stamps: [Stamp]) -> Bool {
+  others.size == (if slot < stamps.size { stamps.size - 1 } else { stamps.size })
+    and every at, pick in others {
+      stamps.get(if at < slot { at } else { at + 1 })?.serial == pick.serial
+    }
 }
 
 spec fn is_remeasuring(stamp: Stamp, was: Stamp) -> Bool {
@@ -250,11 +282,10 @@ proof fn errors_add_up(gap: Gap, pick: Pick) {
   }
 }
 
-// A stamp names one part of the stock, so any set that will do has the gap's other parts.
+// A serial number names one part of the stock, so any set that will do has the gap's other parts.
 proof fn a_set_fills_the_gap(gap: Gap, picks: [Pick], was: [Stamp], state: State) {
   require will_do(picks, was, gap.slot, gap.query, state), state.has_all(gap.others)
-  require gap.others.map(pick => pick.serial)
-    == (was[..gap.slot] + was[gap.slot + 1..]).map(stamp => stamp.serial)
+  require gap.slot < was.size, are_around(gap.slot, gap.others, was)
   claim identical(picks, gap.filled_with(picks[gap.slot]))
 }
 
