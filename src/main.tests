@@ -639,6 +639,53 @@ test "trading makes at least 48 triplets, where one at a time makes 45" {
   })
 }
 
+// ## Stray parts
+
+fn load_ten_lens_design(name: Str, range: Str) {
+  weights = [-5, -4, -4, 1, -3, -1, -1, 5, -2, 5]
+  slots = List.filled_by(10, i => "SLOT l{i + 1} lens\n").join("")
+  terms = List.filled_by(10, i => "l{i + 1}.t={weights[i]}").join(" ")
+  expect send("ann", "DESIGN {name}\n{slots}TOLERANCE focus {range} {terms}\nEND") == "OK"
+}
+
+fn first_reply(search: Str) -> Text { send("ann", "SEARCH {search}\nNEXT").lines()[1] }
+
+test "stray lenses hold no search up, and a set that has them is still offered" {
+  with_many_lenses(() => {
+    load_ten_lens_design("ten", "-10..10")
+    expect send("ann", "ADD L42 lens t=1000") == "OK"
+    expect first_reply("ten").starts_with("SET ")
+    for t in [2000, -100_000, 1000] {
+      expect send("ann", "REMEASURE L42 t={t}") == "OK"
+      expect first_reply("ten").starts_with("SET ")
+    }
+
+    expect first_reply("ten l1=L42") == "NONE"
+    expect send("ann", "ADD L43 lens t=1001") == "OK"
+    expect first_reply("ten").starts_with("SET ")
+    reply = first_reply("ten l1=L42")
+    expect reply.starts_with("SET 6 l1=L42 ") and reply.contains("=L43 ")
+  })
+}
+
+// Loads the design of the triplets, with this range for each tolerance.
+fn load_triplets(name: Str, range: Str) {
+  expect send("ann", triplets.replace("triplets", name).replace("-15..15", range)) == "OK"
+}
+
+test "nor does a stray part of each kind" {
+  set_time_limit(120s)
+  with_server(() => {
+    add_drawn_parts(["ku", "kv", "kw", "kg"], 300)
+    for kind in ["u", "v", "w", "g"] {
+      expect send("ann", "ADD {kind}X k{kind} t=0 r=99999") == "OK"
+    }
+
+    load_triplets("loose", "-15..15")
+    expect send("ann", "SEARCH loose\nNEXT").starts_with("OK u=301 v=301 w=301 g=301\nSET 1 ")
+  })
+}
+
 // ## Building
 
 const assembly_of_c2 = """
