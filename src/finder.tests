@@ -13,11 +13,12 @@ const measurements: List<Name> = ["thickness", "radius"]
 
 fn any_name(edit rng: random.Rng, names: [Name]) -> Name { names[rng.below(names.size)] }
 
-// Some of these lack a measurement.
+// Some of these lack a measurement, and some are far out.
 fn any_deviations(edit rng: random.Rng) -> Deviations {
   var deviations = Map<Name, Deviation>()
   for name in measurements {
     if rng.below(10) > 0 { deviations[name] = rng.below(9) - 4 }
+    if rng.below(15) == 0 { deviations[name] = 100 * (rng.below(3) - 1) }
   }
 
   deviations
@@ -340,4 +341,65 @@ test "once a set is lost with its part, the search goes no further on that plan"
   finder.start_over(Plan(query, state))
   expect finder.next(state, edit steps_left) is :offer(draft) and draft.stamps[0].serial == "B"
   expect finder.next(state, edit steps_left) is :all_offered
+}
+
+// ## Stray parts
+
+// It has up to ten slots and a large stock, and each tolerance weighs everything.
+fn any_large_workshop(edit rng: random.Rng, low: designs.Limit, high: designs.Limit) -> State {
+  var state = State(), tolerances = List<Tolerance>()
+  slots =
+    List.filled_by(3 + rng.below(8), i => Slot { name: "s{i}", kind: any_name(edit rng, kinds) })
+  for t in 0..1 + rng.below(2) {
+    var terms = List<Term>()
+    for slot in 0..slots.size {
+      for measurement in measurements {
+        terms.push(Term { slot, measurement, weight: any_sign(edit rng) * (1 + rng.below(5)) })
+      }
+    }
+
+    tolerances.push(Tolerance { name: "t{t}", low, high, terms })
+  }
+
+  state.add_design("d", Design { slots, tolerances })
+  for i in 0..80 {
+    state.add_part("P{i}", kinds[i % 2], ordinary_deviations(edit rng))
+  }
+
+  state
+}
+
+fn any_sign(edit rng: random.Rng) -> Int { 2 * rng.below(2) - 1 }
+
+fn ordinary_deviations(edit rng: random.Rng) -> Deviations {
+  Map.of(measurements, name => (name, Deviation(rng.below(41) - 20)))
+}
+
+fn add_stray(edit state: State, size: Int, edit rng: random.Rng) {
+  var deviations = ordinary_deviations(edit rng)
+  deviations[any_name(edit rng, measurements)] = any_sign(edit rng) * size
+  state.add_part("X{state.latest_revision}", any_name(edit rng, kinds), deviations)
+}
+
+// The answers to the first few requests of a new search.
+fn first_answers(state: State, step_limit: Size) -> List<Answer> {
+  query = Query(state, "d", [])
+  var finder = Finder(query, Plan(query, state))
+  List.filled_by(5, _ => {
+    var steps_left = step_limit
+    finder.next(state, edit steps_left)
+  })
+}
+
+test "a search finds as many sets in as few steps when up to ten strays are added" (seed: u64) {
+  var rng = random.new(seed)
+  limit = rng.below(12)
+  step_limit = 1 << (5 + rng.below(10))
+  var state = any_large_workshop(edit rng, -limit, limit)
+  offer_count = first_answers(state, step_limit).count(answer => answer is :offer(_))
+  for _ in 0..1 + rng.below(10) {
+    add_stray(edit state, 1000 + rng.below(1000 << rng.below(10)), edit rng)
+  }
+
+  expect first_answers(state, step_limit).count(answer => answer is :offer(_)) >= offer_count
 }
