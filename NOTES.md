@@ -31,7 +31,8 @@ There are none.
 - A removed part's serial number can be added again, but an assembled part's can't.
 - A session is one connection. Its drafts outlast a new `SEARCH`, and end when it closes, when the server restarts, or after eight hours of silence, whether between requests or in the middle of one.
 - Sets come in no promised order. The first tend to be near the middle of the tolerances, but needn't be the best.
-- A step of `NEXT` tries one part in one slot, backs out of one slot, or reports a result. Parts that are ruled out before the search begins take no steps.
+- A step of `NEXT` tries one part in one slot, backs out of one slot, or reports a result. Parts that are ruled out before the search begins take no steps. If the stock has strays, steps that find nothing are matched by as many in the search without them, and those don't count toward the limit.
+- If it's plain at once that there's no set without the strays, the search without them keeps the nearest one, two or four. A pinned part is never left out.
 - A search ends at once if the slots can't each have a part of their own. A part doesn't count for a slot if it breaks a tolerance there even with the most helpful parts in the others.
 - A search also ends at once if a tolerance names just two slots, and no two different parts that count for them meet it. A part that's pinned in another slot doesn't count. Both of these apply again whenever the search starts over.
 - A slot never takes a part if that would leave the others too few that count for them.

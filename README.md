@@ -67,6 +67,12 @@ A request is one line of words, apart from a design. Each gets one reply, and a 
 
 A search leaves each slot a part that it can use. It ends at once if there are too few, or if a tolerance names just two slots and no two parts meet it. One that's hard for any other reason may still say `LIMIT`.
 
+A few *strays*, such as a lens that was entered as 1000 for 10, don't hold up a search for sets of the other parts. `NEXT` also searches the stock without them, with as many steps again, and sets that have them are still offered. This has limits:
+- A stray's effect on some tolerance, in some slot, is outside the rest by more than three times their whole spread.
+- For each slot and tolerance, up to 10 parts count as strays, or a tenth of the parts if that's more, but always fewer than half.
+- The search without them has room for 20,000 parts, shared equally among the slots. So with 4 slots it has them all, and with 32 the first 625 for each.
+- A set that needs strays, such as the partner of a pinned one, can still be slow to find or to rule out, and `NEXT` may say `LIMIT`. Pin the strays that you want.
+
 The reply to `LOT` is a listing. Its first line is `LOT n verdict`, and n `SET` lines follow, in the order of their first slot's serial number. Each is an ordinary draft, and nothing is reserved.
 
 | Verdict | What it means |
@@ -95,7 +101,7 @@ A refusal is `ERR reason subject`, and changes nothing. [src/rejection.stet](src
 | A lot | 500 sets |
 | A session | Its latest 1,000 drafts, its latest lot, and 100,000 sets from one search |
 
-At the largest sizes, a search takes about a second to begin and holds up to 76 MB, a full stock holds 480 MB, and each design 0.7 MB. A `LOT` holds nearly as much as a search while it runs, and the largest `BUILD` makes other requests wait for about a second. Designs and assemblies stay in memory for good.
+At the largest sizes, a search takes about a second to begin and holds up to 80 MB, a full stock holds 480 MB, and each design 0.7 MB. A `LOT` holds nearly as much as a search while it runs, and the largest `BUILD` makes other requests wait for about a second. Designs and assemblies stay in memory for good.
 
 The server takes one connection for each 256 MB of the machine's memory, or of `STET_MEMORY` if that's set. Keep the saved data under a sixth of that memory, or the largest searches may have their connections reset.
 
@@ -131,6 +137,7 @@ These gaps are shared by several of the rules:
 - That a search gets to its end, and starts over only if the stock has changed. These are compared with trying every set of a small, changing stock.
 - That a search ends at once if too few parts are left to fill the slots, counting only those that could meet the tolerances.
 - That it ends at once if no two parts meet a tolerance on two slots, and that no slot holds it up by taking the parts that others need. Both are tried on drawn stocks, and the first with 5,000 parts of each kind.
+- That strays don't hold a search up. On drawn stocks, adding up to ten costs it no set and no step.
 - How many sets a lot gets, and when it says `MOST` and not `LIMIT`. These are compared with trying every lot of a small stock. That it leaves over no set that `NEXT` would find is also tried with 16 slots and 100 parts of a kind.
 - That a `LOT` starts over when the stock changes, and says `LIMIT` with its good sets at a fourth new start or a shutdown.
 - That a `REPLACE` is refused only for the reasons above, and for the first that applies. Its replies are compared with a plain model's, as a small stock changes under a lot.

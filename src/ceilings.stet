@@ -10,7 +10,7 @@ import ./state { State }
 // each slot, and those that could fill all the slots of each kind.
 pub fn by_counting(plan: Plan, query: Query) -> Size {
   proved require identical(plan.query, query)
-  claim is_ceiling(result, query, plan.state)
+  claim if plan.is_new(query) { is_ceiling(result, query, plan.state) }
 
   slots = query.design.slots
   var most = for_slots(plan, [0])
@@ -26,19 +26,22 @@ pub fn by_counting(plan: Plan, query: Query) -> Size {
 fn for_slots(plan: Plan, slots: [Size]) -> Size {
   proved require slots.size > 0 and slots.all_distinct(slot => slot)
   proved require every slot in slots { slot < plan.query.design.slots.size }
-  claim is_ceiling(result, plan.query, plan.state)
+  spec is_new = plan.is_new(plan.query)
+  claim if is_new { is_ceiling(result, plan.query, plan.state) }
 
   var usable = Set<Serial>()
   for done, slot in slots {
     invariant every picks: List<Pick> {
-      if plan.query.accepts(picks, plan.state) { fills_from(picks, slots[..done], usable) }
+      if is_new and plan.query.accepts(picks, plan.state) {
+        fills_from(picks, slots[..done], usable)
+      }
     }
 
     plan.add_usable_parts(slot, edit usable)
   }
 
   prove every sets: List<List<Pick>> {
-    if is_lot(sets, plan.query, plan.state) { sets.size <= usable.size / slots.size }
+    if is_new and is_lot(sets, plan.query, plan.state) { sets.size <= usable.size / slots.size }
   } by {
     spec taken = serials_in(sets, slots)
     a_lot_takes_different_parts(sets, slots, usable, plan.query, plan.state)

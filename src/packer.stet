@@ -152,7 +152,7 @@ fn search_without(
 // This and `plan_without` return none if the server is shutting down.
 fn count_parts(plan: Plan, query: Query) -> Size? {
   proved require identical(plan.query, query)
-  claim if result is some(most) { lots.is_ceiling(most, query, plan.state) }
+  claim if plan.is_new(query) and result is some(most) { lots.is_ceiling(most, query, plan.state) }
 
   cores.compute(() => ceilings.by_counting(plan, query))
 }

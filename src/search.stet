@@ -82,6 +82,9 @@ pub fn Search.resume(edit self, edit steps_left: Size) -> Outcome {
   :out_of_steps
 }
 
+// Whether there are too few parts to fill the levels.
+pub fn Search.is_hopeless(self) -> Bool { @matching is none }
+
 // The start of the choices that it's now working through.
 pub fn Search.path(self) -> [Size] { @cursor.path }
 

@@ -20,7 +20,7 @@ pub const options: listener.Options = listener.Options {
   // Otherwise a client that connects just as a long LOT begins may have to wait for its end.
   queues_new_callers: false,
 
-  // A session holds up to 76 MB, which is a plan and the sets that it has offered, and nearly as
+  // A session holds up to 80 MB, which is a plan and the sets that it has offered, and nearly as
   // much again while a LOT runs. The listener allows it twice this figure. Making a new plan takes
   // 100 MB more for a moment, but only a few are made at once. See test/memory.py.
   memory_per_connection: 128 << 20,

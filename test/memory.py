@@ -42,6 +42,9 @@ def load_kind(kind):
 def load():
     """A plan is largest if each slot has a kind of its own. How much is measured doesn't matter."""
     on_each(range(SLOTS), load_kind)
+
+    # A stray part gives each plan a scout, which makes it larger.
+    Client().expect(f"REMEASURE {longest_name('L0-', PARTS - 1)} m=1000 e=0")
     slots = [f"SLOT s{slot} k{slot}" for slot in range(SLOTS)]
     tolerances = [f"TOLERANCE t{t} 0..0 s0.m=1" for t in range(TOLERANCES)]
     Client().expect("\n".join(["DESIGN largest", *slots, *tolerances, "END"]))

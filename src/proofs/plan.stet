@@ -89,6 +89,10 @@ spec fn error_above(plan: Plan, terms: [Term], picks: [Pick], depth: Int) -> Int
 // **No set is left out.** Each acceptable set of the stock is one of the solutions.
 pub proof fn acceptable_sets_are_solutions(plan: Plan, picks: [Pick]) {
   require plan.query.accepts(picks, plan.state)
+  require every slot, depth in plan.depths {
+    is_level(plan.search.problem.levels[depth], plan.query, slot, plan.state, plan.stamps.value)
+  }
+
   claim any choice: List<Size> {
     plan.stands_for(choice, picks) and plan.search.problem.is_solution(choice)
   }
@@ -100,7 +104,7 @@ pub proof fn acceptable_sets_are_solutions(plan: Plan, picks: [Pick]) {
     plan.stamp_of(depth, position_for(plan, picks, depth)) == picks[slot].stamp()
   } by {
     prove plan.depths.find_where(each => each == depth) == slot
-    prove has_candidate(plan.search.problem.levels[depth], picks[slot], plan.stamps)
+    prove has_candidate(plan.search.problem.levels[depth], picks[slot], plan.stamps.value)
   }
 
   solutions_are_acceptable_sets(plan, choice, picks)
@@ -111,7 +115,7 @@ spec fn position_for(plan: Plan, picks: [Pick], depth: Int) -> Size {
   slot = plan.depths.find_where(each => each == depth) else return 0
   pick = picks.get(slot) else return 0
   level = plan.search.problem.levels.get(depth) else return 0
-  Size.of(level.find_where(each => plan.stamps.get(each.part) == pick.stamp()) else 0) else 0
+  Size.of(level.find_where(each => plan.stamps.value.get(each.part) == pick.stamp()) else 0) else 0
 }
 
 // **Narrowing.** An acceptable set's candidates meet the limits, so none of them is dropped.
