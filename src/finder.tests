@@ -403,3 +403,13 @@ test "a search finds as many sets in as few steps when up to ten strays are adde
 
   expect first_answers(state, step_limit).count(answer => answer is :offer(_)) >= offer_count
 }
+
+test "strays that can't cancel each other don't keep a search from its end" (seed: u64) {
+  var rng = random.new(seed)
+  var state = any_large_workshop(edit rng, 2001, 2100)  // No ordinary set is that far out.
+  for size in [5000, 50_000, 500_000] {
+    if rng.below(3) > 0 { add_stray(edit state, size, edit rng) }
+  }
+
+  expect first_answers(state, 1).all(answer => answer is :none_exists)
+}

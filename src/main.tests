@@ -668,6 +668,21 @@ test "stray lenses hold no search up, and a set that has them is still offered" 
   })
 }
 
+test "stray lenses that nothing can make up for don't keep a search from saying NONE" {
+  with_many_lenses(() => {
+    load_ten_lens_design("far", "700..710")
+    expect first_reply("far") == "NONE"
+    for n, t in [100_000, -371_000] {
+      expect send("ann", "ADD X{n} lens t={t}") == "OK"
+      expect first_reply("far") == "NONE"
+      expect send("ann", "LOT far 1") == "OK 1\nLOT 0 MOST"
+    }
+
+    expect send("ann", "ADD X2 lens t=-140") == "OK"
+    expect first_reply("far").contains("=X2 ")
+  })
+}
+
 // Loads the design of the triplets, with this range for each tolerance.
 fn load_triplets(name: Str, range: Str) {
   expect send("ann", triplets.replace("triplets", name).replace("-15..15", range)) == "OK"
