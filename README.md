@@ -71,6 +71,7 @@ A few *strays*, such as a lens that was entered as 1000 for 10, don't hold up a 
 - A stray's effect on some tolerance, in some slot, is outside the rest by more than three times their whole spread.
 - For each slot and tolerance, up to 10 parts count as strays, or a tenth of the parts if that's more, but always fewer than half.
 - The search without them has room for 20,000 parts, shared equally among the slots. So with 4 slots it has them all, and with 32 the first 625 for each.
+- Of the 16 farthest strays, a search sets aside those that it can quickly tell nothing will make up for, so they don't hold up `NONE` or `DONE` either.
 - A set that needs strays, such as the partner of a pinned one, can still be slow to find or to rule out, and `NEXT` may say `LIMIT`. Pin the strays that you want.
 
 The reply to `LOT` is a listing. Its first line is `LOT n verdict`, and n `SET` lines follow, in the order of their first slot's serial number. Each is an ordinary draft, and nothing is reserved.
@@ -137,7 +138,7 @@ These gaps are shared by several of the rules:
 - That a search gets to its end, and starts over only if the stock has changed. These are compared with trying every set of a small, changing stock.
 - That a search ends at once if too few parts are left to fill the slots, counting only those that could meet the tolerances.
 - That it ends at once if no two parts meet a tolerance on two slots, and that no slot holds it up by taking the parts that others need. Both are tried on drawn stocks, and the first with 5,000 parts of each kind.
-- That strays don't hold a search up. On drawn stocks, adding up to ten costs it no set and no step.
+- That strays don't hold a search up. On drawn stocks, adding up to ten costs it no set and no step, and those that can't cancel each other don't hold up `NONE`.
 - How many sets a lot gets, and when it says `MOST` and not `LIMIT`. These are compared with trying every lot of a small stock. That it leaves over no set that `NEXT` would find is also tried with 16 slots and 100 parts of a kind.
 - That a `LOT` starts over when the stock changes, and says `LIMIT` with its good sets at a fourth new start or a shutdown.
 - That a `REPLACE` is refused only for the reasons above, and for the first that applies. Its replies are compared with a plain model's, as a small stock changes under a lot.

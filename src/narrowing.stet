@@ -182,4 +182,4 @@ spec fn fit(one: Candidate, other: Candidate, t: Int, window: Range) -> Bool {
   one.part != other.part and window.low <= effect_on(one, t) + effect_on(other, t) <= window.high
 }
 
-spec fn effect_on(candidate: Candidate, t: Int) -> Int { candidate.effects.get(t) else 0 }
+pub spec fn effect_on(candidate: Candidate, t: Int) -> Int { candidate.effects.get(t) else 0 }

@@ -8,6 +8,7 @@ import ./names { Serial }
 import ./narrowing
 import ./ordering
 import ./parts { Revision, Stamp }
+import ./placing
 import ./problem { Candidate, Problem, Range, is_selection }
 import ./queries { Query }
 import ./search { Search }
@@ -60,7 +61,7 @@ pub fn Plan.new(query: Query, state: State) -> Plan {
   stray_parts = strays.find(by_slot, query.design.tolerances.size)
     .filter(part => not query.pinned.has(stamps.value[part].serial))
   scout = scout_for(by_slot, stray_parts, stamps, query, state)
-  Plan.of(by_slot, scout, stamps, query, state)
+  Plan.of(by_slot, stray_parts, scout, stamps, query, state)
 }
 
 // The strays are in order, with the nearest first.
@@ -80,7 +81,7 @@ fn scout_for(
     if kept >= stray_parts.size { break }
     left_out = Set.of(stray_parts[kept..])
     levels = by_slot.map(level => sample(level, left_out, max_scout_candidates / by_slot.size))
-    scout = Plan.of(levels, none, stamps, query, state)
+    scout = Plan.of(levels, stray_parts[..kept], none, stamps, query, state)
     if not scout.search.is_hopeless() { return Box.of(scout) }
   }
 
@@ -95,6 +96,7 @@ fn sample(level: [Candidate], left_out: Set<Size>, most: Size) -> List<Candidate
 
 fn Plan.of(
   take by_slot: List<List<Candidate>>,
+  stray_parts: [Size],
   take scout: Box<Plan>?,
   stamps: Frozen<List<Stamp>>,
   query: Query,
@@ -116,6 +118,7 @@ fn Plan.of(
   order = ordering.order_slots(by_slot, limits)
   spec whole = by_slot
   narrowing.narrow(edit by_slot, limits)
+  placing.drop_useless(edit by_slot, limits, stray_parts)
   prove if is_whole {
     every slot, level in by_slot { is_level(level, query, slot, state, stamps.value) }
   } by {

@@ -1,0 +1,141 @@
+// Drops the strays that nothing can make up for. Narrowing keeps a stray that suits two levels,
+// since it seems to cancel itself, and the search would then try it with every set of the rest.
+//
+// So this searches a much smaller problem, in which each stray chooses a *place*: a level of its
+// own, or nowhere. The other parts count only by their spreads.
+part proofs/placing
+
+import ./narrowing { effect_on, is_narrowed, meets, total }
+import ./problem { Candidate, Problem, Range, is_selection }
+import ./search { Search }
+
+// It looks at this many of the farthest strays, each for up to this many steps.
+const max_strays = 16
+const steps_per_stray = 10_000
+
+// The strays are in order, with the nearest first.
+pub fn drop_useless(edit levels: [List<Candidate>], limits: [Range], strays: [Size]) {
+  // **Placing.** It adds no candidate, and drops none that a solution has.
+  claim is_narrowed(levels, old levels, limits)
+
+  if strays.is_empty() { return }
+  useless = find_useless(levels, limits, strays.last_items(max_strays).reversed())
+  if useless.is_empty() { return }
+  for edit level in levels { level.retain(candidate => not useless.has(candidate.part)) }
+
+  narrowing.narrow(edit levels, limits)
+}
+
+fn find_useless(levels: [List<Candidate>], limits: [Range], strays: [Size]) -> List<Size> {
+  require every i, stray in strays { not strays[..i].has(stray) }
+  claim every chosen: List<Candidate> {
+    if solves(chosen, levels, limits) {
+      every candidate in chosen { not result.has(candidate.part) }
+    }
+  }
+
+  spreads = levels.map(level => spreads_without(strays, level, limits.size))
+  windows = windows_for(limits, spreads)
+  var places = List<List<Candidate>>(), useless = List<Size>()
+  for i, stray in strays {
+    invariant places.size == i and every done, each in places {
+      are_places(each, strays[done], levels, spreads, limits.size)
+    }
+
+    places.push(places_for(stray, levels, spreads, limits.size))
+  }
+
+  for i, stray in strays {
+    var somewhere = copy places
+    somewhere[i].retain(place => place.part < levels.size)
+    if is_impossible(somewhere, windows) {
+      prove every chosen: List<Candidate> {
+        if solves(chosen, levels, limits) { depth_of(stray, chosen) is none }
+      } by {
+        a_solution_places_its_strays(chosen, levels, limits, strays, spreads, windows, places)
+        spec placed = places_in(chosen, strays, spreads, places, limits.size)
+        prove if depth_of(stray, chosen) is not none { solves(placed, somewhere, windows) }
+      }
+
+      useless.push(stray)
+    }
+  }
+
+  useless
+}
+
+// For each total, the least and the greatest effect of a level's other parts.
+fn spreads_without(strays: [Size], level: [Candidate], total_count: Size) -> List<Range> {
+  claim are_spreads(result, strays, level, total_count)
+
+  rest = level.filter(candidate => not strays.has(candidate.part))
+  var spreads = List<Range>()
+  for t in 0..total_count { spreads.push(problem.spread_of(rest, t)) }
+
+  spreads
+}
+
+// What the places have to add to each total, if the other parts are to bring it within its limits.
+fn windows_for(limits: [Range], spreads: [List<Range>]) -> List<Range> {
+  claim are_windows(result, limits, spreads)
+
+  var windows = List<Range>()
+  for t, limit in limits {
+    var window = limit
+    for each in spreads {
+      window = Range { low: window.low - each[t].high, high: window.high - each[t].low }
+    }
+
+    windows.push(window)
+  }
+
+  windows
+}
+
+// A place's `part` is its depth, so no two strays take the same one, and each has a nowhere of its
+// own. Its effects are how much more the stray adds there than the least of the other parts.
+fn places_for(
+  stray: Size,
+  levels: [List<Candidate>],
+  spreads: [List<Range>],
+  total_count: Size,
+) -> List<Candidate> {
+  claim are_places(result, stray, levels, spreads, total_count)
+
+  nowhere = Candidate { part: levels.size + stray, effects: List.filled(total_count, 0) }
+  var places: List<Candidate> = [nowhere]
+  for depth, level in levels {
+    for candidate in level {
+      if candidate.part == stray {
+        places.push(place_at(depth, candidate, spreads, total_count))
+      }
+    }
+  }
+
+  places
+}
+
+fn place_at(depth: Size, stray: Candidate, spreads: [List<Range>], total_count: Size) -> Candidate {
+  claim is_place(result, depth, stray, spreads, total_count)
+
+  var effects = List<Int>()
+  for t in 0..total_count { effects.push(stray.effects[t] - spreads[depth][t].low) }
+
+  Candidate { part: depth, effects }
+}
+
+// Returns false if it can't tell in time.
+fn is_impossible(levels: [List<Candidate>], limits: [Range]) -> Bool {
+  claim every chosen: List<Candidate> { not (result and solves(chosen, levels, limits)) }
+
+  var search = Search(Problem(levels, limits)), steps_left: Size = steps_per_stray
+  prove every chosen: List<Candidate> {
+    if solves(chosen, levels, limits) {
+      any choice: List<Size> { search.is_pending(choice) }
+    }
+  } by {
+    a_selection_has_a_choice(search.problem, chosen)
+  }
+
+  search.resume(edit steps_left) is :exhausted
+}
