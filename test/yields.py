@@ -1,6 +1,8 @@
 #!/usr/bin/env python3
 """Checks how many sets a plain LOT gets from large stocks, where the tolerances are tight."""
-from harness import Client, start_server
+import random
+
+from harness import Client, parse_set, start_server, timed
 
 
 def add_drawn_parts(client, prefix, count, reach):
@@ -48,10 +50,46 @@ def check_known_stocks(client):
     expect_lot(client, "wide", 350, 350)
 
 
+def make_one_at_a_time(client, design):
+    assert client.ask(f"SEARCH {design}").startswith("OK")
+    count = 0
+    while (reply := client.ask("NEXT")).startswith("SET "):
+        count += 1
+        client.expect(f"COMMIT {parse_set(reply)[0]} {design}-{count}")
+
+    return count
+
+
+def check_drawn_stock(client, rng, slot_count):
+    """Exact tolerances on a few slots suit a search better than trading. Some kinds have a stray."""
+    name = f"d{slot_count}"
+    kinds = [f"{name}-{slot}" for slot in range(slot_count)]
+    count, reach = rng.randint(300, 500), rng.randint(10, 25)
+    for kind in kinds:
+        for n in range(count):
+            t = 99_999 if n == 0 and rng.randrange(4) == 0 else rng.randint(-reach, reach)
+            client.expect(f"ADD {kind}-{n} {kind} t={t} r={rng.randint(-reach, reach)}")
+
+    lines = [f"SLOT s{slot} {kind}" for slot, kind in enumerate(kinds)]
+    for t, weighed in enumerate([3, 4, 4]):
+        terms = [f"s{slot}.{m}={rng.choice([-1, 1]) * rng.randint(1, 5 - slot)}" for slot in range(weighed) for m in "tr"]
+        lines.append(f"TOLERANCE t{t} 0..0 {' '.join(terms)}")
+
+    client.expect("\n".join([f"DESIGN {name}", *lines, "END"]))
+    verdict, *sets = client.listing(f"LOT {name} 500")
+    singly = make_one_at_a_time(client, name)
+    print(f"{slot_count} slots: {verdict}, and {singly} one at a time", flush=True)
+    assert len(sets) >= singly
+
+
 def main():
     server = start_server()
     try:
-        check_known_stocks(Client())
+        client, rng = Client(), random.Random(1)
+        for slot_count in range(4, 9):
+            timed("a drawn stock", check_drawn_stock, client, rng, slot_count)
+
+        timed("the known stocks", check_known_stocks, client)
     finally:
         server.kill()
 
