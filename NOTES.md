@@ -44,6 +44,7 @@ There are none.
   - For two slots of different kinds, with up to 500 parts of each, it says `FULL` or `MOST`.
   - It never says `LIMIT` if some kind has too few parts for a larger lot, and says `LOT 0 MOST` wherever a new search's first plain `NEXT` would say `NONE`.
   - With up to 16 slots and 100 parts of a kind, a lot that's short of its count leaves over no set that such a `NEXT` would find.
+  - With up to 8 slots and 500 parts of a kind, it gets its count, or at least as many sets as a plain `NEXT` and a `COMMIT` in turn would make before the first reply that isn't a `SET`. So it does whenever there are up to 4,000 parts, counting each once for each slot of its kind.
 - A `LOT` may say `LIMIT` with steps to spare, if trading parts has long gained nothing.
 - A lot's sets are ordinary drafts. They reserve nothing, and the session's search doesn't count them as offered.
 - A session keeps its latest lot until another `LOT` succeeds, even one with no sets. Neither `BUILD` nor newer drafts end it.

@@ -82,7 +82,7 @@ The reply to `LOT` is a listing. Its first line is `LOT n verdict`, and n `SET` 
 | `MOST` | The stock has no larger lot. |
 | `LIMIT` | The sets are good, but a larger lot may exist. More steps may find one. If the stock was changing, ask again. |
 
-For two slots of different kinds, `LOT` finds the largest lot, and with up to 500 parts of each, a plain one on an unchanging stock always says `FULL` or `MOST`. For other designs it trades parts between the sets to make as many as it can, and **more may exist.** It then says `MOST` only if there's no set at all, or if a slot or a kind has too few usable parts for another. A step of `LOT` is about the work of 25 steps of `NEXT`, and a plain `LOT` answers within about ten seconds. [NOTES.md](NOTES.md) has what else it promises.
+For two slots of different kinds, `LOT` finds the largest lot, and with up to 500 parts of each, a plain one on an unchanging stock always says `FULL` or `MOST`. For other designs it trades parts between the sets to make as many as it can, and **more may exist.** It then says `MOST` only if there's no set at all, or if a slot or a kind has too few usable parts for another. With up to 8 slots and 500 parts of a kind, a plain one on an unchanging stock gets its count, or at least as many sets as a plain `NEXT` and a `COMMIT` in turn would. A step of `LOT` is about the work of 25 steps of `NEXT`, or up to 80 for a lot of that size that falls short, and a plain `LOT` answers within about ten seconds. [NOTES.md](NOTES.md) has what else it promises.
 
 `REPLACE` is for a part that's chipped or remeasured after its lot was laid out. The part may be in stock, removed or assembled. If it has been remeasured since its set was offered, and still suits, it stays, with its new measurements. Otherwise the slot gets the first part in `STOCK`'s order that meets every tolerance, leaving out those that the lot already has. It also passes over a part that an earlier `REPLACE` took out of this lot, until that's remeasured, or removed and added again. The set's other parts are taken as they're measured now, so one `REPLACE` does for all that were remeasured, and a second asks for another part. The reply is one `SET` line with the next draft number, and comes within a second. That draft takes the old set's place in the lot, and the old one stays an ordinary draft. Nothing is reserved, and a part that's taken out is still in stock. So `REMOVE` a chipped one, or a search, a new lot or another session may take it.
 
@@ -140,6 +140,7 @@ These gaps are shared by several of the rules:
 - That it ends at once if no two parts meet a tolerance on two slots, and that no slot holds it up by taking the parts that others need. Both are tried on drawn stocks, and the first with 5,000 parts of each kind.
 - That strays don't hold a search up. On drawn stocks, adding up to ten costs it no set and no step, and those that can't cancel each other don't hold up `NONE`.
 - How many sets a lot gets, and when it says `MOST` and not `LIMIT`. These are compared with trying every lot of a small stock. That it leaves over no set that `NEXT` would find is also tried with 16 slots and 100 parts of a kind.
+- That a plain `LOT` does as well as one set at a time. test/yields.py compares the two on drawn stocks, on the built server.
 - That a `LOT` starts over when the stock changes, and says `LIMIT` with its good sets at a fourth new start or a shutdown.
 - That a `REPLACE` is refused only for the reasons above, and for the first that applies. Its replies are compared with a plain model's, as a small stock changes under a lot.
 - That an unknown command leaves a search and its drafts as they were, and closes a connection that has had only refusals.

@@ -3,8 +3,8 @@ import cores
 import ./ceilings
 import ./drafts { Pick }
 import ./lots { Lot, Packing }
-import ./names { Serial }
 import ./pairing
+import ./parts { Stamp }
 import ./plan { Plan, make_plan }
 import ./protocol { plain_next_steps }
 import ./queries { Query }
@@ -14,6 +14,9 @@ import ./work { Work, tries_per_turn }
 
 // What a plan costs for each part that it looks at for each slot, in the largest design.
 const tries_to_plan_a_part = 600
+
+// With larger plans than this, making one for each set could take a plain LOT past ten seconds.
+const max_parts_to_catch_up = 8 * 500
 
 // This keeps a request short while the stock keeps changing, however many steps it has left.
 const max_restarts = 3
@@ -28,9 +31,10 @@ pub fn find_lot(query: Query, count: Size, step_limit: Size) -> Lot {
     identical(packing.query, query) and packing.count == count and is_latest(now)
   }
 
-  var work = Work(step_limit), packing = Packing(query, database.state(), count), restarts = 0
+  var work = Work(step_limit), extra_work = work_to_catch_up(step_limit)
+  var packing = Packing(query, database.state(), count), restarts = 0
   loop {
-    pack(edit packing, edit work)
+    pack(edit packing, edit work, edit extra_work)
     now = database.state()
     lot = packing.lot(now)
     if lot.verdict is not :limit or restarts == max_restarts or work.left == 0 { return lot }
@@ -38,7 +42,7 @@ pub fn find_lot(query: Query, count: Size, step_limit: Size) -> Lot {
 
     restarts += 1
     packing = Packing(query, now, count)
-    work.spend(plan_cost(packing))
+    work.spend(plan_cost(packing.query, packing.state.value))
     for draft in lot.drafts {
       packing.add(draft.stamps)
       work.give_turn()
@@ -46,11 +50,12 @@ pub fn find_lot(query: Query, count: Size, step_limit: Size) -> Lot {
   }
 }
 
-fn pack(edit packing: Packing, edit work: Work) {
+fn pack(edit packing: Packing, edit work: Work, edit extra_work: Work) {
   claim packing.is_like(old packing)
 
   pack_by_plan(edit packing, edit work)
   fill(edit packing, edit work)
+  catch_up(edit packing, edit extra_work)
 }
 
 // The plan is dropped when this returns, which leaves room for those that `fill` makes.
@@ -90,7 +95,8 @@ fn pack_by_plan(edit packing: Packing, edit work: Work) {
 // plain LOT can afford it with 16 slots and 100 parts of a kind. One search more makes up for the
 // last swap's overrun.
 fn reserve_for_fill(packing: Packing, work: Work) -> Size {
-  needed = (packing.goal() - packing.drafts.size + 1) * (plan_cost(packing) + plain_next_steps)
+  needed = (packing.goal() - packing.drafts.size + 1)
+    * (plan_cost(packing.query, packing.state.value) + plain_next_steps)
   if needed <= work.limit / 2 { needed } else { 0 }
 }
 
@@ -103,7 +109,8 @@ fn pack_pairs(edit packing: Packing, plan: Plan, edit work: Work) {
 
   // The cover is only believed once a search has found that there's no set without it.
   cover = Set.of((found.cover else return).map(part => plan.serial_of(part)))
-  if search_without(packing, cover, work.left, edit work) is :exhausted {
+  rest = (copy packing.state.value).without(cover)
+  if first_set(packing.query, rest, work.left, edit work) is :exhausted {
     proof ceilings.by_cover(cover, packing.query, packing.state.value)
     packing.lower_ceiling(cover.size)
   }
@@ -125,31 +132,57 @@ fn adopt_if_larger(edit packing: Packing, plan: Plan, sets: [List<Size>], edit w
 fn fill(edit packing: Packing, edit work: Work) {
   claim packing.is_like(old packing)
 
+  if packing.is_finished() or work.left == 0 { return }
+  var rest = copy packing.state.value
+  for draft in packing.drafts {
+    rest = without_set(rest, draft.stamps)
+    work.give_turn()
+  }
+
   while not packing.is_finished() {
-    :found(stamps) = search_without(packing, packing.used, plain_next_steps, edit work) else return
+    :found(stamps) = first_set(packing.query, rest, plain_next_steps, edit work) else return
     packing.add(stamps)
+    rest = without_set(rest, stamps)
   }
 }
 
-// Looks for a set just as a new search would if these parts had gone.
-fn search_without(
-  packing: Packing,
-  serials: Set<Serial>,
-  try_limit: Size,
-  edit work: Work,
-) -> plan.Outcome {
+fn without_set(take state: State, stamps: [Stamp]) -> State {
+  state.without(Set.of(stamps.map(stamp => stamp.serial)))
+}
+
+// Where tolerances are tight, trading can do far worse than a plain NEXT and a COMMIT in turn. So
+// this makes the very lot that those would, and keeps whichever is larger.
+fn catch_up(edit packing: Packing, edit work: Work) {
+  claim packing.is_like(old packing)
+
+  if packing.is_finished() or packing.drafts.is_empty() { return }
+  if plan_size(packing.query, packing.state.value) > max_parts_to_catch_up { return }
+
+  var one_at_a_time = copy packing
+  one_at_a_time.clear()
+  fill(edit one_at_a_time, edit work)
+  fill(edit packing, edit work)  // Trading may have left no work for this.
+  if one_at_a_time.drafts.size > packing.drafts.size { packing = one_at_a_time }
+}
+
+// This has a limit of its own, so that neither it nor trading can take the other's work. A plain
+// LOT can afford a whole NEXT for each set, with 8 slots and 500 parts of a kind.
+fn work_to_catch_up(step_limit: Size) -> Work { Work(step_limit * 9 / 4) }
+
+// Looks for a set just as a new search would.
+fn first_set(query: Query, state: State, try_limit: Size, edit work: Work) -> plan.Outcome {
   claim if result is :exhausted {
-    ceilings.is_cover(serials, packing.query, packing.state.value)
+    every picks: List<Pick> { not query.accepts(picks, state) }
   }
 
-  cost = plan_cost(packing)
+  cost = plan_cost(query, state)
   if work.left < cost { return :out_of_steps }
-  var plan = plan_without(packing.query, packing.state.value, serials) else return :out_of_steps
+  var plan = make_plan(query, state) else return :out_of_steps
   work.spend(cost)
   first_outcome(edit plan, try_limit, edit work)
 }
 
-// This and `plan_without` return none if the server is shutting down.
+// Returns none if the server is shutting down.
 fn count_parts(plan: Plan, query: Query) -> Size? {
   proved require identical(plan.query, query)
   claim if plan.is_new(query) and result is some(most) { lots.is_ceiling(most, query, plan.state) }
@@ -157,21 +190,11 @@ fn count_parts(plan: Plan, query: Query) -> Size? {
   cores.compute(() => ceilings.by_counting(plan, query))
 }
 
-fn plan_without(query: Query, state: State, serials: Set<Serial>) -> Plan? {
-  claim if result is some(plan) {
-    every picks: List<Pick> {
-      if query.accepts(picks, state) and (every pick in picks { not serials.has(pick.serial) }) {
-        plan.is_pending(picks)
-      }
-    }
-  }
+fn plan_cost(query: Query, state: State) -> Size { tries_to_plan_a_part * plan_size(query, state) }
 
-  cores.compute(() => Plan(query, state.without(serials)))
-}
-
-fn plan_cost(packing: Packing) -> Size {
-  tries_to_plan_a_part
-    * packing.query.design.slots.sum(slot => packing.state.count_of_kind(slot.kind))
+// A part counts once for each slot of its kind.
+fn plan_size(query: Query, state: State) -> Size {
+  query.design.slots.sum(slot => state.count_of_kind(slot.kind))
 }
 
 // Runs a search a turn at a time, as NEXT does.

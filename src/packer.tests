@@ -1,7 +1,8 @@
 // Compares the packer with a plain model that tries every lot, on a stock that doesn't change.
 import random
 import ./designs { Design, Slot, Term, Tolerance }
-import ./names { Name }
+import ./finder { Finder }
+import ./names { Name, Serial }
 import ./parts { Deviation }
 import ./protocol { plain_lot_steps }
 
@@ -28,9 +29,13 @@ fn Shop.state(self) -> State {
 }
 
 fn Shop.lot(self, count: Size, step_limit: Size = plain_lot_steps) -> Lot {
+  @lot_within(count, Work(step_limit), work_to_catch_up(step_limit))
+}
+
+fn Shop.lot_within(self, count: Size, take work: Work, take extra_work: Work) -> Lot {
   state = Frozen.of(@state())
-  var packing = Packing(Query(state.value, "d", []), state, count), work = Work(step_limit)
-  pack(edit packing, edit work)
+  var packing = Packing(Query(state.value, "d", []), state, count)
+  pack(edit packing, edit work, edit extra_work)
   packing.lot(state.value)
 }
 
@@ -183,19 +188,35 @@ test "trading mends the slots that are at fault, and leaves the others alone" {
   }
 
   // There are too few steps for `fill` to do it.
-  expect Shop { design: Design { slots, tolerances }, stock }.lot(22, 20_000).verdict is :full
+  shop = Shop { design: Design { slots, tolerances }, stock }
+  expect shop.lot_within(22, Work(20_000), Work(0)).verdict is :full
 }
 
-test "with 16 slots and 100 parts of a kind, a plain lot can afford a search for each set" {
+// Each slot has a kind of its own, and each kind has just enough parts.
+fn packing_of_size(slot_count: Size, count: Size) -> Packing {
   var rng = random.new(1)
-  var shop = any_shop(edit rng, List.filled_by(16, i => Name("k{i}")), 0)
-  for i in 0..1_600 {
-    shop.stock.push(ModelPart { kind: "k{i % 16}", values: [0, 0] })
+  var shop = any_shop(edit rng, List.filled_by(slot_count, i => Name("k{i}")), 0)
+  for i in 0..slot_count * count {
+    shop.stock.push(ModelPart { kind: "k{i % slot_count}", values: [0, 0] })
   }
 
   state = Frozen.of(shop.state())
-  packing = Packing(Query(state.value, "d", []), state, 100)
-  expect reserve_for_fill(packing, Work(plain_lot_steps)) > 100 * plain_next_steps
+  Packing(Query(state.value, "d", []), state, count)
+}
+
+test "with 16 slots and 100 parts of a kind, a plain lot can afford a search for each set" {
+  expect reserve_for_fill(packing_of_size(16, 100), Work(plain_lot_steps)) > 100 * plain_next_steps
+}
+
+test "with 8 slots and 500 parts of a kind, a plain lot can afford to go one set at a time" {
+  packing = packing_of_size(8, 500)
+  var rest = copy packing.state.value, cost = 0
+  for set in 0..500 {
+    cost += plan_cost(packing.query, rest) + plain_next_steps
+    rest = rest.without(Set.of(List.filled_by(8, slot => Serial("{8 * set + slot}"))))
+  }
+
+  expect cost <= work_to_catch_up(plain_lot_steps).left
 }
 
 test "filling leaves no set over" (seed: u64) {
@@ -207,4 +228,37 @@ test "filling leaves no set over" (seed: u64) {
   lot = packing.lot(state.value)
   check_lot(shop, 500, lot)
   expect without_parts(shop.acceptable_sets(), sets_of(lot).flatten()).is_empty()
+}
+
+// How many sets a bench makes by a plain NEXT and a COMMIT in turn.
+fn count_one_at_a_time(take state: State) -> Int {
+  query = Query(state, "d", [])
+  var bench = Finder(query, Plan(query, state)), count = 0
+  loop {
+    var steps_left: Size = plain_next_steps
+    match bench.next(state, edit steps_left) {
+      :offer(draft) => {
+        count += 1
+        state.commit("job-{count}", draft)
+      }
+      :outdated => bench.start_over(Plan(query, state))
+      :out_of_steps | :none_exists | :all_offered => return count
+    }
+  }
+}
+
+test "however poor a lot trading leaves, it catches up with one set at a time" (seed: u64) {
+  var rng = random.new(seed), work = work_to_catch_up(plain_lot_steps)
+  shop = any_shop(edit rng, List.filled_by(1 + rng.below(3), _ => Name("k{rng.below(3)}")), 18)
+  state = Frozen.of(shop.state())
+  var packing = Packing(Query(state.value, "d", []), state, 500), sets = shop.acceptable_sets()
+  while rng.choice(copy sets) is some(set) {
+    serials = set.map(part => Serial("{part}"))
+    packing.add(serials.map(serial => Pick { serial, part: state.part_in_stock(serial) }.stamp()))
+    sets = without_parts(sets, set)
+  }
+
+  traded = packing.drafts.size
+  catch_up(edit packing, edit work)
+  expect packing.drafts.size == max(traded, count_one_at_a_time(shop.state()))
 }

@@ -12,9 +12,7 @@ import ./plan { make_plan }
 import ./queries { Pin, Query }
 import ./rejection { Rejection }
 import ./state { State, database, is_latest }
-
-// Other connections get a turn after this many steps of a search.
-const steps_per_turn = 20_000
+import ./work { tries_per_turn }
 
 // Making a plan takes no steps, so this is what limits a request's work while the stock keeps
 // changing.
@@ -93,7 +91,7 @@ pub fn Session.next(edit self, step_limit: Size) -> Text {
   edit finder = @finder else fail Rejection(:no_search, "session")
   var steps_left = step_limit, plans_left = max_plans_per_request
   while steps_left > 0 and tasks.yield_now() {
-    var turn: Size = min(steps_left, steps_per_turn)
+    var turn: Size = min(steps_left, tries_per_turn)
     steps_left -= turn
     state = database.state()
     finder.query.check_pins(state)

@@ -201,25 +201,24 @@ pub fn State.stock_of_kind(self, kind: Name) -> List<(Serial, Part)> {
 
 pub fn State.count_of_kind(self, kind: Name) -> Size { @stock.count_by(it => it.kind, kind) }
 
-// Returns a copy in which these parts have left the stock, for searching what would be left.
-pub fn State.without(self, serials: Set<Serial>) -> State {
+// Returns a State in which these parts have left the stock, for searching what would be left.
+pub fn State.without(take self, serials: Set<Serial>) -> State {
   claim every pick: Pick {
-    result.has_in_stock(pick) == (@has_in_stock(pick) and not serials.has(pick.serial))
+    result.has_in_stock(pick) == ((old self).has_in_stock(pick) and not serials.has(pick.serial))
   }
 
-  var rest = copy self
   for serial in serials {
     invariant every each: Serial {
       identical(
-        rest.stock.row(each),
-        if serials.has(each) and not _rest.has(each) { none } else { @stock.row(each) },
+        @stock.row(each),
+        if serials.has(each) and not _rest.has(each) { none } else { (old @stock).row(each) },
       )
     }
 
-    rest.stock.remove(serial)
+    @stock.remove(serial)
   }
 
-  rest
+  self
 }
 
 pub fn State.add_part(edit self, serial: Serial, kind: Name, deviations: Deviations) {

@@ -4,7 +4,8 @@ import tasks
 // Work is counted in *tries*. A try is a step of NEXT, or anything else that takes about as long.
 const tries_per_step = 25
 
-// Other connections get a turn after this many tries.
+// Other connections get a turn after this many tries. NEXT uses it too, since the length of a turn
+// decides whether a search or its scout finds a set first, and a LOT has to find the same one.
 pub const tries_per_turn = 20_000
 
 pub type Work {
