@@ -138,7 +138,7 @@ These gaps are shared by several of the rules:
 - That a search gets to its end, and starts over only if the stock has changed. These are compared with trying every set of a small, changing stock.
 - That a search ends at once if too few parts are left to fill the slots, counting only those that could meet the tolerances.
 - That it ends at once if no two parts meet a tolerance on two slots, and that no slot holds it up by taking the parts that others need. Both are tried on drawn stocks, and the first with 5,000 parts of each kind.
-- That strays don't hold a search up. On drawn stocks, adding up to ten costs it no set and no step, and those that can't cancel each other don't hold up `NONE`.
+- That strays don't hold a search up. On drawn stocks, adding up to ten doesn't delay its first set or stop later ones, and those that can't cancel each other don't hold up `NONE`.
 - How many sets a lot gets, and when it says `MOST` and not `LIMIT`. These are compared with trying every lot of a small stock. That it leaves over no set that `NEXT` would find is also tried with 16 slots and 100 parts of a kind.
 - That a plain `LOT` does as well as one set at a time. test/yields.py compares the two on drawn stocks, on the built server.
 - That a `LOT` starts over when the stock changes, and says `LIMIT` with its good sets at a fourth new start or a shutdown.

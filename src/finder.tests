@@ -382,26 +382,37 @@ fn add_stray(edit state: State, size: Int, edit rng: random.Rng) {
 }
 
 // The answers to the first few requests of a new search.
-fn first_answers(state: State, step_limit: Size) -> List<Answer> {
+fn first_answers(state: State, step_limit: Size, count: Size = 5) -> List<Answer> {
   query = Query(state, "d", [])
   var finder = Finder(query, Plan(query, state))
-  List.filled_by(5, _ => {
+  List.filled_by(count, _ => {
     var steps_left = step_limit
     finder.next(state, edit steps_left)
   })
 }
 
-test "a search finds as many sets in as few steps when up to ten strays are added" (seed: u64) {
+fn check_adding_strays(seed: u64) {
   var rng = random.new(seed)
   limit = rng.below(12)
   step_limit = 1 << (5 + rng.below(10))
   var state = any_large_workshop(edit rng, -limit, limit)
-  offer_count = first_answers(state, step_limit).count(answer => answer is :offer(_))
+  before = first_answers(state, step_limit).map(answer => answer is :offer(_))
   for _ in 0..1 + rng.below(10) {
     add_stray(edit state, 1000 + rng.below(1000 << rng.below(10)), edit rng)
   }
 
-  expect first_answers(state, step_limit).count(answer => answer is :offer(_)) >= offer_count
+  // A later set can take two more requests, since each search passes over those of the other.
+  after = first_answers(state, step_limit, 3 * before.size).map(answer => answer is :offer(_))
+  if before.find(true) is some(first) { expect after[..first + 1].has(true) }
+  expect after.count(is_set => is_set) >= before.count(is_set => is_set)
+}
+
+test "with up to ten strays, the first set comes as soon, and the others follow" (seed: u64) {
+  check_adding_strays(seed)
+}
+
+test "that's so when the scout has to pass over a set that has been offered" {
+  check_adding_strays(3_086_783_566_457_558_423)
 }
 
 test "strays that can't cancel each other don't keep a search from its end" (seed: u64) {
