@@ -4,7 +4,10 @@ A parts server that searches measured lenses and spacers for sets whose errors c
     stet build
     tmp/main --listen 127.0.0.1:7400 --data data
 
-There's no sign-in, so listen only where every caller is trusted.
+There's no sign-in, so listen only where every caller is trusted. Take care over these too:
+- **A server that's started without its data folder begins empty,** and assembled serial numbers can then be added again. Once you have data, set `DATA_THERE=1`, and it will refuse to start without it.
+- **Draft numbers begin again at 1 on each connection.** After you reconnect, an old number may name another set, and `COMMIT` would assemble that one.
+- **A last line with no line ending isn't run,** and gets no reply. End each file that you pipe in with a newline.
 
 ## A session
 Connect over TCP, as with `nc 127.0.0.1 7400`. Here, lines marked `>` are sent, without the mark.
