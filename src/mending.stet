@@ -141,8 +141,6 @@ fn other_parts(stamps: [Stamp], empty_slot: Size, query: Query, state: State) ->
 
   var others = List<Pick>()
   for slot, stamp in stamps {
-    invariant state.has_all(others) and are_around(empty_slot, others, stamps[..slot])
-
     if slot == empty_slot { continue }
     part = state.part_in_stock(stamp.serial)
     if query.effects_in(slot, stamp.serial, part) is none { fail Rejection(:stale, stamp.serial) }

@@ -205,6 +205,7 @@ fn first_outcome(edit plan: Plan, try_limit: Size, edit work: Work) -> plan.Outc
 
   var tries_left = try_limit
   while tries_left > 0 and work.left > 0 {
+    // No turn so far has passed over a set.
     invariant every picks: List<Pick> {
       if (old plan).is_pending(picks) { plan.is_pending(picks) }
     }

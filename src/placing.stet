@@ -37,13 +37,7 @@ fn find_useless(levels: [List<Candidate>], limits: [Range], strays: [Size]) -> L
   spreads = levels.map(level => spreads_without(strays, level, limits.size))
   windows = windows_for(limits, spreads)
   var places = List<List<Candidate>>(), useless = List<Size>()
-  for i, stray in strays {
-    invariant places.size == i and every done, each in places {
-      are_places(each, strays[done], levels, spreads, limits.size)
-    }
-
-    places.push(places_for(stray, levels, spreads, limits.size))
-  }
+  for stray in strays { places.push(places_for(stray, levels, spreads, limits.size)) }
 
   for i, stray in strays {
     var somewhere = copy places

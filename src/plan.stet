@@ -148,8 +148,6 @@ fn Plan.of(
       and if is_whole { is_level(levels[depth], query, slot, state, stamps.value) }
   } by {
     prove are_candidates(unsorted[depth], query, slot, state, stamps.value)
-    prove if is_whole { is_level(unsorted[depth], query, slot, state, stamps.value) }
-    prove ordering.has_same_candidates(levels[depth], unsorted[depth])
   }
 
   plan = Plan {

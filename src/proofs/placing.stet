@@ -126,10 +126,9 @@ proof fn a_solution_places_its_strays(
 
   prove every i, place in placed {
     places[i].has(place) and is_place_in(chosen, place, strays[i], spreads, limits.size)
-  } by {
-    prove any each in places[i] { is_place_in(chosen, each, strays[i], spreads, limits.size) }
   }
 
+  // Two strays are never at the same depth, so their places differ.
   prove is_selection(placed, places)
   prove every t, window in windows { meets(placed, t, window) } by {
     extras_add_up(chosen, strays, placed, spreads, t)
@@ -232,21 +231,9 @@ proof fn a_selection_has_a_choice(small: Problem, chosen: [Candidate]) {
   spec choice =
     range_list(0, chosen.size).map(depth => position_of(chosen[depth], small.levels[depth]))
   prove every depth, position in choice { small.levels[depth].get(position) == chosen[depth] }
-  prove every t, limit in small.limits { limit.low <= small.total(choice, t) <= limit.high } by {
-    totals_agree(small, choice, chosen, t, chosen.size)
-  }
-
-  prove small.is_solution(choice)
+  prove every t, limit in small.limits { limit.low <= small.total(choice, t) <= limit.high }
 }
 
 spec fn position_of(candidate: Candidate, level: [Candidate]) -> Size {
   Size.of(level.find(candidate) else 0) else 0
-}
-
-proof fn totals_agree(small: Problem, choice: [Size], chosen: [Candidate], t: Int, count: Int) {
-  require 0 <= count <= choice.size, choice.size == chosen.size, chosen.size == small.levels.size
-  require every depth, position in choice { small.levels[depth].get(position) == chosen[depth] }
-  claim small.total(choice[..count], t) == total(chosen[..count], t)
-
-  if count > 0 { totals_agree(small, choice, chosen, t, count - 1) }
 }

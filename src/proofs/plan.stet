@@ -103,7 +103,10 @@ pub proof fn acceptable_sets_are_solutions(plan: Plan, picks: [Pick]) {
   prove every slot, depth in plan.depths {
     plan.stamp_of(depth, position_for(plan, picks, depth)) == picks[slot].stamp()
   } by {
+    // Only this slot has that depth.
     prove plan.depths.find_where(each => each == depth) == slot
+
+    // Narrowing kept the part, since this set has it.
     prove has_candidate(plan.search.problem.levels[depth], picks[slot], plan.stamps.value)
   }
 
