@@ -216,14 +216,15 @@ fn with_many_lenses(scene: fn()) {
   })
 }
 
-fn load_six_lens_design(name: Str, rest: [Str]) {
-  lens_slots = List.filled_by(6, i => "SLOT l{i + 1} lens\n").join("")
+// The design begins with slots for this many lenses, which are named l1, l2 and so on.
+fn load_lens_design(name: Str, lens_count: Size, rest: [Str]) {
+  lens_slots = List.filled_by(lens_count, i => "SLOT l{i + 1} lens\n").join("")
   expect send("ann", "DESIGN {name}\n{lens_slots}{rest.join("\n")}\nEND") == "OK"
 }
 
 test "the only spacer that suits a slot is left for it" {
   with_many_lenses(() => {
-    load_six_lens_design("one", [
+    load_lens_design("one", 6, [
       "SLOT front spacer",
       "SLOT back spacer",
       "TOLERANCE focus -10..10 {six_lenses} front.len=60 back.len=1",
@@ -240,7 +241,7 @@ test "the only spacer that suits a slot is left for it" {
 test "two slots don't take both of the spacers that suit a third" {
   with_many_lenses(() => {
     expect send("ann", "ADD S6 spacer len=1") == "OK"
-    load_six_lens_design("two", [
+    load_lens_design("two", 6, [
       "SLOT front spacer",
       "SLOT mid spacer",
       "SLOT back spacer",
@@ -261,7 +262,7 @@ test "the lenses are chosen to cancel a spacer that its slot can really have" {
   more_lenses = List.filled_by(10, i => "m{i}.t=7").join(" ")
   with_many_lenses(() => {
     expect send("ann", "ADD S6 spacer len=0\nREMOVE S3\nREMOVE S5") == "OK\nOK\nOK"
-    load_six_lens_design("long", [
+    load_lens_design("long", 6, [
       more_slots,
       "SLOT front spacer",
       "SLOT mid spacer",
@@ -280,7 +281,7 @@ fn load_mismatched_rings() {
     expect send("ann", "ADD A{n} inner d={4 * n}\nADD B{n} outer d={4 * n + 2}") == "OK\nOK"
   }
 
-  load_six_lens_design("rings", [
+  load_lens_design("rings", 6, [
     "SLOT a inner",
     "SLOT b outer",
     "TOLERANCE focus -10..10 {six_lenses}",
@@ -500,9 +501,9 @@ test "a lot is listed in the order of the stock, whichever sets are found first"
 
 test "a lot is the most if a kind has too few parts for another set, or a slot too few that suit" {
   with_many_lenses(() => {
-    load_six_lens_design("loose", ["TOLERANCE focus -999..999 {six_lenses}"])
+    load_lens_design("loose", 6, ["TOLERANCE focus -999..999 {six_lenses}"])
     expect send("ann", "LOT loose 7").starts_with("OK 7\nLOT 6 MOST\n")
-    load_six_lens_design("aired", ["SLOT back spacer", "TOLERANCE air -2..2 back.len=1"])
+    load_lens_design("aired", 6, ["SLOT back spacer", "TOLERANCE air -2..2 back.len=1"])
     expect send("ann", "LOT aired 7").starts_with("OK 4\nLOT 3 MOST\n")
   })
 }
@@ -516,25 +517,29 @@ test "a lot says at once that there's no set, wherever a search would" {
 
 const pair_sets = ["front=C1 rear=F2 | focus=2", "front=C2 rear=F1 | focus=2"]
 
-// C1 and F1 make the best pair, but leave no other.
-fn with_pairs(scene: fn()) {
-  with_server(() => {
-    for n, t in [0, 2, 9] { expect send("setup", "ADD C{n + 1} crown t={t}") == "OK" }
-    for n, t in [0, 2, 20] { expect send("setup", "ADD F{n + 1} flint t={t}") == "OK" }
+// The thicknesses of C1, C2 and so on, and of F1, F2 and so on. A pair's focus error is their sum.
+data PairStock { crowns: List<Int>, flints: List<Int>, focus: Text = "-2..2" }
 
-    slots = "SLOT front crown\nSLOT rear flint"
-    expect send("setup", "DESIGN pair\n{slots}\nTOLERANCE focus -2..2 front.t=1 rear.t=1\nEND")
-      == "OK"
+fn with_pairs(stock: PairStock, scene: fn()) {
+  with_server(() => {
+    for n, t in stock.crowns { expect send("setup", "ADD C{n + 1} crown t={t}") == "OK" }
+    for n, t in stock.flints { expect send("setup", "ADD F{n + 1} flint t={t}") == "OK" }
+
+    tolerance = "TOLERANCE focus {stock.focus} front.t=1 rear.t=1"
+    expect send("setup", "DESIGN pair\nSLOT front crown\nSLOT rear flint\n{tolerance}\nEND") == "OK"
     scene()
   })
 }
+
+// C1 and F1 make the best pair, but leave no other.
+const crossed_pairs: PairStock = PairStock { crowns: [0, 2, 9], flints: [0, 2, 20] }
 
 fn lot_of_pairs(verdict: Str, first_number: Int) -> Text {
   "OK 3\nLOT 2 {verdict}\nSET {first_number} {pair_sets[0]}\nSET {first_number + 1} {pair_sets[1]}"
 }
 
 test "a lot passes over a pair that would strand the rest, and leaves the search as it was" {
-  with_pairs(() => {
+  with_pairs(crossed_pairs, () => {
     expect send("ann", "LOT pair 3") == lot_of_pairs("MOST", 1)
     expect send("ann", "SEARCH pair") == "OK front=3 rear=3"
     first = send("ann", "NEXT")
@@ -641,18 +646,13 @@ test "trading makes at least 48 triplets, where one at a time makes 45" {
 
 // ## Stray parts
 
-fn load_ten_lens_design(name: Str, range: Str) {
-  weights = [-5, -4, -4, 1, -3, -1, -1, 5, -2, 5]
-  slots = List.filled_by(10, i => "SLOT l{i + 1} lens\n").join("")
-  terms = List.filled_by(10, i => "l{i + 1}.t={weights[i]}").join(" ")
-  expect send("ann", "DESIGN {name}\n{slots}TOLERANCE focus {range} {terms}\nEND") == "OK"
-}
+const ten_lenses = "l1.t=-5 l2.t=-4 l3.t=-4 l4.t=1 l5.t=-3 l6.t=-1 l7.t=-1 l8.t=5 l9.t=-2 l10.t=5"
 
 fn first_reply(search: Str) -> Text { send("ann", "SEARCH {search}\nNEXT").lines()[1] }
 
 test "stray lenses hold no search up, and a set that has them is still offered" {
   with_many_lenses(() => {
-    load_ten_lens_design("ten", "-10..10")
+    load_lens_design("ten", 10, ["TOLERANCE focus -10..10 {ten_lenses}"])
     expect send("ann", "ADD L42 lens t=1000") == "OK"
     expect first_reply("ten").starts_with("SET ")
     for t in [2000, -100_000, 1000] {
@@ -670,7 +670,7 @@ test "stray lenses hold no search up, and a set that has them is still offered" 
 
 test "stray lenses that nothing can make up for don't keep a search from saying NONE" {
   with_many_lenses(() => {
-    load_ten_lens_design("far", "700..710")
+    load_lens_design("far", 10, ["TOLERANCE focus 700..710 {ten_lenses}"])
     expect first_reply("far") == "NONE"
     for n, t in [100_000, -371_000] {
       expect send("ann", "ADD X{n} lens t={t}") == "OK"
@@ -683,11 +683,6 @@ test "stray lenses that nothing can make up for don't keep a search from saying 
   })
 }
 
-// Loads the design of the triplets, with this range for each tolerance.
-fn load_triplets(name: Str, range: Str) {
-  expect send("ann", triplets.replace("triplets", name).replace("-15..15", range)) == "OK"
-}
-
 test "nor does a stray part of each kind" {
   set_time_limit(120s)
   with_server(() => {
@@ -696,8 +691,8 @@ test "nor does a stray part of each kind" {
       expect send("ann", "ADD {kind}X k{kind} t=0 r=99999") == "OK"
     }
 
-    load_triplets("loose", "-15..15")
-    expect send("ann", "SEARCH loose\nNEXT").starts_with("OK u=301 v=301 w=301 g=301\nSET 1 ")
+    expect send("ann", triplets) == "OK"
+    expect send("ann", "SEARCH triplets\nNEXT").starts_with("OK u=301 v=301 w=301 g=301\nSET 1 ")
   })
 }
 
@@ -711,7 +706,7 @@ const assembly_of_c2 = """
   """
 
 test "a lot is built as numbered assemblies, in the order listed" {
-  with_pairs(() => {
+  with_pairs(crossed_pairs, () => {
     expect send("ann", "BUILD run") == "ERR no_lot session"
     expect send("ann", "LOT pair 2") == lot_of_pairs("FULL", 1)
     expect send("bo", "BUILD run") == "ERR no_lot session"
@@ -727,14 +722,14 @@ test "a lot is built as numbered assemblies, in the order listed" {
 }
 
 test "a lot with no sets replaces the one before it" {
-  with_pairs(() => {
+  with_pairs(crossed_pairs, () => {
     expect send("ann", "{stack}\nLOT pair 2") == "OK\n{lot_of_pairs("FULL", 1)}"
     expect send("ann", "LOT stack 2\nBUILD run") == "OK 1\nLOT 0 MOST\nERR no_lot session"
   })
 }
 
 test "one stale set stops the whole lot from being built" {
-  with_pairs(() => {
+  with_pairs(crossed_pairs, () => {
     expect send("ann", "LOT pair 3") == lot_of_pairs("MOST", 1)
     expect send("bo", "REMEASURE F1 t=0") == "OK"
     expect send("ann", "BUILD run\nCHECK 2\nCHECK 1") == "ERR stale F1\nERR stale F1\nOK"
@@ -743,7 +738,7 @@ test "one stale set stops the whole lot from being built" {
 }
 
 test "a build is refused for a long name, then for a taken one, and then for a set" {
-  with_pairs(() => {
+  with_pairs(crossed_pairs, () => {
     load_shims()
     expect send("ann", "LOT pair 2") == lot_of_pairs("FULL", 1)
     first = sets_in(send("bo", "LOT stack 5"))[0][0]
@@ -766,7 +761,7 @@ test "a name has to leave room for the highest number, even if a lower one is ta
 }
 
 test "a lot outlasts a new search and 1,000 newer drafts" {
-  with_pairs(() => {
+  with_pairs(crossed_pairs, () => {
     expect send("ann", "LOT pair 2") == lot_of_pairs("FULL", 1)
     for n in 1..=33 { expect send("ann", "ADD H{n} shim t=0") == "OK" }
 
@@ -793,7 +788,7 @@ fn pairs_assembled() -> Int {
 
 test "when benches race to build, commit or remeasure the same parts, one of them wins" {
   (rival, parts_taken) = each(("BUILD other", 4), ("COMMIT 2 other", 2), ("REMEASURE F1 t=0", 0))
-  with_pairs(() => {
+  with_pairs(crossed_pairs, () => {
     for bench in ["ann", "bo"] { expect send(bench, "LOT pair 2") == lot_of_pairs("FULL", 1) }
 
     (mine, theirs) =
@@ -805,7 +800,7 @@ test "when benches race to build, commit or remeasure the same parts, one of the
 }
 
 test "whatever fails, a build makes all of its assemblies or none, and a confirmed one is kept" {
-  with_pairs(() => {
+  with_pairs(crossed_pairs, () => {
     expect send("ann", "LOT pair 2") == lot_of_pairs("FULL", 1)
     reply = simulate(() => send("ann", "BUILD batch"))
     if is_built("batch") {
@@ -817,7 +812,7 @@ test "whatever fails, a build makes all of its assemblies or none, and a confirm
 }
 
 test "a build that can't be saved says so, and can be tried again" {
-  with_pairs(() => {
+  with_pairs(crossed_pairs, () => {
     expect send("ann", "LOT pair 2") == lot_of_pairs("FULL", 1)
     set_disk_fault(:full)
     expect send("ann", "BUILD batch") == "ERR not_saved change"
@@ -828,194 +823,186 @@ test "a build that can't be saved says so, and can be tried again" {
 
 // ## Replacing
 
-// J1 goes with K1, J2 with K2, and J3 with K3.
-fn with_duos(scene: fn()) {
-  with_server(() => {
-    for n, t in [0, 10, 20] { expect send("setup", "ADD J{n + 1} kj t={t}") == "OK" }
-    for n, t in [0, -10, -20] { expect send("setup", "ADD K{n + 1} kk t={t}") == "OK" }
+// C1 goes with F1, C2 with F2, and C3 with F3.
+const exact_pairs: PairStock = PairStock { crowns: [0, 10, 20], flints: [0, -10, -20] }
 
-    expect send("setup", "DESIGN duo\nSLOT a kj\nSLOT b kk\nTOLERANCE focus -2..2 a.t=1 b.t=1\nEND")
-      == "OK"
-    scene()
-  })
-}
-
-const lot_of_duos = """
+const lot_of_exact_pairs = """
   OK 4
   LOT 3 FULL
-  SET 1 a=J1 b=K1 | focus=0
-  SET 2 a=J2 b=K2 | focus=0
-  SET 3 a=J3 b=K3 | focus=0
+  SET 1 front=C1 rear=F1 | focus=0
+  SET 2 front=C2 rear=F2 | focus=0
+  SET 3 front=C3 rear=F3 | focus=0
   """
 
 test "a lot is mended one part at a time, and each set is built under its old number" {
-  with_duos(() => {
-    expect send("ann", "REPLACE K2") == "ERR no_lot session"
-    expect send("ann", "LOT duo 3") == lot_of_duos
+  with_pairs(exact_pairs, () => {
+    expect send("ann", "REPLACE F2") == "ERR no_lot session"
+    expect send("ann", "LOT pair 3") == lot_of_exact_pairs
     expect send("ann", "REPLACE") == "ERR usage REPLACE"
-    expect send("ann", "REPLACE K9") == "ERR not_in_lot K9"
-    expect send("ann", "REPLACE K2") == "ERR no_match K2"
+    expect send("ann", "REPLACE F9") == "ERR not_in_lot F9"
+    expect send("ann", "REPLACE F2") == "ERR no_match F2"
 
     // A removed part gives way to the first that will do, and not to the best.
-    for part in ["K6 kk t=-10", "K5 kk t=-8", "K4 kk t=-13"] {
+    for part in ["F6 flint t=-10", "F5 flint t=-8", "F4 flint t=-13"] {
       expect send("bo", "ADD {part}") == "OK"
     }
 
-    expect send("bo", "REMOVE K2") == "OK"
-    expect send("ann", "BUILD kit") == "ERR no_part K2"
-    expect send("ann", "REPLACE k2") == "SET 4 a=J2 b=K5 | focus=2"
-    expect send("ann", "CHECK 4\nREPLACE K2") == "OK\nERR not_in_lot K2"
+    expect send("bo", "REMOVE F2") == "OK"
+    expect send("ann", "BUILD kit") == "ERR no_part F2"
+    expect send("ann", "REPLACE f2") == "SET 4 front=C2 rear=F5 | focus=2"
+    expect send("ann", "CHECK 4\nREPLACE F2") == "OK\nERR not_in_lot F2"
 
     // A remeasured part stays if it still suits.
-    expect send("ann", "ADD J0 kj t=0\nREMEASURE J1 t=1") == "OK\nOK"
-    expect send("ann", "REPLACE J1") == "SET 5 a=J1 b=K1 | focus=1"
-    expect send("ann", "CHECK 1") == "ERR stale J1"
+    expect send("ann", "ADD C0 crown t=0\nREMEASURE C1 t=1") == "OK\nOK"
+    expect send("ann", "REPLACE C1") == "SET 5 front=C1 rear=F1 | focus=1"
+    expect send("ann", "CHECK 1") == "ERR stale C1"
 
     // One that's unchanged doesn't, but it's still in stock.
-    expect send("ann", "ADD I7 kj t=19") == "OK"
-    expect send("ann", "REPLACE J3") == "SET 6 a=I7 b=K3 | focus=-1"
-    expect send("ann", "PART J3\nCHECK 3") == "OK J3 kj t=20\nOK"
+    expect send("ann", "ADD B7 crown t=19") == "OK"
+    expect send("ann", "REPLACE C3") == "SET 6 front=B7 rear=F3 | focus=-1"
+    expect send("ann", "PART C3\nCHECK 3") == "OK C3 crown t=20\nOK"
 
     // Nor does one that no longer suits.
-    expect send("ann", "REMEASURE K1 t=7") == "OK"
-    expect send("ann", "REPLACE J1\nREPLACE K1") == "ERR no_match J1\nERR no_match K1"
-    expect send("ann", "ADD K7 kk t=-1") == "OK"
-    expect send("ann", "REPLACE K1") == "SET 7 a=J1 b=K7 | focus=0"
+    expect send("ann", "REMEASURE F1 t=7") == "OK"
+    expect send("ann", "REPLACE C1\nREPLACE F1") == "ERR no_match C1\nERR no_match F1"
+    expect send("ann", "ADD F7 flint t=-1") == "OK"
+    expect send("ann", "REPLACE F1") == "SET 7 front=C1 rear=F7 | focus=0"
 
-    expect send("ann", "BUILD kit\nREPLACE K7") == "OK\nERR assembled J1"
+    expect send("ann", "BUILD kit\nREPLACE F7") == "OK\nERR assembled C1"
     power_loss()
     start([])
-    expect send("cy", "ASSEMBLY kit-1") == "OK 3\nDESIGN duo\nSLOT a J1 kj t=1\nSLOT b K7 kk t=-1"
-    expect send("cy", "ASSEMBLY kit-2") == "OK 3\nDESIGN duo\nSLOT a J2 kj t=10\nSLOT b K5 kk t=-8"
-    expect send("cy", "ASSEMBLY kit-3") == "OK 3\nDESIGN duo\nSLOT a I7 kj t=19\nSLOT b K3 kk t=-20"
+    expect send("cy", "ASSEMBLY kit-1")
+      == "OK 3\nDESIGN pair\nSLOT front C1 crown t=1\nSLOT rear F7 flint t=-1"
+    expect send("cy", "ASSEMBLY kit-2")
+      == "OK 3\nDESIGN pair\nSLOT front C2 crown t=10\nSLOT rear F5 flint t=-8"
+    expect send("cy", "ASSEMBLY kit-3")
+      == "OK 3\nDESIGN pair\nSLOT front B7 crown t=19\nSLOT rear F3 flint t=-20"
   })
 }
 
 test "a part isn't taken from another set of the lot, until it's let go and remeasured" {
-  with_duos(() => {
-    expect send("ann", "LOT duo 3") == lot_of_duos
-    expect send("bo", "REMEASURE K1 t=-10\nREMOVE K2") == "OK\nOK"
-    expect send("ann", "REPLACE K2") == "ERR no_match K2"
-    expect send("bo", "ADD K4 kk t=0") == "OK"
-    expect send("ann", "REPLACE K1") == "SET 4 a=J1 b=K4 | focus=0"
-    expect send("ann", "REPLACE K2\nREMEASURE K1 t=-10") == "ERR no_match K2\nOK"
-    expect send("ann", "REPLACE K2\nBUILD kit") == "SET 5 a=J2 b=K1 | focus=0\nOK"
+  with_pairs(exact_pairs, () => {
+    expect send("ann", "LOT pair 3") == lot_of_exact_pairs
+    expect send("bo", "REMEASURE F1 t=-10\nREMOVE F2") == "OK\nOK"
+    expect send("ann", "REPLACE F2") == "ERR no_match F2"
+    expect send("bo", "ADD F4 flint t=0") == "OK"
+    expect send("ann", "REPLACE F1") == "SET 4 front=C1 rear=F4 | focus=0"
+    expect send("ann", "REPLACE F2\nREMEASURE F1 t=-10") == "ERR no_match F2\nOK"
+    expect send("ann", "REPLACE F2\nBUILD kit") == "SET 5 front=C2 rear=F1 | focus=0\nOK"
   })
 }
 
 test "a part that was removed and added again stays only if it suits" {
   (part, set) = each(
-    ("kk t=-9", "b=K2 | focus=1"),
-    ("kj t=-9", "b=K0 | focus=0"),
-    ("kk r=-9", "b=K0 | focus=0"),
+    ("flint t=-9", "rear=F2 | focus=1"),
+    ("crown t=-9", "rear=F0 | focus=0"),
+    ("flint r=-9", "rear=F0 | focus=0"),
   )
 
-  with_duos(() => {
-    expect send("ann", "LOT duo 3") == lot_of_duos
-    expect send("bo", "ADD K0 kk t=-10\nREMOVE K2\nADD K2 {part}") == "OK\nOK\nOK"
-    expect send("ann", "REPLACE K2") == "SET 4 a=J2 {set}"
+  with_pairs(exact_pairs, () => {
+    expect send("ann", "LOT pair 3") == lot_of_exact_pairs
+    expect send("bo", "ADD F0 flint t=-10\nREMOVE F2\nADD F2 {part}") == "OK\nOK\nOK"
+    expect send("ann", "REPLACE F2") == "SET 4 front=C2 {set}"
   })
 }
 
 test "a replacement leaves the search as it was, and doesn't count as offered by it" {
-  with_duos(() => {
-    expect send("ann", "LOT duo 3") == lot_of_duos
-    expect send("ann", "ADD K4 kk t=2\nSEARCH duo a=J1") == "OK\nOK a=1 b=4"
-    expect send("ann", "NEXT") == "SET 4 a=J1 b=K1 | focus=0"
-    expect send("ann", "REPLACE K1") == "SET 5 a=J1 b=K4 | focus=2"
-    expect send("ann", "NEXT\nNEXT") == "SET 6 a=J1 b=K4 | focus=2\nDONE"
+  with_pairs(exact_pairs, () => {
+    expect send("ann", "LOT pair 3") == lot_of_exact_pairs
+    expect send("ann", "ADD F4 flint t=2\nSEARCH pair front=C1") == "OK\nOK front=1 rear=4"
+    expect send("ann", "NEXT") == "SET 4 front=C1 rear=F1 | focus=0"
+    expect send("ann", "REPLACE F1") == "SET 5 front=C1 rear=F4 | focus=2"
+    expect send("ann", "NEXT\nNEXT") == "SET 6 front=C1 rear=F4 | focus=2\nDONE"
   })
 }
 
 test "a replacement reserves nothing, and a bench that loses the race for it can mend again" {
-  with_duos(() => {
-    expect send("ann", "LOT duo 3") == lot_of_duos
-    expect send("bo", "ADD J4 kj t=10\nADD K4 kk t=-10\nADD K5 kk t=-9") == "OK\nOK\nOK"
-    expect send("ann", "REPLACE K2") == "SET 4 a=J2 b=K4 | focus=0"
-    expect send("bo", "REMOVE K2\nSEARCH duo a=J4 b=K4\nNEXT").contains("\nSET 1 a=J4 b=K4 ")
+  with_pairs(exact_pairs, () => {
+    expect send("ann", "LOT pair 3") == lot_of_exact_pairs
+    expect send("bo", "ADD C4 crown t=10\nADD F4 flint t=-10\nADD F5 flint t=-9") == "OK\nOK\nOK"
+    expect send("ann", "REPLACE F2") == "SET 4 front=C2 rear=F4 | focus=0"
+    expect send("bo", "REMOVE F2\nSEARCH pair front=C4 rear=F4\nNEXT")
+      .contains("\nSET 1 front=C4 rear=F4 ")
 
     replies = simulate(only: [], () => {
       tasks.all(() => send("ann", "BUILD kit"), () => send("bo", "COMMIT 1 job"))
     })
 
-    if replies == ("OK", "ERR assembled K4") { return }
-    expect replies == ("ERR assembled K4", "OK")
-    expect send("ann", "REPLACE K4\nBUILD kit") == "SET 5 a=J2 b=K5 | focus=1\nOK"
+    if replies == ("OK", "ERR assembled F4") { return }
+    expect replies == ("ERR assembled F4", "OK")
+    expect send("ann", "REPLACE F4\nBUILD kit") == "SET 5 front=C2 rear=F5 | focus=1\nOK"
   })
 }
 
 test "a lot can be mended after 1,000 newer drafts, but not after a lot with no sets" {
-  with_duos(() => {
-    expect send("ann", "LOT duo 3") == lot_of_duos
+  with_pairs(exact_pairs, () => {
+    expect send("ann", "LOT pair 3") == lot_of_exact_pairs
     for n in 1..=33 { expect send("ann", "ADD H{n} shim t=0") == "OK" }
 
-    expect send("ann", "ADD K4 kk t=1\n{stack}\nSEARCH stack").starts_with("OK\nOK\nOK")
+    expect send("ann", "ADD F4 flint t=1\n{stack}\nSEARCH stack").starts_with("OK\nOK\nOK")
     expect send("ann", "NEXT\n".repeat(1_000)).count("SET ") == 1_000
-    expect send("ann", "CHECK 1\nREPLACE K1") == "ERR no_draft 1\nSET 1004 a=J1 b=K4 | focus=1"
+    expect send("ann", "CHECK 1\nREPLACE F1")
+      == "ERR no_draft 1\nSET 1004 front=C1 rear=F4 | focus=1"
     expect send("ann", "DESIGN none\nSLOT a prism\nTOLERANCE t 0..0 a.t=1\nEND") == "OK"
-    expect send("ann", "LOT none 1\nREPLACE K4") == "OK 1\nLOT 0 MOST\nERR no_lot session"
+    expect send("ann", "LOT none 1\nREPLACE F4") == "OK 1\nLOT 0 MOST\nERR no_lot session"
   })
 }
 
-// The lot has M1 with N1, and M2 with N2.
-fn with_lot_of_twins(scene: fn()) {
-  with_server(() => {
-    for part in ["M1 km t=0", "M2 km t=2", "N1 kn t=1", "N2 kn t=-3"] {
-      expect send("setup", "ADD {part}") == "OK"
-    }
+// A flint that measures 0 or 1 suits either crown.
+const close_pairs: PairStock = PairStock { crowns: [0, 2], flints: [1, -3], focus: "-2..3" }
 
-    slots = "SLOT a km\nSLOT b kn"
-    expect send("setup", "DESIGN twin\n{slots}\nTOLERANCE focus -2..3 a.t=1 b.t=1\nEND") == "OK"
-    expect send("ann", "LOT twin 2")
-      == "OK 3\nLOT 2 FULL\nSET 1 a=M1 b=N1 | focus=1\nSET 2 a=M2 b=N2 | focus=-1"
-    scene()
-  })
+// The lot has C1 with F1, and C2 with F2. Then F3 takes the place of F1.
+fn chip_first_flint() {
+  expect send("ann", "LOT pair 2")
+    == "OK 3\nLOT 2 FULL\nSET 1 front=C1 rear=F1 | focus=1\nSET 2 front=C2 rear=F2 | focus=-1"
+  expect send("ann", "ADD F3 flint t=0\nREPLACE F1") == "OK\nSET 3 front=C1 rear=F3 | focus=0"
 }
 
-// This leaves M1 with N3, and M2 with N1.
-fn replace_chipped_twins() {
-  expect send("ann", "ADD N3 kn t=0\nREPLACE N1") == "OK\nSET 3 a=M1 b=N3 | focus=0"
-  expect send("ann", "REPLACE N2\nREPLACE N3") == "ERR no_match N2\nERR no_match N3"
-  expect send("ann", "PART N1\nCHECK 1") == "OK N1 kn t=1\nOK"
-  expect send("ann", "ADD N4 kn t=0\nREPLACE N2") == "OK\nSET 4 a=M2 b=N4 | focus=2"
-  expect send("ann", "REMEASURE N1 t=1\nREPLACE N4") == "OK\nSET 5 a=M2 b=N1 | focus=3"
+// This leaves C1 with F3, and C2 with F1.
+fn chip_and_remeasure_flints() {
+  chip_first_flint()
+  expect send("ann", "REPLACE F2\nREPLACE F3") == "ERR no_match F2\nERR no_match F3"
+  expect send("ann", "PART F1\nCHECK 1") == "OK F1 flint t=1\nOK"
+  expect send("ann", "ADD F4 flint t=0\nREPLACE F2") == "OK\nSET 4 front=C2 rear=F4 | focus=2"
+  expect send("ann", "REMEASURE F1 t=1\nREPLACE F4") == "OK\nSET 5 front=C2 rear=F1 | focus=3"
 }
 
 test "a part that was taken out of a lot isn't put back until it has been remeasured" {
-  with_lot_of_twins(replace_chipped_twins)
+  with_pairs(close_pairs, chip_and_remeasure_flints)
 }
 
 test "a part that was taken out of a lot is ordinary stock to a new lot, in any session" {
   bench = each("ann", "bo")
-  with_lot_of_twins(() => {
-    expect send("ann", "ADD N3 kn t=0\nREPLACE N1") == "OK\nSET 3 a=M1 b=N3 | focus=0"
-    expect send(bench, "REMOVE M2\nREMEASURE M1 t=2\nREMOVE N2") == "OK\nOK\nOK"
-    expect send(bench, "LOT twin 1").ends_with(" a=M1 b=N3 | focus=2")
-    expect send(bench, "REPLACE N3").ends_with(" a=M1 b=N1 | focus=3")
+  with_pairs(close_pairs, () => {
+    chip_first_flint()
+    expect send(bench, "REMOVE C2\nREMEASURE C1 t=2\nREMOVE F2") == "OK\nOK\nOK"
+    expect send(bench, "LOT pair 1").ends_with(" front=C1 rear=F3 | focus=2")
+    expect send(bench, "REPLACE F3").ends_with(" front=C1 rear=F1 | focus=3")
   })
 }
 
 test "a set's other parts are taken as they're measured now, unless they've gone or don't suit" {
-  with_lot_of_twins(() => {
-    replace_chipped_twins()
-    expect send("ann", "REMEASURE M1 t=1\nREMEASURE N3 t=1") == "OK\nOK"
-    expect send("ann", "REPLACE M1") == "SET 6 a=M1 b=N3 | focus=2"
-    expect send("ann", "CHECK 6\nCHECK 3\nREPLACE N3") == "OK\nERR stale M1\nERR no_match N3"
-    expect send("ann", "REMEASURE M2 t=3\nREMEASURE N1 t=9") == "OK\nOK"
-    expect send("ann", "REPLACE M2\nREPLACE N1") == "ERR no_match M2\nERR no_match N1"
-    expect send("ann", "ADD N5 kn t=-4\nREPLACE N1") == "OK\nSET 7 a=M2 b=N5 | focus=-1"
+  with_pairs(close_pairs, () => {
+    chip_and_remeasure_flints()
+    expect send("ann", "REMEASURE C1 t=1\nREMEASURE F3 t=1") == "OK\nOK"
+    expect send("ann", "REPLACE C1") == "SET 6 front=C1 rear=F3 | focus=2"
+    expect send("ann", "CHECK 6\nCHECK 3\nREPLACE F3") == "OK\nERR stale C1\nERR no_match F3"
+    expect send("ann", "REMEASURE C2 t=3\nREMEASURE F1 t=9") == "OK\nOK"
+    expect send("ann", "REPLACE C2\nREPLACE F1") == "ERR no_match C2\nERR no_match F1"
+    expect send("ann", "ADD F5 flint t=-4\nREPLACE F1") == "OK\nSET 7 front=C2 rear=F5 | focus=-1"
     expect send("ann", "BUILD tray\nASSEMBLY tray-2")
-      == "OK\nOK 3\nDESIGN twin\nSLOT a M2 km t=3\nSLOT b N5 kn t=-4"
+      == "OK\nOK 3\nDESIGN pair\nSLOT front C2 crown t=3\nSLOT rear F5 flint t=-4"
 
-    expect send("ann", "ADD M3 km t=-2\nLOT twin 1").ends_with("\nSET 8 a=M3 b=N4 | focus=-2")
-    expect send("ann", "REMOVE M3\nREPLACE N4") == "OK\nERR no_part M3"
-    expect send("ann", "ADD M3 {each("kz t=5", "km r=5")}\nREPLACE N4") == "OK\nERR stale M3"
-    expect send("ann", "REMOVE M3\nADD M3 km t=5") == "OK\nOK"
-    expect send("ann", "REPLACE N4") == "SET 9 a=M3 b=N2 | focus=2"
+    expect send("ann", "ADD C3 crown t=-2\nLOT pair 1")
+      .ends_with("\nSET 8 front=C3 rear=F4 | focus=-2")
+    expect send("ann", "REMOVE C3\nREPLACE F4") == "OK\nERR no_part C3"
+    expect send("ann", "ADD C3 {each("prism t=5", "crown r=5")}\nREPLACE F4") == "OK\nERR stale C3"
+    expect send("ann", "REMOVE C3\nADD C3 crown t=5") == "OK\nOK"
+    expect send("ann", "REPLACE F4") == "SET 9 front=C3 rear=F2 | focus=2"
 
     // A remeasuring that's refused ends no draft.
-    expect send("ann", "REMEASURE M3 tt=5\nCHECK 9") == "ERR missing t\nOK"
-    expect send("ann", "REMEASURE M1 r=0") == "ERR assembled M1"
+    expect send("ann", "REMEASURE C3 tt=5\nCHECK 9") == "ERR missing t\nOK"
+    expect send("ann", "REMEASURE C1 r=0") == "ERR assembled C1"
   })
 }
 
