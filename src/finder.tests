@@ -411,7 +411,7 @@ test "with up to ten strays, the first set comes as soon, and the others follow"
   check_adding_strays(seed)
 }
 
-test "that's so when the scout has to pass over a set that has been offered" {
+test "strays stop no set, even if the scout has to pass over one that has been offered" {
   check_adding_strays(3_086_783_566_457_558_423)
 }
 

@@ -683,7 +683,7 @@ test "stray lenses that nothing can make up for don't keep a search from saying 
   })
 }
 
-test "nor does a stray part of each kind" {
+test "a stray part of each kind holds no search up" {
   set_time_limit(120s)
   with_server(() => {
     add_drawn_parts(["ku", "kv", "kw", "kg"], 300)
@@ -1008,13 +1008,8 @@ test "a set's other parts are taken as they're measured now, unless they've gone
 
 // ## Connections
 
-test "a line that isn't a command closes the connection, and the lines after it aren't run" {
-  with_server(() => {
-    reply = write_bytes("stranger", "HELLO\nADD C1 crown\n", 1s)
-    expect reply.bytes() == "ERR unknown command\n"
-    expect reply.is_closed()
-    expect send("ann", "\nPART C1") == "ERR no_part C1"
-  })
+test "a blank line gets no reply" {
+  with_server(() => { expect send("ann", "\nPART C1") == "ERR no_part C1" })
 }
 
 test "a command in lower case costs neither the draft nor the search" {
@@ -1026,9 +1021,10 @@ test "a command in lower case costs neither the draft nor the search" {
   })
 }
 
-test "an unknown command closes a connection that has had only refusals" {
+test "until a request has succeeded, an unknown command hangs up, and no later line is run" {
   (requests, replies) = each(
     ("stock lens\n", "ERR unknown command\n"),
+    ("HELLO\nADD C1 crown\n", "ERR unknown command\n"),
     ("PART nosuch\nhello\nREMOVE S2\n", "ERR no_part NOSUCH\nERR unknown command\n"),
     (
       "\nSEARCH triplet\nNEXT\nhello\nREMOVE S2\n",
@@ -1039,7 +1035,7 @@ test "an unknown command closes a connection that has had only refusals" {
   with_many_lenses(() => {
     reply = write_bytes("stranger", requests, 1s)
     expect reply.bytes() == replies and reply.is_closed()
-    expect send("ann", "PART S2") == "OK S2 spacer len=2"
+    expect send("ann", "PART S2\nPART C1") == "OK S2 spacer len=2\nERR no_part C1"
   })
 }
 

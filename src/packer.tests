@@ -160,7 +160,7 @@ test "for two slots of different kinds, a plain lot is full or the most" (seed: 
 }
 
 // There are too many lots to try them all, but a cover that's wrong would leave the verdict LIMIT.
-test "that's so for longer chains of trades too" (seed: u64) {
+test "a plain lot of pairs is the most, even where that takes long chains of trades" (seed: u64) {
   var rng = random.new(seed)
   expect any_shop(edit rng, ["crown", "flint"], rng.below(120)).lot(500).verdict is :most
 }

@@ -49,14 +49,14 @@ fn Sample.problem(self) -> Problem {
   Problem(levels, limits)
 }
 
-test "it finds what trying every choice does" (sample: Sample, step_limit: StepLimit) {
+test "a search finds what trying every choice does" (sample: Sample, step_limit: StepLimit) {
   var search = Search(sample.problem())
   expected = plain_solutions(search.problem.levels, search.problem.limits)
   expect remaining_solutions(edit search, step_limit) == expected
   expect remaining_solutions(edit search, step_limit) == []
 }
 
-test "if only the parts limit it, every choice that it makes leads to a solution" (sample: Sample) {
+test "if only the parts limit a search, each of its choices leads to a solution" (sample: Sample) {
   var search =
     Search(Problem(sample.problem().levels, List.filled(2, Range { low: -99, high: 99 })))
   solutions = plain_solutions(search.problem.levels, search.problem.limits)
