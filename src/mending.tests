@@ -2,25 +2,12 @@
 import random
 import server/saved_state
 import ./designs { Design, Slot, Tolerance }
+import ./fake_store { FakeStock, FakeStore, Stock }
 import ./names { Name }
 import ./parts { Deviation, Deviations }
 import ./session { Session }
 
-shared type OneState { state: State = State() }
-
-fn OneState.read(self) -> Frozen<State> { Frozen.of(copy @state) }
-fn OneState.write(edit self, take state: State) { @state = state }
-
-shared port Saved = OneState { read, write }
-
-type FakeStore {}
-
-FakeStore is saved_state.Store<State> {
-  fn state(self) -> Frozen<State> { Saved.read() }
-  forward members, jobs, upload_folder, number, turn, take_step, tend_engine
-}
-
-with Saved = OneState {}, saved_state.Store = FakeStore {}
+with Stock = FakeStock(), saved_state.Store = FakeStore {}
 
 data ModelPart { kind: Name, deviations: Deviations }
 
@@ -156,7 +143,7 @@ fn sets_of(session: Session) -> List<List<Serial>> {
 }
 
 fn Model.begin_lot(edit self, edit session: Session, state: State, edit rng: random.Rng) {
-  Saved.write(copy state)
+  Stock.set(copy state)
   _ = session.find_lot("d", 1 + rng.below(3), 100)
   @lot = sets_of(session).map(serials => ModelSet { serials })
   @draft_count += @lot.size
@@ -190,7 +177,7 @@ test "REPLACE agrees with a plain model, whatever happens to the stock" (seed: u
     }
 
     if rng.below(5) == 0 { continue }  // This lets several changes pile up.
-    Saved.write(copy state)
+    Stock.set(copy state)
     reply = session.replace_part(serial) catch e { "ERR {e.reason.name} {e.subject}" }
     expect reply == model.replace(serial)
     if reply.starts_with("SET") {

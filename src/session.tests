@@ -1,11 +1,13 @@
 // A search takes no time in a scene, so nothing can happen there in the middle of a NEXT. These
 // tests use a store whose stock changes between the turns of one request.
-import sim
 import server/saved_state
 import ./designs { Slot, Term, Tolerance }
+import ./fake_store { FakeStock, FakeStore, Read, Stock }
 import ./names { Serial }
 import ./parts { Deviation, Deviations }
 import ./state { State }
+
+with Stock = FakeStock(), saved_state.Store = FakeStore {}
 
 // What happens before a read. Another bench changes the lens C1 or adds a perfect one, and the
 // reader may be canceled too.
@@ -16,39 +18,20 @@ type Change =
   | remove
   | add(Serial)
 
-// Each read of the stock comes after the next of the changes.
-shared type BusyStock { state: State = thick_lens(), changes: Deque<Change> = Deque() }
+// Each read of the stock will come after the next of these changes to the thick lens's stock.
+fn queue_changes(changes: [Change]) {
+  var state = thick_lens()
+  for change in changes {
+    match change {
+      :nothing => {}
+      :remeasure(to) | :remeasure_and_cancel(to) => state.remeasure("C1", thickness(to))
+      :remove => state.remove_part("C1")
+      :add(serial) => state.add_part(serial, "crown", thickness(0))
+    }
 
-fn BusyStock.queue(edit self, changes: [Change]) {
-  for change in changes { @changes.push_back(change) }
-}
-
-fn BusyStock.read(edit self) -> Frozen<State> {
-  change = @changes.pop_front() else :nothing
-  if change is :remeasure_and_cancel(_) { Sim.disconnect(Sim.caller()) }
-  apply(edit @state, change) catch _ { panic("C1 is in stock") }
-  Frozen.of(copy @state)
-}
-
-fn apply(edit state: State, change: Change) {
-  match change {
-    :nothing => {}
-    :remeasure(to) | :remeasure_and_cancel(to) => state.remeasure("C1", thickness(to))
-    :remove => state.remove_part("C1")
-    :add(serial) => state.add_part(serial, "crown", thickness(0))
+    Stock.queue(Read { state: copy state, is_canceled: change is :remeasure_and_cancel(_) })
   }
 }
-
-shared port Stock = BusyStock { queue, read }
-
-type FakeStore {}
-
-FakeStore is saved_state.Store<State> {
-  fn state(self) -> Frozen<State> { Stock.read() }
-  forward members, jobs, upload_folder, number, turn, take_step, tend_engine
-}
-
-with Stock = BusyStock {}, saved_state.Store = FakeStore {}
 
 fn thickness(deviation: Deviation) -> Deviations { Map.of_pairs([(Name("thickness"), deviation)]) }
 
@@ -68,9 +51,10 @@ fn thick_lens() -> State {
 
 // A NEXT reads the stock once for each of its turns.
 fn session_with_turns(changes: [Change], pins: [Pin] = []) -> Session {
+  Stock.set(thick_lens())
   var session = Session()
   expect session.search("singlet", pins) == "OK lens=1"
-  Stock.queue(changes)
+  queue_changes(changes)
   session
 }
 
@@ -116,7 +100,7 @@ test "a NEXT that's canceled between turns says LIMIT" {
 
 // A LOT reads the stock twice as it begins, and then each time that it has done its work.
 fn lot_after(first: Change, meanwhile: [Change], count: Size = 9) -> Text {
-  Stock.queue([first, :nothing] + meanwhile)
+  queue_changes([first, :nothing] + meanwhile)
   var session = Session()
   session.find_lot("singlet", count, 1_000).join("\n")
 }
@@ -126,7 +110,7 @@ test "a lot shows no part that went, and no measurement that was replaced, while
 }
 
 test "a set whose part was measured again while a lot ran is judged again, and can be committed" {
-  Stock.queue([:remeasure(0), :nothing, :remeasure(0)])
+  queue_changes([:remeasure(0), :nothing, :remeasure(0)])
   var session = Session()
   expect session.find_lot("singlet", 1, 1_000) == ["LOT 1 FULL", perfect_set]
   expect Stock.read().check_stamps(session.draft(1).stamps) succeeds
