@@ -1,15 +1,24 @@
 // Compares a Finder with a plain model that tries every set, while the stock changes under it.
 import random
 import ./designs { Design, Slot, Term, Tolerance, Weight }
+import ./drawing { Shape, any_design, measurements }
 import ./names { Name, Serial }
 import ./parts { Deviation, Deviations }
+import ./problem { Range }
 import ./queries { Pin }
 
 // The model has its own copy of the stock.
 data ModelPart { serial: Serial, kind: Name, deviations: Deviations }
 
 const kinds: List<Name> = ["lens", "spacer"]
-const measurements: List<Name> = ["thickness", "radius"]
+
+const shape: Shape = Shape {
+  max_tolerances: 3,
+  skip_one_in: 2,
+  weights: Range { low: -3, high: 3 },
+  lows: Range { low: -10, high: 1 },
+  max_width: 15,
+}
 
 fn any_name(edit rng: random.Rng, names: [Name]) -> Name { names[rng.below(names.size)] }
 
@@ -22,29 +31,6 @@ fn any_deviations(edit rng: random.Rng) -> Deviations {
   }
 
   deviations
-}
-
-fn any_design(edit rng: random.Rng) -> Design {
-  var slots = List<Slot>(), tolerances = List<Tolerance>()
-  for i in 0..1 + rng.below(4) {
-    slots.push(Slot { name: "s{i}", kind: any_name(edit rng, kinds) })
-  }
-
-  for t in 0..1 + rng.below(3) {
-    var terms = List<Term>()
-    for slot in 0..slots.size {
-      for measurement in measurements {
-        if rng.below(2) == 0 {
-          terms.push(Term { slot, measurement, weight: rng.below(7) - 3 })
-        }
-      }
-    }
-
-    low = rng.below(12) - 10
-    tolerances.push(Tolerance { name: "t{t}", low, high: low + rng.below(16), terms })
-  }
-
-  Design { slots, tolerances }
 }
 
 fn is_acceptable(design: Design, set: [ModelPart]) -> Bool {
@@ -122,7 +108,8 @@ fn Workshop.any_pins(self, edit rng: random.Rng, design: Design) -> List<Pin> {
 // Follows one search to its end, with up to `change_count` changes to the stock along the way.
 fn check_search(edit rng: random.Rng, change_count: Size) {
   var shop = Workshop {}, changes_left = change_count, offer_count = 0, is_plan_fresh = true
-  design = any_design(edit rng)
+  slot_kinds = List.filled_by(1 + rng.below(4), _ => any_name(edit rng, kinds))
+  design = any_design(edit rng, slot_kinds, shape)
   shop.state.add_design("d", design)
   for _ in 0..rng.below(10) { shop.add_any_part(edit rng) }
 

@@ -1,10 +1,12 @@
 // Compares REPLACE with a plain model, as a small stock changes under a session's lot.
 import random
 import server/saved_state
-import ./designs { Design, Slot, Tolerance }
+import ./designs { Design }
+import ./drawing { Shape, any_design, measurements }
 import ./fake_store { FakeStock, FakeStore, Stock }
 import ./names { Name }
 import ./parts { Deviation, Deviations }
+import ./problem { Range }
 import ./session { Session }
 
 with Stock = FakeStock(), saved_state.Store = FakeStore {}
@@ -78,32 +80,18 @@ fn Model.words_for(self, serials: [Serial]) -> Text? {
   words.join(" ")
 }
 
-const measurements: List<Name> = ["t", "r"]
+const shape: Shape = Shape {
+  max_tolerances: 2,
+  skip_one_in: 3,
+  weights: Range { low: -2, high: 2 },
+  lows: Range { low: -5, high: 0 },
+  max_width: 9,
+}
 
 fn any_kind(edit rng: random.Rng) -> Name { Name("k{rng.below(2)}") }
 
 // These don't sort as their numbers do.
 fn any_serial(edit rng: random.Rng) -> Serial { Serial("P{rng.below(24)}") }
-
-fn any_design(edit rng: random.Rng) -> Design {
-  slots = List.filled_by(1 + rng.below(4), i => Slot { name: "s{i}", kind: any_kind(edit rng) })
-  var tolerances = List<Tolerance>()
-  for t in 0..1 + rng.below(2) {
-    var terms = List<Term>()
-    for slot in 0..slots.size {
-      for measurement in measurements {
-        if rng.below(3) > 0 {
-          terms.push(Term { slot, measurement, weight: rng.below(5) - 2 })
-        }
-      }
-    }
-
-    low = rng.below(6) - 5
-    tolerances.push(Tolerance { name: "t{t}", low, high: low + rng.below(10), terms })
-  }
-
-  Design { slots, tolerances }
-}
 
 // Remeasures a part, or adds it if it isn't in stock.
 fn Model.measure(edit self, edit state: State, serial: Serial, edit rng: random.Rng) {
@@ -152,7 +140,8 @@ fn Model.begin_lot(edit self, edit session: Session, state: State, edit rng: ran
 
 test "REPLACE agrees with a plain model, whatever happens to the stock" (seed: u64) {
   var rng = random.new(seed), state = State(), session = Session()
-  var model = Model { design: any_design(edit rng) }
+  slot_kinds = List.filled_by(1 + rng.below(4), _ => any_kind(edit rng))
+  var model = Model { design: any_design(edit rng, slot_kinds, shape) }
   state.add_design("d", model.design)
   for _ in 0..30 { model.measure(edit state, any_serial(edit rng), edit rng) }
 

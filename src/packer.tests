@@ -1,9 +1,11 @@
 // Compares the packer with a plain model that tries every lot, on a stock that doesn't change.
 import random
 import ./designs { Design, Slot, Term, Tolerance }
+import ./drawing { Shape, any_design, measurements }
 import ./finder { Finder }
 import ./names { Name, Serial }
 import ./parts { Deviation }
+import ./problem { Range }
 import ./protocol { plain_lot_steps }
 
 // A part that has no value for a measurement lacks it.
@@ -11,7 +13,13 @@ data ModelPart { kind: Name, values: List<Int?> }
 
 data Shop { design: Design, stock: List<ModelPart> }
 
-const measurements: List<Name> = ["t", "r"]
+const shape: Shape = Shape {
+  max_tolerances: 2,
+  skip_one_in: 3,
+  weights: Range { low: -3, high: 3 },
+  lows: Range { low: -6, high: 1 },
+  max_width: 9,
+}
 
 fn Shop.state(self) -> State {
   var state = State()
@@ -86,28 +94,14 @@ fn largest_lot(sets: [List<Int>]) -> Int {
 }
 
 fn any_shop(edit rng: random.Rng, slot_kinds: [Name], part_count: Size) -> Shop {
-  slots = List.filled_by(slot_kinds.size, i => Slot { name: "s{i}", kind: slot_kinds[i] })
-  var tolerances = List<Tolerance>(), stock = List<ModelPart>()
-  for t in 0..1 + rng.below(2) {
-    var terms = List<Term>()
-    for slot in 0..slots.size {
-      for measurement in measurements {
-        if rng.below(3) > 0 {
-          terms.push(Term { slot, measurement, weight: rng.below(7) - 3 })
-        }
-      }
-    }
-
-    low = rng.below(8) - 6
-    tolerances.push(Tolerance { name: "t{t}", low, high: low + rng.below(10), terms })
-  }
-
+  design = any_design(edit rng, slot_kinds, shape)
+  var stock = List<ModelPart>()
   for i in 0..part_count {
     values = measurements.map(_ => if rng.below(20) > 0 { some(rng.below(9) - 4) } else { none })
-    stock.push(ModelPart { kind: slot_kinds[(i + rng.below(2)) % slots.size], values })
+    stock.push(ModelPart { kind: slot_kinds[(i + rng.below(2)) % slot_kinds.size], values })
   }
 
-  Shop { design: Design { slots, tolerances }, stock }
+  Shop { design, stock }
 }
 
 fn any_small_shop(edit rng: random.Rng) -> Shop {
