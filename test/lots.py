@@ -3,33 +3,12 @@
 import random
 import select
 import time
-from concurrent.futures import ThreadPoolExecutor
 
-from harness import MEASUREMENTS, PARTS, SLOTS, TOLERANCES
-from harness import Client, longest_name, parse_set, start_server, timed
+from harness import ALL_CELLS, MEASUREMENTS, PARTS, SLOTS, TOLERANCES
+from harness import Client, add_parts, check_errors, deviation_words, draw_largest_deviations
+from harness import draw_largest_weights, load_design, longest_name, parse_set, running_server, timed
 
 SETS = 500
-
-
-def add_parts(parts):
-    """Each part is a serial number, a kind and its deviations. Several clients save them sooner."""
-    def add(share):
-        client = Client()
-        for serial, kind, deviations in share:
-            words = [f"{longest_name('m', m)}={value}" for m, value in enumerate(deviations)]
-            client.expect(f"ADD {serial} {kind} {' '.join(words)}")
-
-    with ThreadPoolExecutor(4) as pool:
-        list(pool.map(add, [parts[i::4] for i in range(4)]))
-
-
-def load_design(name, kinds, weights, limit):
-    lines = [f"SLOT {longest_name('s', slot)} {kind}" for slot, kind in enumerate(kinds)]
-    for t, row in enumerate(weights):
-        terms = [f"{longest_name('s', s)}.{longest_name('m', m)}={w}" for (s, m), w in row.items()]
-        lines.append(f"TOLERANCE t{t} {-limit}..{limit} {' '.join(terms)}")
-
-    Client().expect("\n".join([f"DESIGN {name}", *lines, "END"]))
 
 
 def check_most_pairs():
@@ -52,11 +31,10 @@ def check_largest_lot(rng):
     """Returns the serial numbers of each assembly that it has built."""
     kinds = [f"k{slot}" for slot in range(SLOTS)]
     parts = [
-        (longest_name(f"K{slot}-", i), kind, [rng.randint(-10**6, 10**6) for _ in range(MEASUREMENTS)])
+        (longest_name(f"K{slot}-", i), kind, draw_largest_deviations(rng))
         for slot, kind in enumerate(kinds) for i in range(SETS + 20)
     ]
-    cells = [(slot, m) for slot in range(SLOTS) for m in range(MEASUREMENTS)]
-    weights = [{cell: rng.randint(-10**6, 10**6) for cell in cells} for _ in range(TOLERANCES)]
+    weights = draw_largest_weights(rng)
     limit, stock = 5 * 10**12, {serial: deviations for serial, _, deviations in parts}
     timed("loading", add_parts, parts)
     load_design("largest", kinds, weights, limit)
@@ -67,8 +45,7 @@ def check_largest_lot(rng):
     sets = [parse_set(line) for line in lines]
     assert len({serial for _, serials, _ in sets for serial in serials}) == SETS * SLOTS
     for _, serials, errors in sets:
-        assert errors == [sum(w * stock[serials[s]][m] for (s, m), w in row.items()) for row in weights]
-        assert all(abs(error) <= limit for error in errors)
+        check_errors(serials, errors, stock, weights, limit)
 
     name = "n" * 36
     timed("the largest build", client.expect, f"BUILD {name}")
@@ -82,8 +59,7 @@ def check_largest_replacement():
     spares = [longest_name("SPARE-", f"{i:04}") for i in range(PARTS - SETS)]
     add_parts([(longest_name(f"{kind}-", i), kind, zeros) for kind in kinds for i in range(SETS)])
     add_parts([(serial, kinds[last], [1] * MEASUREMENTS) for serial in spares])
-    cells = [(slot, m) for slot in range(SLOTS) for m in range(MEASUREMENTS)]
-    weights = [{cell: int(t == TOLERANCES - 1) for cell in cells} for t in range(TOLERANCES)]
+    weights = [{cell: int(t == TOLERANCES - 1) for cell in ALL_CELLS} for t in range(TOLERANCES)]
     load_design("trays", kinds, weights, 1)
 
     client = Client()
@@ -100,8 +76,7 @@ def check_largest_replacement():
         return reply
 
     assert replace() == f"ERR no_match {chipped}"
-    words = [f"{longest_name('m', m)}={int(m == 0)}" for m in range(MEASUREMENTS)]
-    client.expect(f"REMEASURE {spares[-1]} {' '.join(words)}")
+    client.expect(f"REMEASURE {spares[-1]} {deviation_words([1, *zeros[1:]])}")
     assert parse_set(replace()) == (f"{SETS + 1}", [*others, spares[-1]], [0] * (TOLERANCES - 1) + [1])
 
 
@@ -189,23 +164,18 @@ def check_shutdown(server):
 
 
 def main():
-    server = start_server()
-    try:
+    with running_server():
         timed("the most pairs", check_most_pairs)
         timed("a lot that falls short", check_nothing_left_over, random.Random(1))
         timed("mending the largest lot", check_largest_replacement)
         made = check_largest_lot(random.Random(1))
-        server.kill()
-        server.wait()
 
-        server = start_server()
+    with running_server() as server:
         check_assemblies(made)
         load_odd_design(Client())
         timed("a long lot", check_nobody_waits)
         timed("a changing stock", check_changing_stock)
         timed("a shutdown", check_shutdown, server)
-    finally:
-        server.kill()
 
 
 main()

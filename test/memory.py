@@ -1,17 +1,9 @@
 #!/usr/bin/env python3
 """Every connection that the server takes has room for the largest search, on limited memory."""
-import os
-from concurrent.futures import ThreadPoolExecutor
-
 from harness import PARTS, SLOTS, TOLERANCES
-from harness import Client, longest_name, start_server, timed
+from harness import Client, longest_name, on_each, running_server, timed
 
 MOST_OFFERS = 100_000
-
-
-def on_each(items, action):
-    with ThreadPoolExecutor(len(items)) as pool:
-        return list(pool.map(action, items))
 
 
 def connect_until_full():
@@ -75,15 +67,11 @@ def make_large_requests(client):
 
 
 def main():
-    os.environ["STET_MEMORY"] = "16G"  # This lets in a connection for each kind, which loads faster.
-    server = start_server()
-    try:
+    # This much memory lets in a connection for each kind, which loads faster.
+    with running_server(STET_MEMORY="16G"):
         timed("loading", load)
-        server.kill()
-        server.wait()
 
-        os.environ["STET_MEMORY"] = "1G"
-        server = start_server()
+    with running_server(STET_MEMORY="1G"):
         clients = connect_until_full()
         assert len(clients) >= 4
         timed("the most offers", on_each, clients, take_most_offers)
@@ -93,8 +81,6 @@ def main():
         clients[0].expect(f"REMEASURE {longest_name('L0-', 0)} m=0 e=0")
         clients[0].expect(f"CHECK {MOST_OFFERS - 1}", f"ERR stale {longest_name('L0-', 0)}")
         timed("large requests", on_each, clients, make_large_requests)
-    finally:
-        server.kill()
 
 
 main()

@@ -2,33 +2,18 @@
 """Runs the built server at its largest sizes, on real sockets."""
 import random
 import select
-from concurrent.futures import ThreadPoolExecutor
 
-from harness import MEASUREMENTS, PARTS, SLOTS, TOLERANCES
-from harness import Client, longest_name, parse_set, start_server, timed
+from harness import PARTS, SLOTS
+from harness import Client, add_parts, check_errors, draw_largest_deviations, draw_largest_weights
+from harness import load_design, longest_name, on_each, parse_set, running_server, timed
 
 
 def load_largest_stock(client, rng):
-    stock = {}
-    for i in range(PARTS):
-        serial = longest_name("L", i)
-        stock[serial] = [rng.randint(-10**6, 10**6) for _ in range(MEASUREMENTS)]
-        words = [f"{longest_name('m', m)}={value}" for m, value in enumerate(stock[serial])]
-        client.expect(f"ADD {serial} lens {' '.join(words)}")
-
+    stock = {longest_name("L", i): draw_largest_deviations(rng) for i in range(PARTS)}
+    add_parts([(serial, "lens", deviations) for serial, deviations in stock.items()])
     client.expect("ADD ONE-MORE lens", "ERR too_many lens")
     assert len(client.listing("STOCK lens")) == PARTS
     return stock
-
-
-def load_largest_design(client, name, weights, limit):
-    lines = [f"SLOT {longest_name('s', slot)} lens" for slot in range(SLOTS)]
-    for t, row in enumerate(weights):
-        terms = [f"{longest_name('s', s)}.{longest_name('m', m)}={w}" for (s, m), w in row.items()]
-        lines.append(f"TOLERANCE t{t} {-limit}..{limit} {' '.join(terms)}")
-
-    client.expect("\n".join([f"DESIGN {name}", *lines, "END"]))
-    assert client.listing(f"SHOW {name}") == lines
 
 
 def check_offers(client, stock, weights, limit):
@@ -37,8 +22,8 @@ def check_offers(client, stock, weights, limit):
     offers = [parse_set(client.ask("NEXT")) for _ in range(1001)]
     assert len({tuple(serials) for _, serials, _ in offers}) == len(offers)
     for _, serials, errors in offers[::20]:
-        assert len(set(serials)) == SLOTS and all(abs(error) <= limit for error in errors)
-        assert errors == [sum(w * stock[serials[s]][m] for (s, m), w in row.items()) for row in weights]
+        assert len(set(serials)) == SLOTS
+        check_errors(serials, errors, stock, weights, limit)
 
     client.expect("CHECK 1", "ERR no_draft 1")
     client.expect("CHECK 2")
@@ -138,28 +123,23 @@ def check_shutdown(server):
 
 def main():
     rng, limit = random.Random(1), 4 * 10**12
-    cells = [(slot, m) for slot in range(SLOTS) for m in range(MEASUREMENTS)]
-    weights = [{cell: rng.randint(-10**6, 10**6) for cell in cells} for _ in range(TOLERANCES)]
-    server = start_server()
-    try:
+    weights = draw_largest_weights(rng)
+    with running_server():
         client = Client()
         stock = timed("loading", load_largest_stock, client, rng)
-        load_largest_design(client, "loose", weights, limit)
-        load_largest_design(client, "exact", weights, 0)
+        for name, reach in [("loose", limit), ("exact", 0)]:
+            lines = load_design(name, ["lens"] * SLOTS, weights, reach)
+            assert client.listing(f"SHOW {name}") == lines
+
         timed("1,001 offers", check_offers, client, stock, weights, limit)
         timed("100,000 offers", check_most_offers)
         timed("the longest search", check_longest_search, client)
         timed("the most rings", check_most_rings, client)
-        with ThreadPoolExecutor(4) as pool:
-            benches = timed("four benches", lambda: list(pool.map(assemble, range(4))))
+        benches = timed("four benches", on_each, range(4), assemble)
 
-        server.kill()
-        server.wait()
-        server = start_server()
+    with running_server() as server:
         check_assemblies({name: serials for made in benches for name, serials in made.items()})
         timed("a shutdown", check_shutdown, server)
-    finally:
-        server.kill()
 
 
 main()

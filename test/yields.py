@@ -2,7 +2,7 @@
 """Checks how many sets a plain LOT gets from large stocks, where the tolerances are tight."""
 import random
 
-from harness import Client, parse_set, start_server, timed
+from harness import Client, parse_set, running_server, timed
 
 
 def add_drawn_parts(client, prefix, count, reach):
@@ -83,15 +83,12 @@ def check_drawn_stock(client, rng, slot_count):
 
 
 def main():
-    server = start_server()
-    try:
+    with running_server():
         client, rng = Client(), random.Random(1)
         for slot_count in range(4, 9):
             timed("a drawn stock", check_drawn_stock, client, rng, slot_count)
 
         timed("the known stocks", check_known_stocks, client)
-    finally:
-        server.kill()
 
 
 main()
