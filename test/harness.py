@@ -12,16 +12,23 @@ ALL_CELLS = [(slot, m) for slot in range(SLOTS) for m in range(MEASUREMENTS)]
 
 
 @contextmanager
-def running_server(**settings):
-    """Gives the server's process once it's listening, and kills it afterwards. Its data is kept."""
+def server_process(**settings):
+    """Gives the server's process at once, and kills it afterwards. Its data is kept."""
     command = [os.environ["PROGRAM"], "--listen", f"127.0.0.1:{PORT}", "--data", "data"]
     server = subprocess.Popen(command, stdout=subprocess.PIPE, env=os.environ | settings)
     try:
-        assert server.stdout.readline().startswith(b"listening")
         yield server
     finally:
         server.kill()
         server.wait()
+
+
+@contextmanager
+def running_server(**settings):
+    """Gives the server's process once it's listening."""
+    with server_process(**settings) as server:
+        assert server.stdout.readline().startswith(b"listening")
+        yield server
 
 
 class Client:

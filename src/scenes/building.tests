@@ -3,6 +3,7 @@ import tasks
 import server/scenarios { power_loss, set_disk_fault, start }
 import ./fixtures {
   crossed_pairs, load_shims, lot_of_pairs, send, sets_in, stack, with_many_lenses, with_pairs,
+  with_server,
 }
 
 with scenarios
@@ -27,6 +28,13 @@ test "a lot is built as numbered assemblies, in the order listed" {
     expect send("cy", "PART C1") == "ERR assembled C1"
     expect send("cy", "ASSEMBLY batch-2") == assembly_of_c2
     expect send("cy", "LOT pair 3\nBUILD more") == "OK 1\nLOT 0 MOST\nERR no_lot session"
+  })
+}
+
+test "with no lot, a malformed name is refused as such, but not one that leaves no room" {
+  with_server(() => {
+    expect send("ann", "BUILD a/b\nREPLACE T/1") == "ERR bad a/b\nERR bad T/1"
+    expect send("ann", "BUILD {"n".repeat(40)}") == "ERR no_lot session"
   })
 }
 

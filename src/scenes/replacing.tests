@@ -187,3 +187,32 @@ test "a set's other parts are taken as they're measured now, unless they've gone
     expect send("ann", "REMEASURE C1 r=0") == "ERR assembled C1"
   })
 }
+
+// This leaves C1 with F2 as draft 5, and C2 with F4 as draft 4.
+fn with_lot_mended_thrice(scene: fn()) {
+  with_pairs(PairStock { crowns: [0, 10], flints: [0, -10] }, () => {
+    expect send("ann", "LOT pair 2")
+      == "OK 3\nLOT 2 FULL\nSET 1 front=C1 rear=F1 | focus=0\nSET 2 front=C2 rear=F2 | focus=0"
+    expect send("ann", "ADD F3 flint t=1\nREMEASURE C1 t=1") == "OK\nOK"
+    expect send("ann", "REPLACE F1") == "SET 3 front=C1 rear=F3 | focus=2"
+    expect send("ann", "ADD F4 flint t=-9\nREMEASURE F2 t=-1") == "OK\nOK"
+    expect send("ann", "REPLACE F2") == "SET 4 front=C2 rear=F4 | focus=1"
+    expect send("ann", "REPLACE F3") == "ERR no_match F3"  // F1 and F2 would each suit.
+    expect send("ann", "REMOVE F2\nADD F2 flint t=-1") == "OK\nOK"
+    expect send("ann", "REPLACE F3") == "SET 5 front=C1 rear=F2 | focus=0"
+    scene()
+  })
+}
+
+test "a part has to be measured after it left the lot, and adding it again counts" {
+  with_lot_mended_thrice(() => { expect send("ann", "CHECK 4\nCHECK 5") == "OK\nOK" })
+}
+
+test "once one set is committed alone, the lot can't be built, but its other sets can be committed" {
+  with_lot_mended_thrice(() => {
+    expect send("ann", "COMMIT 5 solo") == "OK"
+    expect send("ann", "BUILD rest\nREPLACE C1") == "ERR assembled C1\nERR assembled F2"
+    expect send("ann", "ASSEMBLY rest-2") == "ERR no_assembly rest-2"
+    expect send("ann", "COMMIT 4 solo-2") == "OK"
+  })
+}

@@ -24,6 +24,22 @@ test "a serial number can't be added twice, however it's capitalized" {
   })
 }
 
+test "words may be split by tabs, a line may end in CRLF, and a number is shown plainly" {
+  with_server(() => {
+    expect send("ann", "ADD\tt1\tkt\tt=007\tr=-0\r") == "OK"
+    expect send("ann", "PART t1") == "OK T1 kt t=7 r=0"
+  })
+}
+
+test "case matters in every name but a serial number" {
+  with_server(() => {
+    expect send("ann", "ADD T2 kt T=1 t=2\nPART T2") == "OK\nOK T2 kt T=1 t=2"
+    expect send("ann", "STOCK KT") == "OK 0"
+    expect send("ann", "DESIGN late\nSLOT a kt\nTOLERANCE focus 0..0 a.t=1\nEND") == "OK"
+    expect send("ann", "SHOW Late") == "ERR no_design Late"
+  })
+}
+
 test "remeasuring replaces a part's deviations, and removing takes it off its kind's list" {
   with_server(() => {
     for part in ["C2 crown a=1 b=2", "C1 crown a=3", "F1 flint a=4"] {
@@ -56,6 +72,13 @@ test "a remeasuring that leaves out a measurement is refused, and one may add a 
   })
 }
 
+test "the measurement that's named as missing is the first in the order of the latest measuring" {
+  with_server(() => {
+    expect send("ann", "ADD T1 kt t=7 r=0\nREMEASURE T1 c=0") == "OK\nERR missing t"
+    expect send("ann", "REMEASURE T1 r=1 t=2\nREMEASURE T1 c=0") == "OK\nERR missing r"
+  })
+}
+
 test "a write that can't be saved says so, and isn't seen" {
   with_server(() => {
     set_disk_fault(:full)
@@ -79,6 +102,18 @@ test "a design is kept as it was loaded, and can't be replaced" {
     start([])
     expect send("bo", "SHOW doublet") == "OK 5\n{doublet}"
     expect send("bo", "SHOW triplet") == "ERR no_design triplet"
+  })
+}
+
+test "a slot may follow a tolerance, and a weight of 0 still needs its measurement" {
+  with_server(() => {
+    expect send("ann", "ADD T1 kt r=1 t=2\nADD T2 kt T=1 t=2") == "OK\nOK"
+    expect send("ann", "DESIGN late\nSLOT a kt\nTOLERANCE focus -9..+9 a.t=1 a.r=0\nSLOT b kt\nEND")
+      == "OK"
+    expect send("ann", "SHOW late")
+      == "OK 3\nSLOT a kt\nSLOT b kt\nTOLERANCE focus -9..9 a.t=1 a.r=0"
+    expect send("ann", "SEARCH late\nNEXT") == "OK a=1 b=2\nSET 1 a=T1 b=T2 | focus=2"
+    expect send("ann", "SEARCH late a=T2\nNEXT") == "ERR unmeasured T2\nDONE"
   })
 }
 
