@@ -76,6 +76,12 @@ pub spec fn Draft.is_for(self, design_name: Name, design: Design) -> Bool {
 
 pub spec fn stamps_of(picks: [Pick]) -> [Stamp] { picks.map(pick => pick.stamp()) }
 
+pub spec fn has_part(lot: [Draft], serial: Serial) -> Bool {
+  any draft in lot {
+    any stamp in draft.stamps { stamp.serial == serial }
+  }
+}
+
 spec fn has_pins(pinned: [Serial?], picks: [Pick]) -> Bool {
   every slot, pick in picks {
     if slot < pinned.size and pinned[slot] is some(serial) { pick.serial == serial }

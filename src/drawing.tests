@@ -36,6 +36,4 @@ pub fn any_design(edit rng: random.Rng, slot_kinds: [Name], shape: Shape) -> Des
   Design { slots, tolerances }
 }
 
-fn any_in(edit rng: random.Rng, range: Range) -> Int {
-  range.low + rng.below(range.high - range.low + 1)
-}
+fn any_in(edit rng: random.Rng, range: Range) -> Int { range.low + rng.below(range.width() + 1) }

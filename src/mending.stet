@@ -1,6 +1,6 @@
 // Mends one set of a lot, by finding another part for one of its slots.
 import ./designs { Term }
-import ./drafts { Draft, Pick }
+import ./drafts { Draft, Pick, has_part }
 import ./lots
 import ./names { Serial }
 import ./parts { Revision, Stamp }
@@ -216,12 +216,6 @@ fn error_around(terms: [Term], slot: Size, others: [Pick]) -> Int {
 }
 
 // ## What the claims mean
-
-pub spec fn has_part(lot: [Draft], serial: Serial) -> Bool {
-  any draft in lot {
-    any stamp in draft.stamps { stamp.serial == serial }
-  }
-}
 
 // The part isn't in the lot, and if it was taken out, it has been measured since.
 spec fn is_spare(stamp: Stamp, lot: [Draft], taken_out: TakenOut) -> Bool {

@@ -133,7 +133,7 @@ fn window_for(one: Size, other: Size, spreads: [Range], limit: Range) -> Range {
     }
 
     if depth == one or depth == other { continue }
-    window = Range { low: window.low - spread.high, high: window.high - spread.low }
+    window = window.widened_by(spread)
   }
 
   window

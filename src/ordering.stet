@@ -9,7 +9,7 @@ pub fn order_slots(levels: [List<Candidate>], limits: [Range]) -> List<Size> {
   claim result.size == levels.size and is_order(result)
 
   sways = levels.map(level => {
-    badness(List.filled_by(limits.size, t => width(problem.spread_of(level, t))), limits)
+    badness(List.filled_by(limits.size, t => F64(problem.spread_of(level, t).width())), limits)
   })
 
   slots = List.filled_by(levels.size, slot => Size(slot))
@@ -51,12 +51,10 @@ fn sorted_by_score(level: [Candidate], scores: [F64]) -> List<Candidate> {
 // Combines an amount for each total into one number, with each measured against its own limits.
 fn badness(amounts: [F64], limits: [Range]) -> F64 {
   var sum = 0.0
-  for t, amount in amounts { sum += (amount / (width(limits[t]) + 1.0)).powi(2) }
+  for t, amount in amounts { sum += (amount / (F64(limits[t].width()) + 1.0)).powi(2) }
 
   sum
 }
-
-fn width(range: Range) -> F64 { F64(range.high - range.low) }
 
 fn plus_effects(amounts: [F64], candidate: Candidate) -> List<F64> {
   List.filled_by(amounts.size, t => amounts[t] + F64(candidate.effects[t]))

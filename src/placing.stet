@@ -76,9 +76,7 @@ fn windows_for(limits: [Range], spreads: [List<Range>]) -> List<Range> {
   var windows = List<Range>()
   for t, limit in limits {
     var window = limit
-    for each in spreads {
-      window = Range { low: window.low - each[t].high, high: window.high - each[t].low }
-    }
+    for each in spreads { window = window.widened_by(each[t]) }
 
     windows.push(window)
   }

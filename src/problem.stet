@@ -7,6 +7,13 @@ pub data Candidate { part: Size, effects: List<Int> }
 // Both ends are included.
 pub data Range { low: Int, high: Int }
 
+pub fn Range.width(self) -> Int { @high - @low }
+
+// Returns the totals from which adding something in the spread might reach this range.
+pub fn Range.widened_by(self, spread: Range) -> Range {
+  Range { low: @low - spread.high, high: @high - spread.low }
+}
+
 pub type Problem {
   pub readonly levels: List<List<Candidate>>,
   pub readonly limits: List<Range>,
@@ -31,22 +38,19 @@ pub fn Problem.new(take levels: List<List<Candidate>>, take limits: List<Range>)
       covers(windows[done], levels[done], windows[done + 1])
     }
 
-    windows[depth] = widen(windows[depth + 1], levels[depth])
+    windows[depth] = windows_before(windows[depth + 1], levels[depth])
   }
 
   Problem { levels, limits, windows }
 }
 
 // Returns the totals from which some candidate of this level might reach the windows.
-fn widen(windows: [Range], level: [Candidate]) -> List<Range> {
+fn windows_before(windows: [Range], level: [Candidate]) -> List<Range> {
   proved require has_effects(level, windows.size)
   claim covers(result, level, windows)
 
   var wider = List<Range>()
-  for t, window in windows {
-    spread = spread_of(level, t)
-    wider.push(Range { low: window.low - spread.high, high: window.high - spread.low })
-  }
+  for t, window in windows { wider.push(window.widened_by(spread_of(level, t))) }
 
   wider
 }

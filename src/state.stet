@@ -3,7 +3,7 @@
 import server/saved_state
 import server/store
 import ./designs { Design }
-import ./drafts { Draft, Pick }
+import ./drafts { Draft, Pick, has_part }
 import ./names { Name, Serial }
 import ./parts { Deviations, Part, Revision, Stamp }
 import ./rejection { Rejection }
@@ -351,7 +351,7 @@ pub fn State.build(edit self, name: Name, lot: [Draft]) {
 
   // No other part does.
   claim if succeeds {
-    every serial: Serial { @is_unmoved(old self, serial) or is_used_by(lot, serial) }
+    every serial: Serial { @is_unmoved(old self, serial) or has_part(lot, serial) }
   }
 
   var names = List<Name>()
@@ -368,7 +368,7 @@ pub fn State.build(edit self, name: Name, lot: [Draft]) {
   for at, draft in lot {
     invariant @has_only_assembled(old self)
     invariant every done in 0..at { @has_built(old self, names[done], lot[done]) }
-    invariant every serial: Serial { @is_unmoved(old self, serial) or is_used_by(lot, serial) }
+    invariant every serial: Serial { @is_unmoved(old self, serial) or has_part(lot, serial) }
 
     @commit(names[at], draft)
   }
@@ -441,12 +441,6 @@ spec fn State.has_built(self, before: State, name: Name, draft: Draft) -> Bool {
 spec fn State.is_unmoved(self, before: State, serial: Serial) -> Bool {
   @assembly_of.row(serial) == before.assembly_of.row(serial)
     and identical(@stock.row(serial), before.stock.row(serial))
-}
-
-spec fn is_used_by(lot: [Draft], serial: Serial) -> Bool {
-  any draft in lot {
-    any stamp in draft.stamps { stamp.serial == serial }
-  }
 }
 
 // Nothing has happened but that parts have gone from stock into new assemblies.

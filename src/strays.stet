@@ -13,11 +13,11 @@ pub fn find(levels: [List<Candidate>], total_count: Size) -> List<Size> {
   var harms = Map<Size, F64>()
   for t in 0..total_count {
     bulks = levels.map(level => bulk_of(level, t))
-    sway = bulks.sum(bulk => width(bulk))
+    sway = bulks.sum(bulk => bulk.width())
     for depth, bulk in bulks {
       for candidate in levels[depth] {
         distance = max(bulk.low - candidate.effects[t], candidate.effects[t] - bulk.high)
-        if distance <= far * width(bulk) { continue }
+        if distance <= far * bulk.width() { continue }
         edit harm = harms.get_or_insert(candidate.part, 0.0)
         harm = max(harm, F64(distance) / F64(sway + 1))
       }
@@ -38,7 +38,5 @@ fn bulk_of(level: [Candidate], t: Size) -> Range {
     Range { low: effects[below], high: effects[level.size - 1 - left_out + below] }
   })
 
-  ranges.min_by(range => width(range)) else panic("there's at least one")
+  ranges.min_by(range => range.width()) else panic("there's at least one")
 }
-
-fn width(range: Range) -> Int { range.high - range.low }
