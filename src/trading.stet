@@ -17,7 +17,7 @@ const fault_for_a_gap = 4.0
 // part that it needs from a tray that has had less trouble.
 const urgency_step = 0.05
 
-// Once it has a swap that helps, it tries no more than this many for the same place.
+// Once it has a swap that helps, it tries no more than this many for the same pocket.
 const enough_swaps = 128
 
 // A small stock is soon traded in every way that's likely to help. So it gives up once it has
@@ -34,7 +34,8 @@ data Tray {
   misses: Size = 0,  // how many levels in a row have had no swap that helps
 }
 
-data Place { tray: Size, depth: Size }
+// Where a tray holds its part for one level.
+data Pocket { tray: Size, depth: Size }
 
 type Trader {
   problem: read Problem,
@@ -42,7 +43,7 @@ type Trader {
   scales: List<F64>,            // for each total, 1 over its standard deviation
   sways: List<List<Size>>,      // for each level, the totals that its choice can change
   positions: List<List<u16?>>,  // for each level, where each part is among its candidates
-  places: List<Place?>,         // where each part is in the trays
+  pockets: List<Pocket?>,       // where each part is in the trays
   trays: List<Tray> = [],
   rng: random.Rng = random.new(1),
 }
@@ -60,7 +61,7 @@ pub fn trade(
   for parts in start {
     tray = trader.add_tray()
     for depth, part in parts {
-      trader.put(Place { tray, depth }, trader.position_of(part, depth))
+      trader.put(Pocket { tray, depth }, trader.position_of(part, depth))
     }
   }
 
@@ -112,7 +113,7 @@ fn Trader.new(problem: Problem) -> Trader {
     level => totals.filter(t => level.any(each => each.effects[t] != level[0].effects[t]))
   )
   scales = variances.map(variance => 1.0 / (variance + 1.0).sqrt())
-  Trader { problem, averages, scales, sways, positions, places: List.filled(part_count, none) }
+  Trader { problem, averages, scales, sways, positions, pockets: List.filled(part_count, none) }
 }
 
 // Returns the new tray's number.
@@ -121,7 +122,7 @@ fn Trader.add_tray(edit self) -> Size {
 
   gaps = @averages.size
   totals = List.filled_by(@scales.size, t => @averages.sum(effects => effects[t]))
-  fault = @fault_after(totals, totals, totals, gaps)
+  fault = @fault_of(gaps, t => totals[t])
   @trays.push(Tray { positions: List.filled(gaps, none), totals, gaps, fault })
   @trays.size - 1
 }
@@ -142,10 +143,10 @@ fn Trader.good_sets(self) -> List<List<Size>> {
 fn Trader.improve(edit self, number: Size, edit work: Work) {
   depth = (@trays[number].depth + 1) % @problem.levels.size
   @trays[number].depth = depth
-  place = Place { tray: number, depth }
-  if @is_at_fault(place) and @best_swap(place, edit work) is some(position) {
+  pocket = Pocket { tray: number, depth }
+  if @is_at_fault(pocket) and @best_swap(pocket, edit work) is some(position) {
     @trays[number].misses = 0
-    @swap(place, position)
+    @swap(pocket, position)
   } else {
     @trays[number].misses += 1
     if @trays[number].misses == @problem.levels.size { @shake(number) }
@@ -153,19 +154,19 @@ fn Trader.improve(edit self, number: Size, edit work: Work) {
 }
 
 // Whether it's a gap, or bears on a total that's outside its limits.
-fn Trader.is_at_fault(self, place: Place) -> Bool {
-  tray = @trays[place.tray]
-  tray.positions[place.depth] is none
-    or @sways[place.depth].any(t => excess(tray.totals[t], @problem.limits[t]) > 0)
+fn Trader.is_at_fault(self, pocket: Pocket) -> Bool {
+  tray = @trays[pocket.tray]
+  tray.positions[pocket.depth] is none
+    or @sways[pocket.depth].any(t => excess(tray.totals[t], @problem.limits[t]) > 0)
 }
 
-fn Trader.best_swap(edit self, place: Place, edit work: Work) -> Size? {
-  count = @problem.levels[place.depth].size
+fn Trader.best_swap(edit self, pocket: Pocket, edit work: Work) -> Size? {
+  count = @problem.levels[pocket.depth].size
 
   // A gain has to be more than a rounding error, or two trays could swap the same parts for ever.
   var best: Size? = none, best_gain = 1e-9, position = @rng.below(count), tried = 0
   while tried < count and (best is none or tried < enough_swaps) {
-    if @gain_above(best_gain, place, position) is some(gain) {
+    if @gain_above(best_gain, pocket, position) is some(gain) {
       (best, best_gain) = (position, gain)
     }
 
@@ -182,7 +183,7 @@ fn Trader.best_swap(edit self, place: Place, edit work: Work) -> Size? {
 // part if there is one.
 fn Trader.shake(edit self, number: Size) {
   depths = List.filled_by(@problem.levels.size, depth => Size(depth))
-  depth = @rng.choice(depths.filter(each => @is_at_fault(Place { tray: number, depth: each })))
+  depth = @rng.choice(depths.filter(each => @is_at_fault(Pocket { tray: number, depth: each })))
     else panic("a search ends at once if some total can't be mended, and nothing is traded")
   edit tray = @trays[number]
   tray.urgency += urgency_step
@@ -192,31 +193,31 @@ fn Trader.shake(edit self, number: Size) {
   level = @problem.levels[depth]
   var free = List<Size>()
   for position, candidate in level {
-    if @places[candidate.part] is none { free.push(position) }
+    if @pockets[candidate.part] is none { free.push(position) }
   }
 
   position = @rng.choice(free) else @rng.below(level.size)
-  @swap(Place { tray: number, depth }, position)
+  @swap(Pocket { tray: number, depth }, position)
 }
 
 // Returns how much a swap would lower the trays' faults, each weighed by its urgency, if that's
 // more than `least`.
-fn Trader.gain_above(self, least: F64, place: Place, position: Size) -> F64? {
-  tray = @trays[place.tray]
-  candidate = @problem.levels[place.depth][position]
-  held = tray.positions[place.depth]
-  outgoing = @effects_of(place.depth, held)
+fn Trader.gain_above(self, least: F64, pocket: Pocket, position: Size) -> F64? {
+  tray = @trays[pocket.tray]
+  candidate = @problem.levels[pocket.depth][position]
+  held = tray.positions[pocket.depth]
+  outgoing = @effects_of(pocket.depth, held)
   gaps = tray.gaps - Int(held is none)
   var gain =
     tray.urgency * (tray.fault - @fault_after(tray.totals, outgoing, candidate.effects, gaps))
-  if @places[candidate.part] is some(source) {
+  if @pockets[candidate.part] is some(source) {
     donor = @trays[source.tray]
-    is_own = source.tray == place.tray
-    if source == place or (not is_own and gain + donor.urgency * donor.fault <= least) {
+    is_own = source.tray == pocket.tray
+    if source == pocket or (not is_own and gain + donor.urgency * donor.fault <= least) {
       return none
     }
 
-    returned = @counterpart(place, source.depth)
+    returned = @counterpart(pocket, source.depth)
     given = @effects_of(source.depth, donor.positions[source.depth])
     received = @effects_of(source.depth, returned)
     if is_own {
@@ -234,40 +235,43 @@ fn Trader.gain_above(self, least: F64, place: Place, position: Size) -> F64? {
   if gain > least { gain } else { none }
 }
 
-// Puts a candidate in a place. Where it came from gets the part that was there, if that suits it.
-fn Trader.swap(edit self, place: Place, position: Size) {
-  if @places[@problem.levels[place.depth][position].part] is some(source) {
-    returned = @counterpart(place, source.depth)
-    @put(place, none)
+// Puts a candidate in a pocket. Where it came from gets the part that was there, if that suits it.
+fn Trader.swap(edit self, pocket: Pocket, position: Size) {
+  if @pockets[@problem.levels[pocket.depth][position].part] is some(source) {
+    returned = @counterpart(pocket, source.depth)
+    @put(pocket, none)
     @put(source, returned)
   }
 
-  @put(place, position)
+  @put(pocket, position)
 }
 
-fn Trader.put(edit self, place: Place, position: Size?) {
-  level = @problem.levels[place.depth]
-  held = @trays[place.tray].positions[place.depth]
-  if held is some(at) { @places[level[at].part] = none }
-  if position is some(at) { @places[level[at].part] = place }
+fn Trader.put(edit self, pocket: Pocket, position: Size?) {
+  level = @problem.levels[pocket.depth]
+  held = @trays[pocket.tray].positions[pocket.depth]
+  if held is some(at) { @pockets[level[at].part] = none }
+  if position is some(at) { @pockets[level[at].part] = pocket }
 
-  var tray = copy @trays[place.tray]
-  outgoing = @effects_of(place.depth, held)
-  incoming = @effects_of(place.depth, position)
-  tray.positions[place.depth] = position
+  var tray = copy @trays[pocket.tray]
+  outgoing = @effects_of(pocket.depth, held)
+  incoming = @effects_of(pocket.depth, position)
+  tray.positions[pocket.depth] = position
   tray.gaps += Int(position is none) - Int(held is none)
   tray.fault = @fault_after(tray.totals, outgoing, incoming, tray.gaps)
   for t, edit total in tray.totals { total += incoming[t] - outgoing[t] }
 
-  @trays[place.tray] = tray
+  @trays[pocket.tray] = tray
 }
 
 // The fault of a tray with these totals, once one part's effects are replaced by another's.
 fn Trader.fault_after(self, totals: [Int], outgoing: [Int], incoming: [Int], gaps: Int) -> F64 {
+  @fault_of(gaps, t => totals[t] - outgoing[t] + incoming[t])
+}
+
+// The totals come from a function, so that weighing a swap needn't make a list of them.
+fn Trader.fault_of(self, gaps: Int, total: fn(Size) -> Int) -> F64 {
   var fault = fault_for_a_gap * F64(gaps)
-  for t, limit in @problem.limits {
-    fault += F64(excess(totals[t] - outgoing[t] + incoming[t], limit)) * @scales[t]
-  }
+  for t, limit in @problem.limits { fault += F64(excess(total(t), limit)) * @scales[t] }
 
   if fault > 0.0 { fault + fault_for_being_bad } else { 0.0 }
 }
@@ -278,10 +282,10 @@ fn Trader.effects_of(self, depth: Size, position: Size?) -> [Int] {
   if position is some(at) { @problem.levels[depth][at].effects } else { @averages[depth] }
 }
 
-// Where the part that's in a place comes among another level's candidates.
-fn Trader.counterpart(self, place: Place, depth: Size) -> Size? {
-  held = try @trays[place.tray].positions[place.depth]
-  @position_of(@problem.levels[place.depth][held].part, depth)
+// Where the part that's in a pocket comes among another level's candidates.
+fn Trader.counterpart(self, pocket: Pocket, depth: Size) -> Size? {
+  held = try @trays[pocket.tray].positions[pocket.depth]
+  @position_of(@problem.levels[pocket.depth][held].part, depth)
 }
 
 fn Trader.position_of(self, part: Size, depth: Size) -> Size? { Size(try @positions[depth][part]) }
