@@ -1,8 +1,8 @@
 // Drops the strays that nothing can make up for. Narrowing keeps a stray that suits two levels,
 // since it seems to cancel itself, and the search would then try it with every set of the rest.
 //
-// So this searches a much smaller problem, in which each stray chooses a *place*: a level of its
-// own, or nowhere. The other parts count only by their spreads.
+// So this searches a much smaller problem, which has a level for each stray. Its *options* are to
+// take one of its places, or to stay out. The other parts count only by their spreads.
 part proofs/placing
 
 import ./narrowing { effect_on, is_narrowed, meets, total }
@@ -12,6 +12,10 @@ import ./search { Search }
 // It looks at this many of the farthest strays, each for up to this many steps.
 const max_strays = 16
 const steps_per_stray = 10_000
+
+// A level that a stray could go in. For each total, `extras` has how much more the stray adds there
+// than the least of the level's other parts.
+data Place { depth: Size, extras: List<Int> }
 
 // The strays are in order, with the nearest first.
 pub fn drop_useless(edit levels: [List<Candidate>], limits: [Range], strays: [Size]) {
@@ -36,19 +40,21 @@ fn find_useless(levels: [List<Candidate>], limits: [Range], strays: [Size]) -> L
 
   spreads = levels.map(level => spreads_without(strays, level, limits.size))
   windows = windows_for(limits, spreads)
-  var places = List<List<Candidate>>(), useless = List<Size>()
-  for stray in strays { places.push(places_for(stray, levels, spreads, limits.size)) }
+  var options = List<List<Candidate>>(), useless = List<Size>()
+  for stray in strays {
+    options.push(options_for(stray, levels, spreads, limits.size))
+  }
 
   for i, stray in strays {
-    var somewhere = copy places
-    somewhere[i].retain(place => place.part < levels.size)
+    var somewhere = copy options
+    _ = somewhere[i].remove(0)  // This one mustn't stay out.
     if is_impossible(somewhere, windows) {
       prove every chosen: List<Candidate> {
         if solves(chosen, levels, limits) { depth_of(stray, chosen) is none }
       } by {
-        a_solution_places_its_strays(chosen, levels, limits, strays, spreads, windows, places)
-        spec placed = places_in(chosen, strays, spreads, places, limits.size)
-        prove if depth_of(stray, chosen) is not none { solves(placed, somewhere, windows) }
+        a_solution_places_its_strays(chosen, levels, limits, strays, spreads, windows, options)
+        spec taken = options_in(chosen, strays, spreads, options, limits.size)
+        prove if depth_of(stray, chosen) is not none { solves(taken, somewhere, windows) }
       }
 
       useless.push(stray)
@@ -69,7 +75,7 @@ fn spreads_without(strays: [Size], level: [Candidate], total_count: Size) -> Lis
   spreads
 }
 
-// What the places have to add to each total, if the other parts are to bring it within its limits.
+// What the extras have to add to each total, if the other parts are to bring it within its limits.
 fn windows_for(limits: [Range], spreads: [List<Range>]) -> List<Range> {
   claim are_windows(result, limits, spreads)
 
@@ -84,18 +90,39 @@ fn windows_for(limits: [Range], spreads: [List<Range>]) -> List<Range> {
   windows
 }
 
-// A place's `part` is its depth, so no two strays take the same one, and each has a nowhere of its
-// own. Its effects are how much more the stray adds there than the least of the other parts.
-fn places_for(
+// Staying out comes first. A search takes each candidate's number at most once, so numbering an
+// option by its depth keeps two strays from the same level. Staying out gets a number of its own.
+fn options_for(
   stray: Size,
   levels: [List<Candidate>],
   spreads: [List<Range>],
   total_count: Size,
 ) -> List<Candidate> {
-  claim are_places(result, stray, levels, spreads, total_count)
+  claim are_options(result, stray, levels, spreads, total_count)
 
-  nowhere = Candidate { part: levels.size + stray, effects: List.filled(total_count, 0) }
-  var places: List<Candidate> = [nowhere]
+  stay_out = Candidate { part: levels.size + stray, effects: List.filled(total_count, 0) }
+  var options: List<Candidate> = [stay_out]
+  for place in places_for(stray, levels, spreads, total_count) {
+    options.push(Candidate { part: place.depth, effects: place.extras })
+  }
+
+  options
+}
+
+fn places_for(
+  stray: Size,
+  levels: [List<Candidate>],
+  spreads: [List<Range>],
+  total_count: Size,
+) -> List<Place> {
+  claim every depth, level in levels {
+    every candidate in level {
+      candidate.part != stray
+        or any place in result { is_place(place, depth, candidate, spreads, total_count) }
+    }
+  }
+
+  var places = List<Place>()
   for depth, level in levels {
     for candidate in level {
       if candidate.part == stray {
@@ -107,13 +134,13 @@ fn places_for(
   places
 }
 
-fn place_at(depth: Size, stray: Candidate, spreads: [List<Range>], total_count: Size) -> Candidate {
+fn place_at(depth: Size, stray: Candidate, spreads: [List<Range>], total_count: Size) -> Place {
   claim is_place(result, depth, stray, spreads, total_count)
 
-  var effects = List<Int>()
-  for t in 0..total_count { effects.push(stray.effects[t] - spreads[depth][t].low) }
+  var extras = List<Int>()
+  for t in 0..total_count { extras.push(stray.effects[t] - spreads[depth][t].low) }
 
-  Candidate { part: depth, effects }
+  Place { depth, extras }
 }
 
 // Returns false if it can't tell in time.

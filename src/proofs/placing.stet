@@ -29,33 +29,45 @@ spec fn extra(stray: Candidate, depth: Int, spreads: [List<Range>], t: Int) -> I
 }
 
 spec fn is_place(
-  place: Candidate,
+  place: Place,
   depth: Int,
   stray: Candidate,
   spreads: [List<Range>],
   count: Int,
 ) -> Bool {
-  place.part == depth
-    and every t in 0..count { effect_on(place, t) == extra(stray, depth, spreads, t) }
+  place.depth == depth
+    and every t in 0..count { place.extras.get(t) == extra(stray, depth, spreads, t) }
 }
 
-spec fn is_nowhere(place: Candidate, number: Int, count: Int) -> Bool {
-  place.part == number and every t in 0..count { effect_on(place, t) == 0 }
+// It's the option of taking the stray's place at this depth.
+spec fn goes_to(
+  option: Candidate,
+  depth: Int,
+  stray: Candidate,
+  spreads: [List<Range>],
+  count: Int,
+) -> Bool {
+  option.part == depth
+    and every t in 0..count { effect_on(option, t) == extra(stray, depth, spreads, t) }
 }
 
-spec fn are_places(
-  places: [Candidate],
+spec fn stays_out(option: Candidate, number: Int, count: Int) -> Bool {
+  option.part == number and every t in 0..count { effect_on(option, t) == 0 }
+}
+
+spec fn are_options(
+  options: [Candidate],
   stray: Size,
   levels: [List<Candidate>],
   spreads: [List<Range>],
   count: Int,
 ) -> Bool {
-  places.size > 0
-    and is_nowhere(places[0], levels.size + stray, count)
+  options.size > 0
+    and stays_out(options[0], levels.size + stray, count)
     and every depth, level in levels {
       every candidate in level {
         candidate.part != stray
-          or any place in places { is_place(place, depth, candidate, spreads, count) }
+          or any option in options { goes_to(option, depth, candidate, spreads, count) }
       }
     }
 }
@@ -64,47 +76,47 @@ spec fn depth_of(stray: Size, chosen: [Candidate]) -> Int? {
   chosen.find_where(candidate => candidate.part == stray)
 }
 
-// It's where a selection puts this stray.
-spec fn is_place_in(
+// It's the option that a selection takes for this stray.
+spec fn is_option_in(
   chosen: [Candidate],
-  place: Candidate,
+  option: Candidate,
   stray: Size,
   spreads: [List<Range>],
   count: Int,
 ) -> Bool {
-  depth = depth_of(stray, chosen) else return is_nowhere(place, chosen.size + stray, count)
-  is_place(place, depth, chosen[depth], spreads, count)
+  depth = depth_of(stray, chosen) else return stays_out(option, chosen.size + stray, count)
+  goes_to(option, depth, chosen[depth], spreads, count)
 }
 
-spec fn place_in(
+spec fn option_in(
   chosen: [Candidate],
   stray: Size,
   spreads: [List<Range>],
-  places: [Candidate],
+  options: [Candidate],
   count: Int,
 ) -> Candidate {
-  claim if any place in places { is_place_in(chosen, place, stray, spreads, count) } {
-    places.has(result) and is_place_in(chosen, result, stray, spreads, count)
+  claim if any option in options { is_option_in(chosen, option, stray, spreads, count) } {
+    options.has(result) and is_option_in(chosen, result, stray, spreads, count)
   }
 
-  at = places.find_where(place => is_place_in(chosen, place, stray, spreads, count))
+  at = options.find_where(option => is_option_in(chosen, option, stray, spreads, count))
     else return Candidate { part: 0, effects: [] }
-  places[at]
+  options[at]
 }
 
-spec fn places_in(
+spec fn options_in(
   chosen: [Candidate],
   strays: [Size],
   spreads: [List<Range>],
-  places: [List<Candidate>],
+  options: [List<Candidate>],
   count: Int,
 ) -> [Candidate] {
-  require places.size == strays.size
+  require options.size == strays.size
 
-  range_list(0, strays.size).map(i => place_in(chosen, strays[i], spreads, places[i], count))
+  range_list(0, strays.size).map(i => option_in(chosen, strays[i], spreads, options[i], count))
 }
 
-// **Places.** The places of a solution's strays are a solution of the smaller problem.
+// **Places.** The options that a solution's strays take are a solution of the smaller problem.
 proof fn a_solution_places_its_strays(
   chosen: [Candidate],
   levels: [List<Candidate>],
@@ -112,32 +124,34 @@ proof fn a_solution_places_its_strays(
   strays: [Size],
   spreads: [List<Range>],
   windows: [Range],
-  places: [List<Candidate>],
+  options: [List<Candidate>],
 ) {
   require solves(chosen, levels, limits), strays.all_distinct(stray => stray)
-  require spreads.size == levels.size, places.size == strays.size
+  require spreads.size == levels.size, options.size == strays.size
   require every depth, each in spreads { are_spreads(each, strays, levels[depth], limits.size) }
-  require every i, each in places { are_places(each, strays[i], levels, spreads, limits.size) }
+  require every i, each in options { are_options(each, strays[i], levels, spreads, limits.size) }
   require are_windows(windows, limits, spreads)
 
-  spec placed = places_in(chosen, strays, spreads, places, limits.size)
-  claim solves(placed, places, windows)
-  claim every i, place in placed { is_place_in(chosen, place, strays[i], spreads, limits.size) }
-
-  prove every i, place in placed {
-    places[i].has(place) and is_place_in(chosen, place, strays[i], spreads, limits.size)
+  spec taken = options_in(chosen, strays, spreads, options, limits.size)
+  claim solves(taken, options, windows)
+  claim every i, option in taken {
+    is_option_in(chosen, option, strays[i], spreads, limits.size)
   }
 
-  // Two strays are never at the same depth, so their places differ.
-  prove is_selection(placed, places)
-  prove every t, window in windows { meets(placed, t, window) } by {
-    extras_add_up(chosen, strays, placed, spreads, t)
+  prove every i, option in taken {
+    options[i].has(option) and is_option_in(chosen, option, strays[i], spreads, limits.size)
+  }
+
+  // Two strays are never at the same depth, so their options differ.
+  prove is_selection(taken, options)
+  prove every t, window in windows { meets(taken, t, window) } by {
+    extras_add_up(chosen, strays, taken, spreads, t)
     the_rest_is_in_the_spreads(chosen, strays, spreads, t, chosen.size)
   }
 }
 
 // The extras of the strays that are in the first few levels.
-spec fn extras(
+spec fn sum_of_extras(
   chosen: [Candidate],
   strays: [Size],
   spreads: [List<Range>],
@@ -146,7 +160,7 @@ spec fn extras(
 ) -> Int {
   if not 0 < count <= chosen.size { return 0 }
   last = chosen[count - 1]
-  extras(chosen, strays, spreads, t, count - 1)
+  sum_of_extras(chosen, strays, spreads, t, count - 1)
     + if strays.has(last.part) { extra(last, count - 1, spreads, t) } else { 0 }
 }
 
@@ -165,7 +179,7 @@ proof fn the_rest_is_in_the_spreads(
   }
 
   claim spreads[..count].sum(each => low_of(each, t))
-    <= total(chosen[..count], t) - extras(chosen, strays, spreads, t, count)
+    <= total(chosen[..count], t) - sum_of_extras(chosen, strays, spreads, t, count)
     <= spreads[..count].sum(each => high_of(each, t))
 
   if count > 0 {
@@ -177,14 +191,14 @@ proof fn the_rest_is_in_the_spreads(
 proof fn extras_add_up(
   chosen: [Candidate],
   strays: [Size],
-  placed: [Candidate],
+  taken: [Candidate],
   spreads: [List<Range>],
   t: Int,
 ) {
   require chosen.all_distinct(each => each.part), strays.all_distinct(stray => stray)
-  require placed.size == strays.size
-  require every i, place in placed {
-    effect_on(place, t)
+  require taken.size == strays.size
+  require every i, option in taken {
+    effect_on(option, t)
       == if depth_of(strays[i], chosen) is some(depth) {
         extra(chosen[depth], depth, spreads, t)
       } else {
@@ -192,11 +206,11 @@ proof fn extras_add_up(
       }
   }
 
-  claim total(placed, t) == extras(chosen, strays, spreads, t, chosen.size)
+  claim total(taken, t) == sum_of_extras(chosen, strays, spreads, t, chosen.size)
 
   one_more_stray(chosen, strays, spreads, t, chosen.size)
   if strays.size > 0 {
-    extras_add_up(chosen, strays[..strays.size - 1], placed[..placed.size - 1], spreads, t)
+    extras_add_up(chosen, strays[..strays.size - 1], taken[..taken.size - 1], spreads, t)
   }
 }
 
@@ -209,9 +223,9 @@ proof fn one_more_stray(
 ) {
   require chosen.all_distinct(each => each.part), strays.all_distinct(stray => stray)
   require 0 <= count <= chosen.size
-  claim extras(chosen, strays, spreads, t, count)
+  claim sum_of_extras(chosen, strays, spreads, t, count)
     == if strays.last() is some(stray) {
-      extras(chosen, strays[..strays.size - 1], spreads, t, count)
+      sum_of_extras(chosen, strays[..strays.size - 1], spreads, t, count)
         + if depth_of(stray, chosen) is some(depth) and depth < count {
           extra(chosen[depth], depth, spreads, t)
         } else {
