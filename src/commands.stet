@@ -17,7 +17,7 @@ pub fn run(edit session: Session, request: Request) -> Text {
     request is :build(_)
       or (request is :commit(number, asked_name)
         and name == asked_name
-        and identical((old session).numbered(number), some(draft)))
+        and identical((old session).drafts.numbered(number), some(draft)))
   }
 
   claim before State.build(_, name, lot) {
@@ -91,11 +91,11 @@ pub fn run(edit session: Session, request: Request) -> Text {
     :lot(design, count, step_limit) => listing(session.find_lot(design, count, step_limit))
     :replace(serial) => session.replace_part(serial)
     :check_draft(number) => {
-      _ = database.state().check_stamps(session.draft(number).stamps)
+      _ = database.state().check_stamps(session.drafts.get(number).stamps)
       "OK"
     }
     :commit(number, name) => {
-      draft = session.draft(number)
+      draft = session.drafts.get(number)
       save(state => state.commit(name, draft))
     }
     :build(name) => {

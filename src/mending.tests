@@ -159,7 +159,7 @@ test "REPLACE agrees with a plain model, whatever happens to the stock" (seed: u
       0..=5 => model.measure(edit state, serial, edit rng)
       6..=7 if model.stock.swap_remove(serial) is not none => state.remove_part(serial)
       8 if model.draft_count > 0 => {
-        draft = session.draft(1 + rng.below(model.draft_count))
+        draft = session.drafts.get(1 + rng.below(model.draft_count))
         model.commit_if_possible(edit state, "job-{step}", draft)
       }
       else => {}
@@ -170,7 +170,7 @@ test "REPLACE agrees with a plain model, whatever happens to the stock" (seed: u
     reply = session.replace_part(serial) catch e { "ERR {e.reason.name} {e.subject}" }
     expect reply == model.replace(serial)
     if reply.starts_with("SET") {
-      expect state.check_stamps(session.draft(model.draft_count).stamps) succeeds
+      expect state.check_stamps(session.drafts.get(model.draft_count).stamps) succeeds
     }
 
     expect sets_of(session) == model.lot.map(set => set.serials)

@@ -1,7 +1,7 @@
 // What one connection keeps between requests. None of it is saved.
 import tasks
 import server/saved_state
-import ./designs { Design }
+import ./draft_log { DraftLog }
 import ./drafts { Draft }
 import ./finder { Finder }
 import ./lots { SetCount }
@@ -18,27 +18,15 @@ import ./work { tries_per_turn }
 // changing.
 const max_plans_per_request = 3
 
-const max_drafts = 1_000
-
-// Drafts are numbered from 1, and only the latest are kept.
 pub type Session {
   finder: Finder? = none,
-  drafts: Deque<Draft> = Deque(),
-  draft_count: Size = 0,
+  pub readonly drafts: DraftLog = DraftLog(),
   pub readonly lot: List<Draft> = [],  // the sets of the latest lot, however old their drafts are
   pub readonly taken_out: mending.TakenOut = Map(),
 }
-  claim @drafts.size == min(@draft_count, max_drafts)
   claim lots.share_no_part(@lot)
-  // **Numbers.** A number names the same draft until 1,000 newer ones are kept, and then none.
-  claim every pub method {
-    @draft_count >= old @draft_count and every number in 1..=old @draft_count {
-      identical(
-        @numbered(number),
-        if number > @draft_count - 1_000 { (old self).numbered(number) } else { none },
-      )
-    }
-  }
+  // **Numbers.** A draft's number never comes to name another.
+  claim every pub method { @drafts.keeps_numbers_of(old @drafts) }
 
 pub fn Session.new() -> Session { Session {} }
 
@@ -71,11 +59,9 @@ pub fn Session.next(edit self, step_limit: Size) -> Text {
   // **Offering.** Any other reply shows the finder's offer, with the new number that it's kept
   // under.
   claim if succeeds and result is not "NONE" | "DONE" | "LIMIT" {
-    @draft_count == old @draft_count + 1
-      and last Finder.next returned :offer(draft)
-      and identical(@numbered(@draft_count), some(draft))
+    last Finder.next returned :offer(draft)
       and @finder is some(finder)
-      and result == "SET {@draft_count} {describe_draft(draft, finder.query.design)}"
+      and @drafts.has_offered(old @drafts, draft, finder.query.design, result)
   }
 
   // No offer is dropped, and the record of what was offered isn't started afresh.
@@ -96,10 +82,7 @@ pub fn Session.next(edit self, step_limit: Size) -> Text {
     state = database.state()
     finder.query.check_pins(state)
     match finder.next(state, edit turn) {
-      :offer(draft) => {
-        description = describe_draft(draft, finder.query.design)
-        return "SET {@keep_draft(draft)} {description}"
-      }
+      :offer(draft) => return @drafts.offer(draft, finder.query.design)
       :none_exists => return "NONE"
       :all_offered => return "DONE"
       :out_of_steps => {}
@@ -136,9 +119,9 @@ pub fn Session.find_lot(
       and @taken_out.is_empty()
       and result.size == lot.drafts.size + 1
       and result[0] == "LOT {lot.drafts.size} {lot.verdict.word}"
-      and @draft_count == old @draft_count + lot.drafts.size
+      and @drafts.count == (old @drafts).count + lot.drafts.size
       and every at, draft in lot.drafts {
-        identical(@numbered(old @draft_count + at + 1), some(draft))
+        identical(@drafts.numbered((old @drafts).count + at + 1), some(draft))
       }
   }
 
@@ -152,12 +135,12 @@ pub fn Session.find_lot(
   for at, draft in lot.drafts {
     invariant lines.size == at + 1
       and lines[0] == first_line
-      and @draft_count == old @draft_count + at
+      and @drafts.count == (old @drafts).count + at
     invariant every done in 0..at {
-      identical(@numbered(old @draft_count + done + 1), some(lot.drafts[done]))
+      identical(@drafts.numbered((old @drafts).count + done + 1), some(lot.drafts[done]))
     }
 
-    lines.push("SET {@keep_draft(draft)} {describe_draft(draft, query.design)}")
+    lines.push(@drafts.offer(draft, query.design))
   }
 
   @lot = lot.drafts
@@ -183,9 +166,7 @@ pub fn Session.replace_part(edit self, serial: Serial) -> Text {
       and (every set, each in old @lot {
         identical(@lot[set], if set == place.set { draft } else { each })
       })
-      and @draft_count == old @draft_count + 1
-      and identical(@numbered(@draft_count), some(draft))
-      and result == "SET {@draft_count} {describe_draft(draft, query.design)}"
+      and @drafts.has_offered(old @drafts, draft, query.design, result)
   }
 
   // **Taking out.** The part is recorded if it has left its place, and no other is forgotten.
@@ -210,42 +191,5 @@ pub fn Session.replace_part(edit self, serial: Serial) -> Text {
 
   if draft.stamps[place.slot].serial != serial { @taken_out[serial] = state.latest_revision }
   @lot[place.set] = draft
-  "SET {@keep_draft(draft)} {describe_draft(draft, query.design)}"
-}
-
-// Returns the draft's number.
-fn Session.keep_draft(edit self, take draft: Draft) -> Size {
-  if @drafts.size == max_drafts { _ = @drafts.pop_front() }
-  @drafts.push_back(draft)
-  @draft_count += 1
-  @draft_count
-}
-
-pub fn Session.draft(self, number: Size) -> Draft {
-  claim succeeds == (@numbered(number) is not none)
-  claim if succeeds { identical(@numbered(number), some(result)) }
-
-  forgotten = @draft_count - @drafts.size
-  @drafts.get(number - forgotten - 1) else fail Rejection(:no_draft, "{number}")
-}
-
-fn describe_draft(draft: Draft, design: Design) -> Text {
-  var text = ""
-  for slot, stamp in draft.stamps { text.add("{design.slots[slot].name}={stamp.serial} ") }
-
-  text.add("|")
-  for t, error in draft.errors { text.add(" {design.tolerances[t].name}={error}") }
-
-  text
-}
-
-// ## What the claims mean
-
-pub spec fn Session.numbered(self, number: Int) -> Draft? {
-  newer_count = @draft_count - number
-  if 0 <= newer_count < @drafts.size {
-    @drafts.items()[@drafts.size - 1 - newer_count]
-  } else {
-    none
-  }
+  @drafts.offer(draft, query.design)
 }

@@ -1,7 +1,7 @@
 // A search takes no time in a scene, so nothing can happen there in the middle of a NEXT. These
 // tests use a store whose stock changes between the turns of one request.
 import server/saved_state
-import ./designs { Slot, Term, Tolerance }
+import ./designs { Design, Slot, Term, Tolerance }
 import ./fake_store { FakeStock, FakeStore, Read, Stock }
 import ./names { Serial }
 import ./parts { Deviation, Deviations }
@@ -113,7 +113,7 @@ test "a set whose part was measured again while a lot ran is judged again, and c
   queue_changes([:remeasure(0), :nothing, :remeasure(0)])
   var session = Session()
   expect session.find_lot("singlet", 1, 1_000) == ["LOT 1 FULL", perfect_set]
-  expect Stock.read().check_stamps(session.draft(1).stamps) succeeds
+  expect Stock.read().check_stamps(session.drafts.get(1).stamps) succeeds
 }
 
 test "MOST covers the parts that came while a lot ran" {
