@@ -21,7 +21,7 @@ pub fn run(edit session: Session, request: Request) -> Text {
   }
 
   claim before State.build(_, name, lot) {
-    request == :build(name) and identical(lot, (old session).lot)
+    request == :build(name) and identical(lot, (old session).lot.sets)
   }
 
   // **All or none.** Whatever a request writes, it writes in one change to the store.
@@ -64,9 +64,7 @@ pub fn run(edit session: Session, request: Request) -> Text {
     request is :lot(name, wanted, _) and design == name and count == wanted
   }
 
-  claim request is :lot(_, _, _) | :replace(_)
-    or (identical(session.lot, old session.lot)
-      and identical(session.taken_out, old session.taken_out))
+  claim request is :lot(_, _, _) | :replace(_) or identical(session.lot, old session.lot)
 
   // A REPLACE is for the part that was named, and writes nothing.
   claim if succeeds and request is :replace(serial) {
@@ -99,8 +97,8 @@ pub fn run(edit session: Session, request: Request) -> Text {
       save(state => state.commit(name, draft))
     }
     :build(name) => {
-      if session.lot.is_empty() { fail Rejection(:no_lot, "session") }
-      save(state => state.build(name, session.lot))
+      if session.lot.sets.is_empty() { fail Rejection(:no_lot, "session") }
+      save(state => state.build(name, session.lot.sets))
     }
     :assembly(name) => listing(describe_assembly(database.state(), name))
   }

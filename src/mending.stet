@@ -1,75 +1,47 @@
 // Mends one set of a lot, by finding another part for one of its slots.
 import ./designs { Term }
 import ./drafts { Draft, Pick, has_part }
-import ./lots
-import ./names { Serial }
-import ./parts { Revision, Stamp }
+import ./kept_lot { KeptLot, SetSlot }
+import ./parts { Stamp }
 import ./queries { Query }
 import ./rejection { Rejection }
 import ./state { State }
 import ./weights
 
-// Where a part is in a lot.
-pub data Place { set: Size, slot: Size }
-
-// For each part that has been taken out of a lot, the stock's latest revision at that time. It may
-// be chipped, so it's passed over until it's measured again.
-pub type TakenOut = Map<Serial, Revision>
-
-pub fn find_place(lot: [Draft], serial: Serial) -> Place? {
-  claim (result is not none) == has_part(lot, serial)
-  claim if result is some(place) { stamp_at(lot, place)?.serial == serial }
-
-  for set, draft in lot {
-    if draft.stamps.find_where(stamp => stamp.serial == serial) is some(slot) {
-      return Place { set, slot }
-    }
-  }
-
-  none
-}
-
 // Returns the set that can take the place of the old one. The query is for the lot's design.
-pub fn mend(lot: [Draft], place: Place, query: Query, state: State, taken_out: TakenOut) -> Draft {
+pub fn mend(lot: KeptLot, at: SetSlot, query: Query, state: State) -> Draft {
   // **Replacing.** The new set is acceptable, with its parts in stock and as they're measured now.
   claim if succeeds { query.may_offer(result, state) }
 
   // The other slots keep their serial numbers, and this one's part is in no other set.
   claim if succeeds {
-    differs_only_at(place.slot, result.stamps, lot[place.set].stamps)
+    differs_only_at(at.slot, result.stamps, lot.sets[at.set].stamps)
   }
 
-  claim if succeeds and lots.share_no_part(lot) {
-    every set, draft in lot {
-      set == place.set or lots.are_apart(draft.picks, result.picks)
-    }
-  } by {
-    stays_apart(lot, place, result)
-  }
+  claim if succeeds { lot.has_room_for(result, at.set) } by { stays_apart(lot, at, result) }
 
   // **Choosing.** The part stays only if it has been remeasured, and then it does if it still
   // suits.
-  spec was = lot[place.set].stamps
+  spec was = lot.sets[at.set].stamps
   claim if succeeds {
-    is_remeasuring(result.stamps[place.slot], was[place.slot])
-      or is_spare(result.stamps[place.slot], lot, taken_out)
+    is_remeasuring(result.stamps[at.slot], was[at.slot]) or lot.is_spare(result.stamps[at.slot])
   }
 
   claim every picks: List<Pick> {
     if succeeds
-        and will_do(picks, was, place.slot, query, state)
-        and is_remeasuring(picks[place.slot].stamp(), was[place.slot]) {
-      result.stamps[place.slot].serial == was[place.slot].serial
+        and will_do(picks, was, at.slot, query, state)
+        and is_remeasuring(picks[at.slot].stamp(), was[at.slot]) {
+      result.stamps[at.slot].serial == was[at.slot].serial
     }
   }
 
   // Otherwise it's the first spare that will do, by serial number.
   claim every picks: List<Pick> {
     if succeeds
-        and will_do(picks, was, place.slot, query, state)
-        and is_spare(picks[place.slot].stamp(), lot, taken_out) {
-      result.stamps[place.slot].serial == was[place.slot].serial
-        or result.stamps[place.slot].serial <= picks[place.slot].serial
+        and will_do(picks, was, at.slot, query, state)
+        and lot.is_spare(picks[at.slot].stamp()) {
+      result.stamps[at.slot].serial == was[at.slot].serial
+        or result.stamps[at.slot].serial <= picks[at.slot].serial
     }
   }
 
@@ -78,32 +50,32 @@ pub fn mend(lot: [Draft], place: Place, query: Query, state: State, taken_out: T
   claim every picks: List<Pick> {
     if fails
         and not (fails Rejection { reason: :assembled, subject: _ })
-        and will_do(picks, was, place.slot, query, state) {
-      not is_spare(picks[place.slot].stamp(), lot, taken_out)
-        and not is_remeasuring(picks[place.slot].stamp(), was[place.slot])
+        and will_do(picks, was, at.slot, query, state) {
+      not lot.is_spare(picks[at.slot].stamp())
+        and not is_remeasuring(picks[at.slot].stamp(), was[at.slot])
     }
   }
 
-  stamps = lot[place.set].stamps
-  named = stamps[place.slot]
-  gap = Gap(query, place.slot, other_parts(stamps, place.slot, query, state))
+  stamps = lot.sets[at.set].stamps
+  named = stamps[at.slot]
+  gap = Gap(query, at.slot, other_parts(stamps, at.slot, query, state))
 
-  stock = state.stock_of_kind(query.design.slots[place.slot].kind)
+  stock = state.stock_of_kind(query.design.slots[at.slot].kind)
 
   // Each set that will do is the gap, filled with one of these parts.
   prove every picks: List<Pick> {
-    if will_do(picks, was, place.slot, query, state) {
+    if will_do(picks, was, at.slot, query, state) {
       any (serial, part) in stock {
-        identical(Pick { serial, part }, picks[place.slot]) and gap.takes(Pick { serial, part })
+        identical(Pick { serial, part }, picks[at.slot]) and gap.takes(Pick { serial, part })
       }
     }
   } by {
-    if will_do(picks, was, place.slot, query, state) { a_set_fills_the_gap(gap, picks, was, state) }
+    if will_do(picks, was, at.slot, query, state) { a_set_fills_the_gap(gap, picks, was, state) }
   }
 
-  for at, (serial, part) in stock {
+  for done, (serial, part) in stock {
     // No remeasured part that suits has been passed over.
-    invariant every row in stock[..at] {
+    invariant every row in stock[..done] {
       pick = Pick { serial: row.0, part: row.1 }
       not (is_remeasuring(pick.stamp(), named) and gap.takes(pick))
     }
@@ -112,16 +84,15 @@ pub fn mend(lot: [Draft], place: Place, query: Query, state: State, taken_out: T
     if is_remeasured and gap.fill(Pick { serial, part }) is some(draft) { return draft }
   }
 
-  in_lot = serials_in(lot)
-  for at, (serial, part) in stock {
+  in_lot = lot.serials()
+  for done, (serial, part) in stock {
     // Nor has any spare that suits.
-    invariant every row in stock[..at] {
+    invariant every row in stock[..done] {
       pick = Pick { serial: row.0, part: row.1 }
-      not (is_spare(pick.stamp(), lot, taken_out) and gap.takes(pick))
+      not (lot.is_spare(pick.stamp()) and gap.takes(pick))
     }
 
-    if in_lot.has(serial) { continue }
-    if taken_out.get(serial) is some(then) and part.revision <= then { continue }
+    if in_lot.has(serial) or lot.passes_over(serial, part.revision) { continue }
     if gap.fill(Pick { serial, part }) is some(draft) { return draft }
   }
 
@@ -148,17 +119,6 @@ fn other_parts(stamps: [Stamp], empty_slot: Size, query: Query, state: State) ->
   }
 
   others
-}
-
-fn serials_in(lot: [Draft]) -> Set<Serial> {
-  claim every serial: Serial { result.has(serial) == has_part(lot, serial) }
-
-  var serials = Set<Serial>()
-  for draft in lot {
-    for stamp in draft.stamps { serials.add(stamp.serial) }
-  }
-
-  serials
 }
 
 // A set with one slot empty. The other slots' errors are added up just once, since judging the
@@ -217,16 +177,6 @@ fn error_around(terms: [Term], slot: Size, others: [Pick]) -> Int {
 
 // ## What the claims mean
 
-// The part isn't in the lot, and if it was taken out, it has been measured since.
-spec fn is_spare(stamp: Stamp, lot: [Draft], taken_out: TakenOut) -> Bool {
-  not has_part(lot, stamp.serial)
-    and if taken_out.get(stamp.serial) is some(then) { stamp.revision > then }
-}
-
-pub spec fn stamp_at(lot: [Draft], place: Place) -> Stamp? {
-  (try lot.get(place.set)).stamps.get(place.slot)
-}
-
 pub spec fn differs_only_at(slot: Int, stamps: [Stamp], was: [Stamp]) -> Bool {
   stamps.size == was.size
     and every each, stamp in was { each == slot or stamps[each].serial == stamp.serial }
@@ -281,14 +231,12 @@ proof fn a_set_fills_the_gap(gap: Gap, picks: [Pick], was: [Stamp], state: State
   claim identical(picks, gap.filled_with(picks[gap.slot]))
 }
 
-proof fn stays_apart(lot: [Draft], place: Place, mended: Draft) {
-  require lots.share_no_part(lot), stamp_at(lot, place) is not none
-  require differs_only_at(place.slot, mended.stamps, lot[place.set].stamps)
+proof fn stays_apart(lot: KeptLot, at: SetSlot, mended: Draft) {
+  require lot.stamp_at(at) is not none
+  require differs_only_at(at.slot, mended.stamps, lot.sets[at.set].stamps)
 
-  spec serial = mended.stamps[place.slot].serial
-  claim if stamp_at(lot, place)?.serial == serial or not has_part(lot, serial) {
-    every set, draft in lot {
-      set == place.set or lots.are_apart(draft.picks, mended.picks)
-    }
+  spec serial = mended.stamps[at.slot].serial
+  claim if lot.stamp_at(at)?.serial == serial or not has_part(lot.sets, serial) {
+    lot.has_room_for(mended, at.set)
   }
 }

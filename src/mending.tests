@@ -4,7 +4,7 @@ import server/saved_state
 import ./designs { Design }
 import ./drawing { Shape, any_design, measurements }
 import ./fake_store { FakeStock, FakeStore, Stock }
-import ./names { Name }
+import ./names { Name, Serial }
 import ./parts { Deviation, Deviations }
 import ./problem { Range }
 import ./session { Session }
@@ -127,7 +127,7 @@ fn Model.commit_if_possible(edit self, edit state: State, name: Name, draft: Dra
 }
 
 fn sets_of(session: Session) -> List<List<Serial>> {
-  session.lot.map(draft => draft.stamps.map(stamp => stamp.serial))
+  session.lot.sets.map(draft => draft.stamps.map(stamp => stamp.serial))
 }
 
 fn Model.begin_lot(edit self, edit session: Session, state: State, edit rng: random.Rng) {

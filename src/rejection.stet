@@ -14,7 +14,8 @@ pub type Reason =
   | no_draft     // The session has no draft with that number.
   | no_assembly  // No assembly has that name.
   | assembled    // The part has gone into an assembly.
-  | stale        // The part has been measured again since the draft was offered.
+  | stale        // The part has been measured again since the draft was offered. To REPLACE,
+                 // which takes parts as they are now, it means that one no longer suits its slot.
   | missing      // The part has this measurement, and the request leaves it out.
   | wrong_kind   // The pinned part isn't of the kind that its slot takes.
   | unmeasured   // The pinned part lacks a measurement that the design weighs.

@@ -2,8 +2,8 @@
 import tasks
 import server/saved_state
 import ./draft_log { DraftLog }
-import ./drafts { Draft }
 import ./finder { Finder }
+import ./kept_lot { KeptLot }
 import ./lots { SetCount }
 import ./mending
 import ./names { Name, Serial }
@@ -21,10 +21,8 @@ const max_plans_per_request = 3
 pub type Session {
   finder: Finder? = none,
   pub readonly drafts: DraftLog = DraftLog(),
-  pub readonly lot: List<Draft> = [],  // the sets of the latest lot, however old their drafts are
-  pub readonly taken_out: mending.TakenOut = Map(),
+  pub readonly lot: KeptLot = KeptLot(),
 }
-  claim lots.share_no_part(@lot)
   // **Numbers.** A draft's number never comes to name another.
   claim every pub method { @drafts.keeps_numbers_of(old @drafts) }
 
@@ -115,8 +113,7 @@ pub fn Session.find_lot(
   // The session keeps its sets, and each is the draft with the next number.
   claim if succeeds {
     last packer.find_lot returned lot
-      and identical(@lot, lot.drafts)
-      and @taken_out.is_empty()
+      and @lot.is_new(lot.drafts)
       and result.size == lot.drafts.size + 1
       and result[0] == "LOT {lot.drafts.size} {lot.verdict.word}"
       and @drafts.count == (old @drafts).count + lot.drafts.size
@@ -143,53 +140,35 @@ pub fn Session.find_lot(
     lines.push(@drafts.offer(draft, query.design))
   }
 
-  @lot = lot.drafts
-  @taken_out.clear()
+  @lot = KeptLot(lot.drafts)
   lines
 }
 
 // It never waits, so the reply is true of the stock at the time that it's given.
 pub fn Session.replace_part(edit self, serial: Serial) -> Text {
-  // **Replacing.** It mends the place that has this part, from the stock as the store last gave it.
-  claim before mending.mend(lot, place, query, state, taken_out) {
+  // **Replacing.** It mends the slot that has this part, from the stock as the store last gave it.
+  claim before mending.mend(lot, at, query, state) {
     identical(lot, old @lot)
-      and identical(taken_out, old @taken_out)
-      and mending.stamp_at(lot, place)?.serial == serial
+      and lot.stamp_at(at)?.serial == serial
       and is_latest(state)
-      and query.asks_for(state, lot[place.set].design, [])
+      and query.asks_for(state, lot.sets[at.set].design, [])
   }
 
   // The new set takes the old one's place, and is the draft with the next number.
   claim if succeeds {
-    last mending.mend(_, place, query, _, _) returned draft
-      and @lot.size == (old @lot).size
-      and (every set, each in old @lot {
-        identical(@lot[set], if set == place.set { draft } else { each })
-      })
+    last mending.mend(_, at, query, now) returned draft
+      and @lot.has_put(old @lot, at, draft, now.latest_revision)
       and @drafts.has_offered(old @drafts, draft, query.design, result)
-  }
-
-  // **Taking out.** The part is recorded if it has left its place, and no other is forgotten.
-  claim if succeeds {
-    last mending.mend(_, place, _, now, _) returned draft and every each: Serial {
-      if each == serial and draft.stamps.get(place.slot)?.serial != serial {
-        @taken_out.get(each) == now.latest_revision
-      } else {
-        @taken_out.get(each) == (old @taken_out).get(each)
-      }
-    }
   }
 
   claim identical(@finder, old @finder)
   claim if fails { identical(self, old self) }
 
-  if @lot.is_empty() { fail Rejection(:no_lot, "session") }
-  place = mending.find_place(@lot, serial) else fail Rejection(:not_in_lot, serial)
+  if @lot.sets.is_empty() { fail Rejection(:no_lot, "session") }
+  at = @lot.find(serial) else fail Rejection(:not_in_lot, serial)
   state = database.state()
-  query = Query(state, @lot[place.set].design, [])
-  draft = mending.mend(@lot, place, query, state, @taken_out)
-
-  if draft.stamps[place.slot].serial != serial { @taken_out[serial] = state.latest_revision }
-  @lot[place.set] = draft
+  query = Query(state, @lot.sets[at.set].design, [])
+  draft = mending.mend(@lot, at, query, state)
+  @lot.put(at, draft, state.latest_revision)
   @drafts.offer(draft, query.design)
 }
