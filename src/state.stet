@@ -49,6 +49,8 @@ pub fn State.part_in_stock(self, serial: Serial) -> Part {
   @stock.get(serial) else fail Rejection(:no_part, serial)
 }
 
+pub fn State.part_if_in_stock(self, serial: Serial) -> Part? { @stock.get(serial) }
+
 // Returns none if the part has left the stock, or has been measured again.
 pub fn State.part_if_unchanged(self, stamp: Stamp) -> Part? {
   part = try @stock.get(stamp.serial)
