@@ -86,7 +86,7 @@ pub fn run(edit session: Session, request: Request) -> Text {
     :show(name) => listing(describe_design(database.state().design(name)))
     :search(design, pins) => session.search(design, pins)
     :next(step_limit) => session.next(step_limit)
-    :lot(design, count, step_limit) => listing(session.find_lot(design, count, step_limit))
+    :lot(design, count, budget) => listing(session.find_lot(design, count, budget))
     :replace(serial) => session.replace_part(serial)
     :check_draft(number) => {
       _ = database.state().check_stamps(session.drafts.get(number).stamps)

@@ -8,6 +8,7 @@ import ./names { Name, Serial }
 import ./parts { Deviation, Deviations }
 import ./problem { Range }
 import ./session { Session }
+import ./work { Budget }
 
 with Stock = FakeStock(), saved_state.Store = FakeStore {}
 
@@ -132,7 +133,7 @@ fn sets_of(session: Session) -> List<List<Serial>> {
 
 fn Model.begin_lot(edit self, edit session: Session, state: State, edit rng: random.Rng) {
   Stock.set(copy state)
-  _ = session.find_lot("d", 1 + rng.below(3), 100)
+  _ = session.find_lot("d", 1 + rng.below(3), Budget(100))
   @lot = sets_of(session).map(serials => ModelSet { serials })
   @draft_count += @lot.size
   @taken_out.clear()

@@ -6,24 +6,17 @@ import ./lots { Lot, Packing }
 import ./pairing
 import ./parts { Stamp }
 import ./plan { Plan, make_plan }
-import ./protocol { plain_next_steps }
 import ./queries { Query }
 import ./state { State, database, is_latest }
 import ./trading
-import ./work { Work, tries_per_turn }
-
-// What a plan costs for each part that it looks at for each slot, in the largest design.
-const tries_to_plan_a_part = 600
-
-// With larger plans than this, making one for each set could take a plain LOT past ten seconds.
-const max_parts_to_catch_up = 8 * 500
-
-// This keeps a request short while the stock keeps changing, however many steps it has left.
-const max_restarts = 3
+import ./work {
+  Budget, Work, max_parts_to_catch_up, max_restarts, plain_next_steps, steps_per_turn,
+  steps_to_plan_a_part,
+}
 
 // It works on the stock as it was at one moment. If that has cost it a set, or a part has come that
 // might make another, it starts over with the sets that are still good.
-pub fn find_lot(query: Query, count: Size, step_limit: Size) -> Lot {
+pub fn find_lot(query: Query, count: Size, allowed: Budget) -> Lot {
   // The lot is for this request, and is what could be said of the stock as the store last gave it.
   claim last Packing.lot returned lot and identical(lot, result)
   claim result.drafts.size <= count and lots.share_no_part(result.drafts)
@@ -31,31 +24,30 @@ pub fn find_lot(query: Query, count: Size, step_limit: Size) -> Lot {
     identical(packing.query, query) and packing.count == count and is_latest(now)
   }
 
-  var work = Work(step_limit), extra_work = work_to_catch_up(step_limit)
-  var packing = Packing(query, database.state(), count), restarts = 0
+  var packing = Packing(query, database.state(), count), budget = allowed, restarts = 0
   loop {
-    pack(edit packing, edit work, edit extra_work)
+    pack(edit packing, edit budget)
     now = database.state()
     lot = packing.lot(now)
-    if lot.verdict is not :limit or restarts == max_restarts or work.left == 0 { return lot }
+    if lot.verdict is not :limit or restarts == max_restarts or budget.main.left == 0 { return lot }
     if lot.drafts.size == packing.drafts.size and not packing.has_unseen_parts(now) { return lot }
 
     restarts += 1
     packing = Packing(query, now, count)
-    work.spend(plan_cost(packing.query, packing.state.value))
+    budget.main.spend(plan_cost(packing.query, packing.state.value))
     for draft in lot.drafts {
       packing.add(draft.stamps)
-      work.give_turn()
+      budget.main.give_turn()
     }
   }
 }
 
-fn pack(edit packing: Packing, edit work: Work, edit extra_work: Work) {
+fn pack(edit packing: Packing, edit budget: Budget) {
   claim packing.is_like(old packing)
 
-  pack_by_plan(edit packing, edit work)
-  fill(edit packing, edit work)
-  catch_up(edit packing, edit extra_work)
+  pack_by_plan(edit packing, edit budget.main)
+  fill(edit packing, edit budget.main)
+  catch_up(edit packing, edit budget.catch_up)
 }
 
 // The plan is dropped when this returns, which leaves room for those that `fill` makes.
@@ -165,12 +157,8 @@ fn catch_up(edit packing: Packing, edit work: Work) {
   if one_at_a_time.drafts.size > packing.drafts.size { packing = one_at_a_time }
 }
 
-// This has a limit of its own, so that neither it nor trading can take the other's work. A plain
-// LOT can afford a whole NEXT for each set, with 8 slots and 500 parts of a kind.
-fn work_to_catch_up(step_limit: Size) -> Work { Work(step_limit * 9 / 4) }
-
 // Looks for a set just as a new search would.
-fn first_set(query: Query, state: State, try_limit: Size, edit work: Work) -> plan.Outcome {
+fn first_set(query: Query, state: State, step_limit: Size, edit work: Work) -> plan.Outcome {
   claim if result is :exhausted {
     every picks: List<Pick> { not query.accepts(picks, state) }
   }
@@ -179,7 +167,7 @@ fn first_set(query: Query, state: State, try_limit: Size, edit work: Work) -> pl
   if work.left < cost { return :out_of_steps }
   var plan = make_plan(query, state) else return :out_of_steps
   work.spend(cost)
-  first_outcome(edit plan, try_limit, edit work)
+  first_outcome(edit plan, step_limit, edit work)
 }
 
 // Returns none if the server is shutting down.
@@ -190,7 +178,7 @@ fn count_parts(plan: Plan, query: Query) -> Size? {
   cores.compute(() => ceilings.by_counting(plan, query))
 }
 
-fn plan_cost(query: Query, state: State) -> Size { tries_to_plan_a_part * plan_size(query, state) }
+fn plan_cost(query: Query, state: State) -> Size { steps_to_plan_a_part * plan_size(query, state) }
 
 // A part counts once for each slot of its kind.
 fn plan_size(query: Query, state: State) -> Size {
@@ -198,22 +186,22 @@ fn plan_size(query: Query, state: State) -> Size {
 }
 
 // Runs a search a turn at a time, as NEXT does.
-fn first_outcome(edit plan: Plan, try_limit: Size, edit work: Work) -> plan.Outcome {
+fn first_outcome(edit plan: Plan, step_limit: Size, edit work: Work) -> plan.Outcome {
   claim if result is :exhausted {
     every picks: List<Pick> { not (old plan).is_pending(picks) }
   }
 
-  var tries_left = try_limit
-  while tries_left > 0 and work.left > 0 {
+  var steps_left = step_limit
+  while steps_left > 0 and work.left > 0 {
     // No turn so far has passed over a set.
     invariant every picks: List<Pick> {
       if (old plan).is_pending(picks) { plan.is_pending(picks) }
     }
 
-    turn: Size = min(min(tries_left, work.left), tries_per_turn)
+    turn: Size = min(min(steps_left, work.left), steps_per_turn)
     var unused = turn
     outcome = plan.resume(edit unused)
-    tries_left -= turn
+    steps_left -= turn
     work.spend(turn - unused)
     if outcome is not :out_of_steps { return outcome }
   }

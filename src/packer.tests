@@ -6,7 +6,7 @@ import ./finder { Finder }
 import ./names { Name, Serial }
 import ./parts { Deviation }
 import ./problem { Range }
-import ./protocol { plain_lot_steps }
+import ./work { plain_lot_units }
 
 // A part that has no value for a measurement lacks it.
 data ModelPart { kind: Name, values: List<Int?> }
@@ -36,14 +36,12 @@ fn Shop.state(self) -> State {
   state
 }
 
-fn Shop.lot(self, count: Size, step_limit: Size = plain_lot_steps) -> Lot {
-  @lot_within(count, Work(step_limit), work_to_catch_up(step_limit))
-}
+const plain_budget: Budget = Budget(plain_lot_units)
 
-fn Shop.lot_within(self, count: Size, take work: Work, take extra_work: Work) -> Lot {
+fn Shop.lot(self, count: Size, allowed: Budget = plain_budget) -> Lot {
   state = Frozen.of(@state())
-  var packing = Packing(Query(state.value, "d", []), state, count)
-  pack(edit packing, edit work, edit extra_work)
+  var packing = Packing(Query(state.value, "d", []), state, count), budget = allowed
+  pack(edit packing, edit budget)
   packing.lot(state.value)
 }
 
@@ -122,7 +120,7 @@ test "however few steps it has, a lot is good and its verdict is true" (seed: u6
   var rng = random.new(seed)
   shop = any_small_shop(edit rng)
   count = 1 + rng.below(6)
-  check_lot(shop, count, shop.lot(count, 1 + rng.below(1 << rng.below(12))))
+  check_lot(shop, count, shop.lot(count, Budget(1 + rng.below(1 << rng.below(12)))))
 }
 
 test "a plain lot of a small stock is the largest, and knows when the parts have run out" (
@@ -183,7 +181,7 @@ test "trading mends the slots that are at fault, and leaves the others alone" {
 
   // There are too few steps for `fill` to do it.
   shop = Shop { design: Design { slots, tolerances }, stock }
-  expect shop.lot_within(22, Work(20_000), Work(0)).verdict is :full
+  expect shop.lot(22, Budget { ..Budget(20_000), catch_up: Work(0) }).verdict is :full
 }
 
 // Each slot has a kind of its own, and each kind has just enough parts.
@@ -199,7 +197,7 @@ fn packing_of_size(slot_count: Size, count: Size) -> Packing {
 }
 
 test "with 16 slots and 100 parts of a kind, a plain lot can afford a search for each set" {
-  expect reserve_for_fill(packing_of_size(16, 100), Work(plain_lot_steps)) > 100 * plain_next_steps
+  expect reserve_for_fill(packing_of_size(16, 100), plain_budget.main) > 100 * plain_next_steps
 }
 
 test "with 8 slots and 500 parts of a kind, a plain lot can afford to go one set at a time" {
@@ -210,11 +208,11 @@ test "with 8 slots and 500 parts of a kind, a plain lot can afford to go one set
     rest = rest.without(Set.of(List.filled_by(8, slot => Serial("{8 * set + slot}"))))
   }
 
-  expect cost <= work_to_catch_up(plain_lot_steps).left
+  expect cost <= plain_budget.catch_up.left
 }
 
 test "filling leaves no set over" (seed: u64) {
-  var rng = random.new(seed), work = Work(plain_lot_steps)
+  var rng = random.new(seed), work = plain_budget.main
   shop = any_small_shop(edit rng)
   state = Frozen.of(shop.state())
   var packing = Packing(Query(state.value, "d", []), state, 500)
@@ -242,7 +240,7 @@ fn count_one_at_a_time(take state: State) -> Int {
 }
 
 test "however poor a lot trading leaves, it catches up with one set at a time" (seed: u64) {
-  var rng = random.new(seed), work = work_to_catch_up(plain_lot_steps)
+  var rng = random.new(seed), work = plain_budget.catch_up
   shop = any_shop(edit rng, List.filled_by(1 + rng.below(3), _ => Name("k{rng.below(3)}")), 18)
   state = Frozen.of(shop.state())
   var packing = Packing(Query(state.value, "d", []), state, 500), sets = shop.acceptable_sets()

@@ -5,11 +5,7 @@ import ./names { Name, Serial }
 import ./parts { Deviation, Deviations }
 import ./queries { Pin }
 import ./rejection { Rejection }
-
-pub const plain_next_steps = 1_000_000
-pub const plain_lot_steps = 20_000_000
-
-type StepLimit = Size where 1 <= it <= 100_000_000
+import ./work { AskedLimit, Budget, plain_lot_units, plain_next_steps }
 
 pub type Request =
   | add(serial: Serial, kind: Name, deviations: Deviations)
@@ -21,7 +17,7 @@ pub type Request =
   | show(design: Name)
   | search(design: Name, pins: List<Pin>)
   | next(step_limit: Size)
-  | lot(design: Name, count: SetCount, step_limit: Size)
+  | lot(design: Name, count: SetCount, budget: Budget)
   | replace(serial: Serial)
   | check_draft(draft: Size)
   | commit(draft: Size, assembly: Name)
@@ -45,10 +41,10 @@ pub fn parse(line: Str, body: [Text]) -> Request {
     ["SHOW", design] => :show(parse_name(design))
     ["SEARCH", design, ..] => :search(parse_name(design), words[2..].map(word => parse_pin(word)))
     ["NEXT"] => :next(plain_next_steps)
-    ["NEXT", limit] => :next(parse_step_limit(limit))
-    ["LOT", design, count] => :lot(parse_name(design), parse_count(count), plain_lot_steps)
+    ["NEXT", limit] => :next(parse_work_limit(limit))
+    ["LOT", design, count] => :lot(parse_name(design), parse_count(count), Budget(plain_lot_units))
     ["LOT", design, count, limit] =>
-      :lot(parse_name(design), parse_count(count), parse_step_limit(limit))
+      :lot(parse_name(design), parse_count(count), Budget(parse_work_limit(limit)))
     ["REPLACE", serial] => :replace(parse_serial(serial))
     ["CHECK", draft] => :check_draft(parse_draft_number(draft))
     ["COMMIT", draft, assembly] => :commit(parse_draft_number(draft), parse_name(assembly))
@@ -155,7 +151,11 @@ fn parse_name(word: Str) -> Name { Name.of(word) else fail bad_word(word) }
 fn parse_serial(word: Str) -> Serial { Serial.of(word.upper_ascii()) else fail bad_word(word) }
 fn parse_draft_number(word: Str) -> Size { Size.of(parse_number(word)) else fail bad_word(word) }
 fn parse_count(word: Str) -> SetCount { SetCount.of(parse_number(word)) else fail bad_word(word) }
-fn parse_step_limit(word: Str) -> Size { StepLimit.of(parse_number(word)) else fail bad_word(word) }
+
+fn parse_work_limit(word: Str) -> AskedLimit {
+  AskedLimit.of(parse_number(word)) else fail bad_word(word)
+}
+
 fn parse_number(word: Str) -> Int { word.to_int() else fail bad_word(word) }
 
 // The reply quotes the start of the word, with "?" for each byte that isn't printable ASCII.

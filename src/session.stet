@@ -12,11 +12,7 @@ import ./plan { make_plan }
 import ./queries { Pin, Query }
 import ./rejection { Rejection }
 import ./state { State, database, is_latest }
-import ./work { tries_per_turn }
-
-// Making a plan takes no steps, so this is what limits a request's work while the stock keeps
-// changing.
-const max_plans_per_request = 3
+import ./work { Budget, max_restarts, steps_per_turn }
 
 pub type Session {
   finder: Finder? = none,
@@ -73,9 +69,9 @@ pub fn Session.next(edit self, step_limit: Size) -> Text {
   claim identical(@finder?.query, old @finder?.query)
 
   edit finder = @finder else fail Rejection(:no_search, "session")
-  var steps_left = step_limit, plans_left = max_plans_per_request
+  var steps_left = step_limit, restarts_left = max_restarts
   while steps_left > 0 and tasks.yield_now() {
-    var turn: Size = min(steps_left, tries_per_turn)
+    var turn: Size = min(steps_left, steps_per_turn)
     steps_left -= turn
     state = database.state()
     finder.query.check_pins(state)
@@ -85,9 +81,9 @@ pub fn Session.next(edit self, step_limit: Size) -> Text {
       :all_offered => return "DONE"
       :out_of_steps => {}
       :outdated => {
-        if plans_left == 0 { break }
+        if restarts_left == 0 { break }
         finder.start_over(make_plan(finder.query, state) else break)
-        plans_left -= 1
+        restarts_left -= 1
         steps_left += turn
       }
     }
@@ -101,7 +97,7 @@ pub fn Session.find_lot(
   edit self,
   design_name: Name,
   count: SetCount,
-  step_limit: Size,
+  budget: Budget,
 ) -> List<Text> {
   // **Lots.** The lot is for the design and the count that were asked for, with no pins.
   claim before packer.find_lot(query, wanted, _) {
@@ -126,7 +122,7 @@ pub fn Session.find_lot(
   claim if fails { identical(self, old self) }
 
   query = Query(database.state(), design_name, [])
-  lot = packer.find_lot(query, count, step_limit)
+  lot = packer.find_lot(query, count, budget)
   var lines: List<Text> = ["LOT {lot.drafts.size} {lot.verdict.word}"]
   spec first_line = lines[0]
   for at, draft in lot.drafts {

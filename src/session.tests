@@ -102,7 +102,7 @@ test "a NEXT that's canceled between turns says LIMIT" {
 fn lot_after(first: Change, meanwhile: [Change], count: Size = 9) -> Text {
   queue_changes([first, :nothing] + meanwhile)
   var session = Session()
-  session.find_lot("singlet", count, 1_000).join("\n")
+  session.find_lot("singlet", count, Budget(1_000)).join("\n")
 }
 
 test "a lot shows no part that went, and no measurement that was replaced, while it ran" {
@@ -112,7 +112,7 @@ test "a lot shows no part that went, and no measurement that was replaced, while
 test "a set whose part was measured again while a lot ran is judged again, and can be committed" {
   queue_changes([:remeasure(0), :nothing, :remeasure(0)])
   var session = Session()
-  expect session.find_lot("singlet", 1, 1_000) == ["LOT 1 FULL", perfect_set]
+  expect session.find_lot("singlet", 1, Budget(1_000)) == ["LOT 1 FULL", perfect_set]
   expect Stock.read().check_stamps(session.drafts.get(1).stamps) succeeds
 }
 

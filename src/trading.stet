@@ -21,7 +21,7 @@ const urgency_step = 0.05
 const enough_swaps = 128
 
 // A small stock is soon traded in every way that's likely to help. So it gives up once it has
-// gained nothing for this many tries for each pair of candidates, or for half of the work limit.
+// gained nothing for this many steps for each pair of candidates, or for half of the work limit.
 const patience_per_pair = 10_000
 
 data Tray {
