@@ -42,59 +42,81 @@ pub fn find_lot(query: Query, count: Size, allowed: Budget) -> Lot {
   }
 }
 
+// The stages of a lot, and what each may spend. They do nothing once the packing is finished.
 fn pack(edit packing: Packing, edit budget: Budget) {
   claim packing.is_like(old packing)
 
-  pack_by_plan(edit packing, edit budget.main)
-  fill(edit packing, edit budget.main)
-  catch_up(edit packing, edit budget.catch_up)
-}
+  // 1. Make a plan, and count its parts for a ceiling. Like a SEARCH, this spends nothing.
+  var planned = plan_with_ceiling(edit packing)
+  if edit planned is some(plan) {
+    // 2. Find one set, or that there's none. This may spend as much as a plain NEXT.
+    add_first_set(edit packing, edit plan, edit budget.main)
 
-// The plan is dropped when this returns, which leaves room for those that `fill` makes.
-fn pack_by_plan(edit packing: Packing, edit work: Work) {
-  claim packing.is_like(old packing)
-
-  var plan = make_plan(packing.query, packing.state.value) else return
-  packing.lower_ceiling(count_parts(plan, packing.query) else return)
-  if packing.drafts.is_empty() and not packing.is_finished() {
-    match first_outcome(edit plan, plain_next_steps, edit work) {
-      :found(stamps) => packing.add(stamps)
-      :exhausted => {
-        proof ceilings.by_no_set(packing.query, packing.state.value)
-        packing.lower_ceiling(0)
-      }
-      :out_of_steps => {}
+    // 3. Make as many sets as it can. Pairing may spend all that's left, and trading all but
+    // a reserve for stage 4.
+    if packing.query.design.slots is [one, other] and one.kind != other.kind {
+      pack_pairs(edit packing, plan, edit budget.main)
+    } else {
+      pack_by_trading(edit packing, plan, edit budget.main)
     }
   }
 
-  if packing.is_finished() { return }
-  if packing.query.design.slots is [one, other] and one.kind != other.kind {
-    pack_pairs(edit packing, plan, edit work)
-  } else {
-    start = plan.parts_of(packing.drafts)
-    sets = trading.trade(
-      plan.problem(),
-      start,
-      packing.goal(),
-      reserve_for_fill(packing, work),
-      edit work,
-    )
-    adopt_if_larger(edit packing, plan, sets, edit work)
-  }
+  planned = none  // This leaves memory for the plans that the later stages make.
+
+  // 4. Add sets from the parts that are left over. Each may cost a plan and a plain NEXT.
+  fill(edit packing, edit budget.main)
+  if not can_catch_up(packing) { return }
+
+  // 5. Where tolerances are tight, trading can do far worse than a plain NEXT and a COMMIT in turn.
+  // So make the very lot that those would, from no sets, and with a budget of its own.
+  var one_at_a_time = copy packing
+  one_at_a_time.clear()
+  fill(edit one_at_a_time, edit budget.catch_up)
+
+  // 6. Stage 4 may have run out of work, so finish it with what 5 has left. Keep the larger lot.
+  fill(edit packing, edit budget.catch_up)
+  if one_at_a_time.drafts.size > packing.drafts.size { packing = one_at_a_time }
 }
 
-// Trading leaves enough work for `fill` to finish, unless that could take over half of the limit. A
-// plain LOT can afford it with 16 slots and 100 parts of a kind. One search more makes up for the
-// last swap's overrun.
-fn reserve_for_fill(packing: Packing, work: Work) -> Size {
-  needed = (packing.goal() - packing.drafts.size + 1)
-    * (plan_cost(packing.query, packing.state.value) + plain_next_steps)
-  if needed <= work.limit / 2 { needed } else { 0 }
+// ## The stages
+
+// Returns none if the server is shutting down.
+fn plan_with_ceiling(edit packing: Packing) -> Plan? {
+  claim packing.is_like(old packing)
+  claim if result is some(plan) { is_new_for(plan, packing) }
+
+  plan = try make_plan(packing.query, packing.state.value)
+  packing.lower_ceiling(try count_parts(plan, packing.query))
+  plan
+}
+
+// Returns none if the server is shutting down.
+fn count_parts(plan: Plan, query: Query) -> Size? {
+  proved require identical(plan.query, query)
+  claim if plan.is_new(query) and result is some(most) { lots.is_ceiling(most, query, plan.state) }
+
+  cores.compute(() => ceilings.by_counting(plan, query))
+}
+
+fn add_first_set(edit packing: Packing, edit plan: Plan, edit work: Work) {
+  proved require is_new_for(plan, packing)
+  claim packing.is_like(old packing)
+
+  if packing.is_finished() or not packing.drafts.is_empty() { return }
+  match search_in_turns(edit plan, plain_next_steps, edit work) {
+    :found(stamps) => packing.add(stamps)
+    :exhausted => {
+      proof ceilings.by_no_set(packing.query, packing.state.value)
+      packing.lower_ceiling(0)
+    }
+    :out_of_steps => {}
+  }
 }
 
 fn pack_pairs(edit packing: Packing, plan: Plan, edit work: Work) {
   claim packing.is_like(old packing)
 
+  if packing.is_finished() { return }
   found = pairing.pair_up(plan.problem(), packing.goal(), edit work)
   adopt_if_larger(edit packing, plan, found.pairs, edit work)
   if packing.is_finished() { return }
@@ -102,10 +124,20 @@ fn pack_pairs(edit packing: Packing, plan: Plan, edit work: Work) {
   // The cover is only believed once a search has found that there's no set without it.
   cover = Set.of((found.cover else return).map(part => plan.serial_of(part)))
   rest = (copy packing.state.value).without(cover)
-  if first_set(packing.query, rest, work.left, edit work) is :exhausted {
+  if plan_and_search(packing.query, rest, work.left, edit work) is :exhausted {
     proof ceilings.by_cover(cover, packing.query, packing.state.value)
     packing.lower_ceiling(cover.size)
   }
+}
+
+fn pack_by_trading(edit packing: Packing, plan: Plan, edit work: Work) {
+  claim packing.is_like(old packing)
+
+  if packing.is_finished() { return }
+  start = plan.parts_of(packing.drafts)
+  reserve = reserve_for_fill(packing, work)
+  sets = trading.trade(plan.problem(), start, packing.goal(), reserve, edit work)
+  adopt_if_larger(edit packing, plan, sets, edit work)
 }
 
 // Each set has a part for each of the plan's levels.
@@ -132,7 +164,7 @@ fn fill(edit packing: Packing, edit work: Work) {
   }
 
   while not packing.is_finished() {
-    :found(stamps) = first_set(packing.query, rest, plain_next_steps, edit work) else return
+    :found(stamps) = plan_and_search(packing.query, rest, plain_next_steps, edit work) else return
     packing.add(stamps)
     rest = without_set(rest, stamps)
   }
@@ -142,40 +174,21 @@ fn without_set(take state: State, stamps: [Stamp]) -> State {
   state.without(Set.of(stamps.map(stamp => stamp.serial)))
 }
 
-// Where tolerances are tight, trading can do far worse than a plain NEXT and a COMMIT in turn. So
-// this makes the very lot that those would, and keeps whichever is larger.
-fn catch_up(edit packing: Packing, edit work: Work) {
-  claim packing.is_like(old packing)
+// ## What they cost
 
-  if packing.is_finished() or packing.drafts.is_empty() { return }
-  if plan_size(packing.query, packing.state.value) > max_parts_to_catch_up { return }
-
-  var one_at_a_time = copy packing
-  one_at_a_time.clear()
-  fill(edit one_at_a_time, edit work)
-  fill(edit packing, edit work)  // Trading may have left no work for this.
-  if one_at_a_time.drafts.size > packing.drafts.size { packing = one_at_a_time }
+// Trading leaves enough work for `fill` to finish, unless that could take over half of the limit. A
+// plain LOT can afford it with 16 slots and 100 parts of a kind. One search more makes up for the
+// last swap's overrun.
+fn reserve_for_fill(packing: Packing, work: Work) -> Size {
+  needed = (packing.goal() - packing.drafts.size + 1)
+    * (plan_cost(packing.query, packing.state.value) + plain_next_steps)
+  if needed <= work.limit / 2 { needed } else { 0 }
 }
 
-// Looks for a set just as a new search would.
-fn first_set(query: Query, state: State, step_limit: Size, edit work: Work) -> plan.Outcome {
-  claim if result is :exhausted {
-    every picks: List<Pick> { not query.accepts(picks, state) }
-  }
-
-  cost = plan_cost(query, state)
-  if work.left < cost { return :out_of_steps }
-  var plan = make_plan(query, state) else return :out_of_steps
-  work.spend(cost)
-  first_outcome(edit plan, step_limit, edit work)
-}
-
-// Returns none if the server is shutting down.
-fn count_parts(plan: Plan, query: Query) -> Size? {
-  proved require identical(plan.query, query)
-  claim if plan.is_new(query) and result is some(most) { lots.is_ceiling(most, query, plan.state) }
-
-  cores.compute(() => ceilings.by_counting(plan, query))
+fn can_catch_up(packing: Packing) -> Bool {
+  not packing.is_finished()
+    and not packing.drafts.is_empty()
+    and plan_size(packing.query, packing.state.value) <= max_parts_to_catch_up
 }
 
 fn plan_cost(query: Query, state: State) -> Size { steps_to_plan_a_part * plan_size(query, state) }
@@ -185,8 +198,23 @@ fn plan_size(query: Query, state: State) -> Size {
   query.design.slots.sum(slot => state.count_of_kind(slot.kind))
 }
 
+// ## Searching for one set
+
+// Looks for a set just as a new SEARCH and a NEXT would, and pays for the plan.
+fn plan_and_search(query: Query, state: State, step_limit: Size, edit work: Work) -> plan.Outcome {
+  claim if result is :exhausted {
+    every picks: List<Pick> { not query.accepts(picks, state) }
+  }
+
+  cost = plan_cost(query, state)
+  if work.left < cost { return :out_of_steps }
+  var plan = make_plan(query, state) else return :out_of_steps
+  work.spend(cost)
+  search_in_turns(edit plan, step_limit, edit work)
+}
+
 // Runs a search a turn at a time, as NEXT does.
-fn first_outcome(edit plan: Plan, step_limit: Size, edit work: Work) -> plan.Outcome {
+fn search_in_turns(edit plan: Plan, step_limit: Size, edit work: Work) -> plan.Outcome {
   claim if result is :exhausted {
     every picks: List<Pick> { not (old plan).is_pending(picks) }
   }
@@ -207,4 +235,10 @@ fn first_outcome(edit plan: Plan, step_limit: Size, edit work: Work) -> plan.Out
   }
 
   :out_of_steps
+}
+
+// ## What the claims mean
+
+spec fn is_new_for(plan: Plan, packing: Packing) -> Bool {
+  plan.is_new(packing.query) and identical(plan.state, packing.state.value)
 }

@@ -240,7 +240,7 @@ fn count_one_at_a_time(take state: State) -> Int {
 }
 
 test "however poor a lot trading leaves, it catches up with one set at a time" (seed: u64) {
-  var rng = random.new(seed), work = plain_budget.catch_up
+  var rng = random.new(seed), budget = Budget { ..plain_budget, main: Work(0) }
   shop = any_shop(edit rng, List.filled_by(1 + rng.below(3), _ => Name("k{rng.below(3)}")), 18)
   state = Frozen.of(shop.state())
   var packing = Packing(Query(state.value, "d", []), state, 500), sets = shop.acceptable_sets()
@@ -251,6 +251,6 @@ test "however poor a lot trading leaves, it catches up with one set at a time" (
   }
 
   traded = packing.drafts.size
-  catch_up(edit packing, edit work)
+  pack(edit packing, edit budget)
   expect packing.drafts.size == max(traded, count_one_at_a_time(shop.state()))
 }
