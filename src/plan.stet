@@ -2,16 +2,17 @@
 part proofs/plan
 
 import cores
-import ./designs { Design, Term }
+import ./designs { Term }
 import ./drafts { Draft, Pick }
 import ./names { Serial }
-import ./narrowing
 import ./ordering
 import ./parts { Revision, Stamp }
-import ./placing
-import ./problem { Candidate, Problem, Range, is_selection }
+import ./problem { Problem }
 import ./queries { Query }
 import ./search { Search }
+import ./shortlist {
+  Shortlist, are_distinct, has_candidate, has_every_needed_part, has_only_suitable_parts, limits_of,
+}
 import ./state { State }
 import ./strays
 import ./weights
@@ -47,7 +48,7 @@ pub type Plan {
   claim are_distinct(@stamps.value)
   // **Candidates.** Each slot's level has only parts that suit it, with their true effects.
   claim every slot, depth in @depths {
-    are_candidates(@search.problem.levels[depth], @query, slot, @state, @stamps.value)
+    has_only_suitable_parts(@search.problem.levels[depth], @query, slot, @state, @stamps.value)
   }
 
   claim if @scout is some(scout) {
@@ -57,112 +58,74 @@ pub type Plan {
 pub fn Plan.new(query: Query, state: State) -> Plan {
   claim result.is_new(query) and identical(result.state, state)
 
-  (by_slot, stamps) = all_candidates(query, state)
-  stray_parts = strays.find(by_slot, query.design.tolerances.size)
-    .filter(part => not query.pinned.has(stamps.value[part].serial))
-  scout = scout_for(by_slot, stray_parts, stamps, query, state)
-  Plan.of(by_slot, stray_parts, scout, stamps, query, state)
+  var shortlist = Shortlist(query, state)
+  candidate_counts = shortlist.by_slot.map(level => Size(level.size))
+  stray_parts = strays.find(shortlist.by_slot, shortlist.limits.size)
+    .filter(part => not query.pinned.has(shortlist.stamps.value[part].serial))
+  scout = scout_for(shortlist, stray_parts, state.latest_revision)
+  shortlist.narrow()
+  shortlist.drop_useless(stray_parts)
+  Plan.of(shortlist, state.latest_revision, candidate_counts, scout)
 }
 
 // The strays are in order, with the nearest first.
-fn scout_for(
-  by_slot: [List<Candidate>],
-  stray_parts: [Size],
-  stamps: Frozen<List<Stamp>>,
-  query: Query,
-  state: State,
-) -> Box<Plan>? {
-  proved require are_levels_for(by_slot, query, state, stamps.value)
-  claim if result is some(scout) {
-    identical(scout.query, query) and identical(scout.state, state)
-  }
+fn scout_for(shortlist: Shortlist, stray_parts: [Size], made_at: Revision) -> Box<Plan>? {
+  claim if result is some(scout) { shortlist.is_for(scout.query, scout.state) }
 
   for kept in strays_to_keep {
     if kept >= stray_parts.size { break }
-    left_out = Set.of(stray_parts[kept..])
-    levels = by_slot.map(level => sample(level, left_out, max_scout_candidates / by_slot.size))
-    scout = Plan.of(levels, stray_parts[..kept], none, stamps, query, state)
+    var sample = shortlist.sample(Set.of(stray_parts[kept..]), max_scout_candidates)
+    sample.narrow()
+    sample.drop_useless(stray_parts[..kept])
+    scout = Plan.of(sample, made_at, [], none)
     if not scout.search.is_hopeless() { return Box.of(scout) }
   }
 
   none
 }
 
-fn sample(level: [Candidate], left_out: Set<Size>, most: Size) -> List<Candidate> {
-  claim every candidate in result { level.has(candidate) }
-
-  level.first_items(most).filter(candidate => not left_out.has(candidate.part))
-}
-
 fn Plan.of(
-  take by_slot: List<List<Candidate>>,
-  stray_parts: [Size],
+  take shortlist: Shortlist,
+  made_at: Revision,
+  take candidate_counts: List<Size>,
   take scout: Box<Plan>?,
-  stamps: Frozen<List<Stamp>>,
-  query: Query,
-  state: State,
 ) -> Plan {
-  proved require are_levels_for(by_slot, query, state, stamps.value)
-  proved require if scout is some(it) { identical(it.query, query) and identical(it.state, state) }
-  claim identical(result.query, query) and identical(result.state, state)
+  proved require if scout is some(it) { shortlist.is_for(it.query, it.state) }
+  claim (old shortlist).is_for(result.query, result.state)
 
-  // **No set is lost,** if it's given every part that suits each slot.
-  spec is_whole = every slot, level in old by_slot {
-    is_whole_level(level, query, slot, state, stamps.value)
-  }
+  // **No set is lost,** if the shortlist has lost none.
+  spec is_complete = (old shortlist).is_complete()
+  claim if is_complete { result.is_new(result.query) }
 
-  claim if is_whole { result.is_new(query) }
-
-  limits = limits_of(query.design)
-  candidate_counts = by_slot.map(level => Size(level.size))
-  order = ordering.order_slots(by_slot, limits)
-  spec whole = by_slot
-  narrowing.narrow(edit by_slot, limits)
-  placing.drop_useless(edit by_slot, limits, stray_parts)
-  prove if is_whole {
-    every slot, level in by_slot { is_level(level, query, slot, state, stamps.value) }
-  } by {
-    narrowing_loses_no_set(by_slot, whole, limits, query, state, stamps.value)
-  }
-
-  var levels = List<List<Candidate>>(), depths = List.filled(by_slot.size, Size(0))
-  spec unordered = by_slot
-  for depth, slot in order {
-    invariant levels.size == depth and depths.size == order.size and by_slot.size == order.size
-    invariant every done in 0..depth {
-      levels[done] == unordered[order[done]] and depths[order[done]] == done
-    }
-
-    invariant every later in depth..order.size { by_slot[order[later]] == unordered[order[later]] }
-
-    levels.push(replace(edit by_slot[slot], []))
-    depths[slot] = depth
-  }
-
-  prove every slot, depth in depths { depth < order.size and order[depth] == slot }
-  prove ordering.is_order(depths)
+  depths = depths_in(shortlist.order)
+  limits = copy shortlist.limits
+  (stamps, query, state) = (copy shortlist.stamps, shortlist.query, shortlist.state)
+  var levels = shortlist.into_levels()
   spec unsorted = levels
   ordering.order_candidates(edit levels, limits)
   prove every slot, depth in depths {
-    are_candidates(levels[depth], query, slot, state, stamps.value)
-      and if is_whole { is_level(levels[depth], query, slot, state, stamps.value) }
+    has_only_suitable_parts(levels[depth], query, slot, state, stamps.value)
+      and if is_complete {
+        has_every_needed_part(levels[depth], query, slot, state, stamps.value)
+      }
   } by {
-    prove are_candidates(unsorted[depth], query, slot, state, stamps.value)
+    prove unsorted[depth] == (old shortlist).by_slot[slot]
+    prove has_only_suitable_parts(unsorted[depth], query, slot, state, stamps.value)
   }
 
   plan = Plan {
     search: Search(Problem(levels, limits)),
-    made_at: state.latest_revision,
+    made_at,
     candidate_counts,
     depths,
     stamps,
-    query: proof_only(query),
-    state: proof_only(state),
+    query,
+    state,
     scout,
   }
 
   prove every picks: List<Pick> {
-    if is_whole and query.accepts(picks, state) { plan.is_pending(picks) }
+    if is_complete and query.accepts(picks, state) { plan.is_pending(picks) }
   } by {
     acceptable_sets_are_solutions(plan, picks)
   }
@@ -170,65 +133,28 @@ fn Plan.of(
   plan
 }
 
+// Returns where each slot comes in the order.
+fn depths_in(order: [Size]) -> List<Size> {
+  proved require ordering.is_order(order)
+  claim result.size == order.size and ordering.is_order(result)
+  claim every slot, depth in result { depth < order.size and order[depth] == slot }
+
+  var depths = List.filled(order.size, Size(0))
+  for depth, slot in order {
+    invariant depths.size == order.size and every done in 0..depth { depths[order[done]] == done }
+
+    depths[slot] = depth
+  }
+
+  prove every slot, depth in depths { depth < order.size and order[depth] == slot }
+  depths
+}
+
 // Returns none if the server is shutting down.
 pub fn make_plan(query: Query, state: State) -> Plan? {
   claim if result is some(plan) { plan.is_new(query) and identical(plan.state, state) }
 
   cores.compute(() => Plan(query, state))
-}
-
-fn limits_of(design: Design) -> List<Range> {
-  design.tolerances.map(tolerance => Range { low: tolerance.low, high: tolerance.high })
-}
-
-// Returns each slot's candidates, and the part that each of their numbers stands for.
-fn all_candidates(query: Query, state: State) -> (List<List<Candidate>>, Frozen<List<Stamp>>) {
-  claim are_levels_for(result.0, query, state, result.1.value)
-  claim every slot, level in result.0 { is_whole_level(level, query, slot, state, result.1.value) }
-
-  var by_slot = List<List<Candidate>>(), numbers = Numbers {}
-  for slot in 0..query.design.slots.size {
-    invariant by_slot.size == slot
-    invariant every done, level in by_slot {
-      is_whole_level(level, query, done, state, numbers.stamps())
-    }
-
-    by_slot.push(candidates(query, slot, state, edit numbers))
-  }
-
-  (by_slot, Frozen.of(numbers.by_stamp.keys()))
-}
-
-fn candidates(query: Query, slot: Size, state: State, edit numbers: Numbers) -> List<Candidate> {
-  proved require slot < query.design.slots.size
-  claim is_whole_level(result, query, slot, state, numbers.stamps())
-  claim (old numbers).stamps().is_prefix_of(numbers.stamps())
-
-  var level = List<Candidate>()
-  stock = state.stock_of_kind(query.design.slots[slot].kind)
-  for done, (serial, part) in stock {
-    invariant every each in level { is_candidate(each, query, slot, state, numbers.stamps()) }
-    invariant every i in 0..done {
-      pick = Pick { serial: stock[i].0, part: stock[i].1 }
-      not query.suits(slot, pick) or has_candidate(level, pick, numbers.stamps())
-    }
-
-    effects = query.effects_in(slot, serial, part) else continue
-    number = numbers.number_of(Stamp { serial, revision: part.revision })
-    level.push(Candidate { part: number, effects })
-  }
-
-  level
-}
-
-// A part has the same number in every slot, which is how the search avoids using it twice.
-type Numbers { by_stamp: Map<Stamp, Size> = Map() }
-  claim every number, entry in @by_stamp.entry_list() { entry.value == number }
-
-fn Numbers.number_of(edit self, stamp: Stamp) -> Size {
-  claim @stamps().get(result) == stamp and (old self).stamps().is_prefix_of(@stamps())
-
-  @by_stamp.get_or_insert(stamp, @by_stamp.size)
 }
 
 // Looks for the next set, and takes 1 from `steps_left` for each step. If those find nothing, the
@@ -384,78 +310,3 @@ spec fn Plan.names(self, choice: [Size], stamps: [Stamp]) -> Bool {
 spec fn Plan.stamp_of(self, depth: Int, position: Int) -> Stamp? {
   @stamps.value.get(@search.problem.part_at(depth, position))
 }
-
-spec fn are_levels_for(
-  by_slot: [List<Candidate>],
-  query: Query,
-  state: State,
-  stamps: [Stamp],
-) -> Bool {
-  by_slot.size == query.design.slots.size
-    and are_distinct(stamps)
-    and every slot, level in by_slot { are_candidates(level, query, slot, state, stamps) }
-}
-
-spec fn are_candidates(
-  level: [Candidate],
-  query: Query,
-  slot: Int,
-  state: State,
-  stamps: [Stamp],
-) -> Bool {
-  every each in level { is_candidate(each, query, slot, state, stamps) }
-}
-
-// It has each part that an acceptable set puts in the slot.
-spec fn is_level(
-  level: [Candidate],
-  query: Query,
-  slot: Int,
-  state: State,
-  stamps: [Stamp],
-) -> Bool {
-  are_candidates(level, query, slot, state, stamps) and every picks: List<Pick> {
-    if query.accepts(picks, state) and 0 <= slot < picks.size {
-      has_candidate(level, picks[slot], stamps)
-    }
-  }
-}
-
-// It has just the parts that suit the slot, as it does before it's narrowed.
-spec fn is_whole_level(
-  level: [Candidate],
-  query: Query,
-  slot: Int,
-  state: State,
-  stamps: [Stamp],
-) -> Bool {
-  are_candidates(level, query, slot, state, stamps) and every pick: Pick {
-    if state.has_in_stock(pick) and query.suits(slot, pick) { has_candidate(level, pick, stamps) }
-  }
-}
-
-// It stands for a part in stock that suits the slot, and has that part's effects there.
-spec fn is_candidate(
-  candidate: Candidate,
-  query: Query,
-  slot: Int,
-  state: State,
-  stamps: [Stamp],
-) -> Bool {
-  stamps.get(candidate.part) is some(stamp)
-    and state.pick_for(stamp) is some(pick)
-    and query.suits(slot, pick)
-    and query.are_effects(candidate.effects, slot, pick.part)
-}
-
-spec fn has_candidate(level: [Candidate], pick: Pick, stamps: [Stamp]) -> Bool {
-  any candidate in level { stamps.get(candidate.part) == pick.stamp() }
-}
-
-spec fn are_distinct(stamps: [Stamp]) -> Bool {
-  every number, stamp in stamps {
-    every earlier in 0..number { stamps[earlier] != stamp }
-  }
-}
-
-spec fn Numbers.stamps(self) -> [Stamp] { @by_stamp.entry_list().map(entry => entry.key) }

@@ -90,7 +90,13 @@ spec fn error_above(plan: Plan, terms: [Term], picks: [Pick], depth: Int) -> Int
 pub proof fn acceptable_sets_are_solutions(plan: Plan, picks: [Pick]) {
   require plan.query.accepts(picks, plan.state)
   require every slot, depth in plan.depths {
-    is_level(plan.search.problem.levels[depth], plan.query, slot, plan.state, plan.stamps.value)
+    has_every_needed_part(
+      plan.search.problem.levels[depth],
+      plan.query,
+      slot,
+      plan.state,
+      plan.stamps.value,
+    )
   }
 
   claim any choice: List<Size> {
@@ -119,75 +125,4 @@ spec fn position_for(plan: Plan, picks: [Pick], depth: Int) -> Size {
   pick = picks.get(slot) else return 0
   level = plan.search.problem.levels.get(depth) else return 0
   Size.of(level.find_where(each => plan.stamps.value.get(each.part) == pick.stamp()) else 0) else 0
-}
-
-// **Narrowing.** An acceptable set's candidates meet the limits, so none of them is dropped.
-proof fn narrowing_loses_no_set(
-  levels: [List<Candidate>],
-  whole: [List<Candidate>],
-  limits: [Range],
-  query: Query,
-  state: State,
-  stamps: [Stamp],
-) {
-  require narrowing.is_narrowed(levels, whole, limits), limits == limits_of(query.design)
-  require whole.size == query.design.slots.size
-  require every slot, level in whole { is_whole_level(level, query, slot, state, stamps) }
-  claim every slot, level in levels { is_level(level, query, slot, state, stamps) }
-
-  prove every picks: List<Pick> {
-    if query.accepts(picks, state) {
-      every slot, pick in picks { has_candidate(levels[slot], pick, stamps) }
-    }
-  } by {
-    spec chosen =
-      range_list(0, picks.size).map(slot => candidate_for(whole[slot], picks[slot], stamps))
-    prove every slot, pick in picks { query.suits(slot, pick) }
-    prove every slot, pick in picks {
-      whole[slot].has(chosen[slot])
-        and stamps.get(chosen[slot].part) == pick.stamp()
-        and query.are_effects(chosen[slot].effects, slot, pick.part)
-    } by {
-      prove has_candidate(whole[slot], pick, stamps)
-      prove is_candidate(chosen[slot], query, slot, state, stamps)
-    }
-
-    prove is_selection(chosen, whole)
-    prove every t, limit in limits { narrowing.meets(chosen, t, limit) } by {
-      effects_add_up(query, chosen, picks, t, picks.size)
-      prove narrowing.total(chosen, t) == drafts.exact_error(query.design.tolerances[t], picks)
-    }
-
-    prove is_selection(chosen, levels)
-  }
-}
-
-spec fn candidate_for(level: [Candidate], pick: Pick, stamps: [Stamp]) -> Candidate {
-  claim if has_candidate(level, pick, stamps) {
-    level.has(result) and stamps.get(result.part) == pick.stamp()
-  }
-
-  position = level.find_where(each => stamps.get(each.part) == pick.stamp())
-    else return Candidate { part: 0, effects: [] }
-  level[position]
-}
-
-// The effects of the first few slots add up to their terms.
-proof fn effects_add_up(query: Query, chosen: [Candidate], picks: [Pick], t: Int, count: Int) {
-  require chosen.size == picks.size, 0 <= count <= picks.size, 0 <= t < query.design.tolerances.size
-  require every slot, pick in picks { query.are_effects(chosen[slot].effects, slot, pick.part) }
-
-  spec terms = query.design.tolerances[t].terms
-  claim narrowing.total(chosen[..count], t) == error_before(terms, picks, count)
-
-  if count > 0 { effects_add_up(query, chosen, picks, t, count - 1) }
-}
-
-// The sum of the terms of the slots before this one.
-spec fn error_before(terms: [Term], picks: [Pick], slot: Int) -> Int {
-  terms.sum(term => if term.slot < slot {
-    term.weight * (drafts.deviation_for(term, picks) else 0)
-  } else {
-    0
-  })
 }
