@@ -2,49 +2,49 @@
 import ./drafts { Pick }
 import ./lots { are_apart, is_ceiling, is_lot }
 import ./names { Serial }
-import ./plan { Plan }
 import ./queries { Query }
+import ./set_search { SetSearch }
 import ./state { State }
 
 // A lot needs a part of its own for each slot of each set. This counts the parts that could fill
 // each slot, and those that could fill all the slots of each kind.
-pub fn by_counting(plan: Plan, query: Query) -> Size {
-  proved require identical(plan.query, query)
-  claim if plan.is_new(query) { is_ceiling(result, query, plan.state) }
+pub fn by_counting(search: SetSearch, query: Query) -> Size {
+  proved require identical(search.query, query)
+  claim if search.is_new(query) { is_ceiling(result, query, search.state) }
 
   slots = query.design.slots
-  var most = for_slots(plan, [0])
+  var most = for_slots(search, [0])
   for slot, each in slots {
-    most = min(most, for_slots(plan, [slot]))
+    most = min(most, for_slots(search, [slot]))
     alike = List.filled_by(slots.size, i => Size(i)).filter(i => slots[i].kind == each.kind)
-    if alike.size > 1 and alike[0] == slot { most = min(most, for_slots(plan, alike)) }
+    if alike.size > 1 and alike[0] == slot { most = min(most, for_slots(search, alike)) }
   }
 
   most
 }
 
-fn for_slots(plan: Plan, slots: [Size]) -> Size {
+fn for_slots(search: SetSearch, slots: [Size]) -> Size {
   proved require slots.size > 0 and slots.all_distinct(slot => slot)
-  proved require every slot in slots { slot < plan.query.design.slots.size }
-  spec is_new = plan.is_new(plan.query)
-  claim if is_new { is_ceiling(result, plan.query, plan.state) }
+  proved require every slot in slots { slot < search.query.design.slots.size }
+  spec is_new = search.is_new(search.query)
+  claim if is_new { is_ceiling(result, search.query, search.state) }
 
   var usable = Set<Serial>()
   for done, slot in slots {
     invariant every picks: List<Pick> {
-      if is_new and plan.query.accepts(picks, plan.state) {
+      if is_new and search.query.accepts(picks, search.state) {
         fills_from(picks, slots[..done], usable)
       }
     }
 
-    plan.add_usable_parts(slot, edit usable)
+    search.add_usable_parts(slot, edit usable)
   }
 
   prove every sets: List<List<Pick>> {
-    if is_new and is_lot(sets, plan.query, plan.state) { sets.size <= usable.size / slots.size }
+    if is_new and is_lot(sets, search.query, search.state) { sets.size <= usable.size / slots.size }
   } by {
     spec taken = serials_in(sets, slots)
-    a_lot_takes_different_parts(sets, slots, usable, plan.query, plan.state)
+    a_lot_takes_different_parts(sets, slots, usable, search.query, search.state)
     pigeonhole(taken, serial => serial, usable.keys())
     prove sets.size * slots.size <= usable.size
   }

@@ -28,24 +28,26 @@ pub type Finder {
   // would prove nothing.
   is_outdated: Bool = false,
 }
-  claim identical(@plan.query, @query)
+  claim identical(@plan.whole.query, @query)
   // Each acceptable set of the plan's stock has been offered, or is still to come.
   claim @is_outdated or every picks: List<Pick> {
-    if @query.accepts(picks, @plan.state) { @has_offered(picks) or @plan.is_pending(picks) }
+    if @query.accepts(picks, @plan.whole.state) {
+      @has_offered(picks) or @plan.whole.is_pending(picks)
+    }
   }
 
 pub fn Finder.new(take query: Query, take plan: Plan) -> Finder {
-  proved require plan.is_new(query)
+  proved require plan.whole.is_new(query)
   claim identical(result.query, old query) and result.offered.is_empty()
-  claim identical(result.plan.state, old plan.state)
+  claim identical(result.plan.whole.state, old plan.whole.state)
 
   Finder { query, plan }
 }
 
 pub fn Finder.start_over(edit self, take plan: Plan) {
-  proved require plan.is_new(@query)
+  proved require plan.whole.is_new(@query)
   claim identical(@query, old @query) and @offered == old @offered
-  claim identical(@plan.state, old plan.state)
+  claim identical(@plan.whole.state, old plan.whole.state)
 
   @plan = plan
   @is_outdated = false
@@ -54,7 +56,7 @@ pub fn Finder.start_over(edit self, take plan: Plan) {
 pub fn Finder.next(edit self, state: State, edit steps_left: Size) -> Answer {
   // **Offers.** An offer is an acceptable set of parts in stock, as they're measured now.
   claim if succeeds and result is :offer(draft) { @query.may_offer(draft, state) }
-  claim identical(@query, old @query) and identical(@plan.state, old @plan.state)
+  claim identical(@query, old @query) and identical(@plan.whole.state, old @plan.whole.state)
 
   // **No repeats.** An offer hadn't been made before, and only offers are recorded as made.
   claim every picks: List<Pick> {
@@ -124,4 +126,4 @@ spec fn Finder.has_offered(self, picks: [Pick]) -> Bool {
 spec fn revisions_of(picks: [Pick]) -> [Revision] { picks.map(pick => pick.part.revision) }
 
 // The store only ever moves on, so this is true of any State that's read from it.
-spec fn Finder.has_planned_before(self, state: State) -> Bool { state.follows(@plan.state) }
+spec fn Finder.has_planned_before(self, state: State) -> Bool { state.follows(@plan.whole.state) }

@@ -7,6 +7,7 @@ import ./pairing
 import ./parts { Stamp }
 import ./plan { Plan, make_plan }
 import ./queries { Query }
+import ./set_search { Outcome, SetSearch }
 import ./state { State, database, is_latest }
 import ./trading
 import ./work {
@@ -55,9 +56,9 @@ fn pack(edit packing: Packing, edit budget: Budget) {
     // 3. Make as many sets as it can. Pairing may spend all that's left, and trading all but
     // a reserve for stage 4.
     if packing.query.design.slots is [one, other] and one.kind != other.kind {
-      pack_pairs(edit packing, plan, edit budget.main)
+      pack_pairs(edit packing, plan.whole, edit budget.main)
     } else {
-      pack_by_trading(edit packing, plan, edit budget.main)
+      pack_by_trading(edit packing, plan.whole, edit budget.main)
     }
   }
 
@@ -86,16 +87,18 @@ fn plan_with_ceiling(edit packing: Packing) -> Plan? {
   claim if result is some(plan) { is_new_for(plan, packing) }
 
   plan = try make_plan(packing.query, packing.state.value)
-  packing.lower_ceiling(try count_parts(plan, packing.query))
+  packing.lower_ceiling(try count_parts(plan.whole, packing.query))
   plan
 }
 
 // Returns none if the server is shutting down.
-fn count_parts(plan: Plan, query: Query) -> Size? {
-  proved require identical(plan.query, query)
-  claim if plan.is_new(query) and result is some(most) { lots.is_ceiling(most, query, plan.state) }
+fn count_parts(search: SetSearch, query: Query) -> Size? {
+  proved require identical(search.query, query)
+  claim if search.is_new(query) and result is some(most) {
+    lots.is_ceiling(most, query, search.state)
+  }
 
-  cores.compute(() => ceilings.by_counting(plan, query))
+  cores.compute(() => ceilings.by_counting(search, query))
 }
 
 fn add_first_set(edit packing: Packing, edit plan: Plan, edit work: Work) {
@@ -113,16 +116,16 @@ fn add_first_set(edit packing: Packing, edit plan: Plan, edit work: Work) {
   }
 }
 
-fn pack_pairs(edit packing: Packing, plan: Plan, edit work: Work) {
+fn pack_pairs(edit packing: Packing, search: SetSearch, edit work: Work) {
   claim packing.is_like(old packing)
 
   if packing.is_finished() { return }
-  found = pairing.pair_up(plan.problem(), packing.goal(), edit work)
-  adopt_if_larger(edit packing, plan, found.pairs, edit work)
+  found = pairing.pair_up(search.problem(), packing.goal(), edit work)
+  adopt_if_larger(edit packing, search, found.pairs, edit work)
   if packing.is_finished() { return }
 
   // The cover is only believed once a search has found that there's no set without it.
-  cover = Set.of((found.cover else return).map(part => plan.serial_of(part)))
+  cover = Set.of((found.cover else return).map(part => search.serial_of(part)))
   rest = (copy packing.state.value).without(cover)
   if plan_and_search(packing.query, rest, work.left, edit work) is :exhausted {
     proof ceilings.by_cover(cover, packing.query, packing.state.value)
@@ -130,24 +133,24 @@ fn pack_pairs(edit packing: Packing, plan: Plan, edit work: Work) {
   }
 }
 
-fn pack_by_trading(edit packing: Packing, plan: Plan, edit work: Work) {
+fn pack_by_trading(edit packing: Packing, search: SetSearch, edit work: Work) {
   claim packing.is_like(old packing)
 
   if packing.is_finished() { return }
-  start = plan.parts_of(packing.drafts)
+  start = search.parts_of(packing.drafts)
   reserve = reserve_for_fill(packing, work)
-  sets = trading.trade(plan.problem(), start, packing.goal(), reserve, edit work)
-  adopt_if_larger(edit packing, plan, sets, edit work)
+  sets = trading.trade(search.problem(), start, packing.goal(), reserve, edit work)
+  adopt_if_larger(edit packing, search, sets, edit work)
 }
 
-// Each set has a part for each of the plan's levels.
-fn adopt_if_larger(edit packing: Packing, plan: Plan, sets: [List<Size>], edit work: Work) {
+// Each set has a part for each of the search's levels.
+fn adopt_if_larger(edit packing: Packing, search: SetSearch, sets: [List<Size>], edit work: Work) {
   claim packing.is_like(old packing)
 
   if sets.size <= packing.drafts.size { return }
   packing.clear()
   for parts in sets {
-    packing.add(plan.stamps_of(parts))
+    packing.add(search.stamps_of(parts))
     work.give_turn()
   }
 }
@@ -201,7 +204,7 @@ fn plan_size(query: Query, state: State) -> Size {
 // ## Searching for one set
 
 // Looks for a set just as a new SEARCH and a NEXT would, and pays for the plan.
-fn plan_and_search(query: Query, state: State, step_limit: Size, edit work: Work) -> plan.Outcome {
+fn plan_and_search(query: Query, state: State, step_limit: Size, edit work: Work) -> Outcome {
   claim if result is :exhausted {
     every picks: List<Pick> { not query.accepts(picks, state) }
   }
@@ -214,16 +217,16 @@ fn plan_and_search(query: Query, state: State, step_limit: Size, edit work: Work
 }
 
 // Runs a search a turn at a time, as NEXT does.
-fn search_in_turns(edit plan: Plan, step_limit: Size, edit work: Work) -> plan.Outcome {
+fn search_in_turns(edit plan: Plan, step_limit: Size, edit work: Work) -> Outcome {
   claim if result is :exhausted {
-    every picks: List<Pick> { not (old plan).is_pending(picks) }
+    every picks: List<Pick> { not (old plan).whole.is_pending(picks) }
   }
 
   var steps_left = step_limit
   while steps_left > 0 and work.left > 0 {
     // No turn so far has passed over a set.
     invariant every picks: List<Pick> {
-      if (old plan).is_pending(picks) { plan.is_pending(picks) }
+      if (old plan).whole.is_pending(picks) { plan.whole.is_pending(picks) }
     }
 
     turn: Size = min(min(steps_left, work.left), steps_per_turn)
@@ -240,5 +243,5 @@ fn search_in_turns(edit plan: Plan, step_limit: Size, edit work: Work) -> plan.O
 // ## What the claims mean
 
 spec fn is_new_for(plan: Plan, packing: Packing) -> Bool {
-  plan.is_new(packing.query) and identical(plan.state, packing.state.value)
+  plan.whole.is_new(packing.query) and identical(plan.whole.state, packing.state.value)
 }

@@ -9,8 +9,7 @@ import ./narrowing { effect_on, is_narrowed, meets, total }
 import ./problem { Candidate, Problem, Range, is_selection }
 import ./search { Search }
 
-// It looks at this many of the farthest strays, each for up to this many steps.
-const max_strays = 16
+// A stray is kept if this many steps can't rule it out.
 const steps_per_stray = 10_000
 
 // A level that a stray could go in. For each total, `extras` has how much more the stray adds there
@@ -18,19 +17,21 @@ const steps_per_stray = 10_000
 data Place { depth: Size, extras: List<Int> }
 
 // The strays are in order, with the nearest first.
-pub fn drop_useless(edit levels: [List<Candidate>], limits: [Range], strays: [Size]) {
+pub fn drop_unplaceable(edit levels: [List<Candidate>], limits: [Range], strays: [Size]) {
   // **Placing.** It adds no candidate, and drops none that a solution has.
   claim is_narrowed(levels, old levels, limits)
 
   if strays.is_empty() { return }
-  useless = find_useless(levels, limits, strays.last_items(max_strays).reversed())
-  if useless.is_empty() { return }
-  for edit level in levels { level.retain(candidate => not useless.has(candidate.part)) }
+  unplaceable = find_unplaceable(levels, limits, strays.reversed())
+  if unplaceable.is_empty() { return }
+  for edit level in levels {
+    level.retain(candidate => not unplaceable.has(candidate.part))
+  }
 
   narrowing.narrow(edit levels, limits)
 }
 
-fn find_useless(levels: [List<Candidate>], limits: [Range], strays: [Size]) -> List<Size> {
+fn find_unplaceable(levels: [List<Candidate>], limits: [Range], strays: [Size]) -> List<Size> {
   require every i, stray in strays { not strays[..i].has(stray) }
   claim every chosen: List<Candidate> {
     if solves(chosen, levels, limits) {
@@ -40,7 +41,7 @@ fn find_useless(levels: [List<Candidate>], limits: [Range], strays: [Size]) -> L
 
   spreads = levels.map(level => spreads_without(strays, level, limits.size))
   windows = windows_for(limits, spreads)
-  var options = List<List<Candidate>>(), useless = List<Size>()
+  var options = List<List<Candidate>>(), unplaceable = List<Size>()
   for stray in strays {
     options.push(options_for(stray, levels, spreads, limits.size))
   }
@@ -57,11 +58,11 @@ fn find_useless(levels: [List<Candidate>], limits: [Range], strays: [Size]) -> L
         prove if depth_of(stray, chosen) is not none { solves(taken, somewhere, windows) }
       }
 
-      useless.push(stray)
+      unplaceable.push(stray)
     }
   }
 
-  useless
+  unplaceable
 }
 
 // For each total, the least and the greatest effect of a level's other parts.

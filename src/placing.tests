@@ -6,7 +6,11 @@ fn strays_kept(strays: [Int]) -> List<Int> {
     List.filled_by(values.size, part => Candidate { part, effects: [weight * values[part]] })
   })
 
-  drop_useless(edit levels, [Range { low: 0, high: 0 }], List.filled_by(strays.size, i => Size(i)))
+  drop_unplaceable(
+    edit levels,
+    [Range { low: 0, high: 0 }],
+    List.filled_by(strays.size, i => Size(i)),
+  )
   levels[0].map(candidate => values[candidate.part]).filter(value => strays.has(value))
 }
 

@@ -111,11 +111,11 @@ pub fn Shortlist.narrow(edit self) {
   proof narrowing_loses_no_set(@by_slot, old self)
 }
 
-// Drops those of these strays that nothing can make up for.
-pub fn Shortlist.drop_useless(edit self, strays: [Size]) {
+// Drops those of these strays that have no place in any acceptable set, as far as it can soon tell.
+pub fn Shortlist.drop_unplaceable(edit self, strays: [Size]) {
   claim @keeps_sets_of(old self)
 
-  placing.drop_useless(edit @by_slot, @limits, strays)
+  placing.drop_unplaceable(edit @by_slot, @limits, strays)
   proof narrowing_loses_no_set(@by_slot, old self)
 }
 

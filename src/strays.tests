@@ -1,7 +1,7 @@
 // The strays of a level that has these effects on one total.
 fn strays_among(effects: [Int]) -> List<Int> {
   level = List.filled_by(effects.size, part => Candidate { part, effects: [effects[part]] })
-  find([level], 1).map(part => effects[part])
+  find_in([level], 1).map(part => effects[part])
 }
 
 test strays_among {
