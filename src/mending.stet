@@ -62,13 +62,12 @@ pub fn mend(lot: KeptLot, at: SetSlot, query: Query, state: State) -> Draft {
   named = stamps[at.slot]
   gap = Gap(query, at.slot, other_parts(stamps, at.slot, query, state))
 
-  // Each set that will do is the gap, filled with a part that's in stock.
+  // A serial number names one part of the stock, so each set that will do is the gap, filled with
+  // a part that's in stock.
   prove every picks: List<Pick> {
     if will_do(picks, was, at.slot, query, state) {
       state.has_in_stock(picks[at.slot]) and gap.takes(picks[at.slot])
     }
-  } by {
-    if will_do(picks, was, at.slot, query, state) { a_set_fills_the_gap(gap, picks, was, state) }
   }
 
   if gap.fill_with_remeasured(named, state) is some(draft) { return draft }

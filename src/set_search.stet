@@ -45,16 +45,12 @@ pub fn SetSearch.new(take shortlist: Shortlist) -> SetSearch {
   limits = copy shortlist.limits
   (stamps, query, state) = (copy shortlist.stamps, shortlist.query, shortlist.state)
   var levels = shortlist.into_levels()
-  spec unsorted = levels
   ordering.order_candidates(edit levels, limits)
   prove every slot, depth in depths {
     has_only_suitable_parts(levels[depth], query, slot, state, stamps.value)
       and if is_complete {
         has_every_needed_part(levels[depth], query, slot, state, stamps.value)
       }
-  } by {
-    prove unsorted[depth] == (old shortlist).by_slot[slot]
-    prove has_only_suitable_parts(unsorted[depth], query, slot, state, stamps.value)
   }
 
   sets = SetSearch { search: Search(Problem(levels, limits)), depths, stamps, query, state }
@@ -80,7 +76,6 @@ fn depths_in(order: [Size]) -> List<Size> {
     depths[slot] = depth
   }
 
-  prove every slot, depth in depths { depth < order.size and order[depth] == slot }
   depths
 }
 

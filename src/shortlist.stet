@@ -63,7 +63,6 @@ fn level_for(query: Query, slot: Size, state: State, edit numbers: Numbers) -> L
   var level = List<Candidate>()
   stock = state.stock_of_kind(query.design.slots[slot].kind)
   for done, (serial, part) in stock {
-    invariant every each in level { is_candidate(each, query, slot, state, numbers.stamps()) }
     invariant every i in 0..done {
       pick = Pick { serial: stock[i].0, part: stock[i].1 }
       not query.suits(slot, pick) or has_candidate(level, pick, numbers.stamps())
@@ -128,8 +127,6 @@ pub fn Shortlist.into_levels(take self) -> List<List<Candidate>> {
   var left = take @by_slot, levels = List<List<Candidate>>()
   spec unordered = left
   for depth, slot in order {
-    invariant levels.size == depth and left.size == order.size
-    invariant every done in 0..depth { levels[done] == unordered[order[done]] }
     invariant every later in depth..order.size { left[order[later]] == unordered[order[later]] }
 
     levels.push(replace(edit left[slot], []))

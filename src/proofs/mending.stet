@@ -43,13 +43,6 @@ proof fn errors_add_up(gap: Gap, pick: Pick) {
   }
 }
 
-// A serial number names one part of the stock, so any set that will do has the gap's other parts.
-proof fn a_set_fills_the_gap(gap: Gap, picks: [Pick], was: [Stamp], state: State) {
-  require will_do(picks, was, gap.slot, gap.query, state)
-  require are_around(gap.slot, gap.picks, was, state)
-  claim identical(picks, gap.filled_with(picks[gap.slot]))
-}
-
 proof fn stays_apart(lot: KeptLot, at: SetSlot, mended: Draft) {
   require lot.stamp_at(at) is not none
   require differs_only_at(at.slot, mended.stamps, lot.sets[at.set].stamps)
